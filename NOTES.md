@@ -1,0 +1,24 @@
+# Notes
+
+## Open questions
+
+- **How do customers of equal priority share a shortage?** The spec names priorities but not their
+  form. The merchant gives each customer a number. Among equals, whoever paid first is served in
+  full before the next gets any. There's no pro rata split.
+- **When is a refund due?** Not at once after a short release or a breakage, since the merchant may
+  still buy another lot. It's due when staff settle the wine, after its last delivery.
+- **What if an estate delivers the wrong size?** No size stands in for another. The customer is
+  refunded, and the bottles stay in stock.
+- **Do halves and magnums cost extra?** Not here. A line's price follows its volume alone.
+
+## Rules that must always hold
+
+1. Changing my bottle sizes never changes the volume that I ordered, or its price.
+2. The merchant never sells me wine that its confirmed purchases of that wine and vintage don't
+   cover.
+3. If I ordered an unopened case, I never get loose bottles unless I've agreed to that myself.
+4. No bottle is given to two customers, and nobody is given a bottle that broke or never came.
+5. In a shortage, wine that could have filled my order never goes to someone ranked behind me.
+6. All that I paid for is delivered, still owed or refunded. A refund is at the price that I paid,
+   and is made once.
+7. No other customer sees or changes my orders.
