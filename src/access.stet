@@ -61,3 +61,11 @@ pub Estates is row_ids.Table {
   Key = Int
   fn column() -> row_ids.Column { Estates.whole().ids_in("id") }
 }
+
+pub type Wines {}
+Wines is tables.Shared { name = "wine" }
+
+pub Wines is row_ids.Table {
+  Key = Int
+  fn column() -> row_ids.Column { Wines.whole().ids_in("id") }
+}

@@ -29,7 +29,27 @@ pub Migrations is db.Schema {
       "create_estate",
       "create table estate (id bigserial primary key, name text not null unique)",
     ),
+    db.step(
+      "create_wine",
+      """
+        create table deadline (
+          estate_id bigint not null references estate,
+          vintage integer not null,
+          last_day date not null,
+          primary key (estate_id, vintage));
+        create table wine (
+          id bigserial primary key,
+          estate_id bigint not null references estate,
+          name text not null,
+          vintage integer not null,
+          bottle_price_cents bigint not null check (bottle_price_cents > 0),
+          halves_per_case integer not null check (halves_per_case > 0),
+          bottles_per_case integer not null check (bottles_per_case > 0),
+          magnums_per_case integer not null check (magnums_per_case > 0),
+          unique (estate_id, name, vintage))
+        """,
+    ),
   ]
 
-  plain = tables.plain(["estate"])
+  plain = tables.plain(["estate", "deadline", "wine"])
 }

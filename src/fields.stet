@@ -5,5 +5,10 @@ pub type Name = Text
   where not it.is_blank() and it.char_count() <= 200,
     "must have 1 to 200 characters, and not only spaces"
 
+pub type Vintage = Int where 1000 <= it <= 9999
+
+// In euro cents, for 75 cl.
+pub type Price = Int where 1 <= it <= 10_000_000
+
 // Reads a list's `after` and `limit` from the query string.
 pub type Paging = owned.Wanted<100>

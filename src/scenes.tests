@@ -25,6 +25,14 @@ pub fn add_customer(name: Str) -> TestClient {
   with_token(name, admin().post("/accounts/{id}/token", "").text_at("token"))
 }
 
+// Adds an estate and its 2026 wine, at 50.01 a bottle and 12 bottles to a case. Returns the wine's
+// id.
+pub fn new_wine(name: Str = "Lune") -> Int {
+  estate = admin().post("/estates", json.object().put("name", name).finish()).int_at("id")
+  wine = json.object().put("estate_id", estate).put("name", name).put("vintage", 2026)
+  admin().post("/wines", wine.put("bottle_price_cents", 5001).finish()).int_at("id")
+}
+
 // Returns the code of a 409, and fails the test on any other reply.
 pub fn conflict(reply: Reply) -> Text {
   expect reply.status() == 409
