@@ -69,3 +69,11 @@ pub Wines is row_ids.Table {
   Key = Int
   fn column() -> row_ids.Column { Wines.whole().ids_in("id") }
 }
+
+pub type Purchases {}
+Purchases is tables.Shared { name = "purchase" }
+
+pub Purchases is row_ids.Table {
+  Key = Int
+  fn column() -> row_ids.Column { Purchases.whole().ids_in("id") }
+}

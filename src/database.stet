@@ -49,7 +49,19 @@ pub Migrations is db.Schema {
           unique (estate_id, name, vintage))
         """,
     ),
+    db.step(
+      "create_purchase",
+      """
+        create table purchase (
+          id bigserial primary key,
+          wine_id bigint not null references wine,
+          reference text not null,
+          bought_ml bigint not null check (bought_ml > 0),
+          confirmed_at timestamptz,
+          unique (wine_id, reference))
+        """,
+    ),
   ]
 
-  plain = tables.plain(["estate", "deadline", "wine"])
+  plain = tables.plain(["estate", "deadline", "wine", "purchase"])
 }

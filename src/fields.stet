@@ -7,6 +7,9 @@ pub type Name = Text
 
 pub type Vintage = Int where 1000 <= it <= 9999
 
+// A number of bottles or cases in a request.
+pub type Quantity = Int where 1 <= it <= 1_000_000
+
 // In euro cents, for 75 cl.
 pub type Price = Int where 1 <= it <= 10_000_000
 

@@ -12,12 +12,14 @@ import ./access { Role }
 import ./accounts
 import ./database
 import ./estates
+import ./purchases
 import ./wines
 
 fn add_routes(edit router: http.Router<Text>) {
   accounts.add_routes(edit router)
   estates.add_routes(edit router)
   wines.add_routes(edit router)
+  purchases.add_routes(edit router)
   router.health("/healthz", () => true)
 }
 

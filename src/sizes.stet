@@ -2,6 +2,9 @@
 import json { Json }
 import sql { Row }
 
+// Wine is bought, sold and priced by the standard bottle. Volumes are in millilitres.
+pub const standard_ml = 750
+
 pub type PerCase = Int where 1 <= it <= 48
 
 // How many bottles of each size an estate packs in a case of one wine. The defaults all hold 9 L.
