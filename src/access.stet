@@ -1,13 +1,17 @@
 // Who is calling, and which rows they may reach. A statement takes each table that has customers'
 // rows from one of these functions, so a handler can't forget whose they are.
 
+import error
 import json { Json }
 import keys
 import sql { Row }
 import server/auth
+import server/db { Tx }
 import server/http { MaybeStaff, SignedIn, Staff }
+import server/row
 import server/row_ids { Id }
 import server/tables
+import server/verbs
 
 // ## Callers
 
@@ -35,6 +39,58 @@ pub fn sign_in(request: http.SignInRequest, admin_token: keys.Key) -> auth.SignI
     owner = Accounts.whole().find_by_token<TokenOwner>("token_hash", hash) else return :unknown
     :found("{owner.id}", Int(owner.role))
   })
+}
+
+fn account_id(caller: SignedIn<Text>) -> Int {
+  caller.id.to_int() else panic("sign_in gives an account's number as its id")
+}
+
+// The caller of a route that staff can't use on a customer's behalf.
+pub check Customer { pub readonly id: Int }
+
+pub Customer is verbs.Caller<Text> {
+  checks = ["customer"]
+
+  fn admit(take by: SignedIn<Text>, _given: (), edit _tx: verbs.NoDatabase) -> Customer {
+    if by.role != Int(Role.customer) { fail error.forbidden("Only a customer can do that.") }
+    Customer { id: account_id(by) }
+  }
+}
+
+// ## Customers' rows
+
+// Whose rows a caller reaches: a customer their own, and staff everyone's.
+pub type Reach { only_customer: Int? }
+
+pub fn Reach.of(user: MaybeStaff<Text>) -> Reach {
+  Reach { only_customer: if user.staff is none { account_id(user.caller) } else { none } }
+}
+
+pub fn Customer.reach(self) -> Reach { Reach { only_customer: @id } }
+
+pub type Orders {}
+Orders is tables.Shared { name = "customer_order" }
+
+pub fn Reach.orders(self) -> sql.Writable<Orders, sql.Everyone> {
+  id = @only_customer else return Orders.rows()
+  Orders.rows().restrict_to("customer_id = {id}")
+}
+
+pub type Lines {}
+Lines is tables.Shared { name = "line" }
+
+pub fn Reach.lines(self) -> sql.Writable<Lines, sql.Everyone> {
+  id = @only_customer else return Lines.rows()
+  Lines.rows().restrict_to("customer_id = {id}")
+}
+
+// How much of a wine all customers have ordered. Any sale needs this, whoever is calling.
+pub fn sold_ml(edit tx: Tx, wine_id: Int) -> Int {
+  row.required(
+    tx.one<Int>(
+      "select coalesce(sum(volume_ml), 0)::bigint from {Lines.rows()} where wine_id = {wine_id}"
+    )
+  )
 }
 
 // ## Accounts

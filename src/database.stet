@@ -1,5 +1,6 @@
 // The tables. `stet test` checks every statement in the program against them.
 import server/db
+import server/db_rules
 import server/idempotency_sql
 import server/tables
 
@@ -59,6 +60,48 @@ pub Migrations is db.Schema {
           bought_ml bigint not null check (bought_ml > 0),
           confirmed_at timestamptz,
           unique (wine_id, reference))
+        """,
+    ),
+    db.step(
+      "create_order",
+      """
+        create table customer_order (
+          id bigserial primary key,
+          customer_id bigint not null references account,
+          placed_at timestamptz not null default now(),
+          unique (customer_id, id));
+        create table line (
+          id bigserial primary key,
+          order_id bigint not null,
+          customer_id bigint not null,
+          wine_id bigint not null references wine,
+          packing text not null check (packing in ('cases', 'loose')),
+          volume_ml bigint not null check (volume_ml > 0 and volume_ml % 750 = 0),
+          bottle_price_cents bigint not null check (bottle_price_cents > 0),
+          total_cents bigint not null
+            generated always as (volume_ml / 750 * bottle_price_cents) stored,
+          foreign key (customer_id, order_id) references customer_order (customer_id, id)
+            on delete cascade);
+        create index line_by_order on line (order_id);
+        create index line_by_customer on line (customer_id, id);
+        create index line_by_wine on line (wine_id, id)
+        """,
+    ),
+    db_rules.on_insert(
+      "sale_is_covered",
+      "line",
+      """
+        (select sum(volume_ml) from line where wine_id = new.wine_id)
+          <= (select sum(bought_ml) from purchase
+              where wine_id = new.wine_id and confirmed_at is not null)
+        """,
+    ),
+    db_rules.on_update(
+      "sale_is_fixed",
+      "line",
+      """
+        new.order_id = old.order_id and new.wine_id = old.wine_id and new.packing = old.packing
+          and new.volume_ml = old.volume_ml and new.bottle_price_cents = old.bottle_price_cents
         """,
     ),
   ]

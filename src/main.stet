@@ -10,8 +10,10 @@ import server/db { Db, Tx }
 import server/http
 import ./access { Role }
 import ./accounts
+import ./cover
 import ./database
 import ./estates
+import ./orders
 import ./purchases
 import ./wines
 
@@ -20,6 +22,8 @@ fn add_routes(edit router: http.Router<Text>) {
   estates.add_routes(edit router)
   wines.add_routes(edit router)
   purchases.add_routes(edit router)
+  cover.add_routes(edit router)
+  orders.add_routes(edit router)
   router.health("/healthz", () => true)
 }
 

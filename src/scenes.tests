@@ -1,10 +1,12 @@
 // Helpers for the tests that run the real server beside an empty database, on a simulated network.
 // The clock starts on 2027-03-01, at 09:00 UTC.
 import json
+import sql
 import server/db { Schema }
 import server/scenarios { Reply, TestClient, as_user }
 import server/test_db
 import ./database
+import ./lines { Packing }
 import ./main
 
 const admin_token: Str = "the admin's token for tests"
@@ -31,6 +33,29 @@ pub fn new_wine(name: Str = "Lune") -> Int {
   estate = admin().post("/estates", json.object().put("name", name).finish()).int_at("id")
   wine = json.object().put("estate_id", estate).put("name", name).put("vintage", 2026)
   admin().post("/wines", wine.put("bottle_price_cents", 5001).finish()).int_at("id")
+}
+
+// Adds a confirmed lot, and returns its id.
+pub fn buy(wine: Int, bottles: Int) -> Int {
+  path = "/wines/{wine}/purchases"
+  reference = "lot {admin().get(path).int_at("items.size") + 1}"
+  body = json.object().put("reference", reference).put("bottles", bottles).finish()
+  admin().post("/purchases/{admin().post(path, body).int_at("id")}/confirmation", "").int_at("id")
+}
+
+pub fn order(customer: TestClient, wine: Int, bottles: Int, packing: Packing) -> Reply {
+  line = json.object().put("wine_id", wine).put("bottles", bottles).put("packing", packing)
+  customer.post("/orders", "\{\"lines\":[{line.finish()}]}")
+}
+
+// Sends a write straight to the database, as a faulty route might. Returns why it was refused,
+// which names the constraint or the rule, or "" if it was saved.
+pub fn refusal_of(statement: Sql) -> Text {
+  with db.Pool = db.new_pool(), db.Db = test_db.of_scene() {
+    _ = db.execute(db.unchecked(statement)) catch e { return e.operator_message() }
+  }
+
+  ""
 }
 
 // Returns the code of a 409, and fails the test on any other reply.

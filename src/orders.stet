@@ -1,0 +1,89 @@
+// Customers' advance orders.
+import error
+import format
+import json { Json }
+import sql { Row }
+import server/db { Page, Tx }
+import server/http { Created, MaybeStaff }
+import server/row
+import server/verbs { Verbs }
+import ./access { Customer, Reach }
+import ./cover
+import ./fields { Paging, Quantity }
+import ./lines { Line, Packing }
+import ./sizes { standard_ml }
+import ./wines
+
+pub fn add_routes(edit router: http.Router<Text>) {
+  router.read("GET /orders", list_orders)
+  router.query("GET /orders/:id", show_order)
+  router.change("POST /orders", place_order)
+}
+
+data Summary is Row { id: Int, customer_id: Int, placed_at: Moment, total_cents: Int }
+Summary is Json { writes_null = true }
+
+data Order is Json { summary: format.Flat<Summary>, lines: List<Line> }
+
+fn summaries(reach: Reach) -> sql.Rows<Summary> {
+  """
+    select customer_order.*, coalesce((
+      select sum(line.total_cents) from {reach.lines()} where line.order_id = customer_order.id
+    ), 0)::bigint as total_cents
+    from {reach.orders()}
+    """
+}
+
+// Someone else's order gets 404, as if it didn't exist.
+fn find(edit tx: Tx, reach: Reach, id: Int) -> Order {
+  Order {
+    summary: format.Flat(error.found(tx.find<Summary>(summaries(reach), id))),
+    lines: tx.all<Line>("select * from {lines.within(reach)} where order_id = {id} order by id"),
+  }
+}
+
+fn list_orders(user: MaybeStaff<Text>, paging: Paging) -> Page<Summary> {
+  db.page<Summary>(summaries(Reach.of(user)), "id", paging.page())
+}
+
+fn show_order(user: MaybeStaff<Text>, edit tx: Tx, id: Int) -> Order {
+  find(edit tx, Reach.of(user), id)
+}
+
+// Wine is ordered in standard bottles.
+data NewLine is Json { wine_id: Int, bottles: Quantity, packing: Packing }
+type NewLines = List<NewLine> where 1 <= it.size <= 100
+data NewOrder is Json { lines: NewLines }
+
+fn place_order(customer: Customer, edit tx: Tx, new: NewOrder) -> Created<Order> {
+  id = row.required(
+    tx.execute_one<Int>(
+      "insert into {customer.reach().orders()} (customer_id) values ({customer.id}) returning id"
+    )
+  )
+
+  for line in new.lines { add_line(edit tx, customer, id, line) }
+
+  Created(find(edit tx, customer.reach(), id))
+}
+
+fn add_line(edit tx: Tx, customer: Customer, order_id: Int, new: NewLine) {
+  wine = wines.find(edit tx, new.wine_id)
+  wine.check_in_barrel()
+  if new.packing == :cases and new.bottles % wine.per_case.bottle != 0 {
+    fail error.conflict(
+      "Wine {new.wine_id} comes in cases of {wine.per_case.bottle}.",
+      code: "not_whole_cases",
+    )
+  }
+
+  volume_ml = new.bottles * standard_ml
+  cover.check_can_sell(edit tx, new.wine_id, volume_ml)
+  tx.execute("""
+    insert into {customer.reach().lines()} (
+      order_id, customer_id, wine_id, packing, volume_ml, bottle_price_cents)
+    values (
+      {order_id}, {customer.id}, {new.wine_id}, {new.packing}, {volume_ml},
+      {wine.bottle_price_cents})
+    """)
+}

@@ -1,0 +1,90 @@
+import tasks
+import server/scenarios { move_clock }
+import ./scenes { add_customer, admin, buy, conflict, new_wine, order, refusal_of, with_server }
+
+with scenarios
+
+test "only confirmed lots of the same wine cover a sale" {
+  with_server(() => {
+    (ann, wine, other) = (add_customer("ann"), new_wine(), new_wine("Soleil"))
+    _ = buy(other, 100)
+    _ = admin().post("/wines/{wine}/purchases", `{"reference":"hoped for","bottles":100}`)
+    expect conflict(order(ann, wine, 1, :loose)) == "not_covered"
+
+    _ = (buy(wine, 6), buy(wine, 7))
+    expect order(ann, wine, 12, :cases).int_at("total_cents") == 60_012
+    expect conflict(order(ann, wine, 2, :loose)) == "not_covered"
+    expect admin().get("/wines/{wine}/cover").int_at("unsold_ml") == 750
+    expect order(ann, wine, 1, :loose).status() == 201
+  })
+}
+
+test "an order is taken whole or not at all" {
+  with_server(() => {
+    ann = add_customer("ann")
+    _ = buy(new_wine(), 12)
+    line = `{"wine_id":1,"bottles":6,"packing":"loose"}`
+    expect conflict(ann.post("/orders", "\{\"lines\":[{line},{line},{line}]}")) == "not_covered"
+    expect ann.get("/orders").int_at("items.size") == 0
+    expect ann.post("/orders", `{"lines":[]}`).status() == 400
+    expect ann.post("/orders", "\{\"lines\":[{line},{line}]}").int_at("lines.size") == 2
+    expect ann.get("/orders").int_at("items.0.total_cents") == 60_012
+  })
+}
+
+test "a customer orders whole cases, until the deadline, and nobody else sees it" {
+  with_server(() => {
+    (ann, bo, wine) = (add_customer("ann"), add_customer("bo"), new_wine())
+    _ = buy(wine, 48)
+    expect conflict(order(ann, wine, 18, :cases)) == "not_whole_cases"
+    expect order(admin(), wine, 12, :cases).status() == 403
+
+    path = "/orders/{order(ann, wine, 12, :cases).int_at("id")}"
+    expect bo.get(path).status() == 404 and bo.get("/orders").int_at("items.size") == 0
+    expect admin().get(path).body == ann.get(path).body
+
+    _ = admin().put("/estates/1/deadlines/2026", `{"last_day":"2027-03-01"}`)
+    move_clock(24h)
+    expect conflict(order(ann, wine, 12, :cases)) == "bottling_closed"
+  })
+}
+
+test "when three customers want the last two cases at once, two get one" {
+  with_server(() => {
+    (customers, wine) = (["ann", "bo", "cy"].map(name => add_customer(name)), new_wine())
+    _ = buy(wine, 24)
+    statuses = simulate(only: [], () => {
+      tasks.map_index(3, i => order(customers[i], wine, 12, :cases).status())
+    })
+
+    expect statuses.sorted() == [201, 201, 409]
+  })
+}
+
+test "a retry doesn't order twice, even if a reply is lost" {
+  with_server(() => {
+    (ann, wine) = (add_customer("ann").with_header("idempotency-key", "k"), new_wine())
+    _ = buy(wine, 24)
+    _ = simulate(only: [:lost_reply], () => order(ann, wine, 12, :cases))
+    expect order(ann, wine, 12, :cases).status() == 201
+    expect ann.get("/orders").int_at("items.size") == 1
+  })
+}
+
+test "the database refuses an uncovered sale, and a change to what was sold" {
+  with_server(() => {
+    wine = new_wine()
+    _ = buy(wine, 2)
+    _ = order(add_customer("ann"), wine, 1, :loose)
+    repeat_line: Sql = """
+      insert into line (order_id, customer_id, wine_id, packing, volume_ml, bottle_price_cents)
+      select order_id, customer_id, wine_id, packing, volume_ml, bottle_price_cents
+      from line where id = 1
+      """
+    expect refusal_of(repeat_line) == ""
+    expect refusal_of(repeat_line).contains("sale_is_covered")
+    expect refusal_of("update line set volume_ml = 1500").contains("sale_is_fixed")
+    expect refusal_of("update line set bottle_price_cents = 1").contains("sale_is_fixed")
+    expect refusal_of("update line set packing = 'cases'").contains("sale_is_fixed")
+  })
+}
