@@ -66,6 +66,8 @@ pub fn Reach.of(user: MaybeStaff<Text>) -> Reach {
   Reach { only_customer: if user.staff is none { account_id(user.caller) } else { none } }
 }
 
+pub fn Reach.everyone(_: Staff<Text>) -> Reach { Reach { only_customer: none } }
+
 pub fn Customer.reach(self) -> Reach { Reach { only_customer: @id } }
 
 pub type Orders {}

@@ -104,6 +104,9 @@ pub Migrations is db.Schema {
           and new.volume_ml = old.volume_ml and new.bottle_price_cents = old.bottle_price_cents
         """,
     ),
+    db.step("add_payment", "alter table customer_order add column paid_at timestamptz"),
+    db_rules.on_update("paid_order_is_fixed", "customer_order", "old.paid_at is null"),
+    db_rules.on_delete("paid_order_is_kept", "customer_order", "old.paid_at is null"),
   ]
 
   plain = tables.plain(["estate", "deadline", "wine", "purchase"])

@@ -1,10 +1,10 @@
-// Customers' advance orders.
+// Customers' advance orders. An order holds its wine from the moment that it's placed.
 import error
 import format
 import json { Json }
 import sql { Row }
 import server/db { Page, Tx }
-import server/http { Created, MaybeStaff }
+import server/http { Created, MaybeStaff, Staff }
 import server/row
 import server/verbs { Verbs }
 import ./access { Customer, Reach }
@@ -18,9 +18,18 @@ pub fn add_routes(edit router: http.Router<Text>) {
   router.read("GET /orders", list_orders)
   router.query("GET /orders/:id", show_order)
   router.change("POST /orders", place_order)
+  router.change("POST /orders/:id/payment", record_payment)
+  router.change("DELETE /orders/:id", cancel_order)
 }
 
-data Summary is Row { id: Int, customer_id: Int, placed_at: Moment, total_cents: Int }
+data Summary is Row {
+  id: Int,
+  customer_id: Int,
+  placed_at: Moment,
+  paid_at: Moment?,
+  total_cents: Int,
+}
+
 Summary is Json { writes_null = true }
 
 data Order is Json { summary: format.Flat<Summary>, lines: List<Line> }
@@ -86,4 +95,20 @@ fn add_line(edit tx: Tx, customer: Customer, order_id: Int, new: NewLine) {
       {order_id}, {customer.id}, {new.wine_id}, {new.packing}, {volume_ml},
       {wine.bottle_price_cents})
     """)
+}
+
+// The money itself is taken elsewhere. Recording it again changes nothing.
+fn record_payment(staff: Staff<Text>, edit tx: Tx, id: Int) -> Order {
+  reach = Reach.everyone(staff)
+  tx.execute("update {reach.orders()} set paid_at = now() where id = {id} and paid_at is null")
+  find(edit tx, reach, id)
+}
+
+fn cancel_order(user: MaybeStaff<Text>, edit tx: Tx, id: Int) {
+  reach = Reach.of(user)
+  if find(edit tx, reach, id).summary.value.paid_at is not none {
+    fail error.conflict("A paid order can't be canceled.", code: "already_paid")
+  }
+
+  tx.must_change("delete from {reach.orders()} where id = {id}")
 }

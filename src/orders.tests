@@ -49,6 +49,26 @@ test "a customer orders whole cases, until the deadline, and nobody else sees it
   })
 }
 
+test "canceling frees an order's wine, until staff have recorded its payment" {
+  with_server(() => {
+    (ann, bo, wine) = (add_customer("ann"), add_customer("bo"), new_wine())
+    _ = buy(wine, 12)
+    anns = "/orders/{order(ann, wine, 12, :cases).int_at("id")}"
+    expect bo.delete(anns).status() == 404
+    expect ann.delete(anns).status() == 204
+    expect admin().post("{anns}/payment", "").status() == 404
+
+    bos = "/orders/{order(bo, wine, 12, :cases).int_at("id")}"
+    expect bo.post("{bos}/payment", "").status() == 403
+    paid_at = admin().post("{bos}/payment", "").text_at("paid_at")
+    move_clock(1h)
+    expect admin().post("{bos}/payment", "").text_at("paid_at") == paid_at
+    expect conflict(bo.delete(bos)) == "already_paid"
+    expect refusal_of("delete from customer_order").contains("paid_order_is_kept")
+    expect refusal_of("update customer_order set paid_at = null").contains("paid_order_is_fixed")
+  })
+}
+
 test "when three customers want the last two cases at once, two get one" {
   with_server(() => {
     (customers, wine) = (["ann", "bo", "cy"].map(name => add_customer(name)), new_wine())
