@@ -107,6 +107,18 @@ pub Migrations is db.Schema {
     db.step("add_payment", "alter table customer_order add column paid_at timestamptz"),
     db_rules.on_update("paid_order_is_fixed", "customer_order", "old.paid_at is null"),
     db_rules.on_delete("paid_order_is_kept", "customer_order", "old.paid_at is null"),
+    db.step(
+      "add_sizes",
+      """
+        alter table line
+          add column halves bigint not null default 0 check (halves >= 0),
+          add column bottles bigint not null default 0 check (bottles >= 0),
+          add column magnums bigint not null default 0 check (magnums >= 0);
+        update line set bottles = volume_ml / 750;
+        alter table line add constraint sizes_add_up
+          check (375 * halves + 750 * bottles + 1500 * magnums = volume_ml)
+        """,
+    ),
   ]
 
   plain = tables.plain(["estate", "deadline", "wine", "purchase"])

@@ -1,22 +1,80 @@
-// A line is the part of an order that's for one wine.
+// A line is the part of an order that's for one wine. Its customer chooses its bottle sizes.
+import error
 import json { Json }
 import sql { Row }
+import server/db { Tx }
+import server/http { MaybeStaff }
+import server/verbs { Verbs }
 import ./access { Reach }
 import ./fields { Price }
+import ./sizes { Bottles, Packing, SizeChange }
+import ./wines
 
-pub type Packing = cases | loose
-pub Packing is Json
-pub Packing is Row
+pub fn add_routes(edit router: http.Router<Text>) {
+  router.query("GET /lines/:id", show_line)
+  router.change("POST /lines/:id/size-changes", change_size)
+}
 
-pub data Line is Json, Row {
+pub data Line is Row {
   id: Int,
   order_id: Int,
   customer_id: Int,
   wine_id: Int,
   packing: Packing,
   volume_ml: Int,
+  ordered: Bottles,
   bottle_price_cents: Price,  // the wine's price when it was ordered
   total_cents: Int,
+  paid_at: Moment?,
 }
 
-pub fn within(reach: Reach) -> sql.Rows<Line> { "select * from {reach.lines()}" }
+pub Line is Json { writes_null = true }
+
+pub fn within(reach: Reach) -> sql.Rows<Line> {
+  """
+    select line.*, customer_order.paid_at
+    from {reach.lines()} join {reach.orders()} on customer_order.id = line.order_id
+    """
+}
+
+// Someone else's line gets 404, as if it didn't exist.
+fn find(edit tx: Tx, reach: Reach, id: Int) -> Line {
+  error.found(tx.find<Line>(within(reach), id))
+}
+
+fn show_line(user: MaybeStaff<Text>, edit tx: Tx, id: Int) -> Line {
+  find(edit tx, Reach.of(user), id)
+}
+
+fn change_size(user: MaybeStaff<Text>, edit tx: Tx, id: Int, change: SizeChange) -> Line {
+  reach = Reach.of(user)
+  line = find(edit tx, reach, id)
+  if line.paid_at is none {
+    fail error.conflict("Sizes are chosen once the order is paid.", code: "unpaid")
+  }
+
+  wine = wines.find(edit tx, line.wine_id)
+  wine.check_in_barrel()
+  changed = sizes.convert(line.ordered, change, line.packing, wine.per_case) catch refusal {
+    fail explain(refusal)
+  }
+
+  tx.must_change("""
+    update {reach.lines()}
+    set halves = {changed.half}, bottles = {changed.bottle}, magnums = {changed.magnum}
+    where id = {id}
+    """)
+  find(edit tx, reach, id)
+}
+
+fn explain(refusal: sizes.Refusal) -> error.Error {
+  match refusal {
+    :same_size => error.bad_request("The two sizes are the same.", code: "same_size")
+    :too_few_bottles =>
+      error.conflict("The line has fewer bottles of that size.", code: "too_few_bottles")
+    :not_whole_bottles =>
+      error.conflict("That wouldn't fill the new bottles exactly.", code: "not_whole_bottles")
+    :not_whole_cases =>
+      error.conflict("That would leave a part of a case.", code: "not_whole_cases")
+  }
+}

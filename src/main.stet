@@ -13,6 +13,7 @@ import ./accounts
 import ./cover
 import ./database
 import ./estates
+import ./lines
 import ./orders
 import ./purchases
 import ./wines
@@ -24,6 +25,7 @@ fn add_routes(edit router: http.Router<Text>) {
   purchases.add_routes(edit router)
   cover.add_routes(edit router)
   orders.add_routes(edit router)
+  lines.add_routes(edit router)
   router.health("/healthz", () => true)
 }
 

@@ -10,8 +10,8 @@ import server/verbs { Verbs }
 import ./access { Customer, Reach }
 import ./cover
 import ./fields { Paging, Quantity }
-import ./lines { Line, Packing }
-import ./sizes { standard_ml }
+import ./lines { Line }
+import ./sizes { Packing, standard_ml }
 import ./wines
 
 pub fn add_routes(edit router: http.Router<Text>) {
@@ -59,7 +59,7 @@ fn show_order(user: MaybeStaff<Text>, edit tx: Tx, id: Int) -> Order {
   find(edit tx, Reach.of(user), id)
 }
 
-// Wine is ordered in standard bottles.
+// Wine is ordered in standard bottles. Other sizes are chosen once it's paid for.
 data NewLine is Json { wine_id: Int, bottles: Quantity, packing: Packing }
 type NewLines = List<NewLine> where 1 <= it.size <= 100
 data NewOrder is Json { lines: NewLines }
@@ -90,9 +90,9 @@ fn add_line(edit tx: Tx, customer: Customer, order_id: Int, new: NewLine) {
   cover.check_can_sell(edit tx, new.wine_id, volume_ml)
   tx.execute("""
     insert into {customer.reach().lines()} (
-      order_id, customer_id, wine_id, packing, volume_ml, bottle_price_cents)
+      order_id, customer_id, wine_id, packing, volume_ml, bottles, bottle_price_cents)
     values (
-      {order_id}, {customer.id}, {new.wine_id}, {new.packing}, {volume_ml},
+      {order_id}, {customer.id}, {new.wine_id}, {new.packing}, {volume_ml}, {new.bottles},
       {wine.bottle_price_cents})
     """)
 }

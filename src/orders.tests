@@ -97,13 +97,14 @@ test "the database refuses an uncovered sale, and a change to what was sold" {
     _ = buy(wine, 2)
     _ = order(add_customer("ann"), wine, 1, :loose)
     repeat_line: Sql = """
-      insert into line (order_id, customer_id, wine_id, packing, volume_ml, bottle_price_cents)
-      select order_id, customer_id, wine_id, packing, volume_ml, bottle_price_cents
+      insert into line (
+        order_id, customer_id, wine_id, packing, volume_ml, bottles, bottle_price_cents)
+      select order_id, customer_id, wine_id, packing, volume_ml, bottles, bottle_price_cents
       from line where id = 1
       """
     expect refusal_of(repeat_line) == ""
     expect refusal_of(repeat_line).contains("sale_is_covered")
-    expect refusal_of("update line set volume_ml = 1500").contains("sale_is_fixed")
+    expect refusal_of("update line set volume_ml = 1500, bottles = 2").contains("sale_is_fixed")
     expect refusal_of("update line set bottle_price_cents = 1").contains("sale_is_fixed")
     expect refusal_of("update line set packing = 'cases'").contains("sale_is_fixed")
   })

@@ -6,8 +6,8 @@ import server/db { Schema }
 import server/scenarios { Reply, TestClient, as_user }
 import server/test_db
 import ./database
-import ./lines { Packing }
 import ./main
+import ./sizes { BottleSize, Packing }
 
 const admin_token: Str = "the admin's token for tests"
 
@@ -46,6 +46,23 @@ pub fn buy(wine: Int, bottles: Int) -> Int {
 pub fn order(customer: TestClient, wine: Int, bottles: Int, packing: Packing) -> Reply {
   line = json.object().put("wine_id", wine).put("bottles", bottles).put("packing", packing)
   customer.post("/orders", "\{\"lines\":[{line.finish()}]}")
+}
+
+// Places an order and records its payment. Returns the id of its line.
+pub fn paid_line(customer: TestClient, wine: Int, bottles: Int, packing: Packing) -> Int {
+  id = order(customer, wine, bottles, packing).int_at("id")
+  admin().post("/orders/{id}/payment", "").int_at("lines.0.id")
+}
+
+pub fn resize(
+  client: TestClient,
+  line: Int,
+  count: Int,
+  from: BottleSize,
+  to: BottleSize,
+) -> Reply {
+  body = json.object().put("from", from).put("to", to).put("count", count).finish()
+  client.post("/lines/{line}/size-changes", body)
 }
 
 // Sends a write straight to the database, as a faulty route might. Returns why it was refused,

@@ -44,7 +44,7 @@ fn all_wines() -> sql.Rows<Wine> {
 // Fails with 404 if there's no such wine.
 pub fn find(edit tx: Tx, id: Int) -> Wine { error.found(tx.find<Wine>(all_wines(), id)) }
 
-// A wine can only be ordered while it's in barrel.
+// A wine can only be ordered, or its sizes changed, while it's in barrel.
 pub fn Wine.check_in_barrel(self) {
   if not @is_in_barrel {
     fail error.conflict("Wine {@id.value} is closed for bottling.", code: "bottling_closed")

@@ -1,0 +1,45 @@
+import tasks
+import server/scenarios { move_clock }
+import ./scenes {
+  add_customer, admin, buy, conflict, new_wine, order, paid_line, refusal_of, resize, with_server,
+}
+
+with scenarios
+
+test "a customer changes sizes until the deadline, at the same volume and price" {
+  with_server(() => {
+    (ann, wine) = (add_customer("ann"), new_wine())
+    _ = buy(wine, 48)
+    _ = admin().put("/estates/1/deadlines/2026", `{"last_day":"2027-03-01"}`)
+    line = paid_line(ann, wine, 36, :cases)
+    expect resize(ann, line, 12, :bottle, :magnum).status() == 200
+    expect resize(admin(), line, 12, :bottle, :half).status() == 200
+    expect resize(add_customer("bo"), line, 12, :bottle, :half).status() == 404
+    expect conflict(resize(ann, line, 6, :bottle, :magnum)) == "not_whole_cases"
+    unpaid = order(ann, wine, 12, :cases).int_at("lines.0.id")
+    expect conflict(resize(ann, unpaid, 12, :bottle, :magnum)) == "unpaid"
+
+    move_clock(24h)
+    expect conflict(resize(ann, line, 6, :magnum, :bottle)) == "bottling_closed"
+    shown = ann.get("/lines/{line}")
+    expect shown.json_at("ordered") == `{"half":24,"bottle":12,"magnum":6}`
+    expect shown.int_at("volume_ml") == 27_000 and shown.int_at("total_cents") == 36 * 5001
+    expect refusal_of("update line set magnums = magnums + 1").contains("sizes_add_up")
+  })
+}
+
+test "two changes at once can't both use the same bottles" {
+  with_server(() => {
+    (ann, wine) = (add_customer("ann"), new_wine())
+    _ = buy(wine, 12)
+    line = paid_line(ann, wine, 12, :cases)
+    statuses = simulate(only: [], () => {
+      tasks.map_index(
+        2,
+        i => resize(ann, line, 12, :bottle, if i == 0 { :half } else { :magnum }).status(),
+      )
+    })
+
+    expect statuses.sorted() == [200, 409]
+  })
+}
