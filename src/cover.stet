@@ -5,17 +5,18 @@ import server/db { Tx }
 import server/http { Staff }
 import server/row
 import server/verbs { Verbs }
-import ./access
+import ./access { Reach }
+import ./lines
 import ./wines
 
 pub fn add_routes(edit router: http.Router<Text>) {
   router.query("GET /wines/:id/cover", show_cover)
 }
 
-// What the wine's confirmed lots hold.
+// What the wine's confirmed lots hold, after short releases.
 pub fn covered_ml(edit tx: Tx, wine_id: Int) -> Int {
   row.required(tx.one<Int>("""
-    select coalesce(sum(bought_ml), 0)::bigint from purchase
+    select coalesce(sum(released_ml), 0)::bigint from purchase
     where wine_id = {wine_id} and confirmed_at is not null
     """))
 }
@@ -27,10 +28,27 @@ pub fn check_can_sell(edit tx: Tx, wine_id: Int, volume_ml: Int) {
   }
 }
 
-data Cover is Json { covered_ml: Int, sold_ml: Int, unsold_ml: Int }
+// Fails with 409 if customers have paid for more of the wine than is covered. A short release can
+// take away the cover of an order between its placing and its payment.
+pub fn check_payments(edit tx: Tx, staff: Staff<Text>, wine_id: Int) {
+  paid_ml = row.required(tx.one<Int>("""
+    select coalesce(sum(volume_ml), 0)::bigint from {lines.within(Reach.everyone(staff))}
+    where wine_id = {wine_id} and paid_at is not null
+    """))
+  if paid_ml > covered_ml(edit tx, wine_id) {
+    fail error.conflict("Purchases of wine {wine_id} no longer cover this.", code: "not_covered")
+  }
+}
+
+data Cover is Json { covered_ml: Int, sold_ml: Int, unsold_ml: Int, shortfall_ml: Int }
 
 fn show_cover(_: Staff<Text>, edit tx: Tx, id: Int) -> Cover {
   _ = wines.find(edit tx, id)
   (covered, sold) = (covered_ml(edit tx, id), access.sold_ml(edit tx, id))
-  Cover { covered_ml: covered, sold_ml: sold, unsold_ml: covered - sold }
+  Cover {
+    covered_ml: covered,
+    sold_ml: sold,
+    unsold_ml: max(covered - sold, 0),
+    shortfall_ml: max(sold - covered, 0),
+  }
 }

@@ -58,6 +58,7 @@ pub Migrations is db.Schema {
           wine_id bigint not null references wine,
           reference text not null,
           bought_ml bigint not null check (bought_ml > 0),
+          released_ml bigint not null check (released_ml between 0 and bought_ml),
           confirmed_at timestamptz,
           unique (wine_id, reference))
         """,
@@ -92,7 +93,7 @@ pub Migrations is db.Schema {
       "line",
       """
         (select sum(volume_ml) from line where wine_id = new.wine_id)
-          <= (select sum(bought_ml) from purchase
+          <= (select sum(released_ml) from purchase
               where wine_id = new.wine_id and confirmed_at is not null)
         """,
     ),

@@ -100,7 +100,12 @@ fn add_line(edit tx: Tx, customer: Customer, order_id: Int, new: NewLine) {
 // The money itself is taken elsewhere. Recording it again changes nothing.
 fn record_payment(staff: Staff<Text>, edit tx: Tx, id: Int) -> Order {
   reach = Reach.everyone(staff)
-  tx.execute("update {reach.orders()} set paid_at = now() where id = {id} and paid_at is null")
+  order = find(edit tx, reach, id)
+  if order.summary.value.paid_at is not none { return order }
+
+  tx.must_change("update {reach.orders()} set paid_at = now() where id = {id}")
+  for line in order.lines { cover.check_payments(edit tx, staff, line.wine_id) }
+
   find(edit tx, reach, id)
 }
 

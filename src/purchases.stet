@@ -8,13 +8,14 @@ import server/row_ids { Id }
 import server/verbs { Verbs }
 import ./access { Purchases }
 import ./fields { Name, Paging, Quantity }
-import ./sizes { standard_ml }
+import ./sizes { BottleSize, standard_ml }
 import ./wines
 
 pub fn add_routes(edit router: http.Router<Text>) {
   router.query("GET /wines/:id/purchases", list_purchases)
   router.change("POST /wines/:id/purchases", add_purchase)
   router.change("POST /purchases/:id/confirmation", confirm)
+  router.change("PUT /purchases/:id/release", set_release)
   router.change("DELETE /purchases/:id", drop_purchase)
 }
 
@@ -23,6 +24,7 @@ pub data Purchase is Row {
   wine_id: Int,
   reference: Text,
   bought_ml: Int,
+  released_ml: Int,  // what the estate will ship, which is less after a short release
   confirmed_at: Moment?,
 }
 
@@ -45,9 +47,10 @@ data NewPurchase is Json { reference: Name, bottles: Quantity }
 
 fn add_purchase(_: Staff<Text>, edit tx: Tx, id: Int, new: NewPurchase) -> Created<Purchase> {
   _ = wines.find(edit tx, id)
+  volume_ml = new.bottles * standard_ml
   added = tx.execute_one<Int>("""
-    insert into purchase (wine_id, reference, bought_ml)
-    values ({id}, {new.reference}, {new.bottles * standard_ml})
+    insert into purchase (wine_id, reference, bought_ml, released_ml)
+    values ({id}, {new.reference}, {volume_ml}, {volume_ml})
     on conflict (wine_id, reference) do nothing returning id
     """)
     else fail error.conflict("This wine already has that lot.", code: "reference_taken")
@@ -56,6 +59,23 @@ fn add_purchase(_: Staff<Text>, edit tx: Tx, id: Int, new: NewPurchase) -> Creat
 
 fn confirm(_: Staff<Text>, edit tx: Tx, id: Int) -> Purchase {
   tx.execute("update purchase set confirmed_at = now() where id = {id} and confirmed_at is null")
+  find(edit tx, id)
+}
+
+type Volume = Int
+  where it >= 0 and it % BottleSize.half.ml == 0,
+    "must be a whole number of half bottles, which are 375 ml"
+
+data Release is Json { released_ml: Volume }
+
+// The estate decides this, so it's recorded even if more than that has been sold.
+fn set_release(_: Staff<Text>, edit tx: Tx, id: Int, release: Release) -> Purchase {
+  purchase = find(edit tx, id)
+  if release.released_ml > purchase.bought_ml {
+    fail error.conflict("That's more than was bought.", code: "more_than_bought")
+  }
+
+  tx.must_change("update purchase set released_ml = {release.released_ml} where id = {id}")
   find(edit tx, id)
 }
 

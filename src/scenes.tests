@@ -43,6 +43,11 @@ pub fn buy(wine: Int, bottles: Int) -> Int {
   admin().post("/purchases/{admin().post(path, body).int_at("id")}/confirmation", "").int_at("id")
 }
 
+// Has the estate cut a lot down to this many standard bottles.
+pub fn release(lot: Int, bottles: Int) -> Reply {
+  admin().put("/purchases/{lot}/release", json.object().put("released_ml", bottles * 750).finish())
+}
+
 pub fn order(customer: TestClient, wine: Int, bottles: Int, packing: Packing) -> Reply {
   line = json.object().put("wine_id", wine).put("bottles", bottles).put("packing", packing)
   customer.post("/orders", "\{\"lines\":[{line.finish()}]}")
