@@ -12,3 +12,16 @@ test "only staff hand out tokens, and a new token ends the last one" {
     expect ann.post("/accounts/2/token", "").status() == 401
   })
 }
+
+test "only staff see and state priorities" {
+  with_server(() => {
+    ann = add_customer("ann")
+    expect admin().get("/accounts").int_at("items.1.priority") == 100
+    expect ann.put("/accounts/2/priority", `{"priority":1}`).status() == 403
+    expect ann.get("/accounts").status() == 403
+    expect admin().put("/accounts/2/priority", `{"priority":0}`).status() == 400
+    expect admin().put("/accounts/9/priority", `{"priority":1}`).status() == 404
+    expect admin().put("/accounts/2/priority", `{"priority":1}`).status() == 204
+    expect admin().get("/accounts").int_at("items.1.priority") == 1
+  })
+}

@@ -120,6 +120,8 @@ pub Migrations is db.Schema {
           check (375 * halves + 750 * bottles + 1500 * magnums = volume_ml)
         """,
     ),
+    db.step("add_priority", "alter table account add column priority integer not null default 100"),
+    db.step("add_agreement", "alter table line add column agreed_to_loose_at timestamptz"),
   ]
 
   plain = tables.plain(["estate", "deadline", "wine", "purchase"])

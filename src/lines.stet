@@ -5,7 +5,7 @@ import sql { Row }
 import server/db { Tx }
 import server/http { MaybeStaff }
 import server/verbs { Verbs }
-import ./access { Reach }
+import ./access { Customer, Reach }
 import ./fields { Price }
 import ./sizes { Bottles, Packing, SizeChange }
 import ./wines
@@ -13,6 +13,7 @@ import ./wines
 pub fn add_routes(edit router: http.Router<Text>) {
   router.query("GET /lines/:id", show_line)
   router.change("POST /lines/:id/size-changes", change_size)
+  router.change("PUT /lines/:id/loose-agreement", set_agreement)
 }
 
 pub data Line is Row {
@@ -26,6 +27,7 @@ pub data Line is Row {
   bottle_price_cents: Price,  // the wine's price when it was ordered
   total_cents: Int,
   paid_at: Moment?,
+  agreed_to_loose_at: Moment?,
 }
 
 pub Line is Json { writes_null = true }
@@ -77,4 +79,21 @@ fn explain(refusal: sizes.Refusal) -> error.Error {
     :not_whole_cases =>
       error.conflict("That would leave a part of a case.", code: "not_whole_cases")
   }
+}
+
+data Agreement is Json { agrees: Bool }
+
+// Only the customer can agree to take loose bottles in place of the cases that they ordered.
+fn set_agreement(customer: Customer, edit tx: Tx, id: Int, agreement: Agreement) -> Line {
+  reach = customer.reach()
+  if find(edit tx, reach, id).packing == :loose {
+    fail error.conflict("This line is already for loose bottles.", code: "already_loose")
+  }
+
+  tx.must_change("""
+    update {reach.lines()}
+    set agreed_to_loose_at = case when {agreement.agrees} then coalesce(agreed_to_loose_at, now()) end
+    where id = {id}
+    """)
+  find(edit tx, reach, id)
 }

@@ -1,7 +1,8 @@
 import tasks
 import server/scenarios { move_clock }
 import ./scenes {
-  add_customer, admin, buy, conflict, new_wine, order, paid_line, refusal_of, resize, with_server,
+  add_customer, admin, agree_to_loose, buy, conflict, new_wine, order, paid_line, refusal_of,
+  resize, with_server,
 }
 
 with scenarios
@@ -41,5 +42,21 @@ test "two changes at once can't both use the same bottles" {
     })
 
     expect statuses.sorted() == [200, 409]
+  })
+}
+
+test "only a line's own customer agrees to loose bottles" {
+  with_server(() => {
+    (ann, wine) = (add_customer("ann"), new_wine())
+    _ = buy(wine, 24)
+    line = paid_line(ann, wine, 12, :cases)
+    expect agree_to_loose(admin(), line).status() == 403
+    expect agree_to_loose(add_customer("bo"), line).status() == 404
+    expect ann.put("/lines/{line}/loose-agreement", `{}`).status() == 400
+    expect ann.get("/lines/{line}").json_at("agreed_to_loose_at") == "null"
+
+    expect agree_to_loose(ann, line).text_at("agreed_to_loose_at").starts_with("2027-03-01")
+    expect agree_to_loose(ann, line, false).json_at("agreed_to_loose_at") == "null"
+    expect conflict(agree_to_loose(ann, paid_line(ann, wine, 1, :loose))) == "already_loose"
   })
 }

@@ -70,6 +70,10 @@ pub fn resize(
   client.post("/lines/{line}/size-changes", body)
 }
 
+pub fn agree_to_loose(client: TestClient, line: Int, agrees: Bool = true) -> Reply {
+  client.put("/lines/{line}/loose-agreement", json.object().put("agrees", agrees).finish())
+}
+
 // Sends a write straight to the database, as a faulty route might. Returns why it was refused,
 // which names the constraint or the rule, or "" if it was saved.
 pub fn refusal_of(statement: Sql) -> Text {
