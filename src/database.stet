@@ -122,7 +122,20 @@ pub Migrations is db.Schema {
     ),
     db.step("add_priority", "alter table account add column priority integer not null default 100"),
     db.step("add_agreement", "alter table line add column agreed_to_loose_at timestamptz"),
+    db.step(
+      "create_instruction",
+      """
+        create table instruction (
+          id bigserial primary key,
+          wine_id bigint not null references wine,
+          halves bigint not null check (halves >= 0),
+          magnums bigint not null check (magnums >= 0),
+          sent_at timestamptz not null default now(),
+          confirmed_at timestamptz);
+        create index instruction_by_wine on instruction (wine_id, id)
+        """,
+    ),
   ]
 
-  plain = tables.plain(["estate", "deadline", "wine", "purchase"])
+  plain = tables.plain(["estate", "deadline", "wine", "purchase", "instruction"])
 }

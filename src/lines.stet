@@ -3,7 +3,7 @@ import error
 import json { Json }
 import sql { Row }
 import server/db { Tx }
-import server/http { MaybeStaff }
+import server/http { MaybeStaff, Staff }
 import server/verbs { Verbs }
 import ./access { Customer, Reach }
 import ./fields { Price }
@@ -32,11 +32,23 @@ pub data Line is Row {
 
 pub Line is Json { writes_null = true }
 
+pub fn Line.takes_loose(self) -> Bool { @packing == :loose or @agreed_to_loose_at is not none }
+
 pub fn within(reach: Reach) -> sql.Rows<Line> {
   """
     select line.*, customer_order.paid_at
     from {reach.lines()} join {reach.orders()} on customer_order.id = line.order_id
     """
+}
+
+// A wine's paid lines, in the order that they're served: by priority, and then by who paid first.
+pub fn in_rank_order(edit tx: Tx, staff: Staff<Text>, wine_id: Int) -> List<Line> {
+  tx.all<Line>("""
+    select paid.* from (select * from {within(Reach.everyone(staff))}) paid
+    join {access.accounts_for_staff(staff)} on account.id = paid.customer_id
+    where paid.wine_id = {wine_id} and paid.paid_at is not null
+    order by account.priority, paid.paid_at, paid.id
+    """)
 }
 
 // Someone else's line gets 404, as if it didn't exist.

@@ -13,6 +13,7 @@ import ./accounts
 import ./cover
 import ./database
 import ./estates
+import ./instructions
 import ./lines
 import ./orders
 import ./purchases
@@ -26,6 +27,7 @@ fn add_routes(edit router: http.Router<Text>) {
   cover.add_routes(edit router)
   orders.add_routes(edit router)
   lines.add_routes(edit router)
+  instructions.add_routes(edit router)
   router.health("/healthz", () => true)
 }
 

@@ -27,6 +27,15 @@ pub fn add_customer(name: Str) -> TestClient {
   with_token(name, admin().post("/accounts/{id}/token", "").text_at("token"))
 }
 
+pub fn set_priority(name: Str, priority: Int) {
+  accounts = json.parse(admin().get("/accounts").body)
+  for account in accounts.at("items").items() {
+    if account.at("name").text() != name { continue }
+    body = json.object().put("priority", priority).finish()
+    expect admin().put("/accounts/{account.at("id").int()}/priority", body).status() == 204
+  }
+}
+
 // Adds an estate and its 2026 wine, at 50.01 a bottle and 12 bottles to a case. Returns the wine's
 // id.
 pub fn new_wine(name: Str = "Lune") -> Int {

@@ -33,7 +33,7 @@ pub data Wine is Row {
 pub Wine is Json { writes_null = true }
 
 // A wine is in barrel until the end of its deadline's day in France.
-fn all_wines() -> sql.Rows<Wine> {
+pub fn all() -> sql.Rows<Wine> {
   """
     select wine.*, deadline.last_day as bottling_deadline,
       coalesce((now() at time zone 'Europe/Paris')::date <= deadline.last_day, true) as is_in_barrel
@@ -42,7 +42,7 @@ fn all_wines() -> sql.Rows<Wine> {
 }
 
 // Fails with 404 if there's no such wine.
-pub fn find(edit tx: Tx, id: Int) -> Wine { error.found(tx.find<Wine>(all_wines(), id)) }
+pub fn find(edit tx: Tx, id: Int) -> Wine { error.found(tx.find<Wine>(all(), id)) }
 
 // A wine can only be ordered, or its sizes changed, while it's in barrel.
 pub fn Wine.check_in_barrel(self) {
@@ -52,7 +52,7 @@ pub fn Wine.check_in_barrel(self) {
 }
 
 fn list_wines(_: SignedIn<Text>, paging: Paging) -> Page<Wine> {
-  db.page<Wine>(all_wines(), "id", paging.page())
+  db.page<Wine>(all(), "id", paging.page())
 }
 
 fn show_wine(_: SignedIn<Text>, edit tx: Tx, id: Int) -> Wine { find(edit tx, id) }

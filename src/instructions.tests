@@ -1,0 +1,52 @@
+import server/scenarios { Reply }
+import ./scenes {
+  add_customer, admin, agree_to_loose, buy, conflict, new_wine, paid_line, release, resize,
+  set_priority, with_server,
+}
+
+with scenarios
+
+fn unconfirmed() -> Reply { admin().get("/instructions/unconfirmed?limit=1") }
+
+test "an instruction is unconfirmed until the estate confirms what's needed now" {
+  with_server(() => {
+    (ann, _, wine) = (add_customer("ann"), new_wine("Soleil"), new_wine())
+    _ = buy(wine, 24)
+    line = paid_line(ann, wine, 24, :cases)
+    path = "/wines/{wine}/instructions"
+    expect unconfirmed().int_at("items.size") == 0
+    expect conflict(admin().post(path, "")) == "nothing_to_send"
+
+    _ = resize(ann, line, 12, :bottle, :magnum)
+    expect unconfirmed().text_at("items.0.status") == "to_send"
+    first = admin().post(path, "")
+    expect first.json_at("bottling") == `{"halves":0,"magnums":6}`
+    expect unconfirmed().text_at("items.0.status") == "awaiting_estate"
+
+    // The estate's answer to the first one doesn't cover a later change, even back to bottles.
+    _ = resize(ann, line, 6, :magnum, :bottle)
+    expect admin().post("/instructions/{first.int_at("id")}/confirmation", "").status() == 200
+    expect unconfirmed().text_at("items.0.status") == "to_send"
+    second = admin().post(path, "")
+    expect second.json_at("bottling") == `{"halves":0,"magnums":0}`
+    _ = admin().post("/instructions/{second.int_at("id")}/confirmation", "")
+    expect unconfirmed().int_at("items.size") == 0
+  })
+}
+
+test "after a short release, nobody's magnums use the wine of those ranked ahead" {
+  with_server(() => {
+    (ann, bo, wine) = (add_customer("ann"), add_customer("bo"), new_wine())
+    lot = buy(wine, 24)
+    (anns, bos) = (paid_line(ann, wine, 12, :cases), paid_line(bo, wine, 12, :cases))
+    _ = (resize(ann, anns, 12, :bottle, :half), resize(bo, bos, 12, :bottle, :magnum))
+    expect unconfirmed().json_at("items.0.needed") == `{"halves":24,"magnums":6}`
+
+    _ = release(lot, 17)
+    expect unconfirmed().json_at("items.0.needed") == `{"halves":24,"magnums":0}`
+    _ = agree_to_loose(bo, bos)
+    expect unconfirmed().json_at("items.0.needed") == `{"halves":24,"magnums":2}`
+    set_priority("bo", 1)
+    expect unconfirmed().json_at("items.0.needed") == `{"halves":0,"magnums":6}`
+  })
+}
