@@ -135,3 +135,11 @@ pub Purchases is row_ids.Table {
   Key = Int
   fn column() -> row_ids.Column { Purchases.whole().ids_in("id") }
 }
+
+pub type Deliveries {}
+Deliveries is tables.Shared { name = "delivery" }
+
+pub Deliveries is row_ids.Table {
+  Key = Int
+  fn column() -> row_ids.Column { Deliveries.whole().ids_in("id") }
+}

@@ -14,11 +14,20 @@ pub fn add_routes(edit router: http.Router<Text>) {
 }
 
 // What the wine's confirmed lots hold, after short releases.
-pub fn covered_ml(edit tx: Tx, wine_id: Int) -> Int {
+pub fn released_ml(edit tx: Tx, wine_id: Int) -> Int {
   row.required(tx.one<Int>("""
     select coalesce(sum(released_ml), 0)::bigint from purchase
     where wine_id = {wine_id} and confirmed_at is not null
     """))
+}
+
+// What's left of that for customers, once the bottles that broke are taken away.
+fn covered_ml(edit tx: Tx, wine_id: Int) -> Int {
+  released_ml(edit tx, wine_id) - row.required(
+    tx.one<Int>(
+      "select coalesce(sum(broken_ml), 0)::bigint from delivery where wine_id = {wine_id}"
+    )
+  )
 }
 
 // Fails with 409 unless there's enough of the wine left to sell this much more.

@@ -135,7 +135,38 @@ pub Migrations is db.Schema {
         create index instruction_by_wine on instruction (wine_id, id)
         """,
     ),
+    db.step(
+      "create_delivery",
+      """
+        alter table purchase add unique (wine_id, id);
+        create table delivery (
+          id bigserial primary key,
+          purchase_id bigint not null,
+          wine_id bigint not null,
+          reference text not null,
+          size text not null check (size in ('half', 'bottle', 'magnum')),
+          sealed_cases bigint not null check (sealed_cases >= 0),
+          broken_cases bigint not null check (broken_cases >= 0),
+          loose_bottles bigint not null check (loose_bottles >= 0),
+          broken_bottles bigint not null check (broken_bottles >= 0),
+          sound_loose_bottles bigint not null check (sound_loose_bottles >= 0),
+          shipped_ml bigint not null check (shipped_ml > 0),
+          broken_ml bigint not null check (broken_ml between 0 and shipped_ml),
+          received_at timestamptz not null default now(),
+          foreign key (wine_id, purchase_id) references purchase (wine_id, id),
+          unique (purchase_id, reference, size));
+        create index delivery_by_wine on delivery (wine_id, id)
+        """,
+    ),
+    db_rules.always(
+      "lot_holds_deliveries",
+      "purchase",
+      """
+        released_ml
+          >= (select coalesce(sum(shipped_ml), 0) from delivery where purchase_id = purchase.id)
+        """,
+    ),
   ]
 
-  plain = tables.plain(["estate", "deadline", "wine", "purchase", "instruction"])
+  plain = tables.plain(["estate", "deadline", "wine", "purchase", "instruction", "delivery"])
 }

@@ -9,6 +9,7 @@ pub type Vintage = Int where 1000 <= it <= 9999
 
 // A number of bottles or cases in a request.
 pub type Quantity = Int where 1 <= it <= 1_000_000
+pub type Count = Int where 0 <= it <= 1_000_000
 
 // In euro cents, for 75 cl.
 pub type Price = Int where 1 <= it <= 10_000_000

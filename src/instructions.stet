@@ -32,7 +32,7 @@ data Instruction is Row {
 
 Instruction is Json { writes_null = true }
 
-// What the wine's paid lines need, as far as its purchases cover them.
+// What the wine's paid lines need, as far as the estate releases enough for them.
 fn needed(edit tx: Tx, staff: Staff<Text>, wine: Wine) -> Bottling {
   var requests = List<Request>()
   for line in lines.in_rank_order(edit tx, staff, wine.id.value) {
@@ -43,7 +43,7 @@ fn needed(edit tx: Tx, staff: Staff<Text>, wine: Wine) -> Bottling {
     }
   }
 
-  granted = rationing.ration(requests, cover.covered_ml(edit tx, wine.id.value))
+  granted = rationing.ration(requests, cover.released_ml(edit tx, wine.id.value))
   Bottling { halves: total(granted, :half), magnums: total(granted, :magnum) }
 }
 
@@ -74,8 +74,8 @@ fn status(need: Bottling, last_sent: Instruction?) -> Status {
 // Records what's needed now, for staff to pass on to the estate.
 fn send(staff: Staff<Text>, edit tx: Tx, id: Int) -> Created<Instruction> {
   current = progress(edit tx, staff, wines.find(edit tx, id))
-  if current.status != :to_send {
-    fail error.conflict("The estate already has what's needed.", code: "nothing_to_send")
+  if current.status != :to_send or not current.wine.awaits_delivery {
+    fail error.conflict("There's nothing new to tell the estate.", code: "nothing_to_send")
   }
 
   Created(row.required(tx.execute_one<Instruction>("""
@@ -96,7 +96,7 @@ fn confirm(_: Staff<Text>, edit tx: Tx, id: Int) -> Instruction {
 fn list_unconfirmed(staff: Staff<Text>, edit tx: Tx, paging: Paging) -> Page<Progress> {
   var wanted = paging.page()
   loop {
-    page = tx.page<Wine>(wines.all(), "id", wanted)
+    page = tx.page<Wine>(wines.all().where("awaits_delivery"), "id", wanted)
     var items = List<Progress>()
     for wine in page.items {
       found = progress(edit tx, staff, wine)

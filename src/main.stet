@@ -12,6 +12,7 @@ import ./access { Role }
 import ./accounts
 import ./cover
 import ./database
+import ./deliveries
 import ./estates
 import ./instructions
 import ./lines
@@ -28,6 +29,7 @@ fn add_routes(edit router: http.Router<Text>) {
   orders.add_routes(edit router)
   lines.add_routes(edit router)
   instructions.add_routes(edit router)
+  deliveries.add_routes(edit router)
   router.health("/healthz", () => true)
 }
 

@@ -24,13 +24,21 @@ pub data Purchase is Row {
   wine_id: Int,
   reference: Text,
   bought_ml: Int,
-  released_ml: Int,  // what the estate will ship, which is less after a short release
+  released_ml: Int,   // what the estate will ship, which is less after a short release
+  delivered_ml: Int,  // with any bottles that broke on the way
   confirmed_at: Moment?,
 }
 
 pub Purchase is Json { writes_null = true }
 
-fn all_purchases() -> sql.Rows<Purchase> { "select * from purchase" }
+fn all_purchases() -> sql.Rows<Purchase> {
+  """
+    select purchase.*, coalesce((
+      select sum(shipped_ml) from delivery where purchase_id = purchase.id
+    ), 0)::bigint as delivered_ml
+    from purchase
+    """
+}
 
 // Fails with 404 if there's no such lot.
 pub fn find(edit tx: Tx, id: Int) -> Purchase {
@@ -73,6 +81,10 @@ fn set_release(_: Staff<Text>, edit tx: Tx, id: Int, release: Release) -> Purcha
   purchase = find(edit tx, id)
   if release.released_ml > purchase.bought_ml {
     fail error.conflict("That's more than was bought.", code: "more_than_bought")
+  }
+
+  if release.released_ml < purchase.delivered_ml {
+    fail error.conflict("More than that has been delivered.", code: "less_than_delivered")
   }
 
   tx.must_change("update purchase set released_ml = {release.released_ml} where id = {id}")

@@ -57,6 +57,24 @@ pub fn release(lot: Int, bottles: Int) -> Reply {
   admin().put("/purchases/{lot}/release", json.object().put("released_ml", bottles * 750).finish())
 }
 
+pub fn deliver(
+  lot: Int,
+  size: BottleSize,
+  sealed_cases: Int = 0,
+  broken_cases: Int = 0,
+  loose_bottles: Int = 0,
+  broken_bottles: Int = 0,
+) -> Reply {
+  body = json.object()
+    .put("reference", "note {Random.below(1 << 40)}")
+    .put("size", size)
+    .put("sealed_cases", sealed_cases)
+    .put("broken_cases", broken_cases)
+    .put("loose_bottles", loose_bottles)
+    .put("broken_bottles", broken_bottles)
+  admin().post("/purchases/{lot}/deliveries", body.finish())
+}
+
 pub fn order(customer: TestClient, wine: Int, bottles: Int, packing: Packing) -> Reply {
   line = json.object().put("wine_id", wine).put("bottles", bottles).put("packing", packing)
   customer.post("/orders", "\{\"lines\":[{line.finish()}]}")

@@ -28,15 +28,20 @@ pub data Wine is Row {
   per_case: CaseSizes,
   bottling_deadline: Date?,
   is_in_barrel: Bool,
+  awaits_delivery: Bool,  // Some of a lot is still to come, even if that lot is unconfirmed.
 }
 
 pub Wine is Json { writes_null = true }
 
-// A wine is in barrel until the end of its deadline's day in France.
+// A wine is in barrel until the end of its deadline's day in France, unless some arrives sooner.
 pub fn all() -> sql.Rows<Wine> {
   """
     select wine.*, deadline.last_day as bottling_deadline,
-      coalesce((now() at time zone 'Europe/Paris')::date <= deadline.last_day, true) as is_in_barrel
+      coalesce((now() at time zone 'Europe/Paris')::date <= deadline.last_day, true)
+        and not exists (select 1 from delivery where wine_id = wine.id) as is_in_barrel,
+      (select coalesce(sum(released_ml), 0) from purchase where wine_id = wine.id)
+        > (select coalesce(sum(shipped_ml), 0) from delivery where wine_id = wine.id)
+        as awaits_delivery
     from wine left join deadline using (estate_id, vintage)
     """
 }

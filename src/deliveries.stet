@@ -1,0 +1,85 @@
+// What arrives from the estates. A delivery is for one lot and one bottle size.
+import error
+import json { Json }
+import sql { Row }
+import server/db { Page, Tx }
+import server/http { Created, Staff }
+import server/row_ids { Id }
+import server/verbs { Verbs }
+import ./access { Deliveries }
+import ./fields { Count, Name, Paging }
+import ./purchases
+import ./sizes { BottleSize }
+import ./wines
+
+pub fn add_routes(edit router: http.Router<Text>) {
+  router.query("GET /wines/:id/deliveries", list_deliveries)
+  router.change("POST /purchases/:id/deliveries", receive)
+  router.change("DELETE /deliveries/:id", take_back)
+}
+
+data Delivery is Json, Row {
+  id: Id<Deliveries>,
+  purchase_id: Int,
+  reference: Text,
+  size: BottleSize,
+  sealed_cases: Int,
+  broken_cases: Int,
+  loose_bottles: Int,
+  broken_bottles: Int,
+  sound_loose_bottles: Int,  // those that came loose or in broken cases, and are whole
+  shipped_ml: Int,
+  broken_ml: Int,
+  received_at: Moment,
+}
+
+fn list_deliveries(_: Staff<Text>, edit tx: Tx, id: Int, paging: Paging) -> Page<Delivery> {
+  _ = wines.find(edit tx, id)
+  deliveries: sql.Rows<Delivery> = "select * from delivery where wine_id = {id}"
+  tx.page<Delivery>(deliveries, "id", paging.page())
+}
+
+data NewDelivery is Json {
+  reference: Name,
+  size: BottleSize,
+  sealed_cases: Count = 0,
+  broken_cases: Count = 0,
+  loose_bottles: Count = 0,
+  broken_bottles: Count = 0,  // among the loose ones and those in broken cases
+}
+
+fn receive(_: Staff<Text>, edit tx: Tx, id: Int, new: NewDelivery) -> Created<Delivery> {
+  purchase = purchases.find(edit tx, id)
+  if purchase.confirmed_at is none {
+    fail error.conflict("Confirm the lot first.", code: "unconfirmed")
+  }
+
+  per_case = wines.find(edit tx, purchase.wine_id).per_case.at(new.size)
+  unsealed = new.broken_cases * per_case + new.loose_bottles
+  shipped_ml = (new.sealed_cases * per_case + unsealed) * new.size.ml
+  error.check(shipped_ml > 0, "The delivery is empty.")
+  error.check(new.broken_bottles <= unsealed, "A broken bottle is loose, or in a broken case.")
+  if purchase.delivered_ml + shipped_ml > purchase.released_ml {
+    fail error.conflict("That's more than is left of the lot.", code: "more_than_released")
+  }
+
+  Created(
+    tx.execute_one<Delivery>("""
+      insert into delivery (
+        purchase_id, wine_id, reference, size,
+        sealed_cases, broken_cases, loose_bottles, broken_bottles,
+        sound_loose_bottles, shipped_ml, broken_ml)
+      values (
+        {id}, {purchase.wine_id}, {new.reference}, {new.size},
+        {new.sealed_cases}, {new.broken_cases}, {new.loose_bottles}, {new.broken_bottles},
+        {unsealed - new.broken_bottles}, {shipped_ml}, {new.broken_bottles * new.size.ml})
+      on conflict (purchase_id, reference, size) do nothing returning *
+      """)
+      else fail error.conflict("That delivery is already recorded.", code: "reference_taken")
+  )
+}
+
+// For a delivery that was entered wrongly.
+fn take_back(_: Staff<Text>, edit tx: Tx, id: Int) {
+  tx.must_change("delete from delivery where id = {id}")
+}

@@ -1,0 +1,58 @@
+import server/scenarios
+import ./scenes {
+  add_customer, admin, buy, conflict, deliver, new_wine, order, paid_line, refusal_of, release,
+  resize, with_server,
+}
+
+with scenarios
+
+test "a broken case becomes loose bottles, and what broke is no longer covered" {
+  with_server(() => {
+    wine = new_wine()
+    lot = buy(wine, 36)
+    arrived = deliver(lot, :magnum, sealed_cases: 1, broken_cases: 1, broken_bottles: 2)
+    expect arrived.int_at("sound_loose_bottles") == 4 and arrived.int_at("shipped_ml") == 18_000
+    expect admin().get("/wines/{wine}/cover").int_at("covered_ml") == 27_000 - 3000
+    expect admin().get("/wines/{wine}/deliveries").json_at("items.0") == arrived.body
+
+    expect admin().delete("/deliveries/{arrived.int_at("id")}").status() == 204
+    expect admin().get("/wines/{wine}/cover").int_at("covered_ml") == 27_000
+  })
+}
+
+test "deliveries have to fit a confirmed lot" {
+  with_server(() => {
+    wine = new_wine()
+    lot = buy(wine, 24)
+    hoped_for = admin().post("/wines/{wine}/purchases", `{"reference":"x","bottles":12}`)
+    expect conflict(deliver(hoped_for.int_at("id"), :bottle, sealed_cases: 1)) == "unconfirmed"
+    expect deliver(lot, :bottle).status() == 400
+    expect deliver(lot, :bottle, sealed_cases: 1, broken_bottles: 1).status() == 400
+
+    note = `{"reference":"note 7","size":"half","sealed_cases":1}`
+    expect admin().post("/purchases/{lot}/deliveries", note).status() == 201
+    expect conflict(admin().post("/purchases/{lot}/deliveries", note)) == "reference_taken"
+    expect conflict(deliver(lot, :bottle, loose_bottles: 13)) == "more_than_released"
+    expect conflict(release(lot, 11)) == "less_than_delivered"
+    expect refusal_of("update purchase set released_ml = 0").contains("lot_holds_deliveries")
+    expect release(lot, 12).int_at("delivered_ml") == 9000
+  })
+}
+
+test "the first delivery ends sales and size changes, and the last ends instructions" {
+  with_server(() => {
+    (ann, wine) = (add_customer("ann"), new_wine())
+    lot = buy(wine, 24)
+    line = paid_line(ann, wine, 12, :cases)
+    _ = resize(ann, line, 12, :bottle, :magnum)
+
+    _ = deliver(lot, :bottle, sealed_cases: 1)
+    expect conflict(order(ann, wine, 12, :cases)) == "bottling_closed"
+    expect conflict(resize(ann, line, 6, :magnum, :bottle)) == "bottling_closed"
+    expect admin().get("/instructions/unconfirmed").int_at("items.size") == 1
+
+    _ = deliver(lot, :magnum, sealed_cases: 1)
+    expect admin().get("/instructions/unconfirmed").int_at("items.size") == 0
+    expect conflict(admin().post("/wines/{wine}/instructions", "")) == "nothing_to_send"
+  })
+}
