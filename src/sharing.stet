@@ -1,0 +1,181 @@
+// Shares out the stock of one wine in one bottle size, among demands that are in rank order.
+import ./sizes { PerCase }
+
+pub data Stock { cases: Size, loose: Size }
+
+pub type Wish =
+  | cases_only   // an order for cases
+  | cases_first  // the same, once its customer has agreed to loose bottles
+  | loose        // an order for loose bottles
+
+pub data Demand { bottles: Size, wish: Wish }
+
+// `opened` counts the cases that are opened to find the loose bottles. What's left of them goes
+// back in stock.
+pub data Share { cases: Size = 0, loose: Size = 0, opened: Size = 0 }
+
+spec fn bottles_in(share: Share, per_case: Int) -> Int { share.cases * per_case + share.loose }
+
+spec fn cases_left(stock: Stock, shares: [Share]) -> Int {
+  stock.cases - shares.sum(share => share.cases + share.opened)
+}
+
+spec fn loose_left(stock: Stock, shares: [Share], per_case: Int) -> Int {
+  stock.loose + shares.sum(share => share.opened * per_case - share.loose)
+}
+
+// Nobody gets more than they're owed, or loose bottles that they haven't agreed to.
+spec fn suits(share: Share, demand: Demand, per_case: Int) -> Bool {
+  bottles_in(share, per_case) <= demand.bottles
+    and if demand.wish == :cases_only { share.loose == 0 and share.opened == 0 }
+}
+
+// Whether the demand could use any more, if this much were on offer.
+spec fn could_use(demand: Demand, share: Share, cases: Int, loose: Int, per_case: Int) -> Bool {
+  missing = demand.bottles - bottles_in(share, per_case)
+  if demand.wish == :cases_only {
+    missing >= per_case and cases > 0
+  } else {
+    missing > 0 and (cases > 0 or loose > 0)
+  }
+}
+
+// Returns a share for each demand.
+//
+// Opening a case can't be undone, and a later delivery may bring the loose bottles that would have
+// spared it. So while more wine is awaited and an order for cases is still waiting, loose bottles
+// are held back. Their wine stays in stock, and doesn't go to anyone ranked behind.
+pub fn share_out(
+  stock: Stock,
+  demands: [Demand],
+  per_case: PerCase,
+  awaits_more: Bool,
+) -> List<Share> {
+  claim result.size == demands.size
+  claim every i in 0..demands.size { suits(result[i], demands[i], per_case) }
+
+  // Only wine that's in stock is given out.
+  claim cases_left(stock, result) >= 0 and loose_left(stock, result, per_case) >= 0
+
+  // Once it has all come, nobody goes short while there's wine in stock that they could use.
+  claim every i in 0..demands.size {
+    if not awaits_more {
+      not could_use(
+        demands[i],
+        result[i],
+        cases_left(stock, result),
+        loose_left(stock, result, per_case),
+        per_case,
+      )
+    }
+  }
+
+  // Nor while someone ranked behind is given wine that they could use.
+  claim every i in 0..demands.size {
+    every later in i + 1..demands.size {
+      if not awaits_more {
+        not could_use(
+          demands[i],
+          result[i],
+          result[later].cases + result[later].opened,
+          result[later].loose,
+          per_case,
+        )
+      }
+    }
+  }
+
+  // Before then, nobody gets more than they would if this were all.
+  claim every i in 0..demands.size {
+    result[i].cases == in_turn(stock, demands, per_case)[i].cases
+      and result[i].loose <= in_turn(stock, demands, per_case)[i].loose
+  }
+
+  shares = in_turn(stock, demands, per_case)
+  if awaits_more and is_case_missing(demands, shares, per_case) {
+    return shares.map(share => Share { cases: share.cases })
+  }
+
+  shares
+}
+
+fn is_case_missing(demands: [Demand], shares: [Share], per_case: PerCase) -> Bool {
+  for at, demand in demands {
+    if demand.wish != :loose and shares[at].cases < demand.bottles / per_case { return true }
+  }
+
+  false
+}
+
+fn in_turn(stock: Stock, demands: [Demand], per_case: PerCase) -> List<Share> {
+  claim result.size == demands.size
+  claim every i in 0..demands.size { suits(result[i], demands[i], per_case) }
+  claim cases_left(stock, result) >= 0 and loose_left(stock, result, per_case) >= 0
+  claim is_ranked(
+    demands,
+    result,
+    cases_left(stock, result),
+    loose_left(stock, result, per_case),
+    per_case,
+  )
+
+  var shares = List<Share>(), left = stock
+  for at, demand in demands {
+    invariant shares.size == at
+    invariant left.cases == cases_left(stock, shares)
+    invariant left.loose == loose_left(stock, shares, per_case)
+    invariant every i in 0..at { suits(shares[i], demands[i], per_case) }
+    invariant is_ranked(demands, shares, left.cases, left.loose, per_case)
+
+    shares.push(left.take_share(demand, per_case))
+  }
+
+  shares
+}
+
+spec fn is_ranked(
+  demands: [Demand],
+  shares: [Share],
+  cases: Int,
+  loose: Int,
+  per_case: Int,
+) -> Bool {
+  shares.size <= demands.size and every i in 0..shares.size {
+    not could_use(demands[i], shares[i], cases, loose, per_case)
+      and every later in i + 1..shares.size {
+        not could_use(
+          demands[i],
+          shares[i],
+          shares[later].cases + shares[later].opened,
+          shares[later].loose,
+          per_case,
+        )
+      }
+  }
+}
+
+fn Stock.take_share(edit self, demand: Demand, per_case: PerCase) -> Share {
+  claim suits(result, demand, per_case)
+  claim @cases == old @cases - result.cases - result.opened
+  claim @loose == old @loose + result.opened * per_case - result.loose
+  claim not could_use(demand, result, @cases, @loose, per_case)
+
+  // Agreeing to loose bottles never costs a customer a case that's in stock.
+  claim if demand.wish != :loose { result.cases == min(old @cases, demand.bottles / per_case) }
+
+  // A case is only opened once the loose bottles have run out.
+  claim if result.opened > 0 { @loose < per_case and result.loose > old @loose }
+
+  cases = if demand.wish == :loose { 0 } else { min(@cases, demand.bottles / per_case) }
+  @cases -= cases
+  if demand.wish == :cases_only { return Share { cases } }
+
+  missing = demand.bottles - cases * per_case
+  opened = if missing > @loose { min(@cases, (missing - @loose).ceil_div(per_case)) } else { 0 }
+  @cases -= opened
+  @loose += opened * per_case
+
+  loose = min(missing, @loose)
+  @loose -= loose
+  Share { cases, loose, opened }
+}

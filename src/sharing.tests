@@ -1,0 +1,31 @@
+fn wants(bottles: Size, wish: Wish) -> Demand { Demand { bottles, wish } }
+
+fn shared(cases: Size, loose: Size, demands: [Demand], awaits_more: Bool = false) -> List<Share> {
+  share_out(Stock { cases, loose }, demands, 12, awaits_more)
+}
+
+test "a broken case passes over an order for cases, unless its customer has agreed" {
+  expect shared(1, 11, [wants(24, :cases_only), wants(6, :loose)])
+    == [Share { cases: 1 }, Share { loose: 6 }]
+  expect shared(1, 11, [wants(24, :cases_first), wants(6, :loose)])
+    == [Share { cases: 1, loose: 11 }, Share {}]
+}
+
+test "a case is opened for a loose order that ranks first, and the rest of it is shared" {
+  expect shared(1, 0, [wants(5, :loose), wants(12, :cases_only), wants(9, :loose)])
+    == [Share { loose: 5, opened: 1 }, Share {}, Share { loose: 7 }]
+}
+
+test "a case that someone may need is neither opened nor given away while more is awaited" {
+  demands = [wants(6, :loose), wants(12, :cases_only)]
+  expect shared(1, 0, demands, awaits_more: true) == [Share {}, Share {}]
+  expect shared(1, 6, demands) == [Share { loose: 6 }, Share { cases: 1 }]
+  expect shared(2, 0, demands, awaits_more: true)
+    == [Share { loose: 6, opened: 1 }, Share { cases: 1 }]
+}
+
+test "there may be no stock, no demand, or nothing owed" {
+  expect shared(0, 0, [wants(12, :cases_first)]) == [Share {}]
+  expect shared(3, 3, []).is_empty()
+  expect shared(3, 3, [wants(0, :loose)]) == [Share {}]
+}
