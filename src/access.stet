@@ -86,6 +86,14 @@ pub fn Reach.lines(self) -> sql.Writable<Lines, sql.Everyone> {
   Lines.rows().restrict_to("customer_id = {id}")
 }
 
+pub type Assignments {}
+Assignments is tables.Shared { name = "assignment" }
+
+pub fn Reach.assignments(self) -> sql.Writable<Assignments, sql.Everyone> {
+  id = @only_customer else return Assignments.rows()
+  Assignments.rows().restrict_to("customer_id = {id}")
+}
+
 // How much of a wine all customers have ordered. Any sale needs this, whoever is calling.
 pub fn sold_ml(edit tx: Tx, wine_id: Int) -> Int {
   row.required(

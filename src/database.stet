@@ -166,6 +166,60 @@ pub Migrations is db.Schema {
           >= (select coalesce(sum(shipped_ml), 0) from delivery where purchase_id = purchase.id)
         """,
     ),
+    db.step(
+      "create_assignment",
+      """
+        alter table line add unique (id, customer_id, wine_id);
+        create table assignment (
+          id bigserial primary key,
+          line_id bigint not null,
+          customer_id bigint not null,
+          wine_id bigint not null,
+          size text not null check (size in ('half', 'bottle', 'magnum')),
+          per_case bigint not null check (per_case > 0),
+          cases bigint not null check (cases >= 0),
+          loose bigint not null check (loose >= 0),
+          opened_cases bigint not null check (opened_cases >= 0),
+          bottles bigint not null generated always as (cases * per_case + loose) stored,
+          assigned_at timestamptz not null default now(),
+          foreign key (line_id, customer_id, wine_id) references line (id, customer_id, wine_id));
+        create index assignment_by_line on assignment (line_id);
+        create index assignment_by_customer on assignment (customer_id, id);
+        create index assignment_by_wine on assignment (wine_id, id)
+        """,
+    ),
+    db_rules.always(
+      "loose_is_agreed",
+      "line",
+      """
+        packing = 'loose' or agreed_to_loose_at is not null
+          or not exists (select 1 from assignment where line_id = line.id and loose > 0)
+        """,
+    ),
+    db_rules.always(
+      "only_what_was_ordered",
+      "line",
+      """
+        not exists (
+          select 1 from assignment where line_id = line.id group by size
+          having sum(assignment.bottles) > case size
+            when 'half' then line.halves when 'bottle' then line.bottles else line.magnums end)
+        """,
+    ),
+    db_rules.always(
+      "stock_is_real",
+      "wine",
+      """
+        not exists (
+          select 1 from assignment where wine_id = wine.id group by size
+          having sum(cases + opened_cases) > (
+              select coalesce(sum(sealed_cases), 0) from delivery
+              where delivery.wine_id = wine.id and delivery.size = assignment.size)
+            or sum(loose - opened_cases * per_case) > (
+              select coalesce(sum(sound_loose_bottles), 0) from delivery
+              where delivery.wine_id = wine.id and delivery.size = assignment.size))
+        """,
+    ),
   ]
 
   plain = tables.plain(["estate", "deadline", "wine", "purchase", "instruction", "delivery"])

@@ -10,6 +10,7 @@ import ./access { Deliveries }
 import ./fields { Count, Name, Paging }
 import ./purchases
 import ./sizes { BottleSize }
+import ./stock
 import ./wines
 
 pub fn add_routes(edit router: http.Router<Text>) {
@@ -21,6 +22,7 @@ pub fn add_routes(edit router: http.Router<Text>) {
 data Delivery is Json, Row {
   id: Id<Deliveries>,
   purchase_id: Int,
+  wine_id: Int,
   reference: Text,
   size: BottleSize,
   sealed_cases: Int,
@@ -80,6 +82,11 @@ fn receive(_: Staff<Text>, edit tx: Tx, id: Int, new: NewDelivery) -> Created<De
 }
 
 // For a delivery that was entered wrongly.
-fn take_back(_: Staff<Text>, edit tx: Tx, id: Int) {
-  tx.must_change("delete from delivery where id = {id}")
+fn take_back(staff: Staff<Text>, edit tx: Tx, id: Int) {
+  removed =
+    error.found(tx.execute_one<Delivery>("delete from delivery where id = {id} returning *"))
+  left = stock.balance(edit tx, staff, removed.wine_id, removed.size)
+  if left.cases < 0 or left.loose < 0 {
+    fail error.conflict("Customers have been assigned that wine.", code: "already_assigned")
+  }
 }

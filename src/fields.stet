@@ -1,4 +1,5 @@
 // The types of values that several routes read.
+import server/http
 import server/owned
 
 pub type Name = Text
@@ -16,3 +17,5 @@ pub type Price = Int where 1 <= it <= 10_000_000
 
 // Reads a list's `after` and `limit` from the query string.
 pub type Paging = owned.Wanted<100>
+
+pub data WineFilter is http.Query { wine_id: Int? = none }

@@ -24,6 +24,9 @@ pub data Line is Row {
   packing: Packing,
   volume_ml: Int,
   ordered: Bottles,
+  assigned: json.AsText<Bottles>,
+  owed: json.AsText<Bottles>,  // Nothing is owed until the order is paid.
+  owed_ml: Int,
   bottle_price_cents: Price,  // the wine's price when it was ordered
   total_cents: Int,
   paid_at: Moment?,
@@ -36,8 +39,24 @@ pub fn Line.takes_loose(self) -> Bool { @packing == :loose or @agreed_to_loose_a
 
 pub fn within(reach: Reach) -> sql.Rows<Line> {
   """
-    select line.*, customer_order.paid_at
-    from {reach.lines()} join {reach.orders()} on customer_order.id = line.order_id
+    select line.*, customer_order.paid_at,
+      to_jsonb(assigned) as assigned,
+      to_jsonb(owed) as owed,
+      (375 * owed.half + 750 * owed.bottle + 1500 * owed.magnum)::bigint as owed_ml
+    from {reach.lines()}
+    join {reach.orders()} on customer_order.id = line.order_id
+    cross join lateral (
+      select coalesce(sum(assignment.bottles) filter (where size = 'half'), 0) as half,
+        coalesce(sum(assignment.bottles) filter (where size = 'bottle'), 0) as bottle,
+        coalesce(sum(assignment.bottles) filter (where size = 'magnum'), 0) as magnum
+      from {reach.assignments()} where assignment.line_id = line.id
+    ) assigned
+    cross join lateral (select customer_order.paid_at is not null as is_open) state
+    cross join lateral (
+      select case when state.is_open then line.halves - assigned.half else 0 end as half,
+        case when state.is_open then line.bottles - assigned.bottle else 0 end as bottle,
+        case when state.is_open then line.magnums - assigned.magnum else 0 end as magnum
+    ) owed
     """
 }
 
@@ -102,10 +121,19 @@ fn set_agreement(customer: Customer, edit tx: Tx, id: Int, agreement: Agreement)
     fail error.conflict("This line is already for loose bottles.", code: "already_loose")
   }
 
+  if not agreement.agrees and has_loose_bottles(edit tx, reach, id) {
+    fail error.conflict("Loose bottles have already been assigned.", code: "already_assigned")
+  }
+
   tx.must_change("""
     update {reach.lines()}
     set agreed_to_loose_at = case when {agreement.agrees} then coalesce(agreed_to_loose_at, now()) end
     where id = {id}
     """)
   find(edit tx, reach, id)
+}
+
+fn has_loose_bottles(edit tx: Tx, reach: Reach, id: Int) -> Bool {
+  tx.one<Int>("select id from {reach.assignments()} where line_id = {id} and loose > 0 limit 1")
+    is not none
 }

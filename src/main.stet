@@ -10,6 +10,7 @@ import server/db { Db, Tx }
 import server/http
 import ./access { Role }
 import ./accounts
+import ./assignments
 import ./cover
 import ./database
 import ./deliveries
@@ -18,6 +19,7 @@ import ./instructions
 import ./lines
 import ./orders
 import ./purchases
+import ./stock
 import ./wines
 
 fn add_routes(edit router: http.Router<Text>) {
@@ -30,6 +32,8 @@ fn add_routes(edit router: http.Router<Text>) {
   lines.add_routes(edit router)
   instructions.add_routes(edit router)
   deliveries.add_routes(edit router)
+  stock.add_routes(edit router)
+  assignments.add_routes(edit router)
   router.health("/healthz", () => true)
 }
 

@@ -1,0 +1,120 @@
+// Assigns the wine in stock to paid lines. An assignment is final.
+import format
+import json { Json }
+import sql { Row }
+import server/db { Page, Tx }
+import server/http { MaybeStaff, Staff }
+import server/verbs { Verbs }
+import ./access { Reach }
+import ./fields { Paging, WineFilter }
+import ./lines { Line }
+import ./sharing { Demand, Share, Stock, Wish }
+import ./sizes { BottleSize }
+import ./stock
+import ./wines { Wine }
+
+pub fn add_routes(edit router: http.Router<Text>) {
+  router.query("GET /wines/:id/assignment-plan", show_plan)
+  router.change("POST /wines/:id/assignments", assign_wine)
+  router.read("GET /assignments", list_assignments)
+}
+
+pub data Assignment is Json, Row {
+  line_id: Int,
+  customer_id: Int,
+  wine_id: Int,
+  size: BottleSize,
+  per_case: Int,
+  cases: Int,
+  loose: Int,
+  opened_cases: Int,
+}
+
+// Bottles that a line is still owed once a plan has been carried out.
+pub data Unfilled is Json {
+  line_id: Int,
+  customer_id: Int,
+  size: BottleSize,
+  bottles: Int,
+  takes_loose: Bool,
+}
+
+pub data Plan is Json { assignments: List<Assignment> = [], unfilled: List<Unfilled> = [] }
+
+fn make_plan(edit tx: Tx, staff: Staff<Text>, wine: Wine) -> Plan {
+  ranked = lines.in_rank_order(edit tx, staff, wine.id.value)
+  var plan = Plan {}
+  for size in BottleSize.all {
+    balance = stock.balance(edit tx, staff, wine.id.value, size)
+    shares = sharing.share_out(
+      Stock { cases: balance.cases, loose: balance.loose },
+      ranked.map(line => Demand { bottles: line.owed.value.at(size), wish: wish_of(line) }),
+      wine.per_case.at(size),
+      wine.awaits_delivery,
+    )
+    for at, line in ranked { plan.add(line, size, wine.per_case.at(size), shares[at]) }
+  }
+
+  plan
+}
+
+fn wish_of(line: Line) -> Wish {
+  claim (result == :cases_only) == (line.packing == :cases and line.agreed_to_loose_at is none)
+
+  match line.packing {
+    :cases => if line.takes_loose() { :cases_first } else { :cases_only }
+    :loose => :loose
+  }
+}
+
+fn Plan.add(edit self, line: Line, size: BottleSize, per_case: Int, share: Share) {
+  (line_id, customer_id) = (line.id, line.customer_id)
+  given = share.cases * per_case + share.loose
+  if given > 0 {
+    @assignments.push(Assignment {
+      line_id,
+      customer_id,
+      wine_id: line.wine_id,
+      size,
+      per_case,
+      cases: share.cases,
+      loose: share.loose,
+      opened_cases: share.opened,
+    })
+  }
+
+  bottles = line.owed.value.at(size) - given
+  if bottles > 0 {
+    @unfilled.push(Unfilled {
+      line_id,
+      customer_id,
+      size,
+      bottles,
+      takes_loose: line.takes_loose(),
+    })
+  }
+}
+
+pub fn assign(edit tx: Tx, staff: Staff<Text>, wine: Wine) -> Plan {
+  plan = make_plan(edit tx, staff, wine)
+  _ = tx.insert_all(Reach.everyone(staff).assignments(), plan.assignments)
+  plan
+}
+
+// Saves nothing, so that staff can first ask those who'd go short whether they'll take loose
+// bottles.
+fn show_plan(staff: Staff<Text>, edit tx: Tx, id: Int) -> Plan {
+  make_plan(edit tx, staff, wines.find(edit tx, id))
+}
+
+fn assign_wine(staff: Staff<Text>, edit tx: Tx, id: Int) -> Plan {
+  assign(edit tx, staff, wines.find(edit tx, id))
+}
+
+data Listed is Json, Row { id: Int, assignment: format.Flat<Assignment>, assigned_at: Moment }
+
+fn list_assignments(user: MaybeStaff<Text>, filter: WineFilter, paging: Paging) -> Page<Listed> {
+  var rows = Reach.of(user).assignments()
+  if filter.wine_id is some(wine_id) { rows = rows.where("wine_id = {wine_id}") }
+  db.page<Listed>(rows, "id", paging.page())
+}

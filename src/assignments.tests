@@ -1,0 +1,105 @@
+import tasks
+import server/scenarios
+import ./scenes {
+  add_customer, admin, agree_to_loose, buy, conflict, deliver, new_wine, order, paid_line,
+  refusal_of, resize, set_priority, with_server,
+}
+
+with scenarios
+
+fn run_assignment(wine: Int) -> Int {
+  admin().post("/wines/{wine}/assignments", "").int_at("assignments.size")
+}
+
+fn assigned(line: Int, size: BottleSize = :bottle) -> Int {
+  admin().get("/lines/{line}").int_at("assigned.{size.name}")
+}
+
+test "cases go out by priority, then by who paid first, and never to an unpaid order" {
+  with_server(() => {
+    (ann, bo, cy, wine) = (add_customer("ann"), add_customer("bo"), add_customer("cy"), new_wine())
+    lot = buy(wine, 48)
+    (anns, unpaid) = (order(ann, wine, 12, :cases), order(cy, wine, 12, :cases))
+    (bos, cys) = (paid_line(bo, wine, 12, :cases), paid_line(cy, wine, 12, :cases))
+    _ = admin().post("/orders/{anns.int_at("id")}/payment", "")
+    set_priority("cy", 1)
+
+    ranked = [cys, bos, anns.int_at("lines.0.id"), unpaid.int_at("lines.0.id")]
+    for expected in [[12, 0, 0, 0], [12, 12, 0, 0], [12, 12, 12, 0], [12, 12, 12, 0]] {
+      _ = deliver(lot, :bottle, sealed_cases: 1)
+      _ = run_assignment(wine)
+      expect ranked.map(line => assigned(line)) == expected
+    }
+
+    expect admin().get("/wines/{wine}/stock").json_at("bottle") == `{"cases":1,"loose":0}`
+    expect admin().get("/assignments?wine_id={wine}").int_at("items.size") == 3
+    expect admin().get("/assignments?wine_id=9").int_at("items.size") == 0
+    expect bo.get("/assignments").int_at("items.size") == 1
+  })
+}
+
+test "a broken case only fills an order for a case once its customer agrees" {
+  with_server(() => {
+    (ann, wine) = (add_customer("ann"), new_wine())
+    lot = buy(wine, 12)
+    line = paid_line(ann, wine, 12, :cases)
+    _ = resize(ann, line, 12, :bottle, :magnum)
+    _ = deliver(lot, :magnum, broken_cases: 1, broken_bottles: 1)
+    expect run_assignment(wine) == 0
+
+    _ = agree_to_loose(ann, line)
+    plan = admin().get("/wines/{wine}/assignment-plan")
+    expect plan.int_at("assignments.0.loose") == 5 and plan.int_at("unfilled.0.bottles") == 1
+    expect assigned(line, :magnum) == 0
+    expect admin().post("/wines/{wine}/assignments", "").body == plan.body
+    expect ann.get("/lines/{line}").json_at("owed") == `{"half":0,"bottle":0,"magnum":1}`
+
+    expect conflict(agree_to_loose(ann, line, false)) == "already_assigned"
+    expect refusal_of("update line set agreed_to_loose_at = null").contains("loose_is_agreed")
+  })
+}
+
+test "a case isn't opened while the loose bottles that would spare it are on their way" {
+  with_server(() => {
+    (ann, bo, wine) = (add_customer("ann"), add_customer("bo"), new_wine())
+    lot = buy(wine, 18)
+    (anns, bos) = (paid_line(ann, wine, 6, :loose), paid_line(bo, wine, 12, :cases))
+    _ = deliver(lot, :bottle, sealed_cases: 1)
+    expect run_assignment(wine) == 0
+    _ = deliver(lot, :bottle, loose_bottles: 6)
+    expect run_assignment(wine) == 2 and assigned(anns) == 6 and assigned(bos) == 12
+  })
+}
+
+test "staff who assign at the same time give a case out once" {
+  with_server(() => {
+    (ann, wine) = (add_customer("ann"), new_wine())
+    lot = buy(wine, 24)
+    line = paid_line(ann, wine, 24, :cases)
+    _ = deliver(lot, :bottle, sealed_cases: 1)
+    expect simulate(only: [], () => tasks.map_index(2, _ => run_assignment(wine))).sum() == 1
+    expect assigned(line) == 12
+  })
+}
+
+test "the database refuses wine that isn't there, or isn't owed" {
+  with_server(() => {
+    (ann, wine) = (add_customer("ann"), new_wine())
+    lot = buy(wine, 48)
+    _ = (paid_line(ann, wine, 6, :loose), paid_line(ann, wine, 36, :loose))
+    arrived = deliver(lot, :bottle, sealed_cases: 2)
+    expect run_assignment(wine) == 2
+    expect conflict(admin().delete("/deliveries/{arrived.int_at("id")}")) == "already_assigned"
+
+    one_more: Sql = """
+      insert into assignment (line_id, customer_id, wine_id, size, per_case, cases, loose, opened_cases)
+      select max(id), 2, 1, 'bottle', 12, 0, 1, 0 from line
+      """
+    expect refusal_of(one_more).contains("stock_is_real")
+    expect refusal_of("delete from delivery").contains("stock_is_real")
+    _ = deliver(lot, :bottle, loose_bottles: 1)
+    expect refusal_of("update assignment set loose = 7 where line_id = 1")
+      .contains("only_what_was_ordered")
+    expect refusal_of(one_more) == ""
+  })
+}
