@@ -94,13 +94,23 @@ pub fn Reach.assignments(self) -> sql.Writable<Assignments, sql.Everyone> {
   Assignments.rows().restrict_to("customer_id = {id}")
 }
 
-// How much of a wine all customers have ordered. Any sale needs this, whoever is calling.
+pub type Refunds {}
+Refunds is tables.Shared { name = "refund" }
+
+pub fn Reach.refunds(self) -> sql.Writable<Refunds, sql.Everyone> {
+  id = @only_customer else return Refunds.rows()
+  Refunds.rows().restrict_to("customer_id = {id}")
+}
+
+// How much of a wine all customers have ordered, less what was refunded. Any sale needs this,
+// whoever is calling.
 pub fn sold_ml(edit tx: Tx, wine_id: Int) -> Int {
-  row.required(
-    tx.one<Int>(
-      "select coalesce(sum(volume_ml), 0)::bigint from {Lines.rows()} where wine_id = {wine_id}"
-    )
-  )
+  row.required(tx.one<Int>("""
+    select (
+      (select coalesce(sum(volume_ml), 0) from {Lines.rows()} where wine_id = {wine_id})
+      - (select coalesce(sum(short_ml), 0) from {Refunds.rows()} where wine_id = {wine_id})
+    )::bigint
+    """))
 }
 
 // ## Accounts

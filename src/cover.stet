@@ -41,7 +41,7 @@ pub fn check_can_sell(edit tx: Tx, wine_id: Int, volume_ml: Int) {
 // take away the cover of an order between its placing and its payment.
 pub fn check_payments(edit tx: Tx, staff: Staff<Text>, wine_id: Int) {
   paid_ml = row.required(tx.one<Int>("""
-    select coalesce(sum(volume_ml), 0)::bigint from {lines.within(Reach.everyone(staff))}
+    select coalesce(sum(volume_ml - refunded_ml), 0)::bigint from {lines.within(Reach.everyone(staff))}
     where wine_id = {wine_id} and paid_at is not null
     """))
   if paid_ml > covered_ml(edit tx, wine_id) {

@@ -88,15 +88,6 @@ pub Migrations is db.Schema {
         create index line_by_wine on line (wine_id, id)
         """,
     ),
-    db_rules.on_insert(
-      "sale_is_covered",
-      "line",
-      """
-        (select sum(volume_ml) from line where wine_id = new.wine_id)
-          <= (select sum(released_ml) from purchase
-              where wine_id = new.wine_id and confirmed_at is not null)
-        """,
-    ),
     db_rules.on_update(
       "sale_is_fixed",
       "line",
@@ -218,6 +209,48 @@ pub Migrations is db.Schema {
             or sum(loose - opened_cases * per_case) > (
               select coalesce(sum(sound_loose_bottles), 0) from delivery
               where delivery.wine_id = wine.id and delivery.size = assignment.size))
+        """,
+    ),
+    db.step(
+      "create_refund",
+      """
+        create table refund (
+          id bigserial primary key,
+          line_id bigint not null unique,
+          customer_id bigint not null,
+          wine_id bigint not null,
+          short_ml bigint not null check (short_ml > 0),
+          cents bigint not null check (cents > 0),
+          due_at timestamptz not null default now(),
+          paid_at timestamptz,
+          foreign key (line_id, customer_id, wine_id) references line (id, customer_id, wine_id));
+        create index refund_by_customer on refund (customer_id, id);
+        create index refund_by_wine on refund (wine_id)
+        """,
+    ),
+    db_rules.always(
+      "refund_is_exact",
+      "line",
+      """
+        not exists (
+          select 1 from refund where refund.line_id = line.id and (
+            refund.cents <> (refund.short_ml * line.bottle_price_cents + 749) / 750
+            or refund.short_ml <> line.volume_ml - (
+              select coalesce(sum(assignment.bottles * case assignment.size
+                when 'half' then 375 when 'bottle' then 750 else 1500 end), 0)
+              from assignment where assignment.line_id = line.id)))
+        """,
+    ),
+    db_rules.on_update("paid_refund_is_fixed", "refund", "old.paid_at is null"),
+    db_rules.on_insert(
+      "sale_is_covered",
+      "line",
+      """
+        (select sum(volume_ml) from line where wine_id = new.wine_id)
+          - (select coalesce(sum(short_ml), 0) from refund where wine_id = new.wine_id)
+        <= (select sum(released_ml) from purchase
+            where wine_id = new.wine_id and confirmed_at is not null)
+          - (select coalesce(sum(broken_ml), 0) from delivery where wine_id = new.wine_id)
         """,
     ),
   ]

@@ -39,7 +39,8 @@ fn needed(edit tx: Tx, staff: Staff<Text>, wine: Wine) -> Bottling {
     // The largest go first, since smaller bottles can use what those leave.
     for size in [BottleSize.magnum, :bottle, :half] {
       step = if line.takes_loose() { 1 } else { wine.per_case.at(size) }
-      requests.push(Request { size, count: line.ordered.at(size), step })
+      count = line.assigned.value.at(size) + line.owed.value.at(size)  // not what was refunded
+      requests.push(Request { size, count, step })
     }
   }
 

@@ -25,8 +25,9 @@ pub data Line is Row {
   volume_ml: Int,
   ordered: Bottles,
   assigned: json.AsText<Bottles>,
-  owed: json.AsText<Bottles>,  // Nothing is owed until the order is paid.
+  owed: json.AsText<Bottles>,  // none before the order is paid, or once the line has a refund
   owed_ml: Int,
+  refunded_ml: Int,
   bottle_price_cents: Price,  // the wine's price when it was ordered
   total_cents: Int,
   paid_at: Moment?,
@@ -42,16 +43,20 @@ pub fn within(reach: Reach) -> sql.Rows<Line> {
     select line.*, customer_order.paid_at,
       to_jsonb(assigned) as assigned,
       to_jsonb(owed) as owed,
-      (375 * owed.half + 750 * owed.bottle + 1500 * owed.magnum)::bigint as owed_ml
+      (375 * owed.half + 750 * owed.bottle + 1500 * owed.magnum)::bigint as owed_ml,
+      coalesce(refund.short_ml, 0) as refunded_ml
     from {reach.lines()}
     join {reach.orders()} on customer_order.id = line.order_id
+    left join {reach.refunds()} on refund.line_id = line.id
     cross join lateral (
       select coalesce(sum(assignment.bottles) filter (where size = 'half'), 0) as half,
         coalesce(sum(assignment.bottles) filter (where size = 'bottle'), 0) as bottle,
         coalesce(sum(assignment.bottles) filter (where size = 'magnum'), 0) as magnum
       from {reach.assignments()} where assignment.line_id = line.id
     ) assigned
-    cross join lateral (select customer_order.paid_at is not null as is_open) state
+    cross join lateral (
+      select customer_order.paid_at is not null and refund.id is null as is_open
+    ) state
     cross join lateral (
       select case when state.is_open then line.halves - assigned.half else 0 end as half,
         case when state.is_open then line.bottles - assigned.bottle else 0 end as bottle,
@@ -84,6 +89,10 @@ fn change_size(user: MaybeStaff<Text>, edit tx: Tx, id: Int, change: SizeChange)
   line = find(edit tx, reach, id)
   if line.paid_at is none {
     fail error.conflict("Sizes are chosen once the order is paid.", code: "unpaid")
+  }
+
+  if line.refunded_ml > 0 {
+    fail error.conflict("This line has been refunded.", code: "refunded")
   }
 
   wine = wines.find(edit tx, line.wine_id)

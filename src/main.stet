@@ -19,6 +19,7 @@ import ./instructions
 import ./lines
 import ./orders
 import ./purchases
+import ./refunds
 import ./stock
 import ./wines
 
@@ -34,6 +35,7 @@ fn add_routes(edit router: http.Router<Text>) {
   deliveries.add_routes(edit router)
   stock.add_routes(edit router)
   assignments.add_routes(edit router)
+  refunds.add_routes(edit router)
   router.health("/healthz", () => true)
 }
 

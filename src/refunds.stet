@@ -1,0 +1,89 @@
+// Once all of a wine has arrived, staff settle it, and whatever is still owed becomes a refund.
+import error
+import format
+import json { Json }
+import sql { Row }
+import server/db { Page, Tx }
+import server/http { MaybeStaff, Staff }
+import server/verbs { Verbs }
+import ./access { Reach }
+import ./assignments { Assignment }
+import ./fields { Paging, Price, Quantity }
+import ./lines
+import ./sizes { standard_ml }
+import ./wines
+
+pub fn add_routes(edit router: http.Router<Text>) {
+  router.change("POST /wines/:id/settlement", settle)
+  router.read("GET /refunds", list_refunds)
+  router.change("POST /refunds/:id/payment", record_payment)
+}
+
+// No more than the largest line that can be ordered.
+type LineVolume = Int where 0 <= it <= 750_000_000
+
+// A half bottle can be worth a part of a cent, and the customer gets the benefit of that.
+fn refund_cents(short_ml: LineVolume, bottle_price_cents: Price) -> Int {
+  claim result * 750 >= short_ml * bottle_price_cents
+  claim (result - 1) * 750 < short_ml * bottle_price_cents
+
+  (short_ml * bottle_price_cents).ceil_div(standard_ml)
+}
+
+// Rounding never has the merchant give back more than a line cost, or keep the price of one that
+// got nothing.
+pub proof fn refund_is_within_payment(bottles: Quantity, price: Price, short_ml: LineVolume) {
+  claim if short_ml <= bottles * 750 { 0 <= refund_cents(short_ml, price) <= bottles * price }
+  claim if short_ml == bottles * 750 { refund_cents(short_ml, price) == bottles * price }
+}
+
+data Due is Json, Row { line_id: Int, customer_id: Int, wine_id: Int, short_ml: Int, cents: Int }
+
+data Settlement is Json { assignments: List<Assignment>, refunds: List<Due> }
+
+fn settle(staff: Staff<Text>, edit tx: Tx, id: Int) -> Settlement {
+  wine = wines.find(edit tx, id)
+  if wine.awaits_delivery {
+    fail error.conflict("Some of this wine is still to come.", code: "awaiting_delivery")
+  }
+
+  // Nobody is refunded for wine that's in stock and that they could have.
+  plan = assignments.assign(edit tx, staff, wine)
+  refunds = lines.in_rank_order(edit tx, staff, id)
+    .filter(line => line.owed_ml > 0)
+    .map(line => Due {
+      line_id: line.id,
+      customer_id: line.customer_id,
+      wine_id: id,
+      short_ml: line.owed_ml,
+      cents: refund_cents(line.owed_ml, line.bottle_price_cents),
+    })
+
+  _ = tx.insert_all(Reach.everyone(staff).refunds(), refunds)
+  Settlement { assignments: plan.assignments, refunds }
+}
+
+data Refund is Row { id: Int, due: format.Flat<Due>, due_at: Moment, paid_at: Moment? }
+Refund is Json { writes_null = true }
+
+type Status = due | paid
+data Filter is http.Query { status: Status? = none }
+
+fn list_refunds(user: MaybeStaff<Text>, filter: Filter, paging: Paging) -> Page<Refund> {
+  var rows = Reach.of(user).refunds()
+  if filter.status is some(status) { rows = rows.where("(paid_at is null) = {status == :due}") }
+  db.page<Refund>(rows, "id", paging.page())
+}
+
+// The money itself is sent elsewhere. A second try is refused, so that two people can't both
+// believe that it's theirs to send.
+fn record_payment(staff: Staff<Text>, edit tx: Tx, id: Int) -> Refund {
+  refunds = Reach.everyone(staff).refunds()
+  if error.found(tx.find<Refund>(refunds, id)).paid_at is not none {
+    fail error.conflict("That refund has been paid.", code: "already_paid")
+  }
+
+  error.found(
+    tx.execute_one<Refund>("update {refunds} set paid_at = now() where id = {id} returning *")
+  )
+}

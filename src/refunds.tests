@@ -1,0 +1,86 @@
+import tasks
+import server/scenarios { Reply }
+import ./scenes {
+  add_customer, admin, buy, conflict, deliver, new_wine, order, paid_line, refusal_of, release,
+  resize, with_server,
+}
+
+with scenarios
+
+fn settlement(wine: Int) -> Reply { admin().post("/wines/{wine}/settlement", "") }
+
+test "a shortage is refunded once, at the price that was paid" {
+  with_server(() => {
+    (ann, bo, wine) = (add_customer("ann"), add_customer("bo"), new_wine())
+    lot = buy(wine, 48)
+    _ = (paid_line(ann, wine, 12, :cases), paid_line(bo, wine, 24, :cases))
+    _ = order(ann, wine, 12, :cases)  // This one is never paid, so it's never refunded.
+    _ = admin().put("/wines/{wine}/price", `{"bottle_price_cents":9000}`)
+    _ = deliver(lot, :bottle, sealed_cases: 2)
+    expect conflict(settlement(wine)) == "awaiting_delivery"
+
+    _ = release(lot, 24)
+    settled = settlement(wine)
+    expect settled.int_at("assignments.size") == 2 and settled.int_at("refunds.size") == 1
+    expect settlement(wine).body == `{"assignments":[],"refunds":[]}`
+    expect ann.get("/refunds").int_at("items.size") == 0
+    expect bo.get("/refunds?status=due").int_at("items.0.cents") == 12 * 5001
+
+    // Wine that turns up later doesn't go to a line that has been refunded.
+    _ = (release(lot, 36), deliver(lot, :bottle, sealed_cases: 1))
+    expect settlement(wine).body == `{"assignments":[],"refunds":[]}`
+
+    expect bo.post("/refunds/1/payment", "").status() == 403
+    expect tasks.map_index(2, _ => admin().post("/refunds/1/payment", "").status()).sorted()
+      == [200, 409]
+    expect admin().get("/refunds?status=due").int_at("items.size") == 0
+    expect admin().get("/refunds?status=paid").int_at("items.size") == 1
+    expect refusal_of("update refund set paid_at = null").contains("paid_refund_is_fixed")
+  })
+}
+
+test "a broken half is refunded at half a bottle's price, rounded up" {
+  with_server(() => {
+    (ann, wine) = (add_customer("ann"), new_wine())
+    lot = buy(wine, 1)
+    line = paid_line(ann, wine, 1, :loose)
+    _ = resize(ann, line, 1, :bottle, :half)
+    _ = deliver(lot, :half, loose_bottles: 2, broken_bottles: 1)
+    expect settlement(wine).int_at("refunds.0.cents") == 2501
+    shown = ann.get("/lines/{line}")
+    expect shown.int_at("assigned.half") == 1 and shown.int_at("owed_ml") == 0
+    expect shown.int_at("refunded_ml") == 375
+    expect refusal_of("update refund set cents = 2500").contains("refund_is_exact")
+    expect refusal_of("update refund set short_ml = 750, cents = 5001").contains("refund_is_exact")
+  })
+}
+
+test "if an estate releases nothing, all is refunded, and a later lot can be sold afresh" {
+  with_server(() => {
+    (ann, wine) = (add_customer("ann"), new_wine())
+    lot = buy(wine, 12)
+    line = paid_line(ann, wine, 12, :cases)
+    _ = (resize(ann, line, 12, :bottle, :magnum), release(lot, 0))
+    expect settlement(wine).int_at("refunds.0.cents") == 12 * 5001
+    expect conflict(resize(ann, line, 6, :magnum, :bottle)) == "refunded"
+
+    _ = buy(wine, 12)
+    _ = paid_line(ann, wine, 12, :cases)
+    expect conflict(order(ann, wine, 1, :loose)) == "not_covered"
+    expect admin().get("/instructions/unconfirmed").int_at("items.size") == 0
+  })
+}
+
+test "a crash while settling neither loses a refund nor makes a second" {
+  with_server(() => {
+    (ann, wine) = (add_customer("ann"), new_wine())
+    lot = buy(wine, 24)
+    _ = paid_line(ann, wine, 24, :cases)
+    _ = deliver(lot, :bottle, sealed_cases: 1, broken_cases: 1, broken_bottles: 3)
+    _ = simulate(() => settlement(wine))
+    expect settlement(wine).status() == 200
+    expect ann.get("/assignments").int_at("items.size") == 1
+    refunds = ann.get("/refunds")
+    expect refunds.int_at("items.size") == 1 and refunds.int_at("items.0.cents") == 12 * 5001
+  })
+}
