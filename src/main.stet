@@ -18,6 +18,7 @@ import ./estates
 import ./instructions
 import ./lines
 import ./orders
+import ./owed
 import ./purchases
 import ./refunds
 import ./stock
@@ -36,6 +37,7 @@ fn add_routes(edit router: http.Router<Text>) {
   stock.add_routes(edit router)
   assignments.add_routes(edit router)
   refunds.add_routes(edit router)
+  owed.add_routes(edit router)
   router.health("/healthz", () => true)
 }
 
