@@ -1,0 +1,67 @@
+// These tests find each route by themselves, including any that's added later.
+import server/access_test
+import server/request_search
+import server/scenarios
+import ./scenes {
+  add_customer, admin, agree_to_loose, buy, deliver, new_wine, order, paid_line, resize,
+  with_server,
+}
+
+with scenarios
+
+// Leaves a customer with an unpaid order, a line that can still change, an assignment and a refund.
+fn set_up(name: Str) -> access_test.Customer {
+  (customer, in_barrel, bottled) = (add_customer(name), new_wine(name), new_wine("Petit {name}"))
+  _ = buy(in_barrel, 120)
+  open_line = paid_line(customer, in_barrel, 48, :cases)
+  _ = resize(customer, open_line, 24, :bottle, :magnum)
+  _ = agree_to_loose(customer, open_line)
+  _ = admin().post("/wines/{in_barrel}/instructions", "")
+  _ = resize(customer, open_line, 6, :magnum, :bottle)
+  _ = order(customer, in_barrel, 2, :loose)
+
+  lot = buy(bottled, 12)
+  _ = paid_line(customer, bottled, 12, :loose)
+  _ = deliver(lot, :bottle, broken_cases: 1, broken_bottles: 2)
+  _ = admin().post("/wines/{bottled}/settlement", "")
+
+  access_test.Customer {
+    people: [customer],
+    staff: [admin()],
+    staff_only: [
+      "/accounts/*",
+      "POST /estates",
+      "/estates/:id/*",
+      "POST /wines",
+      "/wines/:id/price",
+      "/wines/:id/cover",
+      "/wines/:id/purchases",
+      "/wines/:id/instructions",
+      "/wines/:id/deliveries",
+      "/wines/:id/stock",
+      "/wines/:id/assignment-plan",
+      "/wines/:id/assignments",
+      "/wines/:id/settlement",
+      "/purchases/*",
+      "/deliveries/*",
+      "/instructions/*",
+      "/orders/:id/payment",
+      "/refunds/:id/payment",
+    ],
+  }
+}
+
+test "each route keeps customers apart, and away from what's for staff" {
+  set_time_limit(10m)
+  access_test.run(with_server, set_up, [
+    :shared("GET /estates"),
+    :shared("GET /wines"),
+    :shared("GET /wines/:id"),
+    :shared_input("POST /orders", "wine_id"),
+  ])
+}
+
+test "no request breaks a rule of the database's, or gets a 500" (seed: request_search.Seed) {
+  set_time_limit(10m)
+  request_search.run(with_server, seed, set_up)
+}
