@@ -1,0 +1,151 @@
+#!/usr/bin/env python3
+"""Runs a busy campaign through two copies of the built server that share one database.
+
+Usage: campaign.py [LINES], where LINES is how many lines the popular wine is sold in.
+"""
+import json
+import os
+import subprocess
+import sys
+import time
+import urllib.error
+import urllib.request
+from concurrent.futures import ThreadPoolExecutor
+
+LINES = int(sys.argv[1]) if len(sys.argv) > 1 else 1000
+ADMIN = "a token for the campaign script"
+PORTS = [int(os.environ["PORT"]), int(os.environ["PORT"]) + 1]
+
+
+def call(method, path, body=None, token=ADMIN, copy=0):
+    request = urllib.request.Request(
+        f"http://127.0.0.1:{PORTS[copy]}{path}",
+        data=None if body is None else json.dumps(body).encode(),
+        headers={"authorization": f"Bearer {token}", "content-type": "application/json"},
+        method=method,
+    )
+    try:
+        with urllib.request.urlopen(request, timeout=60) as reply:
+            return reply.status, json.loads(reply.read() or "null")
+    except urllib.error.HTTPError as reply:
+        return reply.code, json.loads(reply.read())
+
+
+def ok(method, path, body=None, token=ADMIN):
+    started = time.monotonic()
+    status, reply = call(method, path, body, token)
+    assert status < 300, (method, path, status, reply)
+    if (took := time.monotonic() - started) > 0.5:
+        print(f"{method} {path} took {took:.1f} s")
+    return reply
+
+
+def all_pages(path):
+    page = ok("GET", path)
+    items = page["items"]
+    while page.get("next"):
+        page = ok("GET", f"{path}?after={page['next']}")
+        items += page["items"]
+    return items
+
+
+def wait_until_up(port):
+    for _ in range(600):
+        try:
+            return urllib.request.urlopen(f"http://127.0.0.1:{port}/healthz", timeout=5).close()
+        except OSError:
+            time.sleep(0.1)
+    sys.exit("the server didn't start")
+
+
+def add_customer(name):
+    account = ok("POST", "/accounts", {"name": name, "role": "customer"})
+    return ok("POST", f"/accounts/{account['id']}/token")["token"]
+
+
+def add_wine(name, price=5001):
+    estate = ok("POST", "/estates", {"name": name})
+    wine = {"estate_id": estate["id"], "name": name, "vintage": 2026, "bottle_price_cents": price}
+    return ok("POST", "/wines", wine)["id"]
+
+
+def buy(wine, bottles, reference="first"):
+    lot = ok("POST", f"/wines/{wine}/purchases", {"reference": reference, "bottles": bottles})
+    return ok("POST", f"/purchases/{lot['id']}/confirmation")["id"]
+
+
+def lines_of(wine, count, bottles=12, packing="cases"):
+    return {"lines": [{"wine_id": wine, "bottles": bottles, "packing": packing}] * count}
+
+
+def rush_for_a_scarce_wine(customers):
+    wine = add_wine("Scarce")
+    buy(wine, 12 * 50)
+
+    def try_order(n):
+        return call("POST", "/orders", lines_of(wine, 1), customers[n % len(customers)], n % 2)[0]
+
+    with ThreadPoolExecutor(16) as pool:
+        statuses = sorted(pool.map(try_order, range(120)))
+    assert statuses == [201] * 50 + [409] * 70, statuses
+    assert ok("GET", f"/wines/{wine}/cover")["sold_ml"] == 50 * 9000
+
+
+def largest_order(customer):
+    wine = add_wine("Dearest", price=10_000_000)
+    lots = [buy(wine, 1_000_000, f"lot {n}") for n in range(100)]
+    order = ok("POST", "/orders", lines_of(wine, 100, 1_000_000, "loose"), customer)
+    assert ok("POST", f"/orders/{order['id']}/payment")["total_cents"] == 10**15
+    change = {"from": "bottle", "to": "half", "count": 1_000_000}
+    ok("POST", f"/lines/{order['lines'][0]['id']}/size-changes", change, customer)
+    for lot in lots:
+        ok("PUT", f"/purchases/{lot}/release", {"released_ml": 0})
+    refunds = ok("POST", f"/wines/{wine}/settlement")["refunds"]
+    assert sum(refund["cents"] for refund in refunds) == 10**15
+
+
+def short_delivery_of_a_popular_wine(customers):
+    wine = add_wine("Popular")
+    lot = buy(wine, 12 * LINES)
+    for n in range(LINES // 100):
+        customer = customers[n % len(customers)]
+        order = ok("POST", "/orders", lines_of(wine, 100), customer)
+        ok("POST", f"/orders/{order['id']}/payment")
+    change = {"from": "bottle", "to": "magnum", "count": 12}
+    ok("POST", f"/lines/{order['lines'][0]['id']}/size-changes", change, customer)
+    [unconfirmed] = all_pages("/instructions/unconfirmed")
+    assert unconfirmed["needed"] == {"halves": 0, "magnums": 6}
+    assert len(all_pages("/owed/lines")) == LINES
+    assert [total["owed_ml"] for total in all_pages("/owed/wines")] == [9000 * LINES]
+
+    sealed = LINES * 3 // 4
+    note = {"reference": "note", "size": "bottle", "sealed_cases": sealed, "broken_cases": 10}
+    ok("POST", f"/purchases/{lot}/deliveries", note)
+    ok("PUT", f"/purchases/{lot}/release", {"released_ml": 9000 * (sealed + 10)})
+    assert len(ok("GET", f"/wines/{wine}/assignment-plan")["assignments"]) == sealed
+    settled = ok("POST", f"/wines/{wine}/settlement")
+    assert [(each["cases"], each["loose"]) for each in settled["assignments"]] == [(1, 0)] * sealed
+    assert [refund["cents"] for refund in settled["refunds"]] == [12 * 5001] * (LINES - sealed)
+    assert all_pages("/owed/lines") == []
+
+
+def main():
+    servers = []
+    try:
+        for port in PORTS:
+            settings = {**os.environ, "PORT": str(port), "ADMIN_TOKEN": ADMIN}
+            with open(f"server-{port}.log", "w") as log:
+                servers.append(subprocess.Popen([os.environ["PROGRAM"]], env=settings, stderr=log))
+            wait_until_up(port)
+
+        customers = [add_customer(f"customer {n}") for n in range(20)]
+        rush_for_a_scarce_wine(customers)
+        largest_order(customers[0])
+        short_delivery_of_a_popular_wine(customers)
+    finally:
+        for server in servers:
+            server.terminate()
+            server.wait()
+
+
+main()
