@@ -22,3 +22,16 @@
 6. All that I paid for is delivered, still owed or refunded. A refund is at the price that I paid,
    and is made once.
 7. No other customer sees or changes my orders.
+
+## Other rules
+
+- A wine whose estate has no deadline for its vintage stays open until its first delivery.
+- Staff may move a deadline either way, and a later one reopens a wine that hasn't arrived.
+- An unpaid order holds its wine until someone cancels it. It doesn't expire.
+- Priority is read when an instruction or an assignment is made, and not when the order was placed.
+- Agreeing to loose bottles never costs a customer a case that's in stock when their turn comes.
+  The agreement can be withdrawn until loose bottles have been assigned.
+- An estate's replacement for broken bottles is recorded as a new lot.
+- A refund closes its line. Wine that turns up afterward stays in stock.
+- An order has up to 100 lines, a line or a lot up to 1,000,000 bottles, and a case up to 48. A
+  bottle costs up to 100,000 euros.

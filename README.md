@@ -1,3 +1,117 @@
 # Wine Sold Before Bottling
 
-An HTTP service on Postgres for a merchant who sells wine while it's still in barrels.
+An HTTP service on Postgres for a merchant who sells wine while it's still in barrels. It matches
+customers' advance orders to estates' deliveries, through changes of bottle size, short releases and
+broken cases. It records payments and refunds, but moves no money, and sends nothing to estates.
+
+1. **Buy.** Staff list a wine and vintage, and record the lots that they buy. Only confirmed lots
+   cover sales, less any short release and any broken bottles.
+2. **Sell.** Customers order standard bottles, in unopened cases or loose, at that day's price.
+3. **Choose sizes.** A paid line can change between halves, bottles and magnums, if the volume comes
+   out exact and cases stay whole. Orders and changes end with the estate's deadline (midnight in
+   Paris), or with the wine's first delivery if that's sooner.
+4. **Instruct.** The service works out the halves and magnums to ask of the estate. After a short
+   release, it leaves out those of the customers who rank last.
+5. **Assign.** Arriving wine goes to paid lines in rank order: the lowest priority number first, and
+   then whoever paid first. An order for cases gets loose bottles only if its customer has agreed.
+   Cases are opened for those who take loose bottles. But while more wine is awaited and an order
+   for cases is still short of them, only unopened cases are given out.
+6. **Settle.** Once every lot has arrived, been cut or been dropped, staff settle the wine. What's
+   still owed becomes a refund at the line's original price, rounded up to a cent.
+
+## Running it
+
+Build it with `stet build`, and start it on Postgres 14 or later. It creates its own tables, and
+listens on 127.0.0.1:8080 unless `HOST` or `PORT` is set.
+
+    export ADMIN_TOKEN=$(openssl rand -hex 16)
+    DATABASE_URL=postgres://localhost/wine tmp/main
+
+To try it on a development database instead, run `kit/bin/with-database tmp/main`. Then, with the
+same `ADMIN_TOKEN`:
+
+```sh
+staff() { curl -s "127.0.0.1:8080$2" -X "$1" --json "$3" -H "Authorization: Bearer $ADMIN_TOKEN"; echo; }
+ann() { curl -s "127.0.0.1:8080$2" -X "$1" --json "$3" -H "Authorization: Bearer $ANN"; echo; }
+
+staff POST /accounts '{"name": "Ann", "role": "customer"}'
+ANN=$(staff POST /accounts/2/token | cut -d '"' -f 4)
+staff POST /estates '{"name": "Château Lune"}'
+staff PUT /estates/1/deadlines/2026 '{"last_day": "2099-03-31"}'
+staff POST /wines '{"estate_id": 1, "name": "Lune", "vintage": 2026, "bottle_price_cents": 5000}'
+staff POST /wines/1/purchases '{"reference": "first tranche", "bottles": 12}'
+staff POST /purchases/1/confirmation
+
+ann POST /orders '{"lines": [{"wine_id": 1, "bottles": 12, "packing": "cases"}]}'
+staff POST /orders/1/payment
+ann POST /lines/1/size-changes '{"from": "bottle", "to": "magnum", "count": 12}'
+staff POST /wines/1/instructions
+staff POST /instructions/1/confirmation
+
+staff POST /purchases/1/deliveries '{"reference": "BL 1", "size": "magnum", "broken_cases": 1, "broken_bottles": 1}'
+ann PUT /lines/1/loose-agreement '{"agrees": true}'
+staff POST /wines/1/settlement  # Ann gets five loose magnums, and 100.00 back.
+```
+
+## Routes
+
+Volumes are in millilitres, and money is in euro cents. A list takes `limit` and `after`, which is
+the last page's `next`. A refusal has an `error`, and a 409 has a `code` too. Send an
+`Idempotency-Key` header to make a write safe to retry.
+
+| For customers, on their own rows, and for staff | |
+|-|-|
+| `GET /estates`, `/wines`, `/wines/:id` | What's on offer, with prices and deadlines |
+| `POST /orders` | Customers only. `lines` of `wine_id`, `bottles` and `packing` (`cases` or `loose`) |
+| `GET /orders`, `/orders/:id`, `/lines/:id` | A line shows what's ordered, assigned, owed and refunded |
+| `DELETE /orders/:id` | Cancels an unpaid order |
+| `POST /lines/:id/size-changes` | Turns `count` bottles `from` one size `to` another: `half`, `bottle` or `magnum` |
+| `PUT /lines/:id/loose-agreement` | Customers only. `agrees` |
+| `GET /owed/lines?wine_id=`, `/owed/wines` | **The wine still owed** |
+| `GET /assignments?wine_id=` | The cases and bottles that were assigned |
+| `GET /refunds?status=due` | **The refunds due,** or those that are `paid` |
+
+| For staff only | |
+|-|-|
+| `GET`, `POST /accounts` | `name` and `role` (`customer` or `staff`) |
+| `POST /accounts/:id/token` | Makes a token, and ends the last one |
+| `PUT /accounts/:id/priority` | `priority`, from 1 to 1000. It starts at 100 |
+| `POST /estates` | `name` |
+| `PUT /estates/:id/deadlines/:vintage` | `last_day` |
+| `POST /wines` | `estate_id`, `name`, `vintage`, `bottle_price_cents` and `per_case`, which defaults to `{"half": 24, "bottle": 12, "magnum": 6}` |
+| `PUT /wines/:id/price` | `bottle_price_cents`, for later orders |
+| `GET`, `POST /wines/:id/purchases` | `reference` and `bottles` |
+| `POST /purchases/:id/confirmation`, `DELETE /purchases/:id` | Confirms a lot, or drops an unconfirmed one |
+| `PUT /purchases/:id/release` | `released_ml`, the total that the estate will ship |
+| `GET /wines/:id/cover` | What's covered, sold, unsold and short |
+| `POST /orders/:id/payment` | Refused if the wine's paid orders would no longer be covered |
+| `GET /instructions/unconfirmed` | **The instructions still unconfirmed,** for wines that are awaited: `to_send` or `awaiting_estate` |
+| `POST /wines/:id/instructions`, `/instructions/:id/confirmation` | Records what's asked of the estate, and its answer |
+| `POST /purchases/:id/deliveries` | `reference`, `size`, `sealed_cases`, `broken_cases`, `loose_bottles` and `broken_bottles` |
+| `GET /wines/:id/deliveries`, `DELETE /deliveries/:id` | A wrong entry can be deleted unless assignments need its wine |
+| `GET /wines/:id/stock` | What has arrived whole and isn't assigned |
+| `GET /wines/:id/assignment-plan` | Who'd get what, and who'd go short. Use it to ask them about loose bottles |
+| `POST /wines/:id/assignments`, `/wines/:id/settlement` | Assigns the stock. Settling also refunds the rest. Both are final |
+| `POST /refunds/:id/payment` | Marks a refund as paid, once |
+
+## What's proved, checked and tested
+
+**Proved,** of the calculations. Loading their inputs, ranking the lines and saving the results are
+only tested.
+- Converting sizes keeps the exact volume and keeps cases whole. It refuses no change between two
+  sizes that does both, if the line has the bottles.
+- Rationing a short release never grants more than was released, and cuts a request only if what's
+  left after those ahead of it is too little.
+- Sharing out stock gives nobody more than they're owed, no wine that isn't in stock, and no loose
+  bottle for an order for cases without agreement.
+- Once no more wine is awaited, sharing leaves nobody short while wine of that size that they could
+  use stays in stock or goes to someone ranked behind. Holding wine back before then is only tested.
+- A refund is the original price of the missing volume, rounded up by less than a cent, and never
+  more than the line cost.
+
+**Checked by the database at each commit:** a line's sizes add up to its volume, and its volume and
+price never change. A sale is covered. Loose bottles were agreed to. No more is assigned than was
+ordered or arrived whole. A line has at most one refund, for exactly what it didn't get.
+
+**Only tested:** deadlines, instructions' status, reports, who may see and do what, and races,
+retries and crashes. Staff hand out tokens, so they're trusted not to use a customer's.

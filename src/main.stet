@@ -1,5 +1,16 @@
 // A wine merchant's service for wine that's sold before bottling. Any number of copies can share
 // the database. database.stet has the tables, and access.stet says who may reach which rows.
+//
+// What must never happen, and what stops it. The names in quotes are in database.stet.
+// - A size change alters a line's volume or price: `sizes.convert`, "sizes_add_up" and
+//   "sale_is_fixed".
+// - A sale isn't covered by confirmed purchases: `cover.check_can_sell` and "sale_is_covered".
+// - An order for cases gets loose bottles that weren't agreed to: `sharing.share_out` and
+//   "loose_is_agreed".
+// - A bottle is assigned twice, or isn't there: `sharing.share_out` and "stock_is_real".
+// - A shortage passes over someone who ranks ahead: `rationing.ration` and `sharing.share_out`.
+// - A refund is wrong or repeated: "refund_is_exact", and a line's one row in the refund table.
+// - A customer reaches another's rows: `access.Reach`, which access.tests tries on every route.
 
 import cores
 import keys
@@ -62,8 +73,7 @@ pub fn main() {
   opened.migrate<database.Migrations>()
 
   // Up to four cores serve requests. They share what's created above, and the database's
-  // connections. Each has its own copy of anything that's created inside this call
-  // (`stet doc SERVICE.cores`).
+  // connections. Each has its own copy of anything that's created inside this call.
   cores.each(config.core_count(port), _ => {
     with Db = opened {
       http.serve(
