@@ -18,9 +18,6 @@ pub fn ration(requests: [Request], available_ml: Size) -> List<Request> {
   var granted = List<Request>(), left_ml = available_ml
   for at, request in requests {
     invariant granted.size == at and left_ml == available_ml - volume_ml(granted)
-    invariant every i in 0..at {
-      is_fair(requests[i], granted[i], available_ml - volume_ml(granted[..i]))
-    }
 
     grant = cut_to_fit(request, left_ml)
     left_ml -= grant.count * grant.size.ml

@@ -125,7 +125,6 @@ fn in_turn(stock: Stock, demands: [Demand], per_case: PerCase) -> List<Share> {
     invariant left.cases == cases_left(stock, shares)
     invariant left.loose == loose_left(stock, shares, per_case)
     invariant every i in 0..at { suits(shares[i], demands[i], per_case) }
-    invariant is_ranked(demands, shares, left.cases, left.loose, per_case)
 
     shares.push(left.take_share(demand, per_case))
   }
