@@ -5,6 +5,10 @@
 - **How do customers of equal priority share a shortage?** The spec names priorities but not their
   form. The merchant gives each customer a number. Among equals, whoever paid first is served in
   full before the next gets any. There's no pro rata split.
+- **May a loose order hold up the cases of those behind it?** Here it does, while more wine is
+  awaited and some order for cases can't be filled. Serving them first could break rule 5, if a late
+  payment, a new priority or a deleted delivery then took the wine that was held back. The other
+  safe way is to open a case at once, which can cost a later customer a case for good.
 - **When is a refund due?** Not at once after a short release or a breakage, since the merchant may
   still buy another lot. It's due when staff settle the wine, after its last delivery.
 - **What if an estate delivers the wrong size?** No size stands in for another. The customer is

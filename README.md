@@ -15,7 +15,8 @@ broken cases. It records payments and refunds, but moves no money, and sends not
 5. **Assign.** Arriving wine goes to paid lines in rank order: the lowest priority number first, and
    then whoever paid first. An order for cases gets loose bottles only if its customer has agreed.
    Cases are opened for those who take loose bottles. But while more wine is awaited and an order
-   for cases is still short of them, only unopened cases are given out.
+   for cases is still short of them, only unopened cases are given out, and only as far as the first
+   line that's waiting for loose bottles.
 6. **Settle.** Once every lot has arrived, been cut or been dropped, staff settle the wine. What's
    still owed becomes a refund at the line's original price, rounded up to a cent.
 
@@ -104,8 +105,8 @@ only tested.
   left after those ahead of it is too little.
 - Sharing out stock gives nobody more than they're owed, no wine that isn't in stock, and no loose
   bottle for an order for cases without agreement.
-- Once no more wine is awaited, sharing leaves nobody short while wine of that size that they could
-  use stays in stock or goes to someone ranked behind. Holding wine back before then is only tested.
+- Sharing leaves nobody short while wine of that size that they could use goes to someone ranked
+  behind. Once no more is awaited, none of it stays in stock either.
 - A refund is the original price of the missing volume, rounded up by less than a cent, and never
   more than the line cost.
 

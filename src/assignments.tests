@@ -2,7 +2,7 @@ import tasks
 import server/scenarios
 import ./scenes {
   add_customer, admin, agree_to_loose, buy, conflict, deliver, new_wine, order, paid_line,
-  refusal_of, resize, set_priority, with_server,
+  refusal_of, release, resize, set_priority, with_server,
 }
 
 with scenarios
@@ -68,6 +68,34 @@ test "a case isn't opened while the loose bottles that would spare it are on the
     expect run_assignment(wine) == 0
     _ = deliver(lot, :bottle, loose_bottles: 6)
     expect run_assignment(wine) == 2 and assigned(anns) == 6 and assigned(bos) == 12
+  })
+}
+
+type Surprise = late_payment | new_priority | wrong_entry
+
+// Ann ranks ahead of Bo all along, so Bo mustn't end up with a case while she has nothing.
+test "nobody is passed over when the wine that was held back for them is gone" {
+  surprise = each(Surprise.all)
+  with_server(() => {
+    (ann, bo, cy, wine) = (add_customer("ann"), add_customer("bo"), add_customer("cy"), new_wine())
+    lot = buy(wine, 42)
+    (anns, bos) = (paid_line(ann, wine, 6, :loose), paid_line(bo, wine, 12, :cases))
+    _ = paid_line(cy, wine, 12, :cases)
+    unpaid = order(add_customer("di"), wine, 12, :cases).int_at("id")
+    set_priority("di", 1)
+    _ = deliver(lot, :bottle, sealed_cases: 1)
+    second = deliver(lot, :bottle, sealed_cases: 1).int_at("id")
+    _ = run_assignment(wine)
+
+    match surprise {
+      :late_payment => expect admin().post("/orders/{unpaid}/payment", "").status() == 200
+      :new_priority => set_priority("cy", 1)
+      :wrong_entry => expect admin().delete("/deliveries/{second}").status() == 204
+    }
+
+    _ = release(lot, if surprise == :wrong_entry { 12 } else { 24 })
+    expect admin().post("/wines/{wine}/settlement", "").status() == 200
+    expect (assigned(anns), assigned(bos)) == (6, 0)
   })
 }
 

@@ -26,7 +26,7 @@ data ModelLine { id: Int, priority: Int, wanted: Wanted, owed: [Int; 3], got: [I
 data Cellar { lines: List<ModelLine> = [], cases: [Int; 3] = [0; 3], loose: [Int; 3] = [0; 3] }
 
 fn Cellar.assign_size(edit self, size: Int, awaits_more: Bool) {
-  var trial = copy self, cases_alone = copy self, is_case_missing = false
+  var trial = copy self, cases_alone = copy self, is_case_missing = false, is_waiting = false
   for at in 0..trial.lines.size {
     wanted = trial.lines[at].wanted
     while wanted.is_cased and trial.lines[at].owed[size] >= per_case[size] {
@@ -36,11 +36,12 @@ fn Cellar.assign_size(edit self, size: Int, awaits_more: Bool) {
       }
 
       trial.give_case(at, size)
-      cases_alone.give_case(at, size)
+      if not is_waiting { cases_alone.give_case(at, size) }
     }
 
     while (wanted.agrees or not wanted.is_cased) and trial.lines[at].owed[size] > 0 {
       if not trial.give_bottle(at, size) { break }
+      is_waiting = true
     }
   }
 

@@ -44,7 +44,8 @@ spec fn could_use(demand: Demand, share: Share, cases: Int, loose: Int, per_case
 //
 // Opening a case can't be undone, and a later delivery may bring the loose bottles that would have
 // spared it. So while more wine is awaited and an order for cases is still waiting, loose bottles
-// are held back. Their wine stays in stock, and doesn't go to anyone ranked behind.
+// are held back, and everyone ranked behind them waits too. Wine that's held back isn't reserved: a
+// late payment or a new priority could take it, once those behind had been served for good.
 pub fn share_out(
   stock: Stock,
   demands: [Demand],
@@ -70,33 +71,56 @@ pub fn share_out(
     }
   }
 
-  // Nor while someone ranked behind is given wine that they could use.
+  // Nobody ever goes short while someone ranked behind is given wine that they could use.
   claim every i in 0..demands.size {
     every later in i + 1..demands.size {
-      if not awaits_more {
-        not could_use(
-          demands[i],
-          result[i],
-          result[later].cases + result[later].opened,
-          result[later].loose,
-          per_case,
-        )
-      }
+      not could_use(
+        demands[i],
+        result[i],
+        result[later].cases + result[later].opened,
+        result[later].loose,
+        per_case,
+      )
     }
   }
 
-  // Before then, nobody gets more than they would if this were all.
+  // While more is awaited, nobody gets more than they would if this were all.
   claim every i in 0..demands.size {
-    result[i].cases == in_turn(stock, demands, per_case)[i].cases
+    result[i].cases <= in_turn(stock, demands, per_case)[i].cases
       and result[i].loose <= in_turn(stock, demands, per_case)[i].loose
   }
 
   shares = in_turn(stock, demands, per_case)
   if awaits_more and is_case_missing(demands, shares, per_case) {
-    return shares.map(share => Share { cases: share.cases })
+    hold_back(shares)
+  } else {
+    shares
+  }
+}
+
+// Keeps only the unopened cases that come before the first loose bottle.
+fn hold_back(shares: [Share]) -> List<Share> {
+  claim result.size == shares.size
+  claim result.sum(share => share.cases + share.opened)
+    <= shares.sum(share => share.cases + share.opened)
+  claim every i in 0..shares.size {
+    result[i]
+      == if any ahead in 0..i { shares[ahead].loose > 0 } {
+        Share {}
+      } else {
+        Share { cases: shares[i].cases }
+      }
   }
 
-  shares
+  var kept = List<Share>(), is_waiting = false
+  for at, share in shares {
+    invariant is_waiting == any ahead in 0..at { shares[ahead].loose > 0 }
+
+    kept.push(Share { cases: if is_waiting { 0 } else { share.cases } })
+    if share.loose > 0 { is_waiting = true }
+  }
+
+  kept
 }
 
 fn is_case_missing(demands: [Demand], shares: [Share], per_case: PerCase) -> Bool {

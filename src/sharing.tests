@@ -24,6 +24,12 @@ test "a case that someone may need is neither opened nor given away while more i
     == [Share { loose: 6, opened: 1 }, Share { cases: 1 }]
 }
 
+test "those behind an order that's held back wait with it, and those ahead don't" {
+  a_case = wants(12, :cases_only)
+  expect shared(3, 0, [a_case, wants(6, :loose), a_case, a_case], awaits_more: true)
+    == [Share { cases: 1 }, Share {}, Share {}, Share {}]
+}
+
 test "there may be no stock, no demand, or nothing owed" {
   expect shared(0, 0, [wants(12, :cases_first)]) == [Share {}]
   expect shared(3, 3, []).is_empty()
