@@ -106,7 +106,8 @@ only tested.
 - Sharing out stock gives nobody more than they're owed, no wine that isn't in stock, and no loose
   bottle for an order for cases without agreement.
 - Sharing leaves nobody short while wine of that size that they could use goes to someone ranked
-  behind. Once no more is awaited, none of it stays in stock either.
+  behind. None of it stays in stock either, unless more is awaited and there are too few cases for
+  some order. Even then, orders get their cases as far as the first that needs loose bottles.
 - A refund is the original price of the missing volume, rounded up by less than a cent, and never
   more than the line cost.
 

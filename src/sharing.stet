@@ -40,6 +40,47 @@ spec fn could_use(demand: Demand, share: Share, cases: Int, loose: Int, per_case
   }
 }
 
+spec fn cases_wanted(demand: Demand, per_case: PerCase) -> Int {
+  if demand.wish == :loose { 0 } else { demand.bottles / per_case }
+}
+
+spec fn loose_wanted(demand: Demand, per_case: PerCase) -> Int {
+  match demand.wish {
+    :cases_only => 0
+    :cases_first => demand.bottles % per_case
+    :loose => demand.bottles
+  }
+}
+
+// What it takes to serve some demands in full.
+spec data Need { cases: Int, loose: Int }
+
+spec fn need_of(demands: [Demand], per_case: PerCase) -> Need {
+  claim result.cases >= 0 and result.loose >= 0
+
+  Need {
+    cases: demands.sum(demand => cases_wanted(demand, per_case)),
+    loose: demands.sum(demand => loose_wanted(demand, per_case)),
+  }
+}
+
+spec fn cases_to_open(stock: Stock, need: Need, per_case: PerCase) -> Int {
+  max(need.loose - stock.loose, 0).ceil_div(per_case)
+}
+
+// The unopened cases that would be left if all of these demands were served.
+spec fn cases_after(stock: Stock, ahead: [Demand], per_case: PerCase) -> Int {
+  need = need_of(ahead, per_case)
+  max(stock.cases - need.cases - cases_to_open(stock, need, per_case), 0)
+}
+
+// Whether some order for cases wants more of them than those ahead of it would leave.
+spec fn is_short_of_cases(stock: Stock, demands: [Demand], per_case: PerCase) -> Bool {
+  any i in 0..demands.size {
+    cases_wanted(demands[i], per_case) > cases_after(stock, demands[..i], per_case)
+  }
+}
+
 // Returns a share for each demand.
 //
 // Opening a case can't be undone, and a later delivery may bring the loose bottles that would have
@@ -58,9 +99,10 @@ pub fn share_out(
   // Only wine that's in stock is given out.
   claim cases_left(stock, result) >= 0 and loose_left(stock, result, per_case) >= 0
 
-  // Once it has all come, nobody goes short while there's wine in stock that they could use.
+  // Unless wine is held back, nobody goes short while there's some in stock that they could use.
+  spec holds_back = awaits_more and is_short_of_cases(stock, demands, per_case)
   claim every i in 0..demands.size {
-    if not awaits_more {
+    if not holds_back {
       not could_use(
         demands[i],
         result[i],
@@ -81,6 +123,20 @@ pub fn share_out(
         result[later].loose,
         per_case,
       )
+    }
+  }
+
+  // While it's held back, no case is opened, and no loose bottle is given out.
+  claim every i in 0..demands.size {
+    if holds_back { result[i].loose == 0 and result[i].opened == 0 }
+  }
+
+  // Even then, an order gets the cases that those ahead leave for it, unless one of them is waiting
+  // for loose bottles.
+  claim every i in 0..demands.size {
+    if every ahead in 0..i { loose_wanted(demands[ahead], per_case) == 0 } or not holds_back {
+      result[i].cases
+        == min(cases_wanted(demands[i], per_case), cases_after(stock, demands[..i], per_case))
     }
   }
 
@@ -124,6 +180,9 @@ fn hold_back(shares: [Share]) -> List<Share> {
 }
 
 fn is_case_missing(demands: [Demand], shares: [Share], per_case: PerCase) -> Bool {
+  require shares.size == demands.size
+  claim result == any i in 0..demands.size { shares[i].cases < cases_wanted(demands[i], per_case) }
+
   for at, demand in demands {
     if demand.wish != :loose and shares[at].cases < demand.bottles / per_case { return true }
   }
@@ -142,18 +201,64 @@ fn in_turn(stock: Stock, demands: [Demand], per_case: PerCase) -> List<Share> {
     loose_left(stock, result, per_case),
     per_case,
   )
+  claim every i in 0..demands.size {
+    result[i].cases
+      == min(cases_wanted(demands[i], per_case), cases_after(stock, demands[..i], per_case))
+  }
+
+  claim every i in 0..demands.size {
+    if loose_wanted(demands[i], per_case) == 0
+        and result[i].cases == cases_wanted(demands[i], per_case) {
+      result[i].loose == 0
+    }
+  }
 
   var shares = List<Share>(), left = stock
   for at, demand in demands {
+    invariant is_left_by(left, stock, need_of(demands[..at], per_case), per_case)
     invariant shares.size == at
     invariant left.cases == cases_left(stock, shares)
     invariant left.loose == loose_left(stock, shares, per_case)
     invariant every i in 0..at { suits(shares[i], demands[i], per_case) }
 
+    spec before = left
     shares.push(left.take_share(demand, per_case))
+    proof needs_add_up(stock, before, left, need_of(demands[..at], per_case), demand, per_case)
   }
 
   shares
+}
+
+// Whether `left` is what remains of the stock once the need is met. After the last case has gone,
+// it doesn't matter how many loose bottles remain.
+spec fn is_left_by(left: Stock, stock: Stock, need: Need, per_case: PerCase) -> Bool {
+  opened = cases_to_open(stock, need, per_case)
+  left.cases == max(stock.cases - need.cases - opened, 0)
+    and if left.cases > 0 { left.loose == stock.loose + opened * per_case - need.loose }
+}
+
+// Serving one demand after the others opens no more cases than serving them all together.
+proof fn needs_add_up(
+  stock: Stock,
+  before: Stock,
+  after: Stock,
+  need: Need,
+  next: Demand,
+  per_case: PerCase,
+) {
+  spec alone = need_of([next], per_case)
+  spec both = Need { cases: need.cases + alone.cases, loose: need.loose + alone.loose }
+
+  require need.cases >= 0, need.loose >= 0
+  require is_left_by(before, stock, need, per_case), is_left_by(after, before, alone, per_case)
+
+  claim is_left_by(after, stock, both, per_case)
+
+  prove cases_to_open(stock, both, per_case) >= cases_to_open(stock, need, per_case)
+  prove if before.cases > 0 {
+    cases_to_open(stock, both, per_case)
+      == cases_to_open(stock, need, per_case) + cases_to_open(before, alone, per_case)
+  }
 }
 
 spec fn is_ranked(
@@ -182,6 +287,7 @@ fn Stock.take_share(edit self, demand: Demand, per_case: PerCase) -> Share {
   claim @cases == old @cases - result.cases - result.opened
   claim @loose == old @loose + result.opened * per_case - result.loose
   claim not could_use(demand, result, @cases, @loose, per_case)
+  claim is_left_by(self, old self, need_of([demand], per_case), per_case)
 
   // Agreeing to loose bottles never costs a customer a case that's in stock.
   claim if demand.wish != :loose { result.cases == min(old @cases, demand.bottles / per_case) }
