@@ -108,6 +108,9 @@ only tested.
 - Sharing leaves nobody short while wine of that size that they could use goes to someone ranked
   behind. None of it stays in stock either, unless more is awaited and there are too few cases for
   some order. Even then, orders get their cases as far as the first that needs loose bottles.
+- Over any number of assignments, none of the wine that went to those ranked behind a line could
+  have filled what it's still owed in the end. That holds however the stock, the ranking and the
+  agreements change in between, and each counts as it stood when the wine was assigned.
 - A refund is the original price of the missing volume, rounded up by less than a cent, and never
   more than the line cost.
 

@@ -1,4 +1,6 @@
 // Shares out the stock of one wine in one bottle size, among demands that are in rank order.
+part rounds
+
 import ./sizes { PerCase }
 
 pub data Stock { cases: Size, loose: Size }

@@ -35,3 +35,33 @@ test "there may be no stock, no demand, or nothing owed" {
   expect shared(3, 3, []).is_empty()
   expect shared(3, 3, [wants(0, :loose)]) == [Share {}]
 }
+
+type Few = Int where 0 <= it <= 3
+type Queue = List<(Few, Wish)> where 2 <= it.size <= 5
+type Deliveries = List<(Few, Few)> where 2 <= it.size <= 4
+
+// This is what holding wine back is for.
+test "assigning after each delivery gives everyone what waiting for the last would have" (
+  queue: Queue,
+  deliveries: Deliveries,
+) {
+  per_case = 3
+  ordered =
+    queue.map(((count, wish)) => wants(count * if wish == :loose { 2 } else { per_case }, wish))
+  var owed = copy ordered, got = ordered.map(_ => Share {}), stock = Stock { cases: 0, loose: 0 }
+  for round, (cases, loose) in deliveries {
+    stock = Stock { cases: stock.cases + cases, loose: stock.loose + loose }
+    for at, share in share_out(stock, owed, per_case, awaits_more: round < deliveries.size - 1) {
+      got[at].cases += share.cases
+      got[at].loose += share.loose
+      owed[at].bottles -= share.cases * per_case + share.loose
+      stock.cases -= share.cases + share.opened
+      stock.loose += share.opened * per_case - share.loose
+    }
+  }
+
+  whole = Stock { cases: deliveries.sum(each => each.0), loose: deliveries.sum(each => each.1) }
+  for at, share in share_out(whole, ordered, per_case, awaits_more: false) {
+    expect got[at].cases == share.cases and got[at].loose == share.loose
+  }
+}
