@@ -101,6 +101,10 @@ the last page's `next`. A refusal has an `error`, and a 409 has a `code` too. Se
 only tested.
 - Converting sizes keeps the exact volume and keeps cases whole. It refuses no change between two
   sizes that does both, if the line has the bottles.
+- A line is saved only after a check of its own wine and volume, in the same transaction, and a
+  payment goes through only if each of its wines passes one. A check passes exactly when what's
+  released, less what broke, covers the total sold or paid for. Adding up those totals is only
+  tested.
 - Rationing a short release never grants more than was released, and cuts a request only if what's
   left after those ahead of it is too little.
 - Sharing out stock gives nobody more than they're owed, no wine that isn't in stock, and no loose

@@ -35,6 +35,11 @@ import ./refunds
 import ./stock
 import ./wines
 
+// A line is only saved once its own wine and volume have been checked, in the same transaction.
+claim before orders.save_line(_, _, _, new, _) inside db.change {
+  last cover.check_can_sell(_, new.wine_id, new.bottles * 750) returned _
+}
+
 fn add_routes(edit router: http.Router<Text>) {
   accounts.add_routes(edit router)
   estates.add_routes(edit router)

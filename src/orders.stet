@@ -9,7 +9,7 @@ import server/row
 import server/verbs { Verbs }
 import ./access { Customer, Reach }
 import ./cover
-import ./fields { Paging, Quantity }
+import ./fields { Paging, Price, Quantity }
 import ./lines { Line }
 import ./sizes { Packing, standard_ml }
 import ./wines
@@ -77,6 +77,8 @@ fn place_order(customer: Customer, edit tx: Tx, new: NewOrder) -> Created<Order>
 }
 
 fn add_line(edit tx: Tx, customer: Customer, order_id: Int, new: NewLine) {
+  claim save_line.calls.size <= 1
+
   wine = wines.find(edit tx, new.wine_id)
   wine.check_in_barrel()
   if new.packing == :cases and new.bottles % wine.per_case.bottle != 0 {
@@ -86,14 +88,19 @@ fn add_line(edit tx: Tx, customer: Customer, order_id: Int, new: NewLine) {
     )
   }
 
+  cover.check_can_sell(edit tx, new.wine_id, new.bottles * standard_ml)
+  save_line(edit tx, customer, order_id, new, wine.bottle_price_cents)
+}
+
+// A claim in main.stet has every caller check the line's cover first.
+fn save_line(edit tx: Tx, customer: Customer, order_id: Int, new: NewLine, price: Price) {
   volume_ml = new.bottles * standard_ml
-  cover.check_can_sell(edit tx, new.wine_id, volume_ml)
   tx.execute("""
     insert into {customer.reach().lines()} (
       order_id, customer_id, wine_id, packing, volume_ml, bottles, bottle_price_cents)
     values (
       {order_id}, {customer.id}, {new.wine_id}, {new.packing}, {volume_ml}, {new.bottles},
-      {wine.bottle_price_cents})
+      {price})
     """)
 }
 
@@ -103,10 +110,21 @@ fn record_payment(staff: Staff<Text>, edit tx: Tx, id: Int) -> Order {
   order = find(edit tx, reach, id)
   if order.summary.value.paid_at is not none { return order }
 
-  tx.must_change("update {reach.orders()} set paid_at = now() where id = {id}")
-  for line in order.lines { cover.check_payments(edit tx, staff, line.wine_id) }
-
+  pay(edit tx, staff, order)
   find(edit tx, reach, id)
+}
+
+fn pay(edit tx: Tx, staff: Staff<Text>, order: Order) {
+  // Each of the order's wines is checked, with this payment counted.
+  claim if succeeds {
+    every line in order.lines { cover.check_payments(_, _, line.wine_id) returned _ }
+  }
+
+  claim before cover.check_payments(_, _, _) { Tx.must_change called }
+
+  id = order.summary.value.id
+  tx.must_change("update {Reach.everyone(staff).orders()} set paid_at = now() where id = {id}")
+  for line in order.lines { cover.check_payments(edit tx, staff, line.wine_id) }
 }
 
 fn cancel_order(user: MaybeStaff<Text>, edit tx: Tx, id: Int) {
