@@ -1,6 +1,8 @@
+import sql
 import server/scenarios
 import ./scenes {
-  add_customer, admin, buy, conflict, new_wine, order, paid_line, release, with_server,
+  add_customer, admin, buy, conflict, deliver, new_wine, order, paid_line, refusal_of, release,
+  with_server,
 }
 
 with scenarios
@@ -24,5 +26,47 @@ test "a short release stops sales and payments until another lot makes it up" {
     _ = buy(wine, 6)
     expect admin().post(payment, "").status() == 200
     expect conflict(order(ann, wine, 1, :loose)) == "not_covered"
+  })
+}
+
+test "a payment needs the cover of every wine in its order, less what broke" {
+  with_server(() => {
+    (ann, first, second) = (add_customer("ann"), new_wine(), new_wine("Soleil"))
+    (_, lot) = (buy(first, 6), buy(second, 6))
+    lines = [first, second].map(wine => "\{\"wine_id\":{wine},\"bottles\":6,\"packing\":\"loose\"}")
+    payment =
+      "/orders/{ann.post("/orders", "\{\"lines\":[{lines.join(",")}]}").int_at("id")}/payment"
+    _ = deliver(lot, :bottle, loose_bottles: 6, broken_bottles: 1)
+    expect conflict(admin().post(payment, "")) == "not_covered"
+    expect refusal_of("update customer_order set paid_at = now()").contains("payment_is_covered")
+
+    _ = buy(second, 1)
+    expect admin().post(payment, "").status() == 200
+  })
+}
+
+test "the database refuses a payment that a short release has uncovered" {
+  with_server(() => {
+    (ann, wine) = (add_customer("ann"), new_wine())
+    lot = buy(wine, 36)
+    _ = paid_line(ann, wine, 12, :cases)
+    _ = (order(ann, wine, 12, :cases), order(ann, wine, 12, :cases))
+    _ = admin().post("/wines/{wine}/purchases", `{"reference":"hoped for","bottles":100}`)
+    pay_second: Sql = "update customer_order set paid_at = now() where id = 2"
+
+    _ = release(lot, 23)
+    expect refusal_of(pay_second).contains("payment_is_covered")
+    _ = release(lot, 24)
+    expect refusal_of(pay_second) == ""
+  })
+}
+
+test "the database keeps a confirmed lot for the wine that it covers" {
+  with_server(() => {
+    _ = (buy(new_wine(), 12), new_wine("Soleil"))
+    expect refusal_of("delete from purchase").contains("confirmed_lot_is_kept")
+    expect refusal_of("update purchase set confirmed_at = null").contains("confirmed_lot_is_fixed")
+    expect refusal_of("update purchase set wine_id = 2").contains("confirmed_lot_is_fixed")
+    expect refusal_of("update purchase set bought_ml = 18000").contains("confirmed_lot_is_fixed")
   })
 }

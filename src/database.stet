@@ -253,6 +253,32 @@ pub Migrations is db.Schema {
           - (select coalesce(sum(broken_ml), 0) from delivery where wine_id = new.wine_id)
         """,
     ),
+    // A short release can take an order's cover away, so its payment is checked as a sale is.
+    db_rules.on_update(
+      "payment_is_covered",
+      "customer_order",
+      """
+        new.paid_at is null or not exists (
+          select 1 from wine
+          where wine.id in (select wine_id from line where order_id = new.id)
+            and (select sum(line.volume_ml)
+                 from line join customer_order on customer_order.id = line.order_id
+                 where line.wine_id = wine.id and customer_order.paid_at is not null)
+              - (select coalesce(sum(short_ml), 0) from refund where wine_id = wine.id)
+            > (select coalesce(sum(released_ml), 0) from purchase
+               where wine_id = wine.id and confirmed_at is not null)
+              - (select coalesce(sum(broken_ml), 0) from delivery where wine_id = wine.id))
+        """,
+    ),
+    db_rules.on_update(
+      "confirmed_lot_is_fixed",
+      "purchase",
+      """
+        old.confirmed_at is null or (new.confirmed_at = old.confirmed_at
+          and new.wine_id = old.wine_id and new.bought_ml = old.bought_ml)
+        """,
+    ),
+    db_rules.on_delete("confirmed_lot_is_kept", "purchase", "old.confirmed_at is null"),
   ]
 
   plain = tables.plain(["estate", "deadline", "wine", "purchase", "instruction", "delivery"])

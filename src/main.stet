@@ -4,7 +4,9 @@
 // What must never happen, and what stops it. The names in quotes are in database.stet.
 // - A size change alters a line's volume or price: `sizes.convert`, "sizes_add_up" and
 //   "sale_is_fixed".
-// - A sale isn't covered by confirmed purchases: `cover.check_can_sell` and "sale_is_covered".
+// - A sale isn't covered by confirmed purchases: `cover.check_can_sell` and "sale_is_covered", and
+//   at its payment, `cover.check_payments` and "payment_is_covered".
+// - A lot that sales rely on goes away: "confirmed_lot_is_fixed" and "confirmed_lot_is_kept".
 // - An order for cases gets loose bottles that weren't agreed to: `sharing.share_out` and
 //   "loose_is_agreed".
 // - A bottle is assigned twice, or isn't there: `sharing.share_out` and "stock_is_real".
