@@ -123,11 +123,35 @@ test "the database refuses wine that isn't there, or isn't owed" {
       insert into assignment (line_id, customer_id, wine_id, size, per_case, cases, loose, opened_cases)
       select max(id), 2, 1, 'bottle', 12, 0, 1, 0 from line
       """
+    one_too_many: Sql = """
+      insert into assignment (line_id, customer_id, wine_id, size, per_case, cases, loose, opened_cases)
+      values (1, 2, 1, 'bottle', 12, 0, 1, 0)
+      """
     expect refusal_of(one_more).contains("stock_is_real")
     expect refusal_of("delete from delivery").contains("stock_is_real")
     _ = deliver(lot, :bottle, loose_bottles: 1)
-    expect refusal_of("update assignment set loose = 7 where line_id = 1")
-      .contains("only_what_was_ordered")
+    expect refusal_of(one_too_many).contains("only_what_was_ordered")
     expect refusal_of(one_more) == ""
+  })
+}
+
+test "the database only takes an assignment for a paid order, and then keeps it as it is" {
+  with_server(() => {
+    (ann, wine) = (add_customer("ann"), new_wine())
+    lot = buy(wine, 24)
+    _ = (order(ann, wine, 12, :cases), paid_line(ann, wine, 12, :cases))
+    _ = deliver(lot, :bottle, sealed_cases: 1)
+    a_case: Sql = """
+      insert into assignment (line_id, customer_id, wine_id, size, per_case, cases, loose, opened_cases)
+      values (1, 2, 1, 'bottle', 12, 1, 0, 0)
+      """
+    expect refusal_of(a_case).contains("assignment_is_paid_for")
+    _ = admin().post("/orders/1/payment", "")
+    expect refusal_of(a_case) == ""
+
+    // Any of these would let the same case go to the second line too.
+    expect refusal_of("delete from assignment").contains("assignment_is_kept")
+    expect refusal_of("update assignment set cases = 0").contains("assignment_is_fixed")
+    expect refusal_of("update assignment set line_id = 2").contains("assignment_is_fixed")
   })
 }

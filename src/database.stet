@@ -279,6 +279,38 @@ pub Migrations is db.Schema {
         """,
     ),
     db_rules.on_delete("confirmed_lot_is_kept", "purchase", "old.confirmed_at is null"),
+    db_rules.on_insert(
+      "paid_order_gains_no_line",
+      "line",
+      "exists (select 1 from customer_order where id = new.order_id and paid_at is null)",
+    ),
+    db_rules.on_delete(
+      "paid_line_is_kept",
+      "line",
+      "not exists (select 1 from customer_order where id = old.order_id and paid_at is not null)",
+    ),
+    db_rules.on_insert(
+      "assignment_is_paid_for",
+      "assignment",
+      """
+        exists (
+          select 1 from line join customer_order on customer_order.id = line.order_id
+          where line.id = new.line_id and customer_order.paid_at is not null)
+        """,
+    ),
+    db_rules.on_update("assignment_is_fixed", "assignment", "false"),
+    db_rules.on_delete("assignment_is_kept", "assignment", "false"),
+    db_rules.on_insert(
+      "refund_is_paid_for",
+      "refund",
+      """
+        exists (
+          select 1 from line join customer_order on customer_order.id = line.order_id
+          where line.id = new.line_id and customer_order.paid_at is not null)
+        """,
+    ),
+    db_rules.on_update("refund_keeps_its_line", "refund", "new.line_id = old.line_id"),
+    db_rules.on_delete("refund_is_kept", "refund", "false"),
   ]
 
   plain = tables.plain(["estate", "deadline", "wine", "purchase", "instruction", "delivery"])

@@ -107,5 +107,10 @@ test "the database refuses an uncovered sale, and a change to what was sold" {
     expect refusal_of("update line set volume_ml = 1500, bottles = 2").contains("sale_is_fixed")
     expect refusal_of("update line set bottle_price_cents = 1").contains("sale_is_fixed")
     expect refusal_of("update line set packing = 'cases'").contains("sale_is_fixed")
+
+    // A paid order has just the lines that were paid for.
+    _ = (buy(wine, 1), admin().post("/orders/1/payment", ""))
+    expect refusal_of(repeat_line).contains("paid_order_gains_no_line")
+    expect refusal_of("delete from line").contains("paid_line_is_kept")
   })
 }

@@ -71,6 +71,25 @@ test "if an estate releases nothing, all is refunded, and a later lot can be sol
   })
 }
 
+test "the database only takes a refund for a paid order, and never lets it be made again" {
+  with_server(() => {
+    (ann, wine) = (add_customer("ann"), new_wine())
+    _ = buy(wine, 2)
+    _ = (order(ann, wine, 1, :loose), paid_line(ann, wine, 1, :loose))
+    refund: Sql = "insert into refund (line_id, customer_id, wine_id, short_ml, cents) values (1, 2, 1, 750, 5001)"
+    expect refusal_of(refund).contains("refund_is_paid_for")
+    _ = admin().post("/orders/1/payment", "")
+    expect refusal_of(refund) == ""
+    expect refusal_of(refund).contains("refund_line_id_key")
+    expect refusal_of("update refund set line_id = 2").contains("refund_keeps_its_line")
+    expect refusal_of("delete from refund").contains("refund_is_kept")
+
+    id = ann.get("/refunds").int_at("items.0.id")
+    expect admin().post("/refunds/{id}/payment", "").status() == 200
+    expect refusal_of("delete from refund").contains("refund_is_kept")
+  })
+}
+
 test "a crash while settling neither loses a refund nor makes a second" {
   with_server(() => {
     (ann, wine) = (add_customer("ann"), new_wine())
