@@ -155,3 +155,17 @@ test "the database only takes an assignment for a paid order, and then keeps it 
     expect refusal_of("update assignment set line_id = 2").contains("assignment_is_fixed")
   })
 }
+
+test "the database refuses a case of any size but the wine's own" {
+  with_server(() => {
+    (ann, wine) = (add_customer("ann"), new_wine())
+    lot = buy(wine, 24)
+    _ = paid_line(ann, wine, 24, :cases)
+    _ = deliver(lot, :bottle, sealed_cases: 1)
+    double_case: Sql = """
+      insert into assignment (line_id, customer_id, wine_id, size, per_case, cases, loose, opened_cases)
+      values (1, 2, 1, 'bottle', 24, 1, 0, 0)
+      """
+    expect refusal_of(double_case).contains("case_size_is_real")
+  })
+}

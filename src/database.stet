@@ -311,6 +311,49 @@ pub Migrations is db.Schema {
     ),
     db_rules.on_update("refund_keeps_its_line", "refund", "new.line_id = old.line_id"),
     db_rules.on_delete("refund_is_kept", "refund", "false"),
+    db_rules.on_update(
+      "wine_is_fixed",
+      "wine",
+      """
+        new.estate_id = old.estate_id and new.vintage = old.vintage
+          and new.halves_per_case = old.halves_per_case
+          and new.bottles_per_case = old.bottles_per_case
+          and new.magnums_per_case = old.magnums_per_case
+        """,
+    ),
+    // With any other case size, loose bottles could pass for cases, or a case hold more than it
+    // does.
+    db_rules.on_insert(
+      "case_size_is_real",
+      "assignment",
+      """
+        new.per_case = (
+          select case new.size when 'half' then halves_per_case
+            when 'bottle' then bottles_per_case else magnums_per_case end
+          from wine where wine.id = new.wine_id)
+        """,
+    ),
+    // The other rules read these totals, so they have to follow from what was counted.
+    db_rules.always(
+      "delivery_adds_up",
+      "delivery",
+      """
+        exists (
+          select 1 from wine where wine.id = delivery.wine_id
+            and delivery.sound_loose_bottles + delivery.broken_bottles
+              = delivery.loose_bottles + delivery.broken_cases * case delivery.size
+                when 'half' then halves_per_case
+                when 'bottle' then bottles_per_case else magnums_per_case end
+            and delivery.shipped_ml
+              = case delivery.size when 'half' then 375 when 'bottle' then 750 else 1500 end
+                * (delivery.sound_loose_bottles + delivery.broken_bottles
+                  + delivery.sealed_cases * case delivery.size
+                    when 'half' then halves_per_case
+                    when 'bottle' then bottles_per_case else magnums_per_case end)
+            and delivery.broken_ml = delivery.broken_bottles
+              * case delivery.size when 'half' then 375 when 'bottle' then 750 else 1500 end)
+        """,
+    ),
   ]
 
   plain = tables.plain(["estate", "deadline", "wine", "purchase", "instruction", "delivery"])

@@ -3,6 +3,7 @@ import ./scenes {
   add_customer, admin, buy, conflict, deliver, new_wine, order, paid_line, refusal_of, release,
   resize, with_server,
 }
+import ./sizes { CaseSizes }
 
 with scenarios
 
@@ -36,6 +37,26 @@ test "deliveries have to fit a confirmed lot" {
     expect conflict(release(lot, 11)) == "less_than_delivered"
     expect refusal_of("update purchase set released_ml = 0").contains("lot_holds_deliveries")
     expect release(lot, 12).int_at("delivered_ml") == 9000
+  })
+}
+
+test "the database works out a delivery's bottles and volumes for itself" {
+  size = each(BottleSize.all)
+  with_server(() => {
+    per_case = CaseSizes { half: 10, bottle: 4, magnum: 3 }
+    lot = buy(new_wine("Lune", per_case), 100)
+    arrived =
+      deliver(lot, size, sealed_cases: 1, broken_cases: 2, loose_bottles: 1, broken_bottles: 2)
+    expect arrived.int_at("sound_loose_bottles") == 2 * per_case.at(size) - 1
+
+    wrong: [Sql; 5] = [
+      "update delivery set sound_loose_bottles = sound_loose_bottles + 2",
+      "update delivery set loose_bottles = 0",
+      "update delivery set sealed_cases = 2",
+      "update delivery set shipped_ml = shipped_ml - 375",
+      "update delivery set broken_ml = 0",
+    ]
+    for statement in wrong { expect refusal_of(statement).contains("delivery_adds_up") }
   })
 }
 

@@ -11,6 +11,7 @@
 //   "loose_is_agreed".
 // - A bottle is assigned twice, or isn't there: `sharing.share_out`, "stock_is_real",
 //   "assignment_is_fixed" and "assignment_is_kept".
+// - Bottles are miscounted: "delivery_adds_up", "case_size_is_real" and "wine_is_fixed".
 // - A shortage passes over someone who ranks ahead: `rationing.ration` and `sharing.share_out`.
 // - A refund is wrong or repeated: "refund_is_exact", "refund_keeps_its_line", "refund_is_kept",
 //   and a line's one row in the refund table.

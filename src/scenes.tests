@@ -7,7 +7,7 @@ import server/scenarios { Reply, TestClient, as_user }
 import server/test_db
 import ./database
 import ./main
-import ./sizes { BottleSize, Packing }
+import ./sizes { BottleSize, CaseSizes, Packing }
 
 const admin_token: Str = "the admin's token for tests"
 
@@ -36,11 +36,14 @@ pub fn set_priority(name: Str, priority: Int) {
   }
 }
 
-// Adds an estate and its 2026 wine, at 50.01 a bottle and 12 bottles to a case. Returns the wine's
-// id.
-pub fn new_wine(name: Str = "Lune") -> Int {
+// Adds an estate and its 2026 wine, at 50.01 a bottle. Returns the wine's id.
+pub fn new_wine(name: Str = "Lune", per_case: CaseSizes = CaseSizes {}) -> Int {
   estate = admin().post("/estates", json.object().put("name", name).finish()).int_at("id")
-  wine = json.object().put("estate_id", estate).put("name", name).put("vintage", 2026)
+  wine = json.object()
+    .put("estate_id", estate)
+    .put("name", name)
+    .put("vintage", 2026)
+    .put("per_case", per_case)
   admin().post("/wines", wine.put("bottle_price_cents", 5001).finish()).int_at("id")
 }
 

@@ -1,5 +1,5 @@
 import server/scenarios { move_clock }
-import ./scenes { add_customer, new_wine, admin, conflict, with_server }
+import ./scenes { add_customer, new_wine, admin, conflict, refusal_of, with_server }
 
 with scenarios
 
@@ -43,5 +43,19 @@ test "a deadline ends at midnight in France, for one estate's vintage" {
     expect admin().put("/estates/1/deadlines/2026", `{"last_day":"9999-12-31"}`).status() == 204
     expect is_in_barrel(wine)
     expect admin().put("/estates/9/deadlines/2026", `{"last_day":"2027-03-01"}`).status() == 404
+  })
+}
+
+test "the database keeps a wine's estate, vintage and case sizes" {
+  with_server(() => {
+    _ = (new_wine(), new_wine("Soleil"))
+    changes: [Sql; 5] = [
+      "update wine set estate_id = 2",
+      "update wine set vintage = 2025",
+      "update wine set halves_per_case = 1",
+      "update wine set bottles_per_case = 1",
+      "update wine set magnums_per_case = 1",
+    ]
+    for change in changes { expect refusal_of(change).contains("wine_is_fixed") }
   })
 }
