@@ -124,7 +124,9 @@ fn pay(edit tx: Tx, staff: Staff<Text>, order: Order) {
 
   id = order.summary.value.id
   tx.must_change("update {Reach.everyone(staff).orders()} set paid_at = now() where id = {id}")
-  for line in order.lines { cover.check_payments(edit tx, staff, line.wine_id) }
+  for wine_id in Set.of(order.lines.map(line => line.wine_id)) {
+    cover.check_payments(edit tx, staff, wine_id)
+  }
 }
 
 fn cancel_order(user: MaybeStaff<Text>, edit tx: Tx, id: Int) {
