@@ -1,0 +1,127 @@
+// Requests of different kinds that overlap. Either may win, but the replies and what's saved have
+// to be those of one coming wholly before the other.
+import tasks
+import server/db
+import server/scenarios { Reply, TestClient }
+import server/test_db
+import ./scenes {
+  add_customer, admin, agree_to_loose, buy, conflict, deliver, new_wine, order, paid_line, release,
+  resize, with_server,
+}
+
+with scenarios
+
+// Runs a race on a new wine for each head start, so that one request lands at each step of the
+// other. `race` returns whether its first request won, and each has to win at some point.
+fn with_each_lead(race: fn(TestClient, Int, Duration) -> Bool) {
+  with_server(() => {
+    ann = add_customer("ann")
+    var wins = List<Bool>()
+    for step in -40..=40 { wins.push(race(ann, new_wine("Lune {step}"), 3ms * step)) }
+    expect wins.has(true) and wins.has(false)
+  })
+}
+
+// Starts `first` ahead by `lead`, or behind if that's negative.
+fn overlap<T>(lead: Duration, first: fn() -> Reply, second: concurrent fn() -> T) -> (Reply, T) {
+  tasks.all(() => after(0ms - lead, first), () => after(lead, second))
+}
+
+fn after<T>(delay: Duration, request: fn() -> T) -> T {
+  if delay > 0ms { scenarios.wait(delay) }
+  request()
+}
+
+fn assign(wine: Int) -> Reply { admin().post("/wines/{wine}/assignments", "") }
+
+test "an agreement is withdrawn before loose bottles are assigned, or not at all" {
+  with_each_lead((ann, wine, lead) => {
+    lot = buy(wine, 12)
+    line = paid_line(ann, wine, 12, :cases)
+    _ = (agree_to_loose(ann, line), deliver(lot, :bottle, broken_cases: 1, broken_bottles: 1))
+    (withdrawal, plan) = overlap(lead, () => agree_to_loose(ann, line, false), () => assign(wine))
+
+    (is_withdrawn, shown) = (withdrawal.status() == 200, ann.get("/lines/{line}"))
+    expect is_withdrawn or conflict(withdrawal) == "already_assigned"
+    expect plan.int_at("assignments.size") == if is_withdrawn { 0 } else { 1 }
+    expect shown.int_at("assigned.bottle") == if is_withdrawn { 0 } else { 11 }
+    expect (shown.json_at("agreed_to_loose_at") == "null") == is_withdrawn
+    is_withdrawn
+  })
+}
+
+test "a payment that staff don't see after a short release is refused" {
+  with_each_lead((ann, wine, lead) => {
+    lot = buy(wine, 12)
+    path = "/orders/{order(ann, wine, 12, :cases).int_at("id")}"
+    (payment, seen) = overlap(
+      lead,
+      () => admin().post("{path}/payment", ""),
+      () => {
+        expect release(lot, 11).status() == 200
+        admin().get(path)
+      },
+    )
+
+    is_paid = payment.status() == 200
+    expect is_paid or conflict(payment) == "not_covered"
+    expect (seen.json_at("paid_at") != "null") == is_paid
+    expect ann.get(path).body == seen.body
+    is_paid
+  })
+}
+
+test "sizes change before the first delivery is assigned, or not at all" {
+  with_each_lead((ann, wine, lead) => {
+    lot = buy(wine, 12)
+    line = paid_line(ann, wine, 12, :cases)
+    (change, plan) = overlap(
+      lead,
+      () => resize(ann, line, 12, :bottle, :magnum),
+      () => {
+        expect deliver(lot, :bottle, sealed_cases: 1).status() == 201
+        assign(wine)
+      },
+    )
+
+    (is_changed, shown) = (change.status() == 200, ann.get("/lines/{line}"))
+    expect is_changed or conflict(change) == "bottling_closed"
+    expect plan.int_at("assignments.size") == if is_changed { 0 } else { 1 }
+    expect shown.int_at("assigned.bottle") == if is_changed { 0 } else { 12 }
+    expect shown.int_at("owed.magnum") == if is_changed { 6 } else { 0 }
+    is_changed
+  })
+}
+
+// Stalls any update of a line for a second, but not the rows that refer to it.
+fn lock_lines() {
+  with db.Pool = db.new_pool(), db.Db = test_db.of_scene() {
+    db.transaction(tx => {
+      // A transaction can't sleep, but each statement takes a while on the simulated network.
+      until = Clock.now() + 1s
+      while Clock.now() < until {
+        _ = tx.execute_one<Int>(db.unchecked("select id from line for no key update"))
+      }
+    })
+  }
+}
+
+// A head start can't fit a delivery and an assignment between a change's check and its write.
+test "a size change that stalls after its check is refused once the wine has been assigned" {
+  with_server(() => {
+    (ann, wine) = (add_customer("ann"), new_wine())
+    lot = buy(wine, 12)
+    line = paid_line(ann, wine, 12, :cases)
+    (_, change, plan) = tasks.all(
+      () => lock_lines(),
+      () => after(200ms, () => resize(ann, line, 12, :bottle, :magnum)),
+      () => after(400ms, () => {
+        _ = deliver(lot, :bottle, sealed_cases: 1)
+        assign(wine)
+      }),
+    )
+
+    expect conflict(change) == "bottling_closed" and plan.int_at("assignments.0.cases") == 1
+    expect ann.get("/lines/{line}").json_at("ordered") == `{"half":0,"bottle":12,"magnum":0}`
+  })
+}
