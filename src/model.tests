@@ -1,35 +1,134 @@
 // Takes one wine from its orders to its refunds, on the server and on a model that moves a bottle
 // or a case at a time. The model follows README.md, and uses none of the server's code.
-import server/scenarios
+import json
+import server/scenarios { Reply, TestClient }
 import ./scenes {
-  add_customer, admin, agree_to_loose, buy, deliver, new_wine, order, release, resize, set_priority,
-  with_server,
+  add_customer, admin, agree_to_loose, buy, deliver, new_wine, order, paid_line, resize,
+  set_priority, with_server,
 }
-import ./sizes { BottleSize }
+import ./sizes { BottleSize, CaseSizes }
 
 with scenarios
 
+// ## What can happen
+
 type Few = Int where 0 <= it <= 2
 
+// Names a line, a lot or a delivery, by counting around those that there are.
+type Pick = Int where 0 <= it <= 5
+
 // An order is for one to three cases, or for 4, 8 or 12 loose bottles.
-data Wanted { customer: Few, extra: Few, is_cased: Bool, agrees: Bool, first_part: BottleSize }
-data Arrival { size: BottleSize, sealed: Few, broken: Few, smashed: Few, then_assign: Bool }
+data Wanted {
+  customer: Few,
+  extra: Few,
+  is_cased: Bool,
+  agrees: Bool,
+  first_part: BottleSize,
+  pays_later: Few,  // if it's 2
+}
 
-type Orders = List<Wanted> where 2 <= it.size <= 5
-type Arrivals = List<Arrival> where 1 <= it.size <= 5
+// Most deliveries are of standard bottles, since most orders are.
+data Arrival {
+  is_standard: Bool,
+  size: BottleSize,
+  sealed: Few,
+  broken: Few,
+  loose: Few,
+  smashed: Few,
+}
 
-// Lists in the model are indexed by size: half, bottle and magnum.
+type Event =
+  | add_lot(cases: Few, is_confirmed: Bool)
+  | cut(lot: Pick, quarters_left: Few)
+  | pay(Pick)
+  | cancel(Pick)
+  | change_size(line: Pick, to: BottleSize, extra: Few)
+  | agree(Pick, Bool)
+  | rank(customer: Few, priority: Few)
+  | take_back(Pick)
+  | settle
+
+// Each order has a price of its own, and something else happens after each order and each delivery.
+data Sale { price: Few, wanted: Wanted, then: Event }
+data Visit { lot: Pick, arrival: Arrival, then_assign: Bool, then: Event }
+
+type Sales = List<Sale> where 3 <= it.size <= 6
+type Visits = List<Visit> where 3 <= it.size <= 8
+
+// ## The model
+
+// Its lists are indexed by size: half, bottle and magnum.
 const ml = [375, 750, 1500]
-const per_case = [24, 12, 6]
+const case_sizes = [[24, 12, 6], [2, 6, 3], [8, 4, 1]]
+const prices = [5001, 1, 19_999]
+const names = ["ann", "bo", "cy"]
 
-data ModelLine { id: Int, priority: Int, wanted: Wanted, owed: [Int; 3], got: [Int; 3] = [0; 3] }
-data Cellar { lines: List<ModelLine> = [], cases: [Int; 3] = [0; 3], loose: [Int; 3] = [0; 3] }
+data Lot { id: Int, bought_ml: Int, released_ml: Int, is_confirmed: Bool, shipped_ml: Int = 0 }
 
-fn Cellar.assign_size(edit self, size: Int, awaits_more: Bool) {
+data Delivery {
+  id: Int,
+  lot: Int,
+  size: Int,
+  sealed: Int,
+  sound: Int,
+  shipped_ml: Int,
+  broken_ml: Int,
+}
+
+data Line {
+  id: Int,
+  order_id: Int,
+  customer: Int,
+  price: Int,
+  is_cased: Bool,
+  ordered: [Int; 3],
+  agrees: Bool = false,
+  paid_turn: Int? = none,
+  owed: [Int; 3] = [0; 3],
+  cases: [Int; 3] = [0; 3],
+  loose: [Int; 3] = [0; 3],
+  refunded_ml: Int = 0,
+}
+
+data Cellar {
+  wine: Int,
+  per_case: [Int; 3],
+  customers: List<TestClient>,
+  priorities: [Int; 3] = [100; 3],
+  lots: List<Lot> = [],
+  deliveries: List<Delivery> = [],
+  lines: List<Line> = [],
+  cases: [Int; 3] = [0; 3],
+  loose: [Int; 3] = [0; 3],
+}
+
+fn volume(bottles: [Int; 3]) -> Int { 375 * bottles[0] + 750 * bottles[1] + 1500 * bottles[2] }
+
+fn Line.takes_loose(self) -> Bool { @agrees or not @is_cased }
+fn Line.sold_ml(self) -> Int { volume(@ordered) - @refunded_ml }
+
+fn Cellar.released_ml(self) -> Int {
+  @lots.filter(lot => lot.is_confirmed).sum(lot => lot.released_ml)
+}
+
+fn Cellar.covered_ml(self) -> Int { @released_ml() - @deliveries.sum(each => each.broken_ml) }
+fn Cellar.sold_ml(self) -> Int { @lines.sum(line => line.sold_ml()) }
+fn Cellar.awaits_more(self) -> Bool { @lots.any(lot => lot.shipped_ml < lot.released_ml) }
+
+// Returns the positions of the paid lines.
+fn Cellar.ranked(self) -> List<Int> {
+  var paid = List<(Int, Int, Int)>()
+  for at, line in @lines {
+    if line.paid_turn is some(turn) { paid.push((@priorities[line.customer], turn, at)) }
+  }
+
+  paid.sorted().map(each => each.2)
+}
+
+fn Cellar.assign_size(edit self, size: Int) {
   var trial = copy self, cases_alone = copy self, is_case_missing = false, is_waiting = false
-  for at in 0..trial.lines.size {
-    wanted = trial.lines[at].wanted
-    while wanted.is_cased and trial.lines[at].owed[size] >= per_case[size] {
+  for at in @ranked() {
+    while @lines[at].is_cased and trial.lines[at].owed[size] >= @per_case[size] {
       if trial.cases[size] == 0 {
         is_case_missing = true
         break
@@ -39,110 +138,307 @@ fn Cellar.assign_size(edit self, size: Int, awaits_more: Bool) {
       if not is_waiting { cases_alone.give_case(at, size) }
     }
 
-    while (wanted.agrees or not wanted.is_cased) and trial.lines[at].owed[size] > 0 {
+    while @lines[at].takes_loose() and trial.lines[at].owed[size] > 0 {
       if not trial.give_bottle(at, size) { break }
       is_waiting = true
     }
   }
 
-  self = if awaits_more and is_case_missing { cases_alone } else { trial }
+  self = if @awaits_more() and is_case_missing { cases_alone } else { trial }
 }
 
 fn Cellar.give_case(edit self, at: Int, size: Int) {
   @cases[size] -= 1
-  @lines[at].owed[size] -= per_case[size]
-  @lines[at].got[size] += per_case[size]
+  @lines[at].owed[size] -= @per_case[size]
+  @lines[at].cases[size] += 1
 }
 
 fn Cellar.give_bottle(edit self, at: Int, size: Int) -> Bool {
   if @loose[size] == 0 {
     if @cases[size] == 0 { return false }
     @cases[size] -= 1
-    @loose[size] = per_case[size]
+    @loose[size] = @per_case[size]
   }
 
   @loose[size] -= 1
   @lines[at].owed[size] -= 1
-  @lines[at].got[size] += 1
+  @lines[at].loose[size] += 1
   true
 }
 
-fn Cellar.expect_server_agrees(self, wine: Int) {
-  stock = admin().get("/wines/{wine}/stock")
+// ## Each step, on both
+
+// Expects a 409 for the first reason that applies, or else success. Returns whether it succeeded.
+fn goes_through(reply: Reply, refusals: [(Str, Bool)] = []) -> Bool {
+  (code, _) = refusals.first_where(((_, applies)) => applies) else {
+    expect reply.status() < 300
+    return true
+  }
+
+  expect scenes.conflict(reply) == code
+  false
+}
+
+fn Cellar.add_lot(edit self, cases: Int, is_confirmed: Bool) {
+  bottles = cases * @per_case[1]
+  id = if is_confirmed {
+    buy(@wine, bottles)
+  } else {
+    body = json.object().put("reference", "hope {@lots.size}").put("bottles", bottles).finish()
+    admin().post("/wines/{@wine}/purchases", body).int_at("id")
+  }
+
+  @lots.push(Lot { id, bought_ml: bottles * 750, released_ml: bottles * 750, is_confirmed })
+}
+
+fn Cellar.release(edit self, at: Int, released_ml: Int) {
+  body = json.object().put("released_ml", released_ml).finish()
+  reply = admin().put("/purchases/{@lots[at].id}/release", body)
+  if goes_through(reply, [("less_than_delivered", released_ml < @lots[at].shipped_ml)]) {
+    @lots[at].released_ml = released_ml
+  }
+}
+
+fn Cellar.sell(edit self, wanted: Wanted, price: Int) {
+  body = json.object().put("bottle_price_cents", price).finish()
+  _ = goes_through(admin().put("/wines/{@wine}/price", body))
+
+  Wanted { customer, is_cased, .. } = wanted
+  bottles = (wanted.extra + 1) * if is_cased { @per_case[1] } else { 4 }
+  reply = order(@customers[customer], @wine, bottles, if is_cased { :cases } else { :loose })
+  if not goes_through(reply, [("not_covered", @sold_ml() + bottles * 750 > @covered_ml())]) {
+    return
+  }
+
+  expect reply.int_at("total_cents") == bottles * price
+  (id, order_id, at) = (reply.int_at("lines.0.id"), reply.int_at("id"), @lines.size)
+  @lines.push(Line { id, order_id, customer, price, is_cased, ordered: [0, bottles, 0] })
+  if wanted.pays_later < 2 { @pay(at) }
+  if wanted.agrees { @agree(at, true) }
+  if wanted.first_part != :bottle { @change_size(at, wanted.first_part, 0) }
+}
+
+fn Cellar.pay(edit self, at: Int) {
+  line = @lines[at]
+  paid = @lines.filter(each => each.paid_turn is not none)
+  is_short = paid.sum(each => each.sold_ml()) + line.sold_ml() > @covered_ml()
+  is_new = line.paid_turn is none
+  reply = admin().post("/orders/{line.order_id}/payment", "")
+  if goes_through(reply, [("not_covered", is_new and is_short)]) and is_new {
+    @lines[at] = Line { ..line, paid_turn: paid.size, owed: line.ordered }
+  }
+}
+
+fn Cellar.cancel(edit self, at: Int) {
+  line = @lines[at]
+  reply = @customers[line.customer].delete("/orders/{line.order_id}")
+  if goes_through(reply, [("already_paid", line.paid_turn is not none)]) { _ = @lines.remove(at) }
+}
+
+// Standard bottles become halves or magnums, and the commoner of those become standard again.
+fn Cellar.change_size(edit self, at: Int, size: BottleSize, extra: Few) {
+  (line, to) = (@lines[at], Int(size))
+  from = if to != 1 { 1 } else if line.ordered[0] > line.ordered[2] { 0 } else { 2 }
+  count = if line.is_cased { @per_case[from] * (extra + 1) } else { 4 - extra }
+  gained = count * ml[from] / ml[to]
+  reply = resize(@customers[line.customer], line.id, count, BottleSize.all[from], size)
+  if goes_through(reply, [
+    ("unpaid", line.paid_turn is none),
+    ("refunded", line.refunded_ml > 0),
+    ("bottling_closed", not @deliveries.is_empty()),
+    ("too_few_bottles", count > line.ordered[from]),
+    ("not_whole_bottles", gained * ml[to] != count * ml[from]),
+    ("not_whole_cases", line.is_cased and gained % @per_case[to] != 0),
+  ]) {
+    @lines[at].ordered[from] -= count
+    @lines[at].ordered[to] += gained
+    @lines[at].owed = @lines[at].ordered
+  }
+}
+
+fn Cellar.agree(edit self, at: Int, agrees: Bool) {
+  line = @lines[at]
+  if goes_through(agree_to_loose(@customers[line.customer], line.id, agrees), [
+    ("already_loose", not line.is_cased),
+    ("already_assigned", not agrees and line.loose != [0, 0, 0]),
+  ]) {
+    @lines[at].agrees = agrees
+  }
+}
+
+fn Cellar.rank(edit self, customer: Few, priority: Int) {
+  set_priority(names[customer], priority)
+  @priorities[customer] = priority
+}
+
+fn Cellar.receive(edit self, arrival: Arrival, lot: Int) {
+  Arrival { sealed, broken, loose, .. } = arrival
+  size = if arrival.is_standard { 1 } else { Int(arrival.size) }
+  unsealed = broken * @per_case[size] + loose
+  smashed = min(arrival.smashed, unsealed)
+  shipped_ml = (sealed * @per_case[size] + unsealed) * ml[size]
+  if shipped_ml == 0 { return }
+
+  reply = deliver(@lots[lot].id, BottleSize.all[size], sealed, broken, loose, smashed)
+  if goes_through(reply, [
+    ("unconfirmed", not @lots[lot].is_confirmed),
+    ("more_than_released", @lots[lot].shipped_ml + shipped_ml > @lots[lot].released_ml),
+  ]) {
+    (id, sound, broken_ml) = (reply.int_at("id"), unsealed - smashed, smashed * ml[size])
+    @deliveries.push(Delivery { id, lot, size, sealed, sound, shipped_ml, broken_ml })
+    @lots[lot].shipped_ml += shipped_ml
+    @cases[size] += sealed
+    @loose[size] += sound
+  }
+}
+
+fn Cellar.take_back(edit self, at: Int) {
+  Delivery { id, lot, size, sealed, sound, shipped_ml, .. } = @deliveries[at]
+  is_needed = @cases[size] < sealed or @loose[size] < sound
+  if goes_through(admin().delete("/deliveries/{id}"), [("already_assigned", is_needed)]) {
+    _ = @deliveries.remove(at)
+    @lots[lot].shipped_ml -= shipped_ml
+    @cases[size] -= sealed
+    @loose[size] -= sound
+  }
+}
+
+fn Cellar.assign(edit self) {
+  _ = goes_through(admin().post("/wines/{@wine}/assignments", ""))
+  for size in 0..3 { @assign_size(size) }
+}
+
+fn Cellar.settle(edit self) {
+  reply = admin().post("/wines/{@wine}/settlement", "")
+  if not goes_through(reply, [("awaiting_delivery", @awaits_more())]) { return }
+
+  for size in 0..3 { @assign_size(size) }
+  short = @ranked().filter(at => @lines[at].owed != [0, 0, 0])
+  expect reply.int_at("refunds.size") == short.size
+  for place, at in short {
+    edit line = @lines[at]
+    half_cents = volume(line.owed) / 375 * line.price
+    expect reply.int_at("refunds.{place}.line_id") == line.id
+    expect reply.int_at("refunds.{place}.cents") == (half_cents + 1) / 2
+    line.refunded_ml = volume(line.owed)
+    line.owed = [0; 3]
+  }
+}
+
+// Cuts each lot to what has come. The wine can't be settled while any is still awaited.
+fn Cellar.finish(edit self) {
+  for at in 0..@lots.size {
+    @release(at, @lots[at].shipped_ml)
+    @settle()
+  }
+}
+
+fn Cellar.undergo(edit self, event: Event) {
+  match event {
+    :add_lot(cases, is_confirmed) => @add_lot(cases + 1, is_confirmed)
+    :cut(lot, quarters_left) => {
+      at = lot % @lots.size
+      @release(at, @lots[at].bought_ml / 375 * (quarters_left + 1) / 4 * 375)
+    }
+    :pay(line) => {
+      // An order that's waiting for its payment goes first.
+      waiting = @lines.find_where(each => each.paid_turn is none)
+      if not @lines.is_empty() { @pay(waiting else line % @lines.size) }
+    }
+    :cancel(line) => if not @lines.is_empty() { @cancel(line % @lines.size) }
+    :change_size(line, to, extra) => if not @lines.is_empty() {
+      @change_size(line % @lines.size, to, extra)
+    }
+    :agree(line, agrees) => if not @lines.is_empty() { @agree(line % @lines.size, agrees) }
+    :rank(customer, priority) => @rank(customer, priority + 1)
+    :take_back(delivery) => if not @deliveries.is_empty() {
+      @take_back(delivery % @deliveries.size)
+    }
+    :settle => @settle()
+  }
+}
+
+// ## Comparing them
+
+fn Cellar.expect_server_agrees(self) {
+  cover = admin().get("/wines/{@wine}/cover")
+  expect cover.int_at("covered_ml") == @covered_ml() and cover.int_at("sold_ml") == @sold_ml()
+
+  stock = admin().get("/wines/{@wine}/stock")
   for at, size in BottleSize.all {
     expect stock.int_at("{size.name}.cases") == @cases[at]
     expect stock.int_at("{size.name}.loose") == @loose[at]
   }
 
+  assignments = json.parse(admin().get("/assignments?wine_id={@wine}&limit=100").body)
   for line in @lines {
     shown = admin().get("/lines/{line.id}")
-    for at, size in BottleSize.all { expect shown.int_at("assigned.{size.name}") == line.got[at] }
+    expect shown.int_at("refunded_ml") == line.refunded_ml
+    for at, size in BottleSize.all {
+      given = assignments.at("items")
+        .items()
+        .filter(each => each.at("line_id").int() == line.id and each.at("size").text() == size.name)
+      expect given.sum(each => each.at("cases").int()) == line.cases[at]
+      expect given.sum(each => each.at("loose").int()) == line.loose[at]
+      expect shown.int_at("assigned.{size.name}") == line.cases[at] * @per_case[at] + line.loose[at]
+      expect shown.int_at("ordered.{size.name}") == line.ordered[at]
+      expect shown.int_at("owed.{size.name}") == line.owed[at]
+    }
   }
 }
 
-// Returns the model, with its lines in rank order.
-fn sell(wine: Int, orders: Orders, priorities: [Few; 3]) -> Cellar {
-  names = ["ann", "bo", "cy"]
+// None of this other wine's lots, stock, sales or refunds may count toward the model's.
+fn add_another_wine(customer: TestClient) {
+  wine = new_wine("Soleil")
+  lot = buy(wine, 36)
+  _ = (paid_line(customer, wine, 24, :cases), order(customer, wine, 1, :loose))
+  _ = deliver(lot, :bottle, sealed_cases: 1, broken_cases: 2, broken_bottles: 3)
+  expect admin().post("/wines/{wine}/settlement", "").int_at("refunds.size") == 1
+}
+
+fn open_cellar(per_case: [Int; 3], priorities: [Few; 3]) -> Cellar {
   customers = names.map(name => add_customer(name))
-  for at, name in names { set_priority(name, priorities[at] + 1) }
-
-  var cellar = Cellar {}
-  for wanted in orders {
-    (customer, part) = (customers[wanted.customer], if wanted.is_cased { 12 } else { 4 })
-    bottles = part * (wanted.extra + 1)
-    placed = order(customer, wine, bottles, if wanted.is_cased { :cases } else { :loose })
-    id = admin().post("/orders/{placed.int_at("id")}/payment", "").int_at("lines.0.id")
-    if wanted.is_cased and wanted.agrees { expect agree_to_loose(customer, id).status() == 200 }
-    if wanted.first_part != :bottle {
-      expect resize(customer, id, part, :bottle, wanted.first_part).status() == 200
-    }
-
-    var owed = [0, bottles - part, 0]
-    owed[Int(wanted.first_part)] += part * 750 / ml[Int(wanted.first_part)]
-    cellar.lines.push(ModelLine { id, priority: priorities[wanted.customer], wanted, owed })
-  }
-
-  cellar.lines.sort_by(line => line.priority)
+  add_another_wine(customers[0])
+  wine = new_wine("Lune", CaseSizes { half: per_case[0], bottle: per_case[1], magnum: per_case[2] })
+  var cellar = Cellar { wine, per_case, customers }
+  for customer, priority in priorities { cellar.rank(customer, priority + 1) }
+  for cases in [8, 4] { cellar.add_lot(cases, is_confirmed: true) }
   cellar
 }
 
 test "the server agrees with a model of the cellar" (
-  orders: Orders,
+  cases: Few,
   priorities: [Few; 3],
-  arrivals: Arrivals,
+  sales: Sales,
+  visits: Visits,
+  afterward: Arrival,
 ) {
   set_time_limit(2m)
   with_server(() => {
-    wine = new_wine()
-    lot = buy(wine, 1000)
-    var cellar = sell(wine, orders, priorities), shipped_cases = 0
-    for arrival in arrivals.filter(each => each.sealed + each.broken > 0) {
-      (size, smashed) = (Int(arrival.size), arrival.smashed * arrival.broken)
-      reply = deliver(lot, arrival.size, arrival.sealed, arrival.broken, broken_bottles: smashed)
-      expect reply.status() == 201
-      shipped_cases += arrival.sealed + arrival.broken
-      cellar.cases[size] += arrival.sealed
-      cellar.loose[size] += arrival.broken * per_case[size] - smashed
-      if arrival.then_assign {
-        expect admin().post("/wines/{wine}/assignments", "").status() == 200
-        for each_size in 0..3 { cellar.assign_size(each_size, awaits_more: true) }
-        cellar.expect_server_agrees(wine)
-      }
+    var cellar = open_cellar(case_sizes[cases], priorities)
+    for sale in sales {
+      cellar.sell(sale.wanted, prices[sale.price])
+      cellar.undergo(sale.then)
+      cellar.expect_server_agrees()
     }
 
-    _ = release(lot, shipped_cases * 12)
-    settled = admin().post("/wines/{wine}/settlement", "")
-    for size in 0..3 { cellar.assign_size(size, awaits_more: false) }
-    cellar.expect_server_agrees(wine)
-
-    short = cellar.lines.filter(line => line.owed != [0, 0, 0])
-    expect settled.int_at("refunds.size") == short.size
-    for at, line in short {
-      half_cents = (line.owed[0] + 2 * line.owed[1] + 4 * line.owed[2]) * 5001
-      expect settled.int_at("refunds.{at}.line_id") == line.id
-      expect settled.int_at("refunds.{at}.cents") == (half_cents + 1) / 2
+    for visit in visits {
+      cellar.receive(visit.arrival, visit.lot % cellar.lots.size)
+      if visit.then_assign { cellar.assign() }
+      cellar.undergo(visit.then)
+      cellar.expect_server_agrees()
     }
 
+    cellar.finish()
+    for at in 0..cellar.lines.size { cellar.agree(at, false) }
+    cellar.expect_server_agrees()
+
+    // Wine that turns up after the settlement only goes to a line that's paid after it too.
+    cellar.add_lot(4, is_confirmed: true)
+    cellar.receive(afterward, cellar.lots.size - 1)
+    cellar.undergo(:pay(0))
+    cellar.finish()
+    cellar.expect_server_agrees()
     expect admin().get("/owed/lines").int_at("items.size") == 0
   })
 }
