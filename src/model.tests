@@ -1,6 +1,6 @@
 // Takes one wine from its orders to its refunds, on the server and on a model that moves a bottle
 // or a case at a time. The model follows README.md, and uses none of the server's code.
-import json
+import json { Json }
 import server/scenarios { Reply, TestClient }
 import ./scenes {
   add_customer, admin, agree_to_loose, buy, deliver, new_wine, order, paid_line, resize,
@@ -14,7 +14,7 @@ with scenarios
 
 type Few = Int where 0 <= it <= 2
 
-// Names a line, a lot or a delivery, by counting around those that there are.
+// Names a line, a lot, an instruction or a delivery, by counting around those that there are.
 type Pick = Int where 0 <= it <= 5
 
 // An order is for one to three cases, or for 4, 8 or 12 loose bottles.
@@ -45,11 +45,12 @@ type Event =
   | change_size(line: Pick, to: BottleSize, extra: Few)
   | agree(Pick, Bool)
   | rank(customer: Few, priority: Few)
+  | confirm_instruction(Pick)
   | take_back(Pick)
   | settle
 
 // Each order has a price of its own, and something else happens after each order and each delivery.
-data Sale { price: Few, wanted: Wanted, then: Event }
+data Sale { price: Few, wanted: Wanted, then_instruct: Bool, then: Event }
 data Visit { lot: Pick, arrival: Arrival, then_assign: Bool, then: Event }
 
 type Sales = List<Sale> where 3 <= it.size <= 6
@@ -90,6 +91,9 @@ data Line {
   refunded_ml: Int = 0,
 }
 
+data Bottling is Json { halves: Int, magnums: Int }
+data Instruction { id: Int, bottling: Bottling, is_confirmed: Bool = false }
+
 data Cellar {
   wine: Int,
   per_case: [Int; 3],
@@ -98,6 +102,7 @@ data Cellar {
   lots: List<Lot> = [],
   deliveries: List<Delivery> = [],
   lines: List<Line> = [],
+  instructions: List<Instruction> = [],
   cases: [Int; 3] = [0; 3],
   loose: [Int; 3] = [0; 3],
 }
@@ -123,6 +128,35 @@ fn Cellar.ranked(self) -> List<Int> {
   }
 
   paid.sorted().map(each => each.2)
+}
+
+// Fills a case or a bottle at a time from what's released, largest size first, in rank order.
+fn Cellar.bottling(self) -> Bottling {
+  var left_ml = @released_ml(), filled = [0, 0, 0]
+  for at in @ranked() {
+    line = @lines[at]
+    for size in reverse 0..3 {
+      step = if line.takes_loose() { 1 } else { @per_case[size] }
+      var wanted = line.owed[size] + line.cases[size] * @per_case[size] + line.loose[size]
+      while wanted > 0 and left_ml >= step * ml[size] {
+        wanted -= step
+        filled[size] += step
+        left_ml -= step * ml[size]
+      }
+    }
+  }
+
+  Bottling { halves: filled[0], magnums: filled[2] }
+}
+
+// Returns none if the wine needn't be listed as unconfirmed.
+fn Cellar.instruction_status(self) -> Str? {
+  if not @awaits_more() { return none }
+
+  // Until it's told otherwise, an estate fills only standard bottles.
+  last = @instructions.last()
+  if @bottling() != (last?.bottling else Bottling { halves: 0, magnums: 0 }) { return "to_send" }
+  if last?.is_confirmed else true { none } else { "awaiting_estate" }
 }
 
 fn Cellar.assign_size(edit self, size: Int) {
@@ -271,6 +305,19 @@ fn Cellar.rank(edit self, customer: Few, priority: Int) {
   @priorities[customer] = priority
 }
 
+fn Cellar.instruct(edit self) {
+  reply = admin().post("/wines/{@wine}/instructions", "")
+  if goes_through(reply, [("nothing_to_send", @instruction_status() != "to_send")]) {
+    expect reply.json_at("bottling") == json.encode(@bottling())
+    @instructions.push(Instruction { id: reply.int_at("id"), bottling: @bottling() })
+  }
+}
+
+fn Cellar.confirm_instruction(edit self, at: Int) {
+  _ = goes_through(admin().post("/instructions/{@instructions[at].id}/confirmation", ""))
+  @instructions[at].is_confirmed = true
+}
+
 fn Cellar.receive(edit self, arrival: Arrival, lot: Int) {
   Arrival { sealed, broken, loose, .. } = arrival
   size = if arrival.is_standard { 1 } else { Int(arrival.size) }
@@ -351,6 +398,9 @@ fn Cellar.undergo(edit self, event: Event) {
     }
     :agree(line, agrees) => if not @lines.is_empty() { @agree(line % @lines.size, agrees) }
     :rank(customer, priority) => @rank(customer, priority + 1)
+    :confirm_instruction(pick) => if not @instructions.is_empty() {
+      @confirm_instruction(pick % @instructions.size)
+    }
     :take_back(delivery) => if not @deliveries.is_empty() {
       @take_back(delivery % @deliveries.size)
     }
@@ -363,6 +413,8 @@ fn Cellar.undergo(edit self, event: Event) {
 fn Cellar.expect_server_agrees(self) {
   cover = admin().get("/wines/{@wine}/cover")
   expect cover.int_at("covered_ml") == @covered_ml() and cover.int_at("sold_ml") == @sold_ml()
+
+  @expect_same_instructions()
 
   stock = admin().get("/wines/{@wine}/stock")
   for at, size in BottleSize.all {
@@ -387,6 +439,28 @@ fn Cellar.expect_server_agrees(self) {
   }
 }
 
+fn Cellar.expect_same_instructions(self) {
+  unconfirmed = admin().get("/instructions/unconfirmed")
+  if @instruction_status() is some(status) {
+    expect unconfirmed.int_at("items.size") == 1 and unconfirmed.text_at("items.0.status") == status
+    expect unconfirmed.json_at("items.0.needed") == json.encode(@bottling())
+  } else {
+    expect unconfirmed.int_at("items.size") == 0
+  }
+}
+
+// Few runs would have a short release that ends inside an order. So this tries one that ends in
+// each fifth of what's sold, and then puts the lot back as it was.
+fn Cellar.try_short_releases(edit self) {
+  (was_ml, others_ml) = (@lots[0].released_ml, @released_ml() - @lots[0].released_ml)
+  for fifths in 1..5 {
+    @release(0, (@sold_ml() / 375 * fifths / 5 * 375 - others_ml).clamp(0, was_ml))
+    @expect_same_instructions()
+  }
+
+  @release(0, was_ml)
+}
+
 // None of this other wine's lots, stock, sales or refunds may count toward the model's.
 fn add_another_wine(customer: TestClient) {
   wine = new_wine("Soleil")
@@ -402,7 +476,7 @@ fn open_cellar(per_case: [Int; 3], priorities: [Few; 3]) -> Cellar {
   wine = new_wine("Lune", CaseSizes { half: per_case[0], bottle: per_case[1], magnum: per_case[2] })
   var cellar = Cellar { wine, per_case, customers }
   for customer, priority in priorities { cellar.rank(customer, priority + 1) }
-  for cases in [8, 4] { cellar.add_lot(cases, is_confirmed: true) }
+  for cases in [10, 2] { cellar.add_lot(cases, is_confirmed: true) }
   cellar
 }
 
@@ -418,10 +492,12 @@ test "the server agrees with a model of the cellar" (
     var cellar = open_cellar(case_sizes[cases], priorities)
     for sale in sales {
       cellar.sell(sale.wanted, prices[sale.price])
+      if sale.then_instruct { cellar.instruct() }
       cellar.undergo(sale.then)
       cellar.expect_server_agrees()
     }
 
+    cellar.try_short_releases()
     for visit in visits {
       cellar.receive(visit.arrival, visit.lot % cellar.lots.size)
       if visit.then_assign { cellar.assign() }
@@ -435,6 +511,7 @@ test "the server agrees with a model of the cellar" (
 
     // Wine that turns up after the settlement only goes to a line that's paid after it too.
     cellar.add_lot(4, is_confirmed: true)
+    cellar.instruct()
     cellar.receive(afterward, cellar.lots.size - 1)
     cellar.undergo(:pay(0))
     cellar.finish()
