@@ -14,6 +14,9 @@
 - **What if an estate delivers the wrong size?** No size stands in for another. The customer is
   refunded, and the bottles stay in stock.
 - **Do halves and magnums cost extra?** Not here. A line's price follows its volume alone.
+- **May a customer learn totals?** Here they may. Ids are in sequence, so they show how many orders,
+  assignments and refunds there have been. Being refused an order shows how much of a wine is
+  unsold. Neither says whose the others are.
 
 ## Rules that must always hold
 
