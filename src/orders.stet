@@ -106,6 +106,8 @@ fn save_line(edit tx: Tx, customer: Customer, order_id: Int, new: NewLine, price
 
 // The money itself is taken elsewhere. Recording it again changes nothing.
 fn record_payment(staff: Staff<Text>, edit tx: Tx, id: Int) -> Order {
+  claim never uses db.Db.write except [pay]
+
   reach = Reach.everyone(staff)
   order = find(edit tx, reach, id)
   if order.summary.value.paid_at is not none { return order }
