@@ -27,6 +27,7 @@ pub fn is_never_passed_over(ordered: Size, rounds: [Round], per_case: PerCase) -
 
   var owed = ordered, passed = List<Passed>()
   for round in rounds {
+    // No single round passes the order over, and what it's owed only falls.
     invariant every each in passed { not could_fill(each, owed, per_case) }
 
     demands = round.ahead + [Demand { bottles: owed, wish: round.wish }] + round.behind

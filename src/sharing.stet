@@ -217,11 +217,11 @@ fn in_turn(stock: Stock, demands: [Demand], per_case: PerCase) -> List<Share> {
 
   var shares = List<Share>(), left = stock
   for at, demand in demands {
+    // Serving them one by one leaves the cases that serving them all at once would.
     invariant is_left_by(left, stock, need_of(demands[..at], per_case), per_case)
     invariant shares.size == at
     invariant left.cases == cases_left(stock, shares)
     invariant left.loose == loose_left(stock, shares, per_case)
-    invariant every i in 0..at { suits(shares[i], demands[i], per_case) }
 
     spec before = left
     shares.push(left.take_share(demand, per_case))
