@@ -36,6 +36,7 @@
 - Staff may move a deadline either way, and a later one reopens a wine that hasn't arrived.
 - An unpaid order holds its wine until someone cancels it. It doesn't expire.
 - Priority is read when an instruction or an assignment is made, and not when the order was placed.
+  A later payment, priority or agreement doesn't take back wine that has been assigned.
 - Agreeing to loose bottles never costs a customer a case that's in stock when their turn comes.
   The agreement can be withdrawn until loose bottles have been assigned.
 - An estate's replacement for broken bottles is recorded as a new lot.

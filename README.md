@@ -97,14 +97,14 @@ the last page's `next`. A refusal has an `error`, and a 409 has a `code` too. Se
 
 ## What's proved, checked and tested
 
-**Proved,** of the calculations. Loading their inputs, ranking the lines and saving the results are
-only tested.
+**Proved,** of the calculations. No proof sees what a SQL statement does, so loading their inputs,
+ranking the lines and saving the results aren't proved.
 - Converting sizes keeps the exact volume and keeps cases whole. It refuses no change between two
   sizes that does both, if the line has the bottles.
-- A line is saved only after a check of its own wine and volume, in the same transaction, and a
-  payment goes through only if each of its wines passes one. A check passes exactly when what's
-  released, less what broke, covers the total sold or paid for. Adding up those totals is only
-  tested.
+- Placing an order saves a line only after a check of its own wine and volume, in the same
+  transaction. Recording a payment succeeds only if each of its wines passes one. A check passes
+  exactly when what's released, less what broke, covers the total sold or paid for. Adding up those
+  totals is only tested.
 - Rationing a short release never grants more than was released, and cuts a request only if what's
   left after those ahead of it is too little.
 - Sharing out stock gives nobody more than they're owed, no wine that isn't in stock, and no loose
@@ -118,9 +118,27 @@ only tested.
 - A refund is the original price of the missing volume, rounded up by less than a cent, and never
   more than the line cost.
 
-**Checked by the database at each commit:** a line's sizes add up to its volume, and its volume and
-price never change. A sale is covered. Loose bottles were agreed to. No more is assigned than was
-ordered or arrived whole. A line has at most one refund, for exactly what it didn't get.
+**Checked by the database at each commit,** whichever route made the change:
+- A line's sizes add up to its volume, and its volume and price never change. A paid order is kept,
+  with just the lines that were paid for.
+- A sale is covered when it's placed, and again when it's paid. A confirmed lot can be cut short,
+  but can't be deleted, unconfirmed or moved to another wine.
+- Loose bottles were agreed to, and an assigned case is of the wine's own size, which never changes.
+- A delivery's whole bottles and volumes follow from what staff counted. No more is assigned than
+  was ordered or arrived whole.
+- Assignments and refunds are only for paid orders, and are never deleted. An assignment never
+  changes. A line has at most one refund, for exactly what it didn't get, and it's marked paid once.
 
-**Only tested:** deadlines, instructions' status, reports, who may see and do what, and races,
-retries and crashes. Staff hand out tokens, so they're trusted not to use a customer's.
+The database doesn't check the ranking, or who recorded an agreement.
+
+**Only tested:**
+- A whole campaign, against a model that moves one bottle at a time. It has several lots, prices and
+  case sizes, bottling instructions, and payments, priorities and agreements that change between
+  deliveries. Its orders have one line each, and it has no deadlines, which have tests of their own.
+- That assigning after each delivery gives everyone what waiting for the last would have, if the
+  orders and their ranking stay the same.
+- Who may see and do what, and that no reply depends on another customer's orders, apart from the
+  totals that NOTES.md lists and the wine that they take in a shortage. Staff hand out tokens, so
+  they're trusted not to use a customer's.
+- Reports, retries, crashes and races. The races include a withdrawn agreement against an
+  assignment, a payment against a short release, and a size change against the first delivery.

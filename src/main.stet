@@ -12,13 +12,15 @@
 // - A bottle is assigned twice, or isn't there: `sharing.share_out`, "stock_is_real",
 //   "assignment_is_fixed" and "assignment_is_kept".
 // - Bottles are miscounted: "delivery_adds_up", "case_size_is_real" and "wine_is_fixed".
-// - A shortage passes over someone who ranks ahead: `rationing.ration` and `sharing.share_out`.
+// - A shortage passes over someone who ranks ahead: `rationing.ration` and `sharing.share_out`,
+//   which rounds.stet follows through several assignments.
 // - A refund is wrong or repeated: "refund_is_exact", "refund_keeps_its_line", "refund_is_kept",
 //   and a line's one row in the refund table.
 // - Wine or money goes out for what wasn't paid for: "assignment_is_paid_for", "refund_is_paid_for"
 //   and "paid_order_gains_no_line".
 // - What was paid for is forgotten: "paid_order_is_kept" and "paid_line_is_kept".
-// - A customer reaches another's rows: `access.Reach`, which access.tests tries on every route.
+// - A customer reaches another's rows: `access.Reach`, which access.tests and privacy.tests try on
+//   every route.
 
 import cores
 import keys
