@@ -1,6 +1,6 @@
 import server/scenarios { Reply }
 import ./scenes {
-  add_customer, admin, agree_to_loose, buy, conflict, new_wine, paid_line, release, resize,
+  add_customer, admin, agree_to_loose, buy, conflict, deliver, new_wine, paid_line, release, resize,
   set_priority, with_server,
 }
 
@@ -48,5 +48,35 @@ test "after a short release, nobody's magnums use the wine of those ranked ahead
     expect unconfirmed().json_at("items.0.needed") == `{"halves":24,"magnums":2}`
     set_priority("bo", 1)
     expect unconfirmed().json_at("items.0.needed") == `{"halves":0,"magnums":6}`
+  })
+}
+
+test "the estate is asked again for magnums that broke, once it has the wine to replace them" {
+  with_server(() => {
+    (ann, wine) = (add_customer("ann"), new_wine())
+    lot = buy(wine, 12)
+    _ = resize(ann, paid_line(ann, wine, 12, :cases), 12, :bottle, :magnum)
+    _ = admin().post("/wines/{wine}/instructions", "")
+    _ = admin().post("/instructions/1/confirmation", "")
+    _ = (deliver(lot, :magnum, broken_cases: 1, broken_bottles: 6), buy(wine, 12))
+
+    // The total counts the six that were shipped.
+    expect unconfirmed().int_at("items.size") == 1
+    expect admin().post("/wines/{wine}/instructions", "").json_at("bottling")
+      == `{"halves":0,"magnums":12}`
+  })
+}
+
+test "the replacement for my broken case isn't bottled for someone ranked behind me" {
+  with_server(() => {
+    (ann, bo, wine) = (add_customer("ann"), add_customer("bo"), new_wine())
+    lot = buy(wine, 24)
+    _ = paid_line(ann, wine, 12, :cases)
+    _ = (resize(bo, paid_line(bo, wine, 12, :cases), 12, :bottle, :half), release(lot, 12))
+    _ = (deliver(lot, :bottle, broken_cases: 1, broken_bottles: 12), buy(wine, 12))
+    expect unconfirmed().int_at("items.size") == 0
+
+    _ = buy(wine, 12)
+    expect unconfirmed().json_at("items.0.needed") == `{"halves":24,"magnums":0}`
   })
 }
