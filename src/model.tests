@@ -130,23 +130,44 @@ fn Cellar.ranked(self) -> List<Int> {
   paid.sorted().map(each => each.2)
 }
 
-// Fills a case or a bottle at a time from what's released, largest size first, in rank order.
-fn Cellar.bottling(self) -> Bottling {
-  var left_ml = @released_ml(), filled = [0, 0, 0]
+// What a line would never get of a size, if the estate sent this many more and that was all.
+fn Cellar.shortage(self, at: Int, size: Int, filled: Int) -> Int {
+  var trial = Cellar { ..self, lots: [] }
+  trial.cases[size] += filled / @per_case[size]
+  trial.loose[size] += filled % @per_case[size]
+  trial.assign_size(size)
+  trial.lines[at].owed[size]
+}
+
+// In rank order, and largest size first, a line has bottles filled until it would get as much as if
+// all the wine that's left were bottled for it.
+fn Cellar.to_fill(self) -> [Int; 3] {
+  var left_ml = @released_ml() - @deliveries.sum(each => each.shipped_ml), filled = [0, 0, 0]
   for at in @ranked() {
-    line = @lines[at]
     for size in reverse 0..3 {
-      step = if line.takes_loose() { 1 } else { @per_case[size] }
-      var wanted = line.owed[size] + line.cases[size] * @per_case[size] + line.loose[size]
-      while wanted > 0 and left_ml >= step * ml[size] {
-        wanted -= step
-        filled[size] += step
-        left_ml -= step * ml[size]
+      if @lines[at].owed[size] == 0 { continue }
+      least = @shortage(at, size, filled[size] + left_ml / ml[size])
+      while @shortage(at, size, filled[size]) > least {
+        filled[size] += 1
+        left_ml -= ml[size]
       }
     }
   }
 
-  Bottling { halves: filled[0], magnums: filled[2] }
+  filled
+}
+
+// An instruction's totals count what has been shipped. The last one stands if it leaves the estate
+// the right number to fill.
+fn Cellar.bottling(self) -> Bottling {
+  last = @instructions.last()
+  var totals = [last?.bottling.halves else 0, 0, last?.bottling.magnums else 0]
+  for size, count in @to_fill() {
+    shipped = @deliveries.filter(each => each.size == size).sum(each => each.shipped_ml) / ml[size]
+    if max(totals[size] - shipped, 0) != count { totals[size] = shipped + count }
+  }
+
+  Bottling { halves: totals[0], magnums: totals[2] }
 }
 
 // Returns none if the wine needn't be listed as unconfirmed.
