@@ -40,6 +40,8 @@
 - Agreeing to loose bottles never costs a customer a case that's in stock when their turn comes.
   The agreement can be withdrawn until loose bottles have been assigned.
 - An estate's replacement for broken bottles is recorded as a new lot.
+- Wine that hasn't arrived is taken to be still unbottled, and to come in as many full cases as it
+  fills. So a breakage or a wrong size can call for a new instruction, even after the deadline.
 - A refund closes its line. Wine that turns up afterward stays in stock.
 - An order has up to 100 lines, a line or a lot up to 1,000,000 bottles, and a case up to 48. A
   bottle costs up to 100,000 euros.

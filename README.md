@@ -11,7 +11,9 @@ broken cases. It records payments and refunds, but moves no money, and sends not
    out exact and cases stay whole. Orders and changes end with the estate's deadline (midnight in
    Paris), or with the wine's first delivery if that's sooner.
 4. **Instruct.** The service works out the halves and magnums to ask of the estate. After a short
-   release, it leaves out those of the customers who rank last.
+   release, it leaves out those of the customers who rank last. Once wine has arrived, it asks for
+   what the stock lacks, from the wine that's still to come. An instruction's numbers are totals,
+   which count what the estate has already shipped, whole or broken.
 5. **Assign.** Arriving wine goes to paid lines in rank order: the lowest priority number first, and
    then whoever paid first. An order for cases gets loose bottles only if its customer has agreed.
    Cases are opened for those who take loose bottles. But while more wine is awaited and an order
@@ -105,8 +107,9 @@ ranking the lines and saving the results aren't proved.
   transaction. Recording a payment succeeds only if each of its wines passes one. A check passes
   exactly when what's released, less what broke, covers the total sold or paid for. Adding up those
   totals is only tested.
-- Rationing a short release never grants more than was released, and cuts a request only if what's
-  left after those ahead of it is too little.
+- Rationing never plans to bottle more wine than is still to come. It leaves a line short only if
+  the stock and that wine, less what those ahead need, are too little, and it bottles no more for a
+  line than it lacks. That assigning then gives each line what was planned is only tested.
 - Sharing out stock gives nobody more than they're owed, no wine that isn't in stock, and no loose
   bottle for an order for cases without agreement.
 - Sharing leaves nobody short while wine of that size that they could use goes to someone ranked

@@ -8,7 +8,7 @@ import server/verbs { Verbs }
 import ./access { Reach }
 import ./fields { Paging, WineFilter }
 import ./lines { Line }
-import ./sharing { Demand, Share, Stock, Wish }
+import ./sharing { Demand, Share }
 import ./sizes { BottleSize }
 import ./stock
 import ./wines { Wine }
@@ -43,12 +43,12 @@ pub data Plan is Json { assignments: List<Assignment> = [], unfilled: List<Unfil
 
 fn make_plan(edit tx: Tx, staff: Staff<Text>, wine: Wine) -> Plan {
   ranked = lines.in_rank_order(edit tx, staff, wine.id.value)
+  stocks = stock.of_wine(edit tx, staff, wine.id.value)
   var plan = Plan {}
   for size in BottleSize.all {
-    balance = stock.balance(edit tx, staff, wine.id.value, size)
     shares = sharing.share_out(
-      Stock { cases: balance.cases, loose: balance.loose },
-      ranked.map(line => Demand { bottles: line.owed.value.at(size), wish: wish_of(line) }),
+      stocks.at(size),
+      ranked.map(line => Demand { bottles: line.owed.value.at(size), wish: line.wish() }),
       wine.per_case.at(size),
       wine.awaits_delivery,
     )
@@ -56,15 +56,6 @@ fn make_plan(edit tx: Tx, staff: Staff<Text>, wine: Wine) -> Plan {
   }
 
   plan
-}
-
-fn wish_of(line: Line) -> Wish {
-  claim (result == :cases_only) == (line.packing == :cases and line.agreed_to_loose_at is none)
-
-  match line.packing {
-    :cases => if line.takes_loose() { :cases_first } else { :cases_only }
-    :loose => :loose
-  }
 }
 
 fn Plan.add(edit self, line: Line, size: BottleSize, per_case: Int, share: Share) {

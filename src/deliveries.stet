@@ -4,12 +4,13 @@ import json { Json }
 import sql { Row }
 import server/db { Page, Tx }
 import server/http { Created, Staff }
+import server/row
 import server/row_ids { Id }
 import server/verbs { Verbs }
 import ./access { Deliveries }
 import ./fields { Count, Name, Paging }
 import ./purchases
-import ./sizes { BottleSize }
+import ./sizes { BottleSize, Bottles }
 import ./stock
 import ./wines
 
@@ -39,6 +40,16 @@ fn list_deliveries(_: Staff<Text>, edit tx: Tx, id: Int, paging: Paging) -> Page
   _ = wines.find(edit tx, id)
   deliveries: sql.Rows<Delivery> = "select * from delivery where wine_id = {id}"
   tx.page<Delivery>(deliveries, "id", paging.page())
+}
+
+// All the bottles of a wine that estates have sent, including those that broke.
+pub fn shipped(edit tx: Tx, wine_id: Int) -> Bottles {
+  row.required(tx.one<Bottles>("""
+    select (coalesce(sum(shipped_ml) filter (where size = 'half'), 0) / 375)::bigint as halves,
+      (coalesce(sum(shipped_ml) filter (where size = 'bottle'), 0) / 750)::bigint as bottles,
+      (coalesce(sum(shipped_ml) filter (where size = 'magnum'), 0) / 1500)::bigint as magnums
+    from delivery where wine_id = {wine_id}
+    """))
 }
 
 data NewDelivery is Json {

@@ -1,5 +1,6 @@
-// Bottling instructions tell an estate how many halves and magnums to fill. The rest of the wine
-// goes in standard bottles. Each instruction replaces the wine's last one.
+// Bottling instructions tell an estate how many halves and magnums to fill in all, counting any
+// that it has shipped. The rest of the wine goes in standard bottles. Each instruction replaces the
+// wine's last one.
 import error
 import json { Json }
 import sql { Row }
@@ -8,10 +9,12 @@ import server/http { Created, Staff }
 import server/row
 import server/verbs { Verbs }
 import ./cover
+import ./deliveries
 import ./fields { Paging }
 import ./lines
 import ./rationing { Request }
 import ./sizes { BottleSize }
+import ./stock
 import ./wines { Wine }
 
 pub fn add_routes(edit router: http.Router<Text>) {
@@ -32,24 +35,30 @@ data Instruction is Row {
 
 Instruction is Json { writes_null = true }
 
-// What the wine's paid lines need, as far as the estate releases enough for them.
-fn needed(edit tx: Tx, staff: Staff<Text>, wine: Wine) -> Bottling {
+// What the wine's paid lines need beyond its stock, as far as the wine that's still to come allows.
+fn needed(edit tx: Tx, staff: Staff<Text>, wine: Wine, last: Bottling) -> Bottling {
+  id = wine.id.value
   var requests = List<Request>()
-  for line in lines.in_rank_order(edit tx, staff, wine.id.value) {
+  for line in lines.in_rank_order(edit tx, staff, id) {
     // The largest go first, since smaller bottles can use what those leave.
     for size in [BottleSize.magnum, :bottle, :half] {
-      step = if line.takes_loose() { 1 } else { wine.per_case.at(size) }
-      count = line.assigned.value.at(size) + line.owed.value.at(size)  // not what was refunded
-      requests.push(Request { size, count, step })
+      requests.push(Request { size, count: line.owed.value.at(size), wish: line.wish() })
     }
   }
 
-  granted = rationing.ration(requests, cover.released_ml(edit tx, wine.id.value))
-  Bottling { halves: total(granted, :half), magnums: total(granted, :magnum) }
+  shipped = deliveries.shipped(edit tx, id)
+  shipped_ml = BottleSize.all.sum(size => shipped.at(size) * size.ml)
+  to_come_ml = cover.released_ml(edit tx, id) - shipped_ml
+  granted = rationing.ration(requests, stock.of_wine(edit tx, staff, id), wine.per_case, to_come_ml)
+  Bottling {
+    halves: total(shipped.half, rationing.to_fill(granted, :half), last.halves),
+    magnums: total(shipped.magnum, rationing.to_fill(granted, :magnum), last.magnums),
+  }
 }
 
-fn total(granted: [Request], size: BottleSize) -> Int {
-  granted.sum(grant => if grant.size == size { grant.count } else { 0 })
+// The total of one size to ask for. Bottles that came unasked aren't a reason to write again.
+fn total(shipped: Size, to_fill: Int, last_asked: Int) -> Int {
+  if to_fill == 0 { min(last_asked, shipped) } else { shipped + to_fill }
 }
 
 type Status = to_send | awaiting_estate | confirmed
@@ -58,10 +67,10 @@ data Progress { wine: Wine, status: Status, needed: Bottling, last_sent: Instruc
 Progress is Json { writes_null = true }
 
 fn progress(edit tx: Tx, staff: Staff<Text>, take wine: Wine) -> Progress {
-  need = needed(edit tx, staff, wine)
   last_sent = tx.one<Instruction>(
     "select * from instruction where wine_id = {wine.id} order by id desc limit 1"
   )
+  need = needed(edit tx, staff, wine, last_sent?.bottling else Bottling {})
   Progress { wine, status: status(need, last_sent), needed: need, last_sent }
 }
 

@@ -7,6 +7,7 @@ import server/http { MaybeStaff, Staff }
 import server/verbs { Verbs }
 import ./access { Customer, Reach }
 import ./fields { Price }
+import ./sharing { Wish }
 import ./sizes { Bottles, Packing, SizeChange }
 import ./wines
 
@@ -37,6 +38,15 @@ pub data Line is Row {
 pub Line is Json { writes_null = true }
 
 pub fn Line.takes_loose(self) -> Bool { @packing == :loose or @agreed_to_loose_at is not none }
+
+pub fn Line.wish(self) -> Wish {
+  claim (result == :cases_only) == (@packing == :cases and @agreed_to_loose_at is none)
+
+  match @packing {
+    :cases => if @takes_loose() { :cases_first } else { :cases_only }
+    :loose => :loose
+  }
+}
 
 pub fn within(reach: Reach) -> sql.Rows<Line> {
   """

@@ -12,8 +12,8 @@
 // - A bottle is assigned twice, or isn't there: `sharing.share_out`, "stock_is_real",
 //   "assignment_is_fixed" and "assignment_is_kept".
 // - Bottles are miscounted: "delivery_adds_up", "case_size_is_real" and "wine_is_fixed".
-// - A shortage passes over someone who ranks ahead: `rationing.ration` and `sharing.share_out`,
-//   which rounds.stet follows through several assignments.
+// - A shortage passes over someone who ranks ahead: `rationing.ration` when wine is bottled, and
+//   `sharing.share_out` when it's assigned. rounds.stet follows that through several assignments.
 // - A refund is wrong or repeated: "refund_is_exact", "refund_keeps_its_line", "refund_is_kept",
 //   and a line's one row in the refund table.
 // - Wine or money goes out for what wasn't paid for: "assignment_is_paid_for", "refund_is_paid_for"

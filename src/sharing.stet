@@ -1,9 +1,10 @@
 // Shares out the stock of one wine in one bottle size, among demands that are in rank order.
 part rounds
 
+import json { Json }
 import ./sizes { PerCase }
 
-pub data Stock { cases: Size, loose: Size }
+pub data Stock is Json { cases: Size, loose: Size }
 
 pub type Wish =
   | cases_only   // an order for cases

@@ -7,6 +7,7 @@ import server/http { Staff }
 import server/row
 import server/verbs { Verbs }
 import ./access { Reach }
+import ./sharing { Stock }
 import ./sizes { BottleSize }
 import ./wines
 
@@ -15,7 +16,7 @@ pub fn add_routes(edit router: http.Router<Text>) {
 }
 
 // A number is only below zero inside a change that's about to be refused.
-pub data Balance is Json, Row { cases: Int, loose: Int }
+pub data Balance is Row { cases: Int, loose: Int }
 
 pub fn balance(edit tx: Tx, staff: Staff<Text>, wine_id: Int, size: BottleSize) -> Balance {
   row.required(tx.one<Balance>("""
@@ -30,13 +31,30 @@ pub fn balance(edit tx: Tx, staff: Staff<Text>, wine_id: Int, size: BottleSize) 
     """))
 }
 
-data BySize is Json { half: Balance, bottle: Balance, magnum: Balance }
+pub data BySize is Json { half: Stock, bottle: Stock, magnum: Stock }
+
+pub fn BySize.at(self, size: BottleSize) -> Stock {
+  match size {
+    :half => @half
+    :bottle => @bottle
+    :magnum => @magnum
+  }
+}
+
+pub fn of_wine(edit tx: Tx, staff: Staff<Text>, wine_id: Int) -> BySize {
+  BySize {
+    half: of_size(edit tx, staff, wine_id, :half),
+    bottle: of_size(edit tx, staff, wine_id, :bottle),
+    magnum: of_size(edit tx, staff, wine_id, :magnum),
+  }
+}
+
+fn of_size(edit tx: Tx, staff: Staff<Text>, wine_id: Int, size: BottleSize) -> Stock {
+  Balance { cases, loose } = balance(edit tx, staff, wine_id, size)
+  Stock { cases, loose }
+}
 
 fn show_stock(staff: Staff<Text>, edit tx: Tx, id: Int) -> BySize {
   _ = wines.find(edit tx, id)
-  BySize {
-    half: balance(edit tx, staff, id, :half),
-    bottle: balance(edit tx, staff, id, :bottle),
-    magnum: balance(edit tx, staff, id, :magnum),
-  }
+  of_wine(edit tx, staff, id)
 }

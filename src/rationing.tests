@@ -1,0 +1,74 @@
+import arrays
+import ./sharing { Demand }
+
+const none_in_stock = Stock { cases: 0, loose: 0 }
+
+// Returns the bottles to fill for each request, with only standard bottles in stock.
+fn filled(requests: [Request], bottles_to_come: Size, bottle: Stock = none_in_stock) -> List<Int> {
+  stocks = BySize { half: none_in_stock, bottle, magnum: none_in_stock }
+  ration(requests, stocks, CaseSizes {}, bottles_to_come * 750).map(each => Int(each.to_fill))
+}
+
+fn bottles(count: Size, wish: Wish) -> Request { Request { size: :bottle, count, wish } }
+
+const magnums = Request { size: :magnum, count: 6, wish: :loose }
+
+test "a case that doesn't fit leaves its wine to the next request" {
+  two_cases = bottles(24, :cases_only)
+  expect filled([two_cases, magnums], 36) == [24, 6]
+  expect filled([two_cases, magnums], 23) == [12, 5]
+  expect filled([magnums, two_cases], 23) == [6, 0]
+  expect filled([magnums], 0) == [0]
+  expect filled([], 1).is_empty()
+}
+
+test "what's left of a broken case only counts for those who take loose bottles" {
+  sound = Stock { cases: 0, loose: 11 }
+  expect filled([bottles(12, :cases_only), magnums], 12, sound) == [12, 0]
+  expect filled([bottles(12, :cases_first), magnums], 12, sound) == [1, 5]
+}
+
+test "loose bottles are filled to spare a case from being opened" {
+  requests = [bottles(6, :loose), bottles(12, :cases_only), magnums]
+  expect filled(requests, 6, Stock { cases: 1, loose: 0 }) == [0, 6, 0]
+}
+
+test "a case that goes to someone who would have taken loose bottles isn't counted on twice" {
+  requests = [bottles(12, :cases_first), bottles(12, :cases_only), magnums]
+  expect filled(requests, 12, Stock { cases: 1, loose: 12 }) == [0, 12, 0]
+}
+
+type Few = Int where 0 <= it <= 3
+type Several = Int where 0 <= it <= 12
+type Queue = List<(BottleSize, Several, Wish)> where 2 <= it.size <= 8
+
+// Rationing only helps if assigning, which happens much later, then keeps to it.
+test "once the estate has shipped what's asked, sharing gives each request just its grant" (
+  queue: Queue,
+  in_stock: [(Few, Several); 3],
+  halves_to_come: (Several, Several),
+) {
+  per_case = CaseSizes { half: 4, bottle: 3, magnum: 2 }
+  [half, bottle, magnum] = arrays.map(in_stock, ((cases, loose)) => Stock { cases, loose })
+  stocks = BySize { half, bottle, magnum }
+  requests = queue.map(((size, count, wish)) => Request { size, count, wish })
+  to_come_ml = 375 * (4 * halves_to_come.0 + halves_to_come.1)
+  granted = ration(requests, stocks, per_case, to_come_ml)
+
+  for size in BottleSize.all {
+    // All the rest of the wine goes in standard bottles.
+    rest_ml = to_come_ml - 375 * to_fill(granted, :half) - 1500 * to_fill(granted, :magnum)
+    shipped = if size == :bottle { rest_ml / 750 } else { to_fill(granted, size) }
+    (stock, per) = (stocks.at(size), per_case.at(size))
+    shares = sharing.share_out(
+      Stock { cases: stock.cases + shipped / per, loose: stock.loose + shipped % per },
+      requests
+        .filter(each => each.size == size)
+        .map(each => Demand { bottles: each.count, wish: each.wish }),
+      per,
+      awaits_more: false,
+    )
+    expect shares.map(share => share.cases * per + share.loose)
+      == granted.filter(each => each.size == size).map(each => Int(each.count))
+  }
+}
