@@ -77,3 +77,21 @@ test "the first delivery ends sales and size changes, and the last ends instruct
     expect conflict(admin().post("/wines/{wine}/instructions", "")) == "nothing_to_send"
   })
 }
+
+test "a case that holds the wine of two lots is received unopened" {
+  with_server(() => {
+    (ann, wine) = (add_customer("ann"), new_wine("Lune", CaseSizes { bottle: 6, magnum: 6 }))
+    (first, second) = (buy(wine, 6), buy(wine, 6))
+    line = paid_line(ann, wine, 12, :cases)
+    _ = resize(ann, line, 12, :bottle, :magnum)
+    expect admin().post("/wines/{wine}/instructions", "").int_at("bottling.magnums") == 6
+
+    for lot in [first, second] {
+      expect conflict(deliver(lot, :magnum, sealed_cases: 1)) == "more_than_released"
+    }
+
+    expect deliver(first, :magnum, sealed_cases: 1, rest_from: [second]).status() == 201
+    expect admin().post("/wines/{wine}/settlement", "").int_at("refunds.size") == 0
+    expect ann.get("/assignments").int_at("items.0.cases") == 1
+  })
+}

@@ -67,14 +67,16 @@ pub fn deliver(
   broken_cases: Int = 0,
   loose_bottles: Int = 0,
   broken_bottles: Int = 0,
+  rest_from: [Int] = [],
 ) -> Reply {
-  body = json.object()
+  var body = json.object()
     .put("reference", "note {Random.below(1 << 40)}")
     .put("size", size)
     .put("sealed_cases", sealed_cases)
     .put("broken_cases", broken_cases)
     .put("loose_bottles", loose_bottles)
     .put("broken_bottles", broken_bottles)
+  if not rest_from.is_empty() { body = body.put("rest_from", rest_from) }
   admin().post("/purchases/{lot}/deliveries", body.finish())
 }
 
