@@ -95,3 +95,37 @@ test "a case that holds the wine of two lots is received unopened" {
     expect ann.get("/assignments").int_at("items.0.cases") == 1
   })
 }
+
+type LotSize = Int where 1 <= it <= 15
+type LotSizes = List<LotSize> where 2 <= it.size <= 4
+
+test "whatever is sold can be received and assigned, however its wine was split into lots" (
+  lot_sizes: LotSizes,
+  size: BottleSize,
+  comes_at_once: Bool,
+) {
+  with_server(() => {
+    // A case of any size holds four standard bottles' worth.
+    (ann, wine) =
+      (add_customer("ann"), new_wine("Lune", CaseSizes { half: 8, bottle: 4, magnum: 2 }))
+    lots = lot_sizes.map(bottles => buy(wine, bottles)) + [buy(wine, 4 - lot_sizes.sum() % 4)]
+    cases = lot_sizes.sum() / 4 + 1
+    line = paid_line(ann, wine, 4 * cases, :cases)
+    if size != :bottle {
+      expect resize(ann, line, 4 * cases, :bottle, size).status() == 200
+    }
+
+    for sealed_cases in if comes_at_once { List.filled(1, cases) } else { List.filled(cases, 1) } {
+      expect deliver(lots[0], size, sealed_cases, rest_from: lots[1..]).status() == 201
+    }
+
+    expect conflict(deliver(lots[0], :half, loose_bottles: 1, rest_from: lots))
+      == "more_than_released"
+    for lot in json.parse(admin().get("/wines/{wine}/purchases").body).at("items").items() {
+      expect lot.at("delivered_ml").int() == lot.at("bought_ml").int()
+    }
+
+    settled = admin().post("/wines/{wine}/settlement", "")
+    expect settled.int_at("assignments.0.cases") == cases and settled.int_at("refunds.size") == 0
+  })
+}
