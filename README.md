@@ -90,7 +90,7 @@ the last page's `next`. A refusal has an `error`, and a 409 has a `code` too. Se
 | `POST /orders/:id/payment` | Refused if the wine's paid orders would no longer be covered |
 | `GET /instructions/unconfirmed` | **The instructions still unconfirmed,** for wines that are awaited: `to_send` or `awaiting_estate` |
 | `POST /wines/:id/instructions`, `/instructions/:id/confirmation` | Records what's asked of the estate, and its answer |
-| `POST /purchases/:id/deliveries` | `reference`, `size`, `sealed_cases`, `broken_cases`, `loose_bottles` and `broken_bottles` |
+| `POST /purchases/:id/deliveries` | `reference`, `size`, `sealed_cases`, `broken_cases`, `loose_bottles` and `broken_bottles`. If it holds more than is left of the lot, `rest_from` lists the lots to draw on next |
 | `GET /wines/:id/deliveries`, `DELETE /deliveries/:id` | A wrong entry can be deleted unless assignments need its wine |
 | `GET /wines/:id/stock` | What has arrived whole and isn't assigned |
 | `GET /wines/:id/assignment-plan` | Who'd get what, and who'd go short. Use it to ask them about loose bottles |
@@ -127,8 +127,8 @@ ranking the lines and saving the results aren't proved.
 - A sale is covered when it's placed, and again when it's paid. A confirmed lot can be cut short,
   but can't be deleted, unconfirmed or moved to another wine.
 - Loose bottles were agreed to, and an assigned case is of the wine's own size, which never changes.
-- A delivery's whole bottles and volumes follow from what staff counted. No more is assigned than
-  was ordered or arrived whole.
+- A delivery's whole bottles and volumes follow from what staff counted, and all of it comes from
+  confirmed lots that held that much. No more is assigned than was ordered or arrived whole.
 - Assignments and refunds are only for paid orders, and are never deleted. An assignment never
   changes. A line has at most one refund, for exactly what it didn't get, and it's marked paid once.
 

@@ -354,7 +354,39 @@ pub Migrations is db.Schema {
               * case delivery.size when 'half' then 375 when 'bottle' then 750 else 1500 end)
         """,
     ),
+    // A draw is the part of a delivery that came from one lot. An older build doesn't record them.
+    db.step(
+      "create_draw",
+      """
+        alter table delivery add unique (wine_id, id);
+        create table draw (
+          delivery_id bigint not null,
+          purchase_id bigint not null,
+          wine_id bigint not null,
+          volume_ml bigint not null check (volume_ml > 0),
+          primary key (delivery_id, purchase_id),
+          foreign key (wine_id, delivery_id) references delivery (wine_id, id) on delete cascade,
+          foreign key (wine_id, purchase_id) references purchase (wine_id, id));
+        create index draw_by_purchase on draw (purchase_id);
+        insert into draw select id, purchase_id, wine_id, shipped_ml from delivery
+        """,
+    ).block_rollback(),
+    db_rules.always(
+      "delivery_is_drawn",
+      "delivery",
+      "shipped_ml = (select coalesce(sum(volume_ml), 0) from draw where delivery_id = delivery.id)",
+    ),
+    db_rules.always(
+      "lot_holds_draws",
+      "purchase",
+      """
+        case when confirmed_at is null then 0 else released_ml end
+          >= (select coalesce(sum(volume_ml), 0) from draw where purchase_id = purchase.id)
+        """,
+    ),
+    db_rules.drop("lot_holds_deliveries"),
   ]
 
-  plain = tables.plain(["estate", "deadline", "wine", "purchase", "instruction", "delivery"])
+  plain =
+    tables.plain(["estate", "deadline", "wine", "purchase", "instruction", "delivery", "draw"])
 }

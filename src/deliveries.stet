@@ -1,4 +1,4 @@
-// What arrives from the estates. A delivery is for one lot and one bottle size.
+// What arrives from the estates. A delivery is of one bottle size, and draws on one lot or several.
 import error
 import json { Json }
 import sql { Row }
@@ -9,7 +9,7 @@ import server/row_ids { Id }
 import server/verbs { Verbs }
 import ./access { Deliveries }
 import ./fields { Count, Name, Paging }
-import ./purchases
+import ./purchases { Purchase }
 import ./sizes { BottleSize, Bottles }
 import ./stock
 import ./wines
@@ -52,6 +52,8 @@ pub fn shipped(edit tx: Tx, wine_id: Int) -> Bottles {
     """))
 }
 
+type LotIds = List<Int> where it.size <= 100
+
 data NewDelivery is Json {
   reference: Name,
   size: BottleSize,
@@ -59,37 +61,69 @@ data NewDelivery is Json {
   broken_cases: Count = 0,
   loose_bottles: Count = 0,
   broken_bottles: Count = 0,  // among the loose ones and those in broken cases
+  rest_from: LotIds = [],     // the lots to draw on next, in order, if the first runs out
 }
 
 fn receive(_: Staff<Text>, edit tx: Tx, id: Int, new: NewDelivery) -> Created<Delivery> {
-  purchase = purchases.find(edit tx, id)
-  if purchase.confirmed_at is none {
-    fail error.conflict("Confirm the lot first.", code: "unconfirmed")
-  }
-
-  per_case = wines.find(edit tx, purchase.wine_id).per_case.at(new.size)
+  lots = find_lots(edit tx, [id] + new.rest_from)
+  wine_id = lots[0].wine_id
+  per_case = wines.find(edit tx, wine_id).per_case.at(new.size)
   unsealed = new.broken_cases * per_case + new.loose_bottles
   shipped_ml = (new.sealed_cases * per_case + unsealed) * new.size.ml
   error.check(shipped_ml > 0, "The delivery is empty.")
   error.check(new.broken_bottles <= unsealed, "A broken bottle is loose, or in a broken case.")
-  if purchase.delivered_ml + shipped_ml > purchase.released_ml {
-    fail error.conflict("That's more than is left of the lot.", code: "more_than_released")
+  if shipped_ml > lots.sum(lot => lot.to_come_ml()) {
+    fail error.conflict(
+      "That's more than is left of the lot. Name any others that it's from in rest_from.",
+      code: "more_than_released",
+    )
   }
 
-  Created(
-    tx.execute_one<Delivery>("""
-      insert into delivery (
-        purchase_id, wine_id, reference, size,
-        sealed_cases, broken_cases, loose_bottles, broken_bottles,
-        sound_loose_bottles, shipped_ml, broken_ml)
-      values (
-        {id}, {purchase.wine_id}, {new.reference}, {new.size},
-        {new.sealed_cases}, {new.broken_cases}, {new.loose_bottles}, {new.broken_bottles},
-        {unsealed - new.broken_bottles}, {shipped_ml}, {new.broken_bottles * new.size.ml})
-      on conflict (purchase_id, reference, size) do nothing returning *
+  delivery = tx.execute_one<Delivery>("""
+    insert into delivery (
+      purchase_id, wine_id, reference, size,
+      sealed_cases, broken_cases, loose_bottles, broken_bottles,
+      sound_loose_bottles, shipped_ml, broken_ml)
+    values (
+      {id}, {wine_id}, {new.reference}, {new.size},
+      {new.sealed_cases}, {new.broken_cases}, {new.loose_bottles}, {new.broken_bottles},
+      {unsealed - new.broken_bottles}, {shipped_ml}, {new.broken_bottles * new.size.ml})
+    on conflict (purchase_id, reference, size) do nothing returning *
+    """)
+    else fail error.conflict("That delivery is already recorded.", code: "reference_taken")
+  draw_on(edit tx, lots, delivery)
+  Created(delivery)
+}
+
+// Fails unless these are confirmed lots of one wine. One that's named twice counts once.
+fn find_lots(edit tx: Tx, ids: [Int]) -> List<Purchase> {
+  var lots = List<Purchase>()
+  for id in Set.of(ids) { lots.push(purchases.find(edit tx, id)) }
+
+  if lots.any(lot => lot.wine_id != lots[0].wine_id) {
+    fail error.conflict("Those lots are of different wines.", code: "different_wines")
+  }
+
+  if lots.any(lot => lot.confirmed_at is none) {
+    fail error.conflict("Confirm the lot first.", code: "unconfirmed")
+  }
+
+  lots
+}
+
+// Each lot is used up before the next is drawn on.
+fn draw_on(edit tx: Tx, lots: [Purchase], delivery: Delivery) {
+  var left_ml = delivery.shipped_ml
+  for lot in lots {
+    volume_ml = min(left_ml, lot.to_come_ml())
+    if volume_ml == 0 { continue }
+
+    tx.execute("""
+      insert into draw (delivery_id, purchase_id, wine_id, volume_ml)
+      values ({delivery.id}, {lot.id}, {lot.wine_id}, {volume_ml})
       """)
-      else fail error.conflict("That delivery is already recorded.", code: "reference_taken")
-  )
+    left_ml -= volume_ml
+  }
 }
 
 // For a delivery that was entered wrongly.

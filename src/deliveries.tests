@@ -1,7 +1,9 @@
+import tasks
 import server/scenarios
+import ./database
 import ./scenes {
   add_customer, admin, buy, conflict, deliver, new_wine, order, paid_line, refusal_of, release,
-  resize, with_server,
+  resize, with_old_database, with_server,
 }
 import ./sizes { CaseSizes }
 
@@ -35,7 +37,7 @@ test "deliveries have to fit a confirmed lot" {
     expect conflict(admin().post("/purchases/{lot}/deliveries", note)) == "reference_taken"
     expect conflict(deliver(lot, :bottle, loose_bottles: 13)) == "more_than_released"
     expect conflict(release(lot, 11)) == "less_than_delivered"
-    expect refusal_of("update purchase set released_ml = 0").contains("lot_holds_deliveries")
+    expect refusal_of("update purchase set released_ml = 0").contains("lot_holds_draws")
     expect release(lot, 12).int_at("delivered_ml") == 9000
   })
 }
@@ -94,6 +96,57 @@ test "a case that holds the wine of two lots is received unopened" {
     expect admin().post("/wines/{wine}/settlement", "").int_at("refunds.size") == 0
     expect ann.get("/assignments").int_at("items.0.cases") == 1
   })
+}
+
+test "a delivery uses up confirmed lots of its wine in the order given, until it's deleted" {
+  with_server(() => {
+    (wine, other) = (new_wine(), buy(new_wine("Soleil"), 12))
+    (a, b, c) = (buy(wine, 6), buy(wine, 6), buy(wine, 4))
+    hoped_for =
+      admin().post("/wines/{wine}/purchases", `{"reference":"x","bottles":12}`).int_at("id")
+    expect conflict(deliver(a, :bottle, 1, rest_from: [other])) == "different_wines"
+    expect conflict(deliver(a, :bottle, 1, rest_from: [hoped_for])) == "unconfirmed"
+    expect conflict(deliver(a, :bottle, 1, rest_from: [a, c, c])) == "more_than_released"
+    expect deliver(a, :bottle, 1, rest_from: [99]).status() == 404
+
+    arrived = deliver(a, :bottle, 1, rest_from: [c, b]).int_at("id")
+    expect delivered_ml(wine) == [4500, 1500, 3000, 0]
+    expect conflict(release(b, 1)) == "less_than_delivered"
+    expect refusal_of("delete from draw").contains("delivery_is_drawn")
+    onto_unconfirmed: Sql = "update draw set purchase_id = 5 where purchase_id = 2"
+    expect hoped_for == 5 and refusal_of(onto_unconfirmed).contains("lot_holds_draws")
+
+    expect admin().delete("/deliveries/{arrived}").status() == 204
+    expect delivered_ml(wine) == [0, 0, 0, 0]
+  })
+}
+
+fn delivered_ml(wine: Int) -> List<Int> {
+  lots = json.parse(admin().get("/wines/{wine}/purchases").body)
+  lots.at("items").items().map(lot => lot.at("delivered_ml").int())
+}
+
+test "two deliveries at once can't both use the rest of a lot" {
+  with_server(() => {
+    wine = new_wine()
+    (lots, shared) = ([buy(wine, 6), buy(wine, 6)], buy(wine, 6))
+    statuses = simulate(only: [], () => {
+      tasks.map_index(2, i => deliver(lots[i], :bottle, 1, rest_from: [shared]).status())
+    })
+
+    expect statuses.sorted() == [201, 409] and delivered_ml(wine).sum() == 9000
+  })
+}
+
+test "a delivery from before draws were recorded still counts against its lot" {
+  before = database.Migrations.steps[..39]  // up to "create_draw"
+  old_rows: Sql = """
+    insert into estate (name) values ('Lune');
+    insert into wine values (1, 1, 'Lune', 2026, 5001, 24, 12, 6);
+    insert into purchase values (1, 1, 'lot', 18000, 18000, now());
+    insert into delivery values (1, 1, 1, 'note', 'bottle', 1, 0, 0, 0, 0, 9000, 0)
+    """
+  with_old_database(before, old_rows, () => expect delivered_ml(1) == [9000])
 }
 
 type LotSize = Int where 1 <= it <= 15

@@ -12,6 +12,7 @@
 // - A bottle is assigned twice, or isn't there: `sharing.share_out`, "stock_is_real",
 //   "assignment_is_fixed" and "assignment_is_kept".
 // - Bottles are miscounted: "delivery_adds_up", "case_size_is_real" and "wine_is_fixed".
+// - More arrives than confirmed lots hold: "delivery_is_drawn" and "lot_holds_draws".
 // - A shortage passes over someone who ranks ahead: `rationing.ration` when wine is bottled, and
 //   `sharing.share_out` when it's assigned. rounds.stet follows that through several assignments.
 // - A refund is wrong or repeated: "refund_is_exact", "refund_keeps_its_line", "refund_is_kept",

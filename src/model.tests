@@ -51,8 +51,9 @@ type Event =
 
 // Each order has a price of its own, and something else happens after each order and each delivery.
 data Sale { price: Few, wanted: Wanted, then_instruct: Bool, then: Event }
-data Visit { lot: Pick, arrival: Arrival, then_assign: Bool, then: Event }
+data Visit { lots: Picks, arrival: Arrival, then_assign: Bool, then: Event }
 
+type Picks = List<Pick> where 1 <= it.size <= 2
 type Sales = List<Sale> where 3 <= it.size <= 6
 type Visits = List<Visit> where 3 <= it.size <= 8
 
@@ -68,7 +69,7 @@ data Lot { id: Int, bought_ml: Int, released_ml: Int, is_confirmed: Bool, shippe
 
 data Delivery {
   id: Int,
-  lot: Int,
+  halves_from: List<Int>,  // the lot that each half bottle's worth came from
   size: Int,
   sealed: Int,
   sound: Int,
@@ -339,7 +340,7 @@ fn Cellar.confirm_instruction(edit self, at: Int) {
   @instructions[at].is_confirmed = true
 }
 
-fn Cellar.receive(edit self, arrival: Arrival, lot: Int) {
+fn Cellar.receive(edit self, arrival: Arrival, lots: [Int]) {
   Arrival { sealed, broken, loose, .. } = arrival
   size = if arrival.is_standard { 1 } else { Int(arrival.size) }
   unsealed = broken * @per_case[size] + loose
@@ -347,25 +348,31 @@ fn Cellar.receive(edit self, arrival: Arrival, lot: Int) {
   shipped_ml = (sealed * @per_case[size] + unsealed) * ml[size]
   if shipped_ml == 0 { return }
 
-  reply = deliver(@lots[lot].id, BottleSize.all[size], sealed, broken, loose, smashed)
+  var halves_from = List<Int>()
+  for lot in Set.of(lots) {
+    halves_from.grow_by((@lots[lot].released_ml - @lots[lot].shipped_ml) / 375, lot)
+  }
+
+  ids = lots.map(lot => @lots[lot].id)
+  reply = deliver(ids[0], BottleSize.all[size], sealed, broken, loose, smashed, ids[1..])
   if goes_through(reply, [
-    ("unconfirmed", not @lots[lot].is_confirmed),
-    ("more_than_released", @lots[lot].shipped_ml + shipped_ml > @lots[lot].released_ml),
+    ("unconfirmed", lots.any(lot => not @lots[lot].is_confirmed)),
+    ("more_than_released", shipped_ml > 375 * halves_from.size),
   ]) {
+    halves_from.truncate(shipped_ml / 375)
+    for lot in halves_from { @lots[lot].shipped_ml += 375 }
     (id, sound, broken_ml) = (reply.int_at("id"), unsealed - smashed, smashed * ml[size])
-    @deliveries.push(Delivery { id, lot, size, sealed, sound, shipped_ml, broken_ml })
-    @lots[lot].shipped_ml += shipped_ml
+    @deliveries.push(Delivery { id, halves_from, size, sealed, sound, shipped_ml, broken_ml })
     @cases[size] += sealed
     @loose[size] += sound
   }
 }
 
 fn Cellar.take_back(edit self, at: Int) {
-  Delivery { id, lot, size, sealed, sound, shipped_ml, .. } = @deliveries[at]
+  Delivery { id, size, sealed, sound, .. } = @deliveries[at]
   is_needed = @cases[size] < sealed or @loose[size] < sound
   if goes_through(admin().delete("/deliveries/{id}"), [("already_assigned", is_needed)]) {
-    _ = @deliveries.remove(at)
-    @lots[lot].shipped_ml -= shipped_ml
+    for lot in @deliveries.remove(at).halves_from { @lots[lot].shipped_ml -= 375 }
     @cases[size] -= sealed
     @loose[size] -= sound
   }
@@ -434,6 +441,11 @@ fn Cellar.undergo(edit self, event: Event) {
 fn Cellar.expect_server_agrees(self) {
   cover = admin().get("/wines/{@wine}/cover")
   expect cover.int_at("covered_ml") == @covered_ml() and cover.int_at("sold_ml") == @sold_ml()
+
+  lots = admin().get("/wines/{@wine}/purchases")
+  for at, lot in @lots {
+    expect lots.int_at("items.{at}.delivered_ml") == lot.shipped_ml
+  }
 
   @expect_same_instructions()
 
@@ -520,7 +532,7 @@ test "the server agrees with a model of the cellar" (
 
     cellar.try_short_releases()
     for visit in visits {
-      cellar.receive(visit.arrival, visit.lot % cellar.lots.size)
+      cellar.receive(visit.arrival, visit.lots.map(pick => pick % cellar.lots.size))
       if visit.then_assign { cellar.assign() }
       cellar.undergo(visit.then)
       cellar.expect_server_agrees()
@@ -533,7 +545,7 @@ test "the server agrees with a model of the cellar" (
     // Wine that turns up after the settlement only goes to a line that's paid after it too.
     cellar.add_lot(4, is_confirmed: true)
     cellar.instruct()
-    cellar.receive(afterward, cellar.lots.size - 1)
+    cellar.receive(afterward, [cellar.lots.size - 1])
     cellar.undergo(:pay(0))
     cellar.finish()
     cellar.expect_server_agrees()

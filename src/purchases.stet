@@ -31,10 +31,12 @@ pub data Purchase is Row {
 
 pub Purchase is Json { writes_null = true }
 
+pub fn Purchase.to_come_ml(self) -> Int { @released_ml - @delivered_ml }
+
 fn all_purchases() -> sql.Rows<Purchase> {
   """
     select purchase.*, coalesce((
-      select sum(shipped_ml) from delivery where purchase_id = purchase.id
+      select sum(volume_ml) from draw where purchase_id = purchase.id
     ), 0)::bigint as delivered_ml
     from purchase
     """
