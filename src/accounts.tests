@@ -1,5 +1,5 @@
 import server/scenarios { anonymous }
-import ./scenes { add_customer, admin, with_server }
+import ./scenes { add_customer, admin, conflict, with_server }
 
 with scenarios
 
@@ -10,6 +10,13 @@ test "only staff hand out tokens, and a new token ends the last one" {
     expect ann.post("/accounts/2/token", "").status() == 403
     expect admin().post("/accounts/2/token", "").status() == 201
     expect ann.post("/accounts/2/token", "").status() == 401
+  })
+}
+
+test "staff aren't told that the admin's token was replaced, since only its setting can do that" {
+  with_server(() => {
+    expect conflict(admin().post("/accounts/1/token", "")) == "admin_token"
+    expect admin().get("/accounts").status() == 200
   })
 }
 
