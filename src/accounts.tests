@@ -1,5 +1,5 @@
 import server/scenarios { anonymous }
-import ./scenes { add_customer, admin, conflict, with_server }
+import ./scenes { add_customer, admin, conflict, refusal_of, with_server }
 
 with scenarios
 
@@ -17,6 +17,12 @@ test "staff aren't told that the admin's token was replaced, since only its sett
   with_server(() => {
     expect conflict(admin().post("/accounts/1/token", "")) == "admin_token"
     expect admin().get("/accounts").status() == 200
+  })
+}
+
+test "the database stores no second token for the admin" {
+  with_server(() => {
+    expect refusal_of("update account set token_hash = 'x'").contains("admin_has_one_token")
   })
 }
 

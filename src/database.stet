@@ -385,6 +385,14 @@ pub Migrations is db.Schema {
         """,
     ),
     db_rules.drop("lot_holds_deliveries"),
+    // The admin's one token is the setting ADMIN_TOKEN.
+    db.step(
+      "admin_has_one_token",
+      """
+        update account set token_hash = null where id = 1;
+        alter table account add constraint admin_has_one_token check (id <> 1 or token_hash is null)
+        """,
+    ),
   ]
 
   plain =
