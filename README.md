@@ -77,7 +77,7 @@ the last page's `next`. A refusal has an `error`, and a 409 has a `code` too. Se
 | For staff only | |
 |-|-|
 | `GET`, `POST /accounts` | `name` and `role` (`customer` or `staff`) |
-| `POST /accounts/:id/token` | Makes a token, and ends the last one |
+| `POST /accounts/:id/token` | Makes a token, and ends the last one. Account 1 has only `ADMIN_TOKEN` |
 | `PUT /accounts/:id/priority` | `priority`, from 1 to 1000. It starts at 100 |
 | `POST /estates` | `name` |
 | `PUT /estates/:id/deadlines/:vintage` | `last_day` |

@@ -1,4 +1,5 @@
 // Staff add accounts, hand out their tokens, and state customers' priorities.
+import error
 import json { Json }
 import sql { Row }
 import server/auth
@@ -46,6 +47,10 @@ fn set_priority(staff: Staff<Text>, edit tx: Tx, id: Int, new: NewPriority) {
 
 // The account's last token stops working. `must_change` fails with 404 if no row matches.
 fn replace_token(staff: Staff<Text>, edit tx: Tx, id: Int) -> http.Response {
+  if id == access.admin_id {
+    fail error.conflict("Change ADMIN_TOKEN and restart the servers.", code: "admin_token")
+  }
+
   token = auth.new_token()
   tx.must_change(
     "update {access.accounts_for_staff(staff)} set token_hash = {token.hash} where id = {id}"
