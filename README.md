@@ -111,7 +111,7 @@ ranking the lines and saving the results aren't proved.
   the stock and that wine, less what those ahead need, are too little, and it bottles no more for a
   line than it lacks. That assigning then gives each line what was planned is only tested.
 - Sharing out stock gives nobody more than they're owed, no wine that isn't in stock, and no loose
-  bottle for an order for cases without agreement.
+  bottle for an order for cases without agreement. It opens no more cases than loose orders need.
 - Sharing leaves nobody short while wine of that size that they could use goes to someone ranked
   behind. None of it stays in stock either, unless more is awaited and there are too few cases for
   some order. Even then, orders get their cases as far as the first that needs loose bottles.

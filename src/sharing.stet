@@ -143,6 +143,9 @@ pub fn share_out(
     }
   }
 
+  // No more cases are opened than the loose bottles call for.
+  claim cases_left(stock, result) >= cases_after(stock, demands, per_case)
+
   // While more is awaited, nobody gets more than they would if this were all.
   claim every i in 0..demands.size {
     result[i].cases <= in_turn(stock, demands, per_case)[i].cases
@@ -197,6 +200,7 @@ fn in_turn(stock: Stock, demands: [Demand], per_case: PerCase) -> List<Share> {
   claim result.size == demands.size
   claim every i in 0..demands.size { suits(result[i], demands[i], per_case) }
   claim cases_left(stock, result) >= 0 and loose_left(stock, result, per_case) >= 0
+  claim cases_left(stock, result) == cases_after(stock, demands, per_case)
   claim is_ranked(
     demands,
     result,
