@@ -2,6 +2,21 @@
 
 ## Open questions
 
+- **Should staff be able to correct a delivery once some of it is assigned?** Here they can't do it
+  directly. If two cases were entered, one is assigned, and the other turns out to be broken, the
+  entry can't be deleted, and the broken case would be assigned next. The way around is to enter the
+  right count under a new lot, delete the wrong entry, and cut the old lot. The alternative is a
+  route that replaces an entry, or writes stock off.
+- **Can an estate still change what it hasn't shipped?** The service assumes so. After a breakage or
+  a wrong size it calls for a new instruction, even past the deadline, and that may withdraw the
+  halves or magnums of someone ranked behind. The alternative is to freeze a confirmed instruction
+  at the deadline, and only ration replacement lots.
+- **Should an unpaid order expire?** Here it holds its wine until someone cancels it, so one
+  customer can reserve all of a wine without paying. And if a short release uncovers one of its
+  lines, none of the order can be paid for.
+- **May staff be trusted with customers' tokens?** They hand them out, so one of them could make a
+  new token and agree to loose bottles in a customer's name. The customer's own token would stop
+  working. The alternative is for customers to set a password of their own.
 - **How do customers of equal priority share a shortage?** The spec names priorities but not their
   form. The merchant gives each customer a number. Among equals, whoever paid first is served in
   full before the next gets any. There's no pro rata split.
@@ -34,14 +49,13 @@
 
 - A wine whose estate has no deadline for its vintage stays open until its first delivery.
 - Staff may move a deadline either way, and a later one reopens a wine that hasn't arrived.
-- An unpaid order holds its wine until someone cancels it. It doesn't expire.
+- Deleting a wine's only delivery also reopens it, if its deadline hasn't passed.
 - Priority is read when an instruction or an assignment is made, and not when the order was placed.
   A later payment, priority or agreement doesn't take back wine that has been assigned.
 - Agreeing to loose bottles never costs a customer a case that's in stock when their turn comes.
   The agreement can be withdrawn until loose bottles have been assigned.
 - An estate's replacement for broken bottles is recorded as a new lot.
-- Wine that hasn't arrived is taken to be still unbottled, and to come in as many full cases as it
-  fills. So a breakage or a wrong size can call for a new instruction, even after the deadline.
-- A refund closes its line. Wine that turns up afterward stays in stock.
+- Instructions assume that an estate packs as many full cases as it can.
+- A refund closes its line. Wine that turns up afterward doesn't go to that line.
 - An order has up to 100 lines, a line or a lot up to 1,000,000 bottles, and a case up to 48. A
   bottle costs up to 100,000 euros.

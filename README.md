@@ -109,15 +109,16 @@ ranking the lines and saving the results aren't proved.
   totals is only tested.
 - Rationing never plans to bottle more wine than is still to come. It leaves a line short only if
   the stock and that wine, less what those ahead need, are too little, and it bottles no more for a
-  line than it lacks. That assigning then gives each line what was planned is only tested.
+  line than it lacks. Turning that into an instruction's totals is only tested, and so is that
+  assigning then gives each line what was planned.
 - Sharing out stock gives nobody more than they're owed, no wine that isn't in stock, and no loose
-  bottle for an order for cases without agreement. It opens no more cases than loose orders need.
+  bottle for an order for cases without agreement. It opens no case needlessly.
 - Sharing leaves nobody short while wine of that size that they could use goes to someone ranked
   behind. None of it stays in stock either, unless more is awaited and there are too few cases for
   some order. Even then, orders get their cases as far as the first that needs loose bottles.
-- Over any number of assignments, none of the wine that went to those ranked behind a line could
-  have filled what it's still owed in the end. That holds however the stock, the ranking and the
-  agreements change in between, and each counts as it stood when the wine was assigned.
+- Over any number of assignments, none of the bottles that went to those ranked behind a line could
+  have filled what it's still owed of their size in the end. That holds however the stock, the
+  ranking and the agreements change in between, and each counts as it stood when they were assigned.
 - A refund is the original price of the missing volume, rounded up by less than a cent, and never
   more than the line cost.
 
