@@ -1,4 +1,3 @@
-import arrays
 import ./sharing { Demand }
 
 const none_in_stock = Stock { cases: 0, loose: 0 }
@@ -49,8 +48,8 @@ test "once the estate has shipped what's asked, sharing gives each request just 
   halves_to_come: (Several, Several),
 ) {
   per_case = CaseSizes { half: 4, bottle: 3, magnum: 2 }
-  [half, bottle, magnum] = arrays.map(in_stock, ((cases, loose)) => Stock { cases, loose })
-  stocks = BySize { half, bottle, magnum }
+  held = in_stock.map(((cases, loose)) => Stock { cases, loose })
+  stocks = BySize { half: held[0], bottle: held[1], magnum: held[2] }
   requests = queue.map(((size, count, wish)) => Request { size, count, wish })
   to_come_ml = 375 * (4 * halves_to_come.0 + halves_to_come.1)
   granted = ration(requests, stocks, per_case, to_come_ml)
