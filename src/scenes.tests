@@ -41,15 +41,15 @@ pub fn set_priority(name: Str, priority: Int) {
   }
 }
 
-// Adds an estate and its 2026 wine, at 50.01 a bottle. Returns the wine's id.
-pub fn new_wine(name: Str = "Lune", per_case: CaseSizes = CaseSizes {}) -> Int {
+// Adds an estate and its 2026 wine. Returns the wine's id.
+pub fn new_wine(name: Str = "Lune", per_case: CaseSizes = CaseSizes {}, price: Int = 5001) -> Int {
   estate = admin().post("/estates", json.object().put("name", name).finish()).int_at("id")
   wine = json.object()
     .put("estate_id", estate)
     .put("name", name)
     .put("vintage", 2026)
     .put("per_case", per_case)
-  admin().post("/wines", wine.put("bottle_price_cents", 5001).finish()).int_at("id")
+  admin().post("/wines", wine.put("bottle_price_cents", price).finish()).int_at("id")
 }
 
 // Adds a confirmed lot, and returns its id.
@@ -83,6 +83,11 @@ pub fn deliver(
     .put("broken_bottles", broken_bottles)
   if not rest_from.is_empty() { body = body.put("rest_from", rest_from) }
   admin().post("/purchases/{lot}/deliveries", body.finish())
+}
+
+pub fn find_broken(wine: Int, size: BottleSize, cases: Int = 0, bottles: Int = 0) -> Reply {
+  body = json.object().put("size", size).put("broken_cases", cases).put("broken_bottles", bottles)
+  admin().post("/wines/{wine}/breakages", body.finish())
 }
 
 pub fn order(customer: TestClient, wine: Int, bottles: Int, packing: Packing) -> Reply {
