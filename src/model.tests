@@ -3,8 +3,8 @@
 import json { Json }
 import server/scenarios { Reply, TestClient }
 import ./scenes {
-  add_customer, admin, agree_to_loose, buy, deliver, new_wine, order, paid_line, resize,
-  set_priority, with_server,
+  add_customer, admin, agree_to_loose, buy, deliver, find_broken, new_wine, order, paid_line,
+  resize, set_priority, with_server,
 }
 import ./sizes { BottleSize, CaseSizes }
 
@@ -14,7 +14,8 @@ with scenarios
 
 type Few = Int where 0 <= it <= 2
 
-// Names a line, a lot, an instruction or a delivery, by counting around those that there are.
+// Names a line, a lot, an instruction, a delivery or a breakage, by counting around those that
+// there are.
 type Pick = Int where 0 <= it <= 5
 
 // An order is for one to three cases, or for 4, 8 or 12 loose bottles.
@@ -37,6 +38,9 @@ data Arrival {
   smashed: Few,
 }
 
+// What's found broken later, in the size that was last delivered.
+data Damage { cases: Few, bottles: Few }
+
 type Event =
   | add_lot(cases: Few, is_confirmed: Bool)
   | cut(lot: Pick, quarters_left: Few)
@@ -47,11 +51,12 @@ type Event =
   | rank(customer: Few, priority: Few)
   | confirm_instruction(Pick)
   | take_back(Pick)
+  | take_back_breakage(Pick)
   | settle
 
 // Each order has a price of its own, and something else happens after each order and each delivery.
 data Sale { price: Few, wanted: Wanted, then_instruct: Bool, then: Event }
-data Visit { lots: Picks, arrival: Arrival, then_assign: Bool, then: Event }
+data Visit { lots: Picks, arrival: Arrival, then_assign: Bool, damage: Damage?, then: Event }
 
 type Picks = List<Pick> where 1 <= it.size <= 2
 type Sales = List<Sale> where 3 <= it.size <= 6
@@ -76,6 +81,8 @@ data Delivery {
   shipped_ml: Int,
   broken_ml: Int,
 }
+
+data Breakage { id: Int, size: Int, cases: Int, bottles: Int }
 
 data Line {
   id: Int,
@@ -102,6 +109,7 @@ data Cellar {
   priorities: [Int; 3] = [100; 3],
   lots: List<Lot> = [],
   deliveries: List<Delivery> = [],
+  breakages: List<Breakage> = [],
   lines: List<Line> = [],
   instructions: List<Instruction> = [],
   cases: [Int; 3] = [0; 3],
@@ -117,7 +125,12 @@ fn Cellar.released_ml(self) -> Int {
   @lots.filter(lot => lot.is_confirmed).sum(lot => lot.released_ml)
 }
 
-fn Cellar.covered_ml(self) -> Int { @released_ml() - @deliveries.sum(each => each.broken_ml) }
+fn Cellar.covered_ml(self) -> Int {
+  @released_ml()
+    - @deliveries.sum(each => each.broken_ml)
+    - @breakages.sum(each => each.bottles * ml[each.size])
+}
+
 fn Cellar.sold_ml(self) -> Int { @lines.sum(line => line.sold_ml()) }
 fn Cellar.awaits_more(self) -> Bool { @lots.any(lot => lot.shipped_ml < lot.released_ml) }
 
@@ -210,15 +223,32 @@ fn Cellar.give_case(edit self, at: Int, size: Int) {
 }
 
 fn Cellar.give_bottle(edit self, at: Int, size: Int) -> Bool {
-  if @loose[size] == 0 {
-    if @cases[size] == 0 { return false }
-    @cases[size] -= 1
-    @loose[size] = @per_case[size]
-  }
+  if @loose[size] == 0 and not @open_case(size) { return false }
 
   @loose[size] -= 1
   @lines[at].owed[size] -= 1
   @lines[at].loose[size] += 1
+  true
+}
+
+fn Cellar.open_case(edit self, size: Int) -> Bool {
+  if @cases[size] == 0 { return false }
+  @cases[size] -= 1
+  @loose[size] += @per_case[size]
+  true
+}
+
+// Returns false if the stock runs out first.
+fn Cellar.smash(edit self, size: Int, damage: Damage) -> Bool {
+  for _ in 0..damage.cases {
+    if not @open_case(size) { return false }
+  }
+
+  for _ in 0..damage.bottles {
+    if @loose[size] == 0 { return false }
+    @loose[size] -= 1
+  }
+
   true
 }
 
@@ -378,6 +408,32 @@ fn Cellar.take_back(edit self, at: Int) {
   }
 }
 
+fn Cellar.find_broken(edit self, damage: Damage) {
+  (size, cases, bottles) = (@deliveries.last()?.size else 1, damage.cases, damage.bottles)
+  reply = find_broken(@wine, BottleSize.all[size], cases, bottles)
+  if cases + bottles == 0 {
+    expect reply.status() == 400
+    return
+  }
+
+  var after = copy self
+  if goes_through(reply, [("not_in_stock", not after.smash(size, damage))]) {
+    self = after
+    @breakages.push(Breakage { id: reply.int_at("id"), size, cases, bottles })
+  }
+}
+
+// Its bottles are whole again, and its cases have to be filled from the loose stock.
+fn Cellar.take_back_breakage(edit self, at: Int) {
+  Breakage { id, size, cases, bottles } = @breakages[at]
+  loose = @loose[size] + bottles - cases * @per_case[size]
+  if goes_through(admin().delete("/breakages/{id}"), [("already_assigned", loose < 0)]) {
+    _ = @breakages.remove(at)
+    @cases[size] += cases
+    @loose[size] = loose
+  }
+}
+
 fn Cellar.assign(edit self) {
   _ = goes_through(admin().post("/wines/{@wine}/assignments", ""))
   for size in 0..3 { @assign_size(size) }
@@ -431,6 +487,9 @@ fn Cellar.undergo(edit self, event: Event) {
     }
     :take_back(delivery) => if not @deliveries.is_empty() {
       @take_back(delivery % @deliveries.size)
+    }
+    :take_back_breakage(breakage) => if not @breakages.is_empty() {
+      @take_back_breakage(breakage % @breakages.size)
     }
     :settle => @settle()
   }
@@ -494,12 +553,13 @@ fn Cellar.try_short_releases(edit self) {
   @release(0, was_ml)
 }
 
-// None of this other wine's lots, stock, sales or refunds may count toward the model's.
+// None of this other wine's lots, stock, breakages, sales or refunds may count toward the model's.
 fn add_another_wine(customer: TestClient) {
   wine = new_wine("Soleil")
   lot = buy(wine, 36)
   _ = (paid_line(customer, wine, 24, :cases), order(customer, wine, 1, :loose))
   _ = deliver(lot, :bottle, sealed_cases: 1, broken_cases: 2, broken_bottles: 3)
+  _ = find_broken(wine, :bottle, bottles: 2)
   expect admin().post("/wines/{wine}/settlement", "").int_at("refunds.size") == 1
 }
 
@@ -534,6 +594,7 @@ test "the server agrees with a model of the cellar" (
     for visit in visits {
       cellar.receive(visit.arrival, visit.lots.map(pick => pick % cellar.lots.size))
       if visit.then_assign { cellar.assign() }
+      if visit.damage is some(damage) { cellar.find_broken(damage) }
       cellar.undergo(visit.then)
       cellar.expect_server_agrees()
     }
