@@ -2,11 +2,6 @@
 
 ## Open questions
 
-- **Should staff be able to correct a delivery once some of it is assigned?** Here they can't do it
-  directly. If two cases were entered, one is assigned, and the other turns out to be broken, the
-  entry can't be deleted, and the broken case would be assigned next. The way around is to enter the
-  right count under a new lot, delete the wrong entry, and cut the old lot. The alternative is a
-  route that replaces an entry, or writes stock off.
 - **Can an estate still change what it hasn't shipped?** The service assumes so. After a breakage or
   a wrong size it calls for a new instruction, even past the deadline, and that may withdraw the
   halves or magnums of someone ranked behind. The alternative is to freeze a confirmed instruction
@@ -39,7 +34,9 @@
 2. The merchant never sells me wine that its confirmed purchases of that wine and vintage don't
    cover.
 3. If I ordered an unopened case, I never get loose bottles unless I've agreed to that myself.
-4. No bottle is given to two customers, and nobody is given a bottle that broke or never came.
+4. No bottle is given to two customers, and nobody is given a bottle that never came. Nobody is
+   assigned a bottle that has been recorded as broken, or a broken case as an unopened one, however
+   late that's found.
 5. In a shortage, wine that could have filled my order never goes to someone ranked behind me.
 6. All that I paid for is delivered, still owed or refunded. A refund is at the price that I paid,
    and is made once.
@@ -54,8 +51,11 @@
   A later payment, priority or agreement doesn't take back wine that has been assigned.
 - Agreeing to loose bottles never costs a customer a case that's in stock when their turn comes.
   The agreement can be withdrawn until loose bottles have been assigned.
+- Recording or deleting a breakage never changes an earlier assignment or refund.
+- A delivery or a breakage is needed if the stock's cases or loose bottles would fall below zero
+  without it. Deleting it then gets 409 `already_assigned`, even if only a breakage needs it.
 - An estate's replacement for broken bottles is recorded as a new lot.
 - Instructions assume that an estate packs as many full cases as it can.
 - A refund closes its line. Wine that turns up afterward doesn't go to that line.
 - An order has up to 100 lines, a line or a lot up to 1,000,000 bottles, and a case up to 48. A
-  bottle costs up to 100,000 euros.
+  bottle costs up to 100,000 euros. Each count in a delivery or a breakage is up to 1,000,000.

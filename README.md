@@ -91,8 +91,10 @@ the last page's `next`. A refusal has an `error`, and a 409 has a `code` too. Se
 | `GET /instructions/unconfirmed` | **The instructions still unconfirmed,** for wines that are awaited: `to_send` or `awaiting_estate` |
 | `POST /wines/:id/instructions`, `/instructions/:id/confirmation` | Records what's asked of the estate, and its answer |
 | `POST /purchases/:id/deliveries` | `reference`, `size`, `sealed_cases`, `broken_cases`, `loose_bottles` and `broken_bottles`. If it holds more than is left of the lot, `rest_from` lists the lots to draw on next |
-| `GET /wines/:id/deliveries`, `DELETE /deliveries/:id` | A wrong entry can be deleted unless assignments need its wine |
-| `GET /wines/:id/stock` | What has arrived whole and isn't assigned |
+| `GET /wines/:id/deliveries`, `DELETE /deliveries/:id` | A wrong entry can be deleted unless assignments or breakages need its wine |
+| `POST /wines/:id/breakages` | What's found broken in the unassigned stock: `size`, `broken_cases` and `broken_bottles`. The cases' bottles become loose, and the broken ones then leave the loose stock. It counts as breakage on arrival does |
+| `GET /wines/:id/breakages`, `DELETE /breakages/:id` | A wrong entry can be deleted unless assignments or other breakages need its wine |
+| `GET /wines/:id/stock` | What has arrived, is whole and isn't assigned |
 | `GET /wines/:id/assignment-plan` | Who'd get what, and who'd go short. Use it to ask them about loose bottles |
 | `POST /wines/:id/assignments`, `/wines/:id/settlement` | Assigns the stock. Settling also refunds the rest. Both are final |
 | `POST /refunds/:id/payment` | Marks a refund as paid, once |
@@ -129,7 +131,9 @@ ranking the lines and saving the results aren't proved.
   but can't be deleted, unconfirmed or moved to another wine.
 - Loose bottles were agreed to, and an assigned case is of the wine's own size, which never changes.
 - A delivery's whole bottles and volumes follow from what staff counted, and all of it comes from
-  confirmed lots that held that much. No more is assigned than was ordered or arrived whole.
+  confirmed lots that held that much. No more is assigned than was ordered.
+- No more cases or loose bottles are assigned, or found broken, than the stock holds. So no bottle
+  that's recorded as broken is assigned, and no broken case is assigned as an unopened one.
 - Assignments and refunds are only for paid orders, and are never deleted. An assignment never
   changes. A line has at most one refund, for exactly what it didn't get, and it's marked paid once.
 
@@ -137,12 +141,13 @@ The database doesn't check the ranking, or who recorded an agreement.
 
 **Only tested:**
 - A whole campaign, against a model that moves one bottle at a time. It has several lots, prices and
-  case sizes, bottling instructions, and payments, priorities and agreements that change between
+  case sizes, bottling instructions, and payments, priorities, agreements and breakages between
   deliveries. Its orders have one line each, and it has no deadlines, which have tests of their own.
+- That a breakage that's found later has the same effects as it would have had on arrival.
 - That assigning after each delivery gives everyone what waiting for the last would have, if the
   orders and their ranking stay the same.
 - Who may see and do what, and that no reply depends on another customer's orders, apart from the
   totals that NOTES.md lists and the wine that they take in a shortage. Staff hand out tokens, so
   they're trusted not to use a customer's.
-- Reports, retries, crashes and races. The races include a withdrawn agreement against an
-  assignment, a payment against a short release, and a size change against the first delivery.
+- Reports, retries, crashes and races. The races include a withdrawn agreement or a breakage against
+  an assignment, a payment against a short release, and a size change against the first delivery.

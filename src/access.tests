@@ -3,8 +3,8 @@ import server/access_test
 import server/request_search
 import server/scenarios
 import ./scenes {
-  add_customer, admin, agree_to_loose, buy, deliver, new_wine, order, paid_line, resize,
-  with_server,
+  add_customer, admin, agree_to_loose, buy, deliver, find_broken, new_wine, order, paid_line,
+  resize, with_server,
 }
 
 with scenarios
@@ -20,9 +20,11 @@ fn set_up(name: Str) -> access_test.Customer {
   _ = resize(customer, open_line, 6, :magnum, :bottle)
   _ = order(customer, in_barrel, 2, :loose)
 
-  lot = buy(bottled, 12)
+  lot = buy(bottled, 16)
   _ = paid_line(customer, bottled, 12, :loose)
   _ = deliver(lot, :bottle, broken_cases: 1, broken_bottles: 2)
+  _ = deliver(lot, :magnum, loose_bottles: 2)
+  _ = (find_broken(bottled, :bottle, bottles: 1), find_broken(bottled, :magnum, bottles: 1))
   _ = admin().post("/wines/{bottled}/settlement", "")
 
   access_test.Customer {
@@ -38,12 +40,14 @@ fn set_up(name: Str) -> access_test.Customer {
       "/wines/:id/purchases",
       "/wines/:id/instructions",
       "/wines/:id/deliveries",
+      "/wines/:id/breakages",
       "/wines/:id/stock",
       "/wines/:id/assignment-plan",
       "/wines/:id/assignments",
       "/wines/:id/settlement",
       "/purchases/*",
       "/deliveries/*",
+      "/breakages/*",
       "/instructions/*",
       "/orders/:id/payment",
       "/refunds/:id/payment",

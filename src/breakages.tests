@@ -1,8 +1,9 @@
 import json
+import tasks
 import server/scenarios { Reply, TestClient }
 import ./scenes {
   add_customer, admin, agree_to_loose, buy, conflict, deliver, find_broken, new_wine, order,
-  paid_line, resize, with_server,
+  paid_line, refusal_of, resize, with_server,
 }
 import ./sharing { Wish }
 import ./sizes { BottleSize, CaseSizes }
@@ -34,6 +35,128 @@ test "a case that's found broken after another was assigned isn't given out as u
     expect settled.int_at("refunds.size") == 1 and settled.int_at("refunds.0.cents") == 15_000
     expect conflict(take_back(found)) == "already_assigned"
     expect ann.get("/lines/{anns}").int_at("assigned.bottle") == 12
+  })
+}
+
+test "a breakage stops a payment until it's taken back" {
+  with_server(() => {
+    (ann, bo, wine) = (add_customer("ann"), add_customer("bo"), new_wine(price: 5000))
+    lot = buy(wine, 24)
+    (_, bos) = (paid_line(ann, wine, 12, :cases), order(bo, wine, 12, :cases))
+    _ = (deliver(lot, :bottle, sealed_cases: 2), assign(wine))
+    payment = "/orders/{bos.int_at("id")}/payment"
+
+    found = find_broken(wine, :bottle, cases: 1, bottles: 3)
+    expect conflict(admin().post(payment, "")) == "not_covered"
+    pay: Sql = "update customer_order set paid_at = now() where id = 2"
+    expect refusal_of(pay).contains("payment_is_covered")
+
+    expect take_back(found).status() == 204 and take_back(found).status() == 404
+    expect stock_of(wine) == `{"cases":1,"loose":0}`
+    expect admin().post(payment, "").status() == 200
+    expect assign(wine).int_at("assignments.0.cases") == 1
+    expect bo.get("/lines/{bos.int_at("lines.0.id")}").int_at("assigned.bottle") == 12
+  })
+}
+
+test "only what's in the unassigned stock can break" {
+  with_server(() => {
+    (ann, wine) = (add_customer("ann"), new_wine(price: 5000))
+    lot = buy(wine, 12)
+    _ = (paid_line(ann, wine, 6, :loose), deliver(lot, :bottle, sealed_cases: 1))
+    expect conflict(find_broken(wine, :bottle, bottles: 1)) == "not_in_stock"  // It's sealed.
+    expect assign(wine).int_at("assignments.0.opened_cases") == 1
+
+    path = "/wines/{wine}/breakages"
+    expect conflict(find_broken(wine, :bottle, bottles: 7)) == "not_in_stock"
+    expect conflict(find_broken(wine, :bottle, cases: 1)) == "not_in_stock"
+    expect conflict(find_broken(wine, :magnum, bottles: 1)) == "not_in_stock"
+    expect admin().get(path).int_at("items.size") == 0 and covered_ml(wine) == 9000
+
+    one_bottle = `{"size":"bottle","broken_bottles":1}`
+    expect admin().post(path, one_bottle).status() == 201
+    expect stock_of(wine) == `{"cases":0,"loose":5}`
+    expect ann.post(path, one_bottle).status() == 403
+  })
+}
+
+test "magnums that are found broken are asked for again" {
+  with_server(() => {
+    (ann, wine) = (add_customer("ann"), new_wine(price: 5000))
+    lot = buy(wine, 12)
+    _ = resize(ann, paid_line(ann, wine, 12, :cases), 12, :bottle, :magnum)
+    expect admin().post("/wines/{wine}/instructions", "").int_at("bottling.magnums") == 6
+    expect admin().post("/instructions/1/confirmation", "").status() == 200
+    arrived = deliver(lot, :magnum, sealed_cases: 1).int_at("id")
+    expect find_broken(wine, :magnum, cases: 1, bottles: 6).status() == 201
+    expect conflict(admin().delete("/deliveries/{arrived}")) == "already_assigned"
+
+    _ = buy(wine, 12)
+    unconfirmed = admin().get("/instructions/unconfirmed")
+    expect unconfirmed.text_at("items.0.status") == "to_send"
+    expect unconfirmed.json_at("items.0.needed") == `{"halves":0,"magnums":12}`
+  })
+}
+
+test "a wine's breakages are listed, and one is kept while another needs its bottles" {
+  with_server(() => {
+    (wine, other) = (new_wine(), new_wine("Soleil"))
+    _ = deliver(buy(wine, 12), :half, sealed_cases: 1)
+    path = "/wines/{wine}/breakages"
+    expect admin().post(path, `{"size":"half"}`).status() == 400
+    expect find_broken(wine, :half, cases: 1, bottles: -1).status() == 400
+    expect find_broken(99, :half, cases: 1).status() == 404
+
+    box = admin().post(path, `{"size":"half","broken_cases":1}`)
+    expect box.text_at("size") == "half"
+    expect box.int_at("broken_cases") == 1 and box.int_at("broken_bottles") == 0
+    bottle = find_broken(wine, :half, bottles: 1)
+    expect admin().get(path).json_at("items") == "[{box.body},{bottle.body}]"
+    expect admin().get("/wines/{other}/breakages").int_at("items.size") == 0
+    expect admin().get("/wines/99/breakages").status() == 404
+
+    expect conflict(take_back(box)) == "already_assigned"
+    expect take_back(bottle).status() == 204 and take_back(box).status() == 204
+    expect admin().get(path).int_at("items.size") == 0
+  })
+}
+
+test "the database refuses to assign or sell what was found broken" {
+  with_server(() => {
+    (ann, wine) = (add_customer("ann"), new_wine())
+    lot = buy(wine, 25)
+    _ = (paid_line(ann, wine, 12, :loose), order(ann, wine, 12, :loose))
+    _ = (deliver(lot, :bottle, sealed_cases: 1), find_broken(wine, :bottle, cases: 1, bottles: 3))
+
+    wrong: [Sql; 5] = [
+      "insert into assignment values (1, 1, 2, 1, 'bottle', 12, 1, 0, 0)",   // the case
+      "insert into assignment values (1, 1, 2, 1, 'bottle', 12, 0, 10, 0)",  // ten loose bottles
+      "insert into breakage values (2, 1, 'half', 0, 1)",
+      "update breakage set broken_cases = 2",
+      "delete from delivery",
+    ]
+    for statement in wrong { expect refusal_of(statement).contains("stock_is_real") }
+    expect assign(wine).int_at("assignments.0.loose") == 9
+    expect refusal_of("delete from breakage").contains("stock_is_real")
+
+    one_more: Sql = """
+      insert into line (
+        order_id, customer_id, wine_id, packing, volume_ml, bottles, bottle_price_cents)
+      values (2, 2, 1, 'loose', 750, 1, 5001)
+      """
+    expect refusal_of(one_more).contains("sale_is_covered")
+  })
+}
+
+test "two reports at once can't both break the last case" {
+  with_server(() => {
+    wine = new_wine()
+    _ = deliver(buy(wine, 12), :bottle, sealed_cases: 1)
+    statuses = simulate(only: [], () => {
+      tasks.map_index(2, _ => find_broken(wine, :bottle, cases: 1, bottles: 1).status())
+    })
+
+    expect statuses.sorted() == [201, 409] and stock_of(wine) == `{"cases":0,"loose":11}`
   })
 }
 

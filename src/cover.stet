@@ -21,12 +21,14 @@ pub fn released_ml(edit tx: Tx, wine_id: Int) -> Int {
     """))
 }
 
+// What arrived broken, and what was found broken later.
 fn broken_ml(edit tx: Tx, wine_id: Int) -> Int {
-  row.required(
-    tx.one<Int>(
-      "select coalesce(sum(broken_ml), 0)::bigint from delivery where wine_id = {wine_id}"
-    )
-  )
+  row.required(tx.one<Int>("""
+    select (
+      (select coalesce(sum(broken_ml), 0) from delivery where wine_id = {wine_id})
+      + (select coalesce(sum(broken_ml), 0) from breakage where wine_id = {wine_id})
+    )::bigint
+    """))
 }
 
 // What's left of a release for customers, once the bottles that broke are taken away.

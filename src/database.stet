@@ -393,8 +393,81 @@ pub Migrations is db.Schema {
         alter table account add constraint admin_has_one_token check (id <> 1 or token_hash is null)
         """,
     ),
+    // What's found broken after it has arrived. An older build would take that for whole.
+    db.step(
+      "create_breakage",
+      """
+        create table breakage (
+          id bigserial primary key,
+          wine_id bigint not null references wine,
+          size text not null check (size in ('half', 'bottle', 'magnum')),
+          broken_cases bigint not null check (broken_cases >= 0),
+          broken_bottles bigint not null check (broken_bottles >= 0),
+          broken_ml bigint not null generated always as (
+            broken_bottles * case size when 'half' then 375 when 'bottle' then 750 else 1500 end
+          ) stored,
+          recorded_at timestamptz not null default now(),
+          check (broken_cases > 0 or broken_bottles > 0));
+        create index breakage_by_wine on breakage (wine_id, id)
+        """,
+    ).block_rollback(),
+    // These three replace the rules of the same names, which didn't count breakages.
+    db_rules.always(
+      "stock_is_real_2",
+      "wine",
+      """
+        not exists (
+          select 1 from (
+            select size, sealed_cases as cases, sound_loose_bottles as loose
+            from delivery where wine_id = wine.id
+            union all
+            select size, -broken_cases,
+              broken_cases * case size when 'half' then wine.halves_per_case
+                when 'bottle' then wine.bottles_per_case else wine.magnums_per_case end
+                - broken_bottles
+            from breakage where wine_id = wine.id
+            union all
+            select size, -cases - opened_cases, opened_cases * per_case - loose
+            from assignment where wine_id = wine.id
+          ) movement
+          group by movement.size having sum(movement.cases) < 0 or sum(movement.loose) < 0)
+        """,
+    ),
+    db_rules.on_insert(
+      "sale_is_covered_2",
+      "line",
+      """
+        (select sum(volume_ml) from line where wine_id = new.wine_id)
+          - (select coalesce(sum(short_ml), 0) from refund where wine_id = new.wine_id)
+        <= (select sum(released_ml) from purchase
+            where wine_id = new.wine_id and confirmed_at is not null)
+          - (select coalesce(sum(broken_ml), 0) from delivery where wine_id = new.wine_id)
+          - (select coalesce(sum(broken_ml), 0) from breakage where wine_id = new.wine_id)
+        """,
+    ),
+    db_rules.on_update(
+      "payment_is_covered_2",
+      "customer_order",
+      """
+        new.paid_at is null or not exists (
+          select 1 from wine
+          where wine.id in (select wine_id from line where order_id = new.id)
+            and (select sum(line.volume_ml)
+                 from line join customer_order on customer_order.id = line.order_id
+                 where line.wine_id = wine.id and customer_order.paid_at is not null)
+              - (select coalesce(sum(short_ml), 0) from refund where wine_id = wine.id)
+            > (select coalesce(sum(released_ml), 0) from purchase
+               where wine_id = wine.id and confirmed_at is not null)
+              - (select coalesce(sum(broken_ml), 0) from delivery where wine_id = wine.id)
+              - (select coalesce(sum(broken_ml), 0) from breakage where wine_id = wine.id))
+        """,
+    ),
+    db_rules.drop("stock_is_real"),
+    db_rules.drop("sale_is_covered"),
+    db_rules.drop("payment_is_covered"),
   ]
 
-  plain =
-    tables.plain(["estate", "deadline", "wine", "purchase", "instruction", "delivery", "draw"])
+  plain = tables.plain([
+    "estate", "deadline", "wine", "purchase", "instruction", "delivery", "draw", "breakage",
+  ])
 }

@@ -130,8 +130,5 @@ fn draw_on(edit tx: Tx, lots: [Purchase], delivery: Delivery) {
 fn take_back(staff: Staff<Text>, edit tx: Tx, id: Int) {
   removed =
     error.found(tx.execute_one<Delivery>("delete from delivery where id = {id} returning *"))
-  left = stock.balance(edit tx, staff, removed.wine_id, removed.size)
-  if left.cases < 0 or left.loose < 0 {
-    fail error.conflict("Customers have been assigned that wine.", code: "already_assigned")
-  }
+  stock.check_not_needed(edit tx, staff, removed.wine_id, removed.size)
 }

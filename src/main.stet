@@ -4,13 +4,15 @@
 // What must never happen, and what stops it. The names in quotes are in database.stet.
 // - A size change alters a line's volume or price: `sizes.convert`, "sizes_add_up" and
 //   "sale_is_fixed".
-// - A sale isn't covered by confirmed purchases: `cover.check_can_sell` and "sale_is_covered", and
-//   at its payment, `cover.check_payments` and "payment_is_covered".
+// - A sale isn't covered by confirmed purchases: `cover.check_can_sell` and "sale_is_covered_2",
+//   and at its payment, `cover.check_payments` and "payment_is_covered_2".
 // - A lot that sales rely on goes away: "confirmed_lot_is_fixed" and "confirmed_lot_is_kept".
 // - An order for cases gets loose bottles that weren't agreed to: `sharing.share_out` and
 //   "loose_is_agreed".
-// - A bottle is assigned twice, or isn't there: `sharing.share_out`, "stock_is_real",
+// - A bottle is assigned twice, or isn't there: `sharing.share_out`, "stock_is_real_2",
 //   "assignment_is_fixed" and "assignment_is_kept".
+// - A broken bottle is assigned, or a broken case as an unopened one: `stock.balance` and
+//   "stock_is_real_2", which count what broke on arrival and what was found later.
 // - Bottles are miscounted: "delivery_adds_up", "case_size_is_real" and "wine_is_fixed".
 // - More arrives than confirmed lots hold: "delivery_is_drawn" and "lot_holds_draws".
 // - A shortage passes over someone who ranks ahead: `rationing.ration` when wine is bottled, and
@@ -34,6 +36,7 @@ import server/http
 import ./access { Role }
 import ./accounts
 import ./assignments
+import ./breakages
 import ./cover
 import ./database
 import ./deliveries
@@ -62,6 +65,7 @@ fn add_routes(edit router: http.Router<Text>) {
   lines.add_routes(edit router)
   instructions.add_routes(edit router)
   deliveries.add_routes(edit router)
+  breakages.add_routes(edit router)
   stock.add_routes(edit router)
   assignments.add_routes(edit router)
   refunds.add_routes(edit router)

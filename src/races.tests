@@ -5,8 +5,8 @@ import server/db
 import server/scenarios { Reply, TestClient }
 import server/test_db
 import ./scenes {
-  add_customer, admin, agree_to_loose, buy, conflict, deliver, new_wine, order, paid_line, release,
-  resize, with_server,
+  add_customer, admin, agree_to_loose, buy, conflict, deliver, find_broken, new_wine, order,
+  paid_line, release, resize, with_server,
 }
 
 with scenarios
@@ -90,6 +90,21 @@ test "sizes change before the first delivery is assigned, or not at all" {
     expect shown.int_at("assigned.bottle") == if is_changed { 0 } else { 12 }
     expect shown.int_at("owed.magnum") == if is_changed { 6 } else { 0 }
     is_changed
+  })
+}
+
+test "a case is found broken before it's assigned, or not at all" {
+  with_each_lead((ann, wine, lead) => {
+    lot = buy(wine, 12)
+    _ = (paid_line(ann, wine, 12, :cases), deliver(lot, :bottle, sealed_cases: 1))
+    (found, plan) = overlap(lead, () => find_broken(wine, :bottle, 1, 3), () => assign(wine))
+
+    is_broken = found.status() == 201
+    expect is_broken or conflict(found) == "not_in_stock"
+    expect plan.int_at("assignments.size") == if is_broken { 0 } else { 1 }
+    expect admin().get("/wines/{wine}/stock").int_at("bottle.loose")
+      == if is_broken { 9 } else { 0 }
+    is_broken
   })
 }
 

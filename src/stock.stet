@@ -1,5 +1,6 @@
-// The wine that has arrived whole and isn't assigned yet. It's worked out each time from the
-// deliveries and the assignments, so that it can't drift from them.
+// The wine that has arrived, is whole and isn't assigned yet. It's worked out each time from the
+// deliveries, the breakages and the assignments, so that it can't drift from them.
+import error
 import json { Json }
 import sql { Row }
 import server/db { Tx }
@@ -16,19 +17,37 @@ pub fn add_routes(edit router: http.Router<Text>) {
 }
 
 // A number is only below zero inside a change that's about to be refused.
-pub data Balance is Row { cases: Int, loose: Int }
+data Balance is Row { cases: Int, loose: Int }
 
-pub fn balance(edit tx: Tx, staff: Staff<Text>, wine_id: Int, size: BottleSize) -> Balance {
+fn balance(edit tx: Tx, staff: Staff<Text>, wine_id: Int, size: BottleSize) -> Balance {
   row.required(tx.one<Balance>("""
     select coalesce(sum(cases), 0)::bigint as cases, coalesce(sum(loose), 0)::bigint as loose
     from (
       select sealed_cases as cases, sound_loose_bottles as loose
       from delivery where wine_id = {wine_id} and size = {size}
       union all
+      select -broken_cases,
+        broken_cases * case size when 'half' then halves_per_case
+          when 'bottle' then bottles_per_case else magnums_per_case end - broken_bottles
+      from breakage join wine on wine.id = wine_id where wine_id = {wine_id} and size = {size}
+      union all
       select -cases - opened_cases, opened_cases * per_case - loose
       from {Reach.everyone(staff).assignments()} where wine_id = {wine_id} and size = {size}
     ) movement
     """))
+}
+
+// Whether the change so far has taken more cases or loose bottles than there are.
+pub fn is_overdrawn(edit tx: Tx, staff: Staff<Text>, wine_id: Int, size: BottleSize) -> Bool {
+  left = balance(edit tx, staff, wine_id, size)
+  left.cases < 0 or left.loose < 0
+}
+
+// Fails with 409 if the stock can't do without the entry that has just been deleted.
+pub fn check_not_needed(edit tx: Tx, staff: Staff<Text>, wine_id: Int, size: BottleSize) {
+  if is_overdrawn(edit tx, staff, wine_id, size) {
+    fail error.conflict("That wine has been assigned, or found broken.", code: "already_assigned")
+  }
 }
 
 pub data BySize is Json { half: Stock, bottle: Stock, magnum: Stock }
