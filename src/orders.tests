@@ -1,6 +1,8 @@
 import tasks
-import server/scenarios { move_clock }
-import ./scenes { add_customer, admin, buy, conflict, new_wine, order, refusal_of, with_server }
+import server/scenarios { Reply, TestClient, move_clock }
+import ./scenes {
+  add_customer, admin, buy, conflict, new_wine, order, refusal_of, release, with_server,
+}
 
 with scenarios
 
@@ -112,5 +114,32 @@ test "the database refuses an uncovered sale, and a change to what was sold" {
     _ = (buy(wine, 1), admin().post("/orders/1/payment", ""))
     expect refusal_of(repeat_line).contains("paid_order_gains_no_line")
     expect refusal_of("delete from line").contains("paid_line_is_kept")
+  })
+}
+
+fn order_a_case_of_each(customer: TestClient, wines: [Int]) -> Reply {
+  lines = wines.map(wine => "\{\"wine_id\":{wine},\"bottles\":12,\"packing\":\"cases\"}")
+  customer.post("/orders", "\{\"lines\":[{lines.join(",")}]}")
+}
+
+test "dropping a short line lets the rest be paid for, even past its deadline" {
+  with_server(() => {
+    (ann, bo) = (add_customer("ann"), add_customer("bo"))
+    wines = ["Lune", "Soleil"].map(name => new_wine(name, price: 5000))
+    lots = wines.map(wine => buy(wine, 12))
+    placed = order_a_case_of_each(bo, wines)
+    path = "/orders/{placed.int_at("id")}"
+    (first, second) = (placed.int_at("lines.0.id"), placed.int_at("lines.1.id"))
+    expect release(lots[1], 6).int_at("released_ml") == 4500
+    _ = admin().put("/estates/1/deadlines/2026", `{"last_day":"2027-03-01"}`)
+    move_clock(24h)
+    expect conflict(admin().post("{path}/payment", "")) == "not_covered"
+
+    expect ann.delete("/lines/{second}").status() == 404
+    expect bo.delete("/lines/{second}").status() == 204
+    expect bo.get(path).int_at("total_cents") == 60_000
+    expect admin().post("{path}/payment", "").status() == 200
+    expect conflict(bo.delete("/lines/{first}")) == "already_paid"
+    expect ann.delete("/lines/{first}").status() == 404
   })
 }
