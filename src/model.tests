@@ -45,7 +45,7 @@ type Event =
   | add_lot(cases: Few, is_confirmed: Bool)
   | cut(lot: Pick, quarters_left: Few)
   | pay(Pick)
-  | cancel(Pick)
+  | cancel(line: Pick, by_dropping_it: Bool)
   | change_size(line: Pick, to: BottleSize, extra: Few)
   | agree(Pick, Bool)
   | rank(customer: Few, priority: Few)
@@ -315,9 +315,11 @@ fn Cellar.pay(edit self, at: Int) {
   }
 }
 
-fn Cellar.cancel(edit self, at: Int) {
+// Dropping an order's only line cancels it.
+fn Cellar.cancel(edit self, at: Int, by_dropping_it: Bool) {
   line = @lines[at]
-  reply = @customers[line.customer].delete("/orders/{line.order_id}")
+  path = if by_dropping_it { "/lines/{line.id}" } else { "/orders/{line.order_id}" }
+  reply = @customers[line.customer].delete(path)
   if goes_through(reply, [("already_paid", line.paid_turn is not none)]) { _ = @lines.remove(at) }
 }
 
@@ -476,7 +478,9 @@ fn Cellar.undergo(edit self, event: Event) {
       waiting = @lines.find_where(each => each.paid_turn is none)
       if not @lines.is_empty() { @pay(waiting else line % @lines.size) }
     }
-    :cancel(line) => if not @lines.is_empty() { @cancel(line % @lines.size) }
+    :cancel(line, by_dropping_it) => if not @lines.is_empty() {
+      @cancel(line % @lines.size, by_dropping_it)
+    }
     :change_size(line, to, extra) => if not @lines.is_empty() {
       @change_size(line % @lines.size, to, extra)
     }
@@ -507,6 +511,7 @@ fn Cellar.expect_server_agrees(self) {
   }
 
   @expect_same_instructions()
+  expect admin().get("/orders").int_at("items.size") == @lines.size + 2  // with the other wine's
 
   stock = admin().get("/wines/{@wine}/stock")
   for at, size in BottleSize.all {

@@ -143,3 +143,63 @@ test "dropping a short line lets the rest be paid for, even past its deadline" {
     expect ann.delete("/lines/{first}").status() == 404
   })
 }
+
+type Few = Int where 0 <= it <= 2
+data Wanted { wine: Few, extra_bottles: Few, staff_drop_it: Bool }
+type Basket = List<Wanted> where 1 <= it.size <= 5
+
+test "whatever is still covered of an order can be paid for, at the prices it was ordered at" (
+  basket: Basket,
+  released: [Few; 3],
+) {
+  with_server(() => {
+    (ann, prices) = (add_customer("ann"), [5001, 1, 19_999])
+    wines = prices.map(price => new_wine("Lune {price}", price: price))
+    lots = wines.map(wine => buy(wine, 15))
+    body = basket.map(wanted => {
+      line = json.object().put("wine_id", wines[wanted.wine]).put("packing", "loose")
+      line.put("bottles", wanted.extra_bottles + 1).finish()
+    })
+
+    placed = ann.post("/orders", "\{\"lines\":[{body.join(",")}]}")
+    path = "/orders/{placed.int_at("id")}"
+
+    // Every wine is cut short, changes its price and closes.
+    for at, wine in wines {
+      _ = release(lots[at], 2 * released[at])
+      _ = admin().put("/wines/{wine}/price", `{"bottle_price_cents":7}`)
+      _ = admin().put("/estates/{at + 1}/deadlines/2026", `{"last_day":"2027-02-01"}`)
+    }
+
+    var kept = List<Text>(), bottles_kept = [0, 0, 0], total_cents = 0
+    for at, wanted in basket {
+      bottles = wanted.extra_bottles + 1
+      if bottles_kept[wanted.wine] + bottles <= 2 * released[wanted.wine] {
+        kept.push(placed.json_at("lines.{at}"))
+        bottles_kept[wanted.wine] += bottles
+        total_cents += bottles * prices[wanted.wine]
+      } else {
+        caller = if wanted.staff_drop_it { admin() } else { ann }
+        expect caller.delete("/lines/{placed.int_at("lines.{at}.id")}").status() == 204
+      }
+    }
+
+    for at, wine in wines {
+      expect admin().get("/wines/{wine}/cover").int_at("sold_ml") == bottles_kept[at] * 750
+    }
+
+    if kept.is_empty() {
+      expect ann.get(path).status() == 404
+      return
+    }
+
+    expect ann.get(path).json_at("lines") == "[{kept.join(",")}]"
+    paid = admin().post("{path}/payment", "")
+    expect paid.int_at("total_cents") == total_cents
+    for at in 0..kept.size {
+      expect conflict(admin().delete("/lines/{paid.int_at("lines.{at}.id")}")) == "already_paid"
+    }
+
+    expect ann.get(path).body == paid.body
+  })
+}
