@@ -7,8 +7,7 @@
   halves or magnums of someone ranked behind. The alternative is to freeze a confirmed instruction
   at the deadline, and only ration replacement lots.
 - **Should an unpaid order expire?** Here it holds its wine until someone cancels it, so one
-  customer can reserve all of a wine without paying. And if a short release uncovers one of its
-  lines, none of the order can be paid for.
+  customer can reserve all of a wine without paying.
 - **May staff be trusted with customers' tokens?** They hand them out, so one of them could make a
   new token and agree to loose bottles in a customer's name. The customer's own token would stop
   working. The alternative is for customers to set a password of their own.
@@ -41,12 +40,14 @@
 6. All that I paid for is delivered, still owed or refunded. A refund is at the price that I paid,
    and is made once.
 7. No other customer sees or changes my orders.
+8. A paid order keeps every line that was paid for.
 
 ## Other rules
 
 - A wine whose estate has no deadline for its vintage stays open until its first delivery.
 - Staff may move a deadline either way, and a later one reopens a wine that hasn't arrived.
 - Deleting a wine's only delivery also reopens it, if its deadline hasn't passed.
+- A payment is for the lines that the order has when it's recorded, and its reply shows their total.
 - Priority is read when an instruction or an assignment is made, and not when the order was placed.
   A later payment, priority or agreement doesn't take back wine that has been assigned.
 - Agreeing to loose bottles never costs a customer a case that's in stock when their turn comes.

@@ -68,6 +68,7 @@ the last page's `next`. A refusal has an `error`, and a 409 has a `code` too. Se
 | `POST /orders` | Customers only. `lines` of `wine_id`, `bottles` and `packing` (`cases` or `loose`) |
 | `GET /orders`, `/orders/:id`, `/lines/:id` | A line shows what's ordered, assigned, owed and refunded |
 | `DELETE /orders/:id` | Cancels an unpaid order |
+| `DELETE /lines/:id` | Drops a line of an unpaid order, at any date. The others keep their prices, and dropping the last cancels the order |
 | `POST /lines/:id/size-changes` | Turns `count` bottles `from` one size `to` another: `half`, `bottle` or `magnum` |
 | `PUT /lines/:id/loose-agreement` | Customers only. `agrees` |
 | `GET /owed/lines?wine_id=`, `/owed/wines` | **The wine still owed** |
@@ -126,7 +127,7 @@ ranking the lines and saving the results aren't proved.
 
 **Checked by the database at each commit,** whichever route made the change:
 - A line's sizes add up to its volume, and its volume and price never change. A paid order is kept,
-  with just the lines that were paid for.
+  with just the lines that were paid for. No order is left without a line.
 - A sale is covered when it's placed, and again when it's paid. A confirmed lot can be cut short,
   but can't be deleted, unconfirmed or moved to another wine.
 - Loose bottles were agreed to, and an assigned case is of the wine's own size, which never changes.
@@ -144,10 +145,12 @@ The database doesn't check the ranking, or who recorded an agreement.
   case sizes, bottling instructions, and payments, priorities, agreements and breakages between
   deliveries. Its orders have one line each, and it has no deadlines, which have tests of their own.
 - That a breakage that's found later has the same effects as it would have had on arrival.
+- That dropping an order's uncovered lines frees their wine, and lets the rest be paid for unchanged.
 - That assigning after each delivery gives everyone what waiting for the last would have, if the
   orders and their ranking stay the same.
 - Who may see and do what, and that no reply depends on another customer's orders, apart from the
   totals that NOTES.md lists and the wine that they take in a shortage. Staff hand out tokens, so
   they're trusted not to use a customer's.
 - Reports, retries, crashes and races. The races include a withdrawn agreement or a breakage against
-  an assignment, a payment against a short release, and a size change against the first delivery.
+  an assignment, a payment against a short release or a dropped line, and a size change against the
+  first delivery.

@@ -465,6 +465,11 @@ pub Migrations is db.Schema {
     db_rules.drop("stock_is_real"),
     db_rules.drop("sale_is_covered"),
     db_rules.drop("payment_is_covered"),
+    db_rules.always(
+      "order_has_a_line",
+      "customer_order",
+      "exists (select 1 from line where order_id = customer_order.id)",
+    ),
   ]
 
   plain = tables.plain([

@@ -86,7 +86,7 @@ pub fn in_rank_order(edit tx: Tx, staff: Staff<Text>, wine_id: Int) -> List<Line
 }
 
 // Someone else's line gets 404, as if it didn't exist.
-fn find(edit tx: Tx, reach: Reach, id: Int) -> Line {
+pub fn find(edit tx: Tx, reach: Reach, id: Int) -> Line {
   error.found(tx.find<Line>(within(reach), id))
 }
 

@@ -22,6 +22,7 @@
 // - Wine or money goes out for what wasn't paid for: "assignment_is_paid_for", "refund_is_paid_for"
 //   and "paid_order_gains_no_line".
 // - What was paid for is forgotten: "paid_order_is_kept" and "paid_line_is_kept".
+// - An order is left with no lines: "order_has_a_line".
 // - A token that was replaced still works: an account's one row, and "admin_has_one_token".
 // - A customer reaches another's rows: `access.Reach`, which access.tests and privacy.tests try on
 //   every route.

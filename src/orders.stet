@@ -20,6 +20,7 @@ pub fn add_routes(edit router: http.Router<Text>) {
   router.change("POST /orders", place_order)
   router.change("POST /orders/:id/payment", record_payment)
   router.change("DELETE /orders/:id", cancel_order)
+  router.change("DELETE /lines/:id", drop_line)
 }
 
 data Summary is Row {
@@ -138,4 +139,19 @@ fn cancel_order(user: MaybeStaff<Text>, edit tx: Tx, id: Int) {
   }
 
   tx.must_change("delete from {reach.orders()} where id = {id}")
+}
+
+// This works at any date, so that a line that has lost its cover needn't block the others' payment.
+fn drop_line(user: MaybeStaff<Text>, edit tx: Tx, id: Int) {
+  reach = Reach.of(user)
+  line = lines.find(edit tx, reach, id)
+  if line.paid_at is not none {
+    fail error.conflict("A paid order keeps its lines.", code: "already_paid")
+  }
+
+  if find(edit tx, reach, line.order_id).lines.size == 1 {
+    cancel_order(user, edit tx, line.order_id)
+  } else {
+    tx.must_change("delete from {reach.lines()} where id = {id}")
+  }
 }

@@ -1,7 +1,8 @@
 import tasks
-import server/scenarios { Reply, TestClient, move_clock }
+import server/scenarios { move_clock }
 import ./scenes {
-  add_customer, admin, buy, conflict, new_wine, order, refusal_of, release, with_server,
+  add_customer, admin, buy, conflict, new_wine, order, order_a_case_of_each, refusal_of, release,
+  with_server,
 }
 
 with scenarios
@@ -117,11 +118,6 @@ test "the database refuses an uncovered sale, and a change to what was sold" {
   })
 }
 
-fn order_a_case_of_each(customer: TestClient, wines: [Int]) -> Reply {
-  lines = wines.map(wine => "\{\"wine_id\":{wine},\"bottles\":12,\"packing\":\"cases\"}")
-  customer.post("/orders", "\{\"lines\":[{lines.join(",")}]}")
-}
-
 test "dropping a short line lets the rest be paid for, even past its deadline" {
   with_server(() => {
     (ann, bo) = (add_customer("ann"), add_customer("bo"))
@@ -141,6 +137,33 @@ test "dropping a short line lets the rest be paid for, even past its deadline" {
     expect admin().post("{path}/payment", "").status() == 200
     expect conflict(bo.delete("/lines/{first}")) == "already_paid"
     expect ann.delete("/lines/{first}").status() == 404
+  })
+}
+
+test "dropping an order's last line cancels it" {
+  with_server(() => {
+    (ann, bo, wine) = (add_customer("ann"), add_customer("bo"), new_wine(price: 5000))
+    _ = buy(wine, 12)
+    placed = order(ann, wine, 12, :cases)
+    expect refusal_of("delete from line").contains("order_has_a_line")
+
+    line = "/lines/{placed.int_at("lines.0.id")}"
+    expect admin().delete(line).status() == 204 and admin().delete(line).status() == 404
+    expect ann.get("/orders/{placed.int_at("id")}").status() == 404
+    expect order(bo, wine, 12, :cases).status() == 201
+  })
+}
+
+test "dropping both of an order's lines at once cancels it" {
+  with_server(() => {
+    (ann, wine) = (add_customer("ann"), new_wine())
+    _ = buy(wine, 24)
+    _ = order_a_case_of_each(ann, [wine, wine])
+    statuses = simulate(only: [], () => {
+      tasks.map_index(2, i => ann.delete("/lines/{i + 1}").status())
+    })
+
+    expect statuses == [204, 204] and ann.get("/orders").int_at("items.size") == 0
   })
 }
 

@@ -26,6 +26,7 @@ test "another customer can't tell that I've ordered, been assigned wine or been 
     })
 
     expect bo.delete("/orders/{unpaid.int_at("id")}").status() == 404
+    expect bo.delete("/lines/{unpaid.int_at("lines.0.id")}").status() == 404
     _ = deliver(lot, :bottle, sealed_cases: 1, broken_cases: 1, broken_bottles: 2)
     expect admin().post("/wines/{bottled}/settlement", "").status() == 200
     worlds.also_get(["/orders?limit=1", "/owed/lines?limit=2", "/assignments?limit=1"])

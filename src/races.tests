@@ -6,7 +6,7 @@ import server/scenarios { Reply, TestClient }
 import server/test_db
 import ./scenes {
   add_customer, admin, agree_to_loose, buy, conflict, deliver, find_broken, new_wine, order,
-  paid_line, release, resize, with_server,
+  order_a_case_of_each, paid_line, release, resize, with_server,
 }
 
 with scenarios
@@ -68,6 +68,25 @@ test "a payment that staff don't see after a short release is refused" {
     expect (seen.json_at("paid_at") != "null") == is_paid
     expect ann.get(path).body == seen.body
     is_paid
+  })
+}
+
+test "a line is dropped before its order is paid, or not at all" {
+  with_each_lead((ann, wine, lead) => {
+    _ = buy(wine, 24)
+    placed = order_a_case_of_each(ann, [wine, wine])
+    path = "/orders/{placed.int_at("id")}"
+    (drop, payment) = overlap(
+      lead,
+      () => ann.delete("/lines/{placed.int_at("lines.1.id")}"),
+      () => admin().post("{path}/payment", ""),
+    )
+
+    is_dropped = drop.status() == 204
+    expect is_dropped or conflict(drop) == "already_paid"
+    expect payment.int_at("total_cents") == if is_dropped { 60_012 } else { 120_024 }
+    expect ann.get(path).body == payment.body
+    is_dropped
   })
 }
 

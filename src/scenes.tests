@@ -95,6 +95,11 @@ pub fn order(customer: TestClient, wine: Int, bottles: Int, packing: Packing) ->
   customer.post("/orders", "\{\"lines\":[{line.finish()}]}")
 }
 
+pub fn order_a_case_of_each(customer: TestClient, wines: [Int]) -> Reply {
+  lines = wines.map(wine => "\{\"wine_id\":{wine},\"bottles\":12,\"packing\":\"cases\"}")
+  customer.post("/orders", "\{\"lines\":[{lines.join(",")}]}")
+}
+
 // Places an order and records its payment. Returns the id of its line.
 pub fn paid_line(customer: TestClient, wine: Int, bottles: Int, packing: Packing) -> Int {
   id = order(customer, wine, bottles, packing).int_at("id")
