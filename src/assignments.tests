@@ -71,6 +71,31 @@ test "a case isn't opened while the loose bottles that would spare it are on the
   })
 }
 
+test "staff can stop one loose bottle from holding up everyone's cases" {
+  with_server(() => {
+    (ann, bo, wine) = (add_customer("ann"), add_customer("bo"), new_wine(price: 5000))
+    (first, second) = (buy(wine, 600), buy(wine, 120))
+    set_priority("ann", 1)
+    anns = paid_line(ann, wine, 1, :loose)
+    bos = List.filled_by(55, _ => paid_line(bo, wine, 12, :cases))
+    _ = deliver(first, :bottle, sealed_cases: 50)
+    expect run_assignment(wine) == 0
+
+    plan = admin().get("/wines/{wine}/assignment-plan?hold_back=false")
+    expect plan.int_at("assignments.size") == 50 and assigned(anns) == 0
+    expect admin().post("/wines/{wine}/assignments?hold_back=false", "").body == plan.body
+    expect assigned(anns) == 1
+    expect bos.map(line => assigned(line)) == List.filled(49, 12) + List.filled(6, 0)
+    expect admin().get("/wines/{wine}/stock").json_at("bottle") == `{"cases":0,"loose":11}`
+    expect admin().get("/owed/lines").int_at("items.size") == 6
+    expect admin().get("/refunds").int_at("items.size") == 0
+
+    _ = deliver(second, :bottle, sealed_cases: 10)
+    expect run_assignment(wine) == 6 and bos.all(line => assigned(line) == 12)
+    expect admin().get("/wines/{wine}/stock").json_at("bottle") == `{"cases":4,"loose":11}`
+  })
+}
+
 type Surprise = late_payment | new_priority | wrong_entry
 
 // Ann ranks ahead of Bo all along, so Bo mustn't end up with a case while she has nothing.
