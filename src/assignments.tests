@@ -1,9 +1,11 @@
 import tasks
-import server/scenarios
+import server/scenarios { TestClient }
 import ./scenes {
   add_customer, admin, agree_to_loose, buy, conflict, deliver, new_wine, order, paid_line,
   refusal_of, release, resize, set_priority, with_server,
 }
+import ./sharing { Wish }
+import ./sizes { CaseSizes }
 
 with scenarios
 
@@ -93,6 +95,47 @@ test "staff can stop one loose bottle from holding up everyone's cases" {
     _ = deliver(second, :bottle, sealed_cases: 10)
     expect run_assignment(wine) == 6 and bos.all(line => assigned(line) == 12)
     expect admin().get("/wines/{wine}/stock").json_at("bottle") == `{"cases":4,"loose":11}`
+  })
+}
+
+type Few = Int where 0 <= it <= 3
+type Queue = List<(Few, Wish)> where 2 <= it.size <= 4
+
+// Returns the bottles that each line is assigned and owed, and then the stock.
+fn share_once(ann: TestClient, queue: Queue, stock: (Few, Few), awaits_more: Bool) -> List<Text> {
+  wine = new_wine("Lune {awaits_more}", CaseSizes { bottle: 3 })
+  lot = buy(wine, 60)
+  var lines = List<Int>()
+  for (count, wish) in queue {
+    lines.push(
+      if wish == :loose {
+        paid_line(ann, wine, count + 1, :loose)
+      } else {
+        paid_line(ann, wine, 3 * (count + 1), :cases)
+      }
+    )
+    if wish == :cases_first { _ = agree_to_loose(ann, lines[lines.size - 1]) }
+  }
+
+  (cases, loose) = (stock.0 + 1, stock.1)
+  _ = deliver(lot, :bottle, sealed_cases: cases, loose_bottles: loose)
+  if not awaits_more { _ = release(lot, 3 * cases + loose) }
+
+  query = if awaits_more { "?hold_back=false" } else { "" }
+  expect admin().post("/wines/{wine}/assignments{query}", "").status() == 200
+  lines.map(line => "{assigned(line)} {ann.get("/lines/{line}").int_at("owed.bottle")}")
+    + [admin().get("/wines/{wine}/stock").body]
+}
+
+test "without holding back, any stock is shared as if no more wine were awaited" (
+  queue: Queue,
+  stock: (Few, Few),
+) {
+  with_server(() => {
+    ann = add_customer("ann")
+    expect share_once(ann, queue, stock, awaits_more: true)
+      == share_once(ann, queue, stock, awaits_more: false)
+    expect admin().get("/refunds").int_at("items.size") == 0
   })
 }
 

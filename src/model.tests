@@ -56,7 +56,15 @@ type Event =
 
 // Each order has a price of its own, and something else happens after each order and each delivery.
 data Sale { price: Few, wanted: Wanted, then_instruct: Bool, then: Event }
-data Visit { lots: Picks, arrival: Arrival, then_assign: Bool, damage: Damage?, then: Event }
+
+data Visit {
+  lots: Picks,
+  arrival: Arrival,
+  then_assign: Bool,
+  holds_back: Bool,
+  damage: Damage?,
+  then: Event,
+}
 
 type Picks = List<Pick> where 1 <= it.size <= 2
 type Sales = List<Sale> where 3 <= it.size <= 6
@@ -146,10 +154,10 @@ fn Cellar.ranked(self) -> List<Int> {
 
 // What a line would never get of a size, if the estate sent this many more and that was all.
 fn Cellar.shortage(self, at: Int, size: Int, filled: Int) -> Int {
-  var trial = Cellar { ..self, lots: [] }
+  var trial = copy self
   trial.cases[size] += filled / @per_case[size]
   trial.loose[size] += filled % @per_case[size]
-  trial.assign_size(size)
+  trial.assign_size(size, holds_back: false)
   trial.lines[at].owed[size]
 }
 
@@ -194,7 +202,7 @@ fn Cellar.instruction_status(self) -> Str? {
   if last?.is_confirmed else true { none } else { "awaiting_estate" }
 }
 
-fn Cellar.assign_size(edit self, size: Int) {
+fn Cellar.assign_size(edit self, size: Int, holds_back: Bool = true) {
   var trial = copy self, cases_alone = copy self, is_case_missing = false, is_waiting = false
   for at in @ranked() {
     while @lines[at].is_cased and trial.lines[at].owed[size] >= @per_case[size] {
@@ -213,7 +221,7 @@ fn Cellar.assign_size(edit self, size: Int) {
     }
   }
 
-  self = if @awaits_more() and is_case_missing { cases_alone } else { trial }
+  self = if holds_back and @awaits_more() and is_case_missing { cases_alone } else { trial }
 }
 
 fn Cellar.give_case(edit self, at: Int, size: Int) {
@@ -436,9 +444,12 @@ fn Cellar.take_back_breakage(edit self, at: Int) {
   }
 }
 
-fn Cellar.assign(edit self) {
-  _ = goes_through(admin().post("/wines/{@wine}/assignments", ""))
-  for size in 0..3 { @assign_size(size) }
+fn Cellar.assign(edit self, holds_back: Bool) {
+  query = if holds_back { "" } else { "?hold_back=false" }
+  plan = admin().get("/wines/{@wine}/assignment-plan{query}")
+  reply = admin().post("/wines/{@wine}/assignments{query}", "")
+  expect goes_through(reply) and reply.body == plan.body
+  for size in 0..3 { @assign_size(size, holds_back) }
 }
 
 fn Cellar.settle(edit self) {
@@ -598,7 +609,7 @@ test "the server agrees with a model of the cellar" (
     cellar.try_short_releases()
     for visit in visits {
       cellar.receive(visit.arrival, visit.lots.map(pick => pick % cellar.lots.size))
-      if visit.then_assign { cellar.assign() }
+      if visit.then_assign { cellar.assign(visit.holds_back) }
       if visit.damage is some(damage) { cellar.find_broken(damage) }
       cellar.undergo(visit.then)
       cellar.expect_server_agrees()
