@@ -14,10 +14,6 @@
 - **How do customers of equal priority share a shortage?** The spec names priorities but not their
   form. The merchant gives each customer a number. Among equals, whoever paid first is served in
   full before the next gets any. There's no pro rata split.
-- **May a loose order hold up the cases of those behind it?** Here it does, while more wine is
-  awaited and some order for cases can't be filled. Serving them first could break rule 5, if a late
-  payment, a new priority or a deleted delivery then took the wine that was held back. The other
-  safe way is to open a case at once, which can cost a later customer a case for good.
 - **When is a refund due?** Not at once after a short release or a breakage, since the merchant may
   still buy another lot. It's due when staff settle the wine, after its last delivery.
 - **What if an estate delivers the wrong size?** No size stands in for another. The customer is
@@ -36,7 +32,8 @@
 4. No bottle is given to two customers, and nobody is given a bottle that never came. Nobody is
    assigned a bottle that has been recorded as broken, or a broken case as an unopened one, however
    late that's found.
-5. In a shortage, wine that could have filled my order never goes to someone ranked behind me.
+5. Whether or not staff hold wine back, wine that could have filled my order never goes to someone
+   ranked behind me.
 6. All that I paid for is delivered, still owed or refunded. A refund is at the price that I paid,
    and is made once.
 7. No other customer sees or changes my orders.
@@ -52,6 +49,8 @@
   A later payment, priority or agreement doesn't take back wine that has been assigned.
 - Agreeing to loose bottles never costs a customer a case that's in stock when their turn comes.
   The agreement can be withdrawn until loose bottles have been assigned.
+- With `hold_back=false`, a customer who has agreed to loose bottles may get them in place of a case
+  that's still to come.
 - Recording or deleting a breakage never changes an earlier assignment or refund.
 - A delivery or a breakage is needed if the stock's cases or loose bottles would fall below zero
   without it. Deleting it then gets 409 `already_assigned`, even if only a breakage needs it.

@@ -18,7 +18,8 @@ broken cases. It records payments and refunds, but moves no money, and sends not
    then whoever paid first. An order for cases gets loose bottles only if its customer has agreed.
    Cases are opened for those who take loose bottles. But while more wine is awaited and an order
    for cases is still short of them, only unopened cases are given out, and only as far as the first
-   line that's waiting for loose bottles.
+   line that's waiting for loose bottles. Staff can choose not to hold wine back like that, which
+   may open a case that a later delivery would have spared.
 6. **Settle.** Once every lot has arrived, been cut or been dropped, staff settle the wine. What's
    still owed becomes a refund at the line's original price, rounded up to a cent.
 
@@ -98,6 +99,7 @@ the last page's `next`. A refusal has an `error`, and a 409 has a `code` too. Se
 | `GET /wines/:id/stock` | What has arrived, is whole and isn't assigned |
 | `GET /wines/:id/assignment-plan` | Who'd get what, and who'd go short. Use it to ask them about loose bottles |
 | `POST /wines/:id/assignments`, `/wines/:id/settlement` | Assigns the stock. Settling also refunds the rest. Both are final |
+| `?hold_back=false`, on the plan or an assignment | Shares the stock as if no more wine were awaited. Nothing is refunded, and whoever is short is still owed. The only other value is `true`, the default |
 | `POST /refunds/:id/payment` | Marks a refund as paid, once |
 
 ## What's proved, checked and tested
@@ -117,11 +119,13 @@ ranking the lines and saving the results aren't proved.
 - Sharing out stock gives nobody more than they're owed, no wine that isn't in stock, and no loose
   bottle for an order for cases without agreement. It opens no case needlessly.
 - Sharing leaves nobody short while wine of that size that they could use goes to someone ranked
-  behind. None of it stays in stock either, unless more is awaited and there are too few cases for
-  some order. Even then, orders get their cases as far as the first that needs loose bottles.
+  behind. None of it stays in stock either, unless it's held back for wine that's awaited and there
+  are too few cases for some order. Even then, orders get their cases as far as the first that needs
+  loose bottles.
 - Over any number of assignments, none of the bottles that went to those ranked behind a line could
   have filled what it's still owed of their size in the end. That holds however the stock, the
   ranking and the agreements change in between, and each counts as it stood when they were assigned.
+  It also holds whether or not wine is held back each time.
 - A refund is the original price of the missing volume, rounded up by less than a cent, and never
   more than the line cost.
 
@@ -147,7 +151,8 @@ The database doesn't check the ranking, or who recorded an agreement.
 - That a breakage that's found later has the same effects as it would have had on arrival.
 - That dropping an order's uncovered lines frees their wine, and lets the rest be paid for unchanged.
 - That assigning after each delivery gives everyone what waiting for the last would have, if the
-  orders and their ranking stay the same.
+  orders and their ranking stay the same, wine is held back and no breakage is found later.
+- That `hold_back=false` shares the stock as if no more wine were awaited.
 - Who may see and do what, and that no reply depends on another customer's orders, apart from the
   totals that NOTES.md lists and the wine that they take in a shortage. Staff hand out tokens, so
   they're trusted not to use a customer's.

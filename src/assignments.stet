@@ -41,7 +41,8 @@ pub data Unfilled is Json {
 
 pub data Plan is Json { assignments: List<Assignment> = [], unfilled: List<Unfilled> = [] }
 
-fn make_plan(edit tx: Tx, staff: Staff<Text>, wine: Wine) -> Plan {
+// Without `hold_back`, the stock is shared as if no more wine were awaited.
+fn make_plan(edit tx: Tx, staff: Staff<Text>, wine: Wine, hold_back: Bool) -> Plan {
   ranked = lines.in_rank_order(edit tx, staff, wine.id.value)
   stocks = stock.of_wine(edit tx, staff, wine.id.value)
   var plan = Plan {}
@@ -50,7 +51,7 @@ fn make_plan(edit tx: Tx, staff: Staff<Text>, wine: Wine) -> Plan {
       stocks.at(size),
       ranked.map(line => Demand { bottles: line.owed.value.at(size), wish: line.wish() }),
       wine.per_case.at(size),
-      wine.awaits_delivery,
+      hold_back and wine.awaits_delivery,
     )
     for at, line in ranked { plan.add(line, size, wine.per_case.at(size), shares[at]) }
   }
@@ -86,20 +87,25 @@ fn Plan.add(edit self, line: Line, size: BottleSize, per_case: Int, share: Share
   }
 }
 
-pub fn assign(edit tx: Tx, staff: Staff<Text>, wine: Wine) -> Plan {
-  plan = make_plan(edit tx, staff, wine)
+pub fn assign(edit tx: Tx, staff: Staff<Text>, wine: Wine, hold_back: Bool) -> Plan {
+  plan = make_plan(edit tx, staff, wine, hold_back)
   _ = tx.insert_all(Reach.everyone(staff).assignments(), plan.assignments)
   plan
 }
 
+// A Bool in a query would also take "0", "no" and "off".
+type TrueOrFalse = Text where it == "true" or it == "false", "must be true or false"
+
+data Choice is http.Query { hold_back: TrueOrFalse = "true" }
+
 // Saves nothing, so that staff can first ask those who'd go short whether they'll take loose
 // bottles.
-fn show_plan(staff: Staff<Text>, edit tx: Tx, id: Int) -> Plan {
-  make_plan(edit tx, staff, wines.find(edit tx, id))
+fn show_plan(staff: Staff<Text>, edit tx: Tx, id: Int, choice: Choice) -> Plan {
+  make_plan(edit tx, staff, wines.find(edit tx, id), hold_back: choice.hold_back == "true")
 }
 
-fn assign_wine(staff: Staff<Text>, edit tx: Tx, id: Int) -> Plan {
-  assign(edit tx, staff, wines.find(edit tx, id))
+fn assign_wine(staff: Staff<Text>, edit tx: Tx, id: Int, choice: Choice) -> Plan {
+  assign(edit tx, staff, wines.find(edit tx, id), hold_back: choice.hold_back == "true")
 }
 
 data Listed is Json, Row { id: Int, assignment: format.Flat<Assignment>, assigned_at: Moment }

@@ -98,6 +98,24 @@ test "staff can stop one loose bottle from holding up everyone's cases" {
   })
 }
 
+test "wine is held back unless hold_back is false, and any third value is refused" {
+  with_server(() => {
+    (ann, wine) = (add_customer("ann"), new_wine())
+    lot = buy(wine, 18)
+    _ = (paid_line(ann, wine, 6, :loose), paid_line(ann, wine, 12, :cases))
+    _ = deliver(lot, :bottle, sealed_cases: 1)
+    (plan, assign) = ("/wines/{wine}/assignment-plan", "/wines/{wine}/assignments")
+    for value in ["", "0", "1", "no", "off", "False", "maybe", "false&hold_back=true"] {
+      expect admin().get("{plan}?hold_back={value}").status() == 400
+      expect admin().post("{assign}?hold_back={value}", "").status() == 400
+    }
+
+    expect admin().get("{plan}?hold_back=true").int_at("assignments.size") == 0
+    expect admin().post("{assign}?hold_back=true", "").int_at("assignments.size") == 0
+    expect ann.get("/assignments").int_at("items.size") == 0
+  })
+}
+
 type Few = Int where 0 <= it <= 3
 type Queue = List<(Few, Wish)> where 2 <= it.size <= 4
 

@@ -48,7 +48,7 @@ fn settle(staff: Staff<Text>, edit tx: Tx, id: Int) -> Settlement {
   }
 
   // Nobody is refunded for wine that's in stock and that they could have.
-  plan = assignments.assign(edit tx, staff, wine)
+  plan = assignments.assign(edit tx, staff, wine, hold_back: false)
   refunds = lines.in_rank_order(edit tx, staff, id)
     .filter(line => line.owed_ml > 0)
     .map(line => Due {

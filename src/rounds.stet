@@ -2,8 +2,9 @@
 // The server never calls this.
 part of sharing
 
-// Anything may change from one assignment to the next. Wine arrives or is taken off the books,
-// others pay or get a new priority, and the customer agrees to loose bottles or withdraws that.
+// Anything may change from one assignment to the next. Wine arrives, breaks or is taken off the
+// books, others pay or get a new priority, and the customer agrees to loose bottles or withdraws
+// that. Staff may hold wine back or not, since `awaits_more` is free too.
 pub data Round {
   stock: Stock,
   ahead: List<Demand>,
