@@ -2,26 +2,7 @@
 
 ## Open questions
 
-- **Can an estate still change what it hasn't shipped?** The service assumes so. After a breakage or
-  a wrong size it calls for a new instruction, even past the deadline, and that may withdraw the
-  halves or magnums of someone ranked behind. The alternative is to freeze a confirmed instruction
-  at the deadline, and only ration replacement lots.
-- **Should an unpaid order expire?** Here it holds its wine until someone cancels it, so one
-  customer can reserve all of a wine without paying.
-- **May staff be trusted with customers' tokens?** They hand them out, so one of them could make a
-  new token and agree to loose bottles in a customer's name. The customer's own token would stop
-  working. The alternative is for customers to set a password of their own.
-- **How do customers of equal priority share a shortage?** The spec names priorities but not their
-  form. The merchant gives each customer a number. Among equals, whoever paid first is served in
-  full before the next gets any. There's no pro rata split.
-- **When is a refund due?** Not at once after a short release or a breakage, since the merchant may
-  still buy another lot. It's due when staff settle the wine, after its last delivery.
-- **What if an estate delivers the wrong size?** No size stands in for another. The customer is
-  refunded, and the bottles stay in stock.
-- **Do halves and magnums cost extra?** Not here. A line's price follows its volume alone.
-- **May a customer learn totals?** Here they may. Ids are in sequence, so they show how many orders,
-  assignments and refunds there have been. Being refused an order shows how much of a wine is
-  unsold. Neither says whose the others are.
+None.
 
 ## Rules that must always hold
 
@@ -41,6 +22,18 @@
 
 ## Other rules
 
+- Among equal priorities, whoever paid first is served in full before the next gets any.
+- An instruction after the deadline is a request, and stays unconfirmed until the estate answers.
+  It may withdraw the halves or magnums of someone ranked behind, if they haven't been shipped.
+- An unpaid order doesn't expire, and holds its wine. Staff may cancel it.
+- Staff are trusted with customers' tokens.
+- A refund is due at settlement, and not as soon as a release is cut or a bottle breaks.
+- No size stands in for another. If the wrong one comes, it stays in stock, and the customer is
+  refunded at settlement.
+- No size costs extra. A line's price follows its volume alone.
+- Customers may learn some totals. Ids are in sequence, so they show how many orders, assignments
+  and refunds there have been. Being refused an order shows how much of a wine is unsold. Neither
+  says whose the others are.
 - A wine whose estate has no deadline for its vintage stays open until its first delivery.
 - Staff may move a deadline either way, and a later one reopens a wine that hasn't arrived.
 - Deleting a wine's only delivery also reopens it, if its deadline hasn't passed.

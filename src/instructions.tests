@@ -1,4 +1,4 @@
-import server/scenarios { Reply }
+import server/scenarios { Reply, move_clock }
 import ./scenes {
   add_customer, admin, agree_to_loose, buy, conflict, deliver, new_wine, paid_line, release, resize,
   set_priority, with_server,
@@ -78,5 +78,20 @@ test "the replacement for my broken case isn't bottled for someone ranked behind
 
     _ = buy(wine, 12)
     expect unconfirmed().json_at("items.0.needed") == `{"halves":24,"magnums":0}`
+  })
+}
+
+test "an instruction after the deadline stays unconfirmed until the estate answers" {
+  with_server(() => {
+    (ann, wine) = (add_customer("ann"), new_wine())
+    _ = (buy(wine, 12), admin().put("/estates/1/deadlines/2026", `{"last_day":"2027-03-01"}`))
+    _ = resize(ann, paid_line(ann, wine, 12, :cases), 12, :bottle, :magnum)
+    move_clock(24h)
+    expect admin().post("/wines/{wine}/instructions", "").status() == 201
+
+    move_clock(24h * 365)
+    expect unconfirmed().text_at("items.0.status") == "awaiting_estate"
+    _ = admin().post("/instructions/1/confirmation", "")
+    expect unconfirmed().int_at("items.size") == 0
   })
 }

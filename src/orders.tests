@@ -72,6 +72,18 @@ test "canceling frees an order's wine, until staff have recorded its payment" {
   })
 }
 
+test "an unpaid order doesn't expire, but staff may cancel it" {
+  with_server(() => {
+    (ann, bo, wine) = (add_customer("ann"), add_customer("bo"), new_wine())
+    _ = buy(wine, 12)
+    anns = "/orders/{order(ann, wine, 12, :cases).int_at("id")}"
+    move_clock(24h * 1000)
+    expect conflict(order(bo, wine, 12, :cases)) == "not_covered"
+    expect admin().delete(anns).status() == 204
+    expect order(bo, wine, 12, :cases).status() == 201
+  })
+}
+
 test "when three customers want the last two cases at once, two get one" {
   with_server(() => {
     (customers, wine) = (["ann", "bo", "cy"].map(name => add_customer(name)), new_wine())
