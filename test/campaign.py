@@ -129,6 +129,66 @@ def short_delivery_of_a_popular_wine(customers):
     assert all_pages("/owed/lines") == []
 
 
+def largest_order_dropped(customer):
+    wine = add_wine("Dropped", price=10_000_000)
+    for n in range(100):
+        buy(wine, 1_000_000, f"lot {n}")
+    order = ok("POST", "/orders", lines_of(wine, 100, 1_000_000, "loose"), customer)
+
+    def drop(line):
+        return call("DELETE", f"/lines/{line['id']}", None, customer, line["id"] % 2)[0]
+
+    with ThreadPoolExecutor(4) as pool:
+        statuses = list(pool.map(drop, order["lines"]))
+    assert statuses == [204] * 100, statuses
+    assert call("GET", f"/orders/{order['id']}")[0] == 404
+    assert ok("GET", f"/wines/{wine}/cover")["sold_ml"] == 0
+
+
+def largest_breakage():
+    wine = add_wine("Flooded")
+    lots = [buy(wine, 1_000_000, f"lot {n}") for n in range(24)]
+    note = {"reference": "note", "size": "magnum", "sealed_cases": 1_000_000, "rest_from": lots}
+    ok("POST", f"/purchases/{lots[0]}/deliveries", note)
+    found = {"size": "magnum", "broken_cases": 1_000_000, "broken_bottles": 1_000_000}
+    breakage = ok("POST", f"/wines/{wine}/breakages", found)
+    assert ok("GET", f"/wines/{wine}/stock")["magnum"] == {"cases": 0, "loose": 5_000_000}
+    assert ok("GET", f"/wines/{wine}/cover")["covered_ml"] == 22_000_000 * 750
+    ok("DELETE", f"/breakages/{breakage['id']}")
+    assert ok("GET", f"/wines/{wine}/stock")["magnum"] == {"cases": 1_000_000, "loose": 0}
+
+
+def breakages_in_a_wine_that_is_held_up(customers):
+    wine = add_wine("Held up")
+    lot = buy(wine, 12 * LINES + 1)
+    first = lines_of(wine, 1, 1, "loose")
+    for lines in [first] + [lines_of(wine, 100)] * (LINES // 100):
+        ok("POST", f"/orders/{ok('POST', '/orders', lines, customers[0])['id']}/payment")
+    sealed = LINES // 2
+    note = {"reference": "note", "size": "bottle", "sealed_cases": sealed + 10}
+    ok("POST", f"/purchases/{lot}/deliveries", note)
+    assert ok("POST", f"/wines/{wine}/assignments")["assignments"] == []
+    assert len(ok("GET", f"/wines/{wine}/assignment-plan?hold_back=false")["unfilled"]) > 0
+
+    # Staff report whole cases smashed, on both copies, while the rest are given out.
+    def act(n):
+        if n == 10:
+            return call("POST", f"/wines/{wine}/assignments?hold_back=false")
+        found = {"size": "bottle", "broken_cases": 1, "broken_bottles": 12}
+        return call("POST", f"/wines/{wine}/breakages", found, copy=n % 2)
+
+    with ThreadPoolExecutor(4) as pool:
+        replies = list(pool.map(act, range(20)))
+    status, plan = replies.pop(10)
+    assert status == 200, plan
+    assert all(status == 201 or reply["code"] == "not_in_stock" for status, reply in replies), replies
+    broken = sum(status == 201 for status, _ in replies)
+    assert len(all_pages(f"/wines/{wine}/breakages")) == broken
+    given = [(each["cases"], each["loose"]) for each in plan["assignments"]]
+    assert given == [(0, 1)] + [(1, 0)] * (sealed + 9 - broken)
+    assert ok("GET", f"/wines/{wine}/stock")["bottle"] == {"cases": 0, "loose": 11}
+
+
 def main():
     servers = []
     try:
@@ -142,6 +202,9 @@ def main():
         rush_for_a_scarce_wine(customers)
         largest_order(customers[0])
         short_delivery_of_a_popular_wine(customers)
+        largest_order_dropped(customers[0])
+        largest_breakage()
+        breakages_in_a_wine_that_is_held_up(customers)
     finally:
         for server in servers:
             server.terminate()
