@@ -121,7 +121,7 @@ ranking the lines and saving the results aren't proved.
 - Sharing leaves nobody short while wine of that size that they could use goes to someone ranked
   behind. None of it stays in stock either, unless it's held back for wine that's awaited and there
   are too few cases for some order. Even then, orders get their cases as far as the first that needs
-  loose bottles.
+  loose bottles. Passing on staff's choice about holding back is only tested.
 - Over any number of assignments, none of the bottles that went to those ranked behind a line could
   have filled what it's still owed of their size in the end. That holds however the stock, the
   ranking and the agreements change in between, and each counts as it stood when they were assigned.
@@ -149,10 +149,11 @@ The database doesn't check the ranking, or who recorded an agreement.
   case sizes, bottling instructions, and payments, priorities, agreements and breakages between
   deliveries. Its orders have one line each, and it has no deadlines, which have tests of their own.
 - That a breakage that's found later has the same effects as it would have had on arrival.
-- That dropping an order's uncovered lines frees their wine, and lets the rest be paid for unchanged.
+- That dropping an order's uncovered lines frees their wine, and lets the rest be paid for at its
+  original prices.
 - That assigning after each delivery gives everyone what waiting for the last would have, if the
   orders and their ranking stay the same, wine is held back and no breakage is found later.
-- That `hold_back=false` shares the stock as if no more wine were awaited.
+- That `hold_back=false` shares the stock as if no more wine were awaited, and refunds nothing.
 - Who may see and do what, and that no reply depends on another customer's orders, apart from the
   totals that NOTES.md lists and the wine that they take in a shortage. Staff hand out tokens, so
   they're trusted not to use a customer's.

@@ -181,7 +181,8 @@ def breakages_in_a_wine_that_is_held_up(customers):
         replies = list(pool.map(act, range(20)))
     status, plan = replies.pop(10)
     assert status == 200, plan
-    assert all(status == 201 or reply["code"] == "not_in_stock" for status, reply in replies), replies
+    for status, reply in replies:
+        assert status == 201 or reply["code"] == "not_in_stock", reply
     broken = sum(status == 201 for status, _ in replies)
     assert len(all_pages(f"/wines/{wine}/breakages")) == broken
     given = [(each["cases"], each["loose"]) for each in plan["assignments"]]
