@@ -10,9 +10,11 @@ import ./scenes {
 with scenarios
 
 // Leaves a customer with an unpaid order, a line that can still change, an assignment and a refund.
+// It also leaves a lot and a delivery that can be deleted, or the search runs twice as long.
 fn set_up(name: Str) -> access_test.Customer {
   (customer, in_barrel, bottled) = (add_customer(name), new_wine(name), new_wine("Petit {name}"))
   _ = buy(in_barrel, 120)
+  _ = admin().post("/wines/{in_barrel}/purchases", `{"reference":"hoped for","bottles":12}`)
   open_line = paid_line(customer, in_barrel, 48, :cases)
   _ = resize(customer, open_line, 24, :bottle, :magnum)
   _ = agree_to_loose(customer, open_line)
@@ -20,10 +22,10 @@ fn set_up(name: Str) -> access_test.Customer {
   _ = resize(customer, open_line, 6, :magnum, :bottle)
   _ = order(customer, in_barrel, 2, :loose)
 
-  lot = buy(bottled, 16)
+  lot = buy(bottled, 17)
   _ = paid_line(customer, bottled, 12, :loose)
   _ = deliver(lot, :bottle, broken_cases: 1, broken_bottles: 2)
-  _ = deliver(lot, :magnum, loose_bottles: 2)
+  _ = (deliver(lot, :magnum, loose_bottles: 2), deliver(lot, :half, loose_bottles: 2))
   _ = (find_broken(bottled, :bottle, bottles: 1), find_broken(bottled, :magnum, bottles: 1))
   _ = admin().post("/wines/{bottled}/settlement", "")
 
