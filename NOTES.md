@@ -13,12 +13,17 @@ None.
 4. No bottle is given to two customers, and nobody is given a bottle that never came. Nobody is
    assigned a bottle that has been recorded as broken, or a broken case as an unopened one, however
    late that's found.
-5. Whether or not staff hold wine back, wine that could have filled my order never goes to someone
-   ranked behind me.
+5. Whether or not staff hold wine back, wine that could have filled my order in the size that I
+   ordered never goes to someone ranked behind me.
 6. All that I paid for is delivered, still owed or refunded. A refund is at the price that I paid,
    and is made once.
 7. No other customer sees or changes my orders.
 8. A paid order keeps every line that was paid for.
+9. I never get a size that I didn't order unless I've accepted it myself, and what I'm given plus
+   what's refunded comes to exactly the volume that I paid for.
+10. Someone else's substitute never takes wine that could have filled my paid order in the size that
+    I ordered.
+11. A substitute that I could have taken never goes to someone ranked behind me.
 
 ## Other rules
 
@@ -28,8 +33,14 @@ None.
 - An unpaid order doesn't expire, and holds its wine. Staff may cancel it.
 - Staff are trusted with customers' tokens.
 - A refund is due at settlement, and not as soon as a release is cut or a bottle breaks.
-- No size stands in for another. If the wrong one comes, it stays in stock, and the customer is
-  refunded at settlement.
+- Only a settlement gives substitutes. Instructions never plan on one, and an unpaid order keeps no
+  wine back from one.
+- A line's shortage is one volume, added up over its sizes. It takes as much as fits of each accepted
+  size in the order listed, even where another order would fill more. So a line for cases that has
+  agreed to loose bottles takes those of its first choice before a case of its second.
+- A line may accept a size that it has, and more of that size than it ordered is then a substitute.
+- A settlement lists its substitutes last, in rank order, and each line's in the order of its list.
+- A settlement plan reserves nothing. Settling goes by the lists and agreements as they then stand.
 - No size costs extra. A line's price follows its volume alone.
 - Customers may learn some totals. Ids are in sequence, so they show how many orders, assignments
   and refunds there have been. Being refused an order shows how much of a wine is unsold. Neither
@@ -40,8 +51,9 @@ None.
 - A payment is for the lines that the order has when it's recorded, and its reply shows their total.
 - Priority is read when an instruction or an assignment is made, and not when the order was placed.
   A later payment, priority or agreement doesn't take back wine that has been assigned.
-- Agreeing to loose bottles never costs a customer a case that's in stock when their turn comes.
-  The agreement can be withdrawn until loose bottles have been assigned.
+- Agreeing to loose bottles never costs a customer a case of the size that they ordered, if it's in
+  stock when their turn comes. It can cost them a substitute case, since loose bottles of their own
+  size come first. The agreement can be withdrawn until loose bottles have been assigned.
 - With `hold_back=false`, a customer who has agreed to loose bottles may get them in place of a case
   that's still to come.
 - Recording or deleting a breakage never changes an earlier assignment or refund.
@@ -49,6 +61,8 @@ None.
   without it. Deleting it then gets 409 `already_assigned`, even if only a breakage needs it.
 - An estate's replacement for broken bottles is recorded as a new lot.
 - Instructions assume that an estate packs as many full cases as it can.
-- A refund closes its line. Wine that turns up afterward doesn't go to that line.
+- A refund or a substitute closes its line. It's owed nothing, nothing more is bottled for it, wine
+  that turns up afterward doesn't go to it, and its accepted sizes can't change.
+- A substitute is final, like any assignment. It leaves the stock, and stays sold in the cover.
 - An order has up to 100 lines, a line or a lot up to 1,000,000 bottles, and a case up to 48. A
   bottle costs up to 100,000 euros. Each count in a delivery or a breakage is up to 1,000,000.
