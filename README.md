@@ -72,6 +72,7 @@ the last page's `next`. A refusal has an `error`, and a 409 has a `code` too. Se
 | `DELETE /lines/:id` | Drops a line of an unpaid order, at any date. The others keep their prices, and dropping the last cancels the order |
 | `POST /lines/:id/size-changes` | Turns `count` bottles `from` one size `to` another: `half`, `bottle` or `magnum` |
 | `PUT /lines/:id/loose-agreement` | Customers only. `agrees` |
+| `PUT /lines/:id/accepted-sizes` | Customers only. `sizes` that they'd take in place of a refund, in order of preference, or `[]`. It's 409 `settled` once the line has a refund or a substitute |
 | `GET /owed/lines?wine_id=`, `/owed/wines` | **The wine still owed** |
 | `GET /assignments?wine_id=` | The cases and bottles that were assigned |
 | `GET /refunds?status=due` | **The refunds due,** or those that are `paid` |

@@ -3,8 +3,8 @@ import server/access_test
 import server/request_search
 import server/scenarios
 import ./scenes {
-  add_customer, admin, agree_to_loose, buy, deliver, find_broken, new_wine, order, paid_line,
-  resize, with_server,
+  accept, add_customer, admin, agree_to_loose, buy, deliver, find_broken, new_wine, order,
+  paid_line, resize, with_server,
 }
 
 with scenarios
@@ -17,7 +17,7 @@ fn set_up(name: Str) -> access_test.Customer {
   _ = admin().post("/wines/{in_barrel}/purchases", `{"reference":"hoped for","bottles":12}`)
   open_line = paid_line(customer, in_barrel, 48, :cases)
   _ = resize(customer, open_line, 24, :bottle, :magnum)
-  _ = agree_to_loose(customer, open_line)
+  _ = (agree_to_loose(customer, open_line), accept(customer, open_line, [:half, :bottle]))
   _ = admin().post("/wines/{in_barrel}/instructions", "")
   _ = resize(customer, open_line, 6, :magnum, :bottle)
   _ = order(customer, in_barrel, 2, :loose)

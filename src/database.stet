@@ -470,6 +470,13 @@ pub Migrations is db.Schema {
       "customer_order",
       "exists (select 1 from line where order_id = customer_order.id)",
     ),
+    db.step(
+      "add_accepted_sizes",
+      """
+        alter table line add column accepted_sizes text[] not null default array[]::text[]
+          check (accepted_sizes <@ array['half', 'bottle', 'magnum'])
+        """,
+    ),
   ]
 
   plain = tables.plain([

@@ -8,13 +8,14 @@ import server/verbs { Verbs }
 import ./access { Customer, Reach }
 import ./fields { Price }
 import ./sharing { Wish }
-import ./sizes { Bottles, Packing, SizeChange }
+import ./sizes { AcceptedSizes, Bottles, Packing, SizeChange }
 import ./wines
 
 pub fn add_routes(edit router: http.Router<Text>) {
   router.query("GET /lines/:id", show_line)
   router.change("POST /lines/:id/size-changes", change_size)
   router.change("PUT /lines/:id/loose-agreement", set_agreement)
+  router.change("PUT /lines/:id/accepted-sizes", set_accepted_sizes)
 }
 
 pub data Line is Row {
@@ -33,6 +34,7 @@ pub data Line is Row {
   total_cents: Int,
   paid_at: Moment?,
   agreed_to_loose_at: Moment?,
+  accepted_sizes: AcceptedSizes,
 }
 
 pub Line is Json { writes_null = true }
@@ -155,4 +157,19 @@ fn set_agreement(customer: Customer, edit tx: Tx, id: Int, agreement: Agreement)
 fn has_loose_bottles(edit tx: Tx, reach: Reach, id: Int) -> Bool {
   tx.one<Int>("select id from {reach.assignments()} where line_id = {id} and loose > 0 limit 1")
     is not none
+}
+
+data Acceptance is Json { sizes: AcceptedSizes }
+
+// Only the customer can accept other sizes in place of a refund.
+fn set_accepted_sizes(customer: Customer, edit tx: Tx, id: Int, acceptance: Acceptance) -> Line {
+  reach = customer.reach()
+  if find(edit tx, reach, id).refunded_ml > 0 {
+    fail error.conflict("This line has been settled.", code: "settled")
+  }
+
+  tx.must_change(
+    "update {reach.lines()} set accepted_sizes = {acceptance.sizes}::text[] where id = {id}"
+  )
+  find(edit tx, reach, id)
 }

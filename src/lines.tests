@@ -1,8 +1,8 @@
 import tasks
 import server/scenarios { move_clock }
 import ./scenes {
-  add_customer, admin, agree_to_loose, buy, conflict, new_wine, order, paid_line, refusal_of,
-  resize, with_server,
+  accept, add_customer, admin, agree_to_loose, buy, conflict, new_wine, order, paid_line,
+  refusal_of, release, resize, with_server,
 }
 
 with scenarios
@@ -58,5 +58,45 @@ test "only a line's own customer agrees to loose bottles" {
     expect agree_to_loose(ann, line).text_at("agreed_to_loose_at").starts_with("2027-03-01")
     expect agree_to_loose(ann, line, false).json_at("agreed_to_loose_at") == "null"
     expect conflict(agree_to_loose(ann, paid_line(ann, wine, 1, :loose))) == "already_loose"
+  })
+}
+
+test "only a line's own customer accepts other sizes, at any date, paid or not" {
+  with_server(() => {
+    (ann, wine) = (add_customer("ann"), new_wine())
+    _ = buy(wine, 12)
+    _ = admin().put("/estates/1/deadlines/2026", `{"last_day":"2027-03-01"}`)
+    placed = order(ann, wine, 12, :cases)
+    expect placed.json_at("lines.0.accepted_sizes") == "[]"
+    line = placed.int_at("lines.0.id")
+    move_clock(24h)
+
+    accepted = accept(ann, line, [:half])
+    expect accepted.status() == 200 and accepted.json_at("accepted_sizes") == `["half"]`
+    for sizes in [`["half","half"]`, `["half","bottle","half"]`, `["jeroboam"]`, `"half"`, "null"] {
+      expect ann.put("/lines/{line}/accepted-sizes", "\{\"sizes\":{sizes}}").status() == 400
+    }
+
+    expect ann.put("/lines/{line}/accepted-sizes", `{}`).status() == 400
+    expect accept(admin(), line, [:magnum]).status() == 403
+    expect accept(add_customer("bo"), line, [:magnum]).status() == 404
+    expect ann.get("/lines/{line}").body == accepted.body
+
+    expect accept(ann, line, [:magnum, :bottle, :half]).json_at("accepted_sizes")
+      == `["magnum","bottle","half"]`
+    expect accept(ann, line, []).status() == 200
+    expect ann.get("/lines/{line}").json_at("accepted_sizes") == "[]"
+  })
+}
+
+test "a refund fixes its line's accepted sizes" {
+  with_server(() => {
+    (ann, wine) = (add_customer("ann"), new_wine())
+    lot = buy(wine, 12)
+    line = paid_line(ann, wine, 12, :cases)
+    expect accept(ann, line, [:half]).status() == 200
+    _ = (release(lot, 0), admin().post("/wines/{wine}/settlement", ""))
+    expect conflict(accept(ann, line, [])) == "settled"
+    expect ann.get("/lines/{line}").json_at("accepted_sizes") == `["half"]`
   })
 }

@@ -121,6 +121,10 @@ pub fn agree_to_loose(client: TestClient, line: Int, agrees: Bool = true) -> Rep
   client.put("/lines/{line}/loose-agreement", json.object().put("agrees", agrees).finish())
 }
 
+pub fn accept(client: TestClient, line: Int, sizes: [BottleSize]) -> Reply {
+  client.put("/lines/{line}/accepted-sizes", json.object().put("sizes", sizes).finish())
+}
+
 // Sends a write straight to the database, as a faulty route might. Returns why it was refused,
 // which names the constraint or the rule, or "" if it was saved.
 pub fn refusal_of(statement: Sql) -> Text {

@@ -15,6 +15,10 @@ pub table BottleSize | ml: Int {
 pub BottleSize is Json
 pub BottleSize is Row
 
+// The sizes that a customer would take in place of a refund, in order of preference.
+pub type AcceptedSizes = List<BottleSize>
+  where every i in 0..it.size { not it[..i].has(it[i]) }, "can't repeat a size"
+
 // How a customer wants their wine: in unopened cases, or as loose bottles.
 pub type Packing = cases | loose
 pub Packing is Json
