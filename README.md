@@ -99,8 +99,9 @@ the last page's `next`. A refusal has an `error`, and a 409 has a `code` too. Se
 | `GET /wines/:id/breakages`, `DELETE /breakages/:id` | A wrong entry can be deleted unless assignments or other breakages need its wine |
 | `GET /wines/:id/stock` | What has arrived, is whole and isn't assigned |
 | `GET /wines/:id/assignment-plan` | Who'd get what, and who'd go short. Use it to ask them about loose bottles |
+| `GET /wines/:id/settlement-plan` | The `assignments` and `refunds` that settling now would make, and the `stock_left`. It saves nothing. Use it to ask about other sizes |
 | `POST /wines/:id/assignments`, `/wines/:id/settlement` | Assigns the stock. Settling also refunds the rest. Both are final |
-| `?hold_back=false`, on the plan or an assignment | Shares the stock as if no more wine were awaited. Nothing is refunded, and whoever is short is still owed. The only other value is `true`, the default |
+| `?hold_back=false`, on an assignment or its plan | Shares the stock as if no more wine were awaited. Nothing is refunded, and whoever is short is still owed. The only other value is `true`, the default |
 | `POST /refunds/:id/payment` | Marks a refund as paid, once |
 
 ## What's proved, checked and tested

@@ -46,6 +46,7 @@ fn set_up(name: Str) -> access_test.Customer {
       "/wines/:id/stock",
       "/wines/:id/assignment-plan",
       "/wines/:id/assignments",
+      "/wines/:id/settlement-plan",
       "/wines/:id/settlement",
       "/purchases/*",
       "/deliveries/*",

@@ -9,7 +9,7 @@ import ./access { Reach }
 import ./fields { Paging, WineFilter }
 import ./lines { Line }
 import ./sharing { Demand, Share }
-import ./sizes { BottleSize }
+import ./sizes { BottleSize, PerCase }
 import ./stock
 import ./wines { Wine }
 
@@ -28,6 +28,22 @@ pub data Assignment is Json, Row {
   cases: Int,
   loose: Int,
   opened_cases: Int,
+}
+
+// Returns none if the share is empty.
+pub fn Assignment.of(line: Line, size: BottleSize, per_case: PerCase, share: Share) -> Assignment? {
+  if share.bottles(per_case) == 0 { return none }
+
+  Assignment {
+    line_id: line.id,
+    customer_id: line.customer_id,
+    wine_id: line.wine_id,
+    size,
+    per_case,
+    cases: share.cases,
+    loose: share.loose,
+    opened_cases: share.opened,
+  }
 }
 
 // Bottles that a line is still owed once a plan has been carried out.
@@ -59,38 +75,19 @@ fn make_plan(edit tx: Tx, staff: Staff<Text>, wine: Wine, hold_back: Bool) -> Pl
   plan
 }
 
-fn Plan.add(edit self, line: Line, size: BottleSize, per_case: Int, share: Share) {
-  (line_id, customer_id) = (line.id, line.customer_id)
-  given = share.cases * per_case + share.loose
-  if given > 0 {
-    @assignments.push(Assignment {
-      line_id,
-      customer_id,
-      wine_id: line.wine_id,
-      size,
-      per_case,
-      cases: share.cases,
-      loose: share.loose,
-      opened_cases: share.opened,
-    })
-  }
+fn Plan.add(edit self, line: Line, size: BottleSize, per_case: PerCase, share: Share) {
+  if Assignment.of(line, size, per_case, share) is some(given) { @assignments.push(given) }
 
-  bottles = line.owed.value.at(size) - given
+  bottles = line.owed.value.at(size) - share.bottles(per_case)
   if bottles > 0 {
     @unfilled.push(Unfilled {
-      line_id,
-      customer_id,
+      line_id: line.id,
+      customer_id: line.customer_id,
       size,
       bottles,
       takes_loose: line.takes_loose(),
     })
   }
-}
-
-pub fn assign(edit tx: Tx, staff: Staff<Text>, wine: Wine, hold_back: Bool) -> Plan {
-  plan = make_plan(edit tx, staff, wine, hold_back)
-  _ = tx.insert_all(Reach.everyone(staff).assignments(), plan.assignments)
-  plan
 }
 
 // A Bool in a query would also take "0", "no" and "off".
@@ -105,7 +102,9 @@ fn show_plan(staff: Staff<Text>, edit tx: Tx, id: Int, choice: Choice) -> Plan {
 }
 
 fn assign_wine(staff: Staff<Text>, edit tx: Tx, id: Int, choice: Choice) -> Plan {
-  assign(edit tx, staff, wines.find(edit tx, id), hold_back: choice.hold_back == "true")
+  plan = make_plan(edit tx, staff, wines.find(edit tx, id), hold_back: choice.hold_back == "true")
+  _ = tx.insert_all(Reach.everyone(staff).assignments(), plan.assignments)
+  plan
 }
 
 data Listed is Json, Row { id: Int, assignment: format.Flat<Assignment>, assigned_at: Moment }

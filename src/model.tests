@@ -453,8 +453,14 @@ fn Cellar.assign(edit self, holds_back: Bool) {
 }
 
 fn Cellar.settle(edit self) {
+  plan = admin().get("/wines/{@wine}/settlement-plan")
   reply = admin().post("/wines/{@wine}/settlement", "")
-  if not goes_through(reply, [("awaiting_delivery", @awaits_more())]) { return }
+  refusals = [("awaiting_delivery", @awaits_more())]
+  _ = goes_through(plan, refusals)
+  if not goes_through(reply, refusals) { return }
+
+  for part in ["assignments", "refunds"] { expect reply.json_at(part) == plan.json_at(part) }
+  expect admin().get("/wines/{@wine}/stock").body == plan.json_at("stock_left")
 
   for size in 0..3 { @assign_size(size) }
   short = @ranked().filter(at => @lines[at].owed != [0, 0, 0])

@@ -9,11 +9,15 @@ import server/verbs { Verbs }
 import ./access { Reach }
 import ./assignments { Assignment }
 import ./fields { Paging, Price, Quantity }
-import ./lines
-import ./sizes { standard_ml }
+import ./lines { Line }
+import ./settling { Wanted }
+import ./sharing { Share }
+import ./sizes { BottleSize, PerCase, standard_ml }
+import ./stock { BySize }
 import ./wines
 
 pub fn add_routes(edit router: http.Router<Text>) {
+  router.query("GET /wines/:id/settlement-plan", make_plan)
   router.change("POST /wines/:id/settlement", settle)
   router.read("GET /refunds", list_refunds)
   router.change("POST /refunds/:id/payment", record_payment)
@@ -39,28 +43,53 @@ pub proof fn refund_is_within_payment(bottles: Quantity, price: Price, short_ml:
 
 data Due is Json, Row { line_id: Int, customer_id: Int, wine_id: Int, short_ml: Int, cents: Int }
 
-data Settlement is Json { assignments: List<Assignment>, refunds: List<Due> }
+data Plan is Json { assignments: List<Assignment>, refunds: List<Due>, stock_left: BySize }
 
-fn settle(staff: Staff<Text>, edit tx: Tx, id: Int) -> Settlement {
+// Saves nothing, so that staff can first ask those who'd be refunded what else they'll take.
+fn make_plan(staff: Staff<Text>, edit tx: Tx, id: Int) -> Plan {
   wine = wines.find(edit tx, id)
   if wine.awaits_delivery {
     fail error.conflict("Some of this wine is still to come.", code: "awaiting_delivery")
   }
 
-  // Nobody is refunded for wine that's in stock and that they could have.
-  plan = assignments.assign(edit tx, staff, wine, hold_back: false)
-  refunds = lines.in_rank_order(edit tx, staff, id)
-    .filter(line => line.owed_ml > 0)
-    .map(line => Due {
-      line_id: line.id,
-      customer_id: line.customer_id,
-      wine_id: id,
-      short_ml: line.owed_ml,
-      cents: refund_cents(line.owed_ml, line.bottle_price_cents),
-    })
+  ranked = lines.in_rank_order(edit tx, staff, id)
+  wanted = ranked.map(line => Wanted { owed: line.owed.value, wish: line.wish() })
+  var plan = Plan { assignments: [], refunds: [], stock_left: stock.of_wine(edit tx, staff, id) }
+  outcomes = settling.settle(edit plan.stock_left, wanted, wine.per_case)
+  for size in BottleSize.all {
+    for at, line in ranked {
+      plan.give(line, size, wine.per_case.at(size), outcomes[at].as_ordered.at(size))
+    }
+  }
 
-  _ = tx.insert_all(Reach.everyone(staff).refunds(), refunds)
-  Settlement { assignments: plan.assignments, refunds }
+  for at, line in ranked { plan.refund(line, outcomes[at].refund_ml) }
+
+  plan
+}
+
+fn Plan.give(edit self, line: Line, size: BottleSize, per_case: PerCase, share: Share) {
+  if Assignment.of(line, size, per_case, share) is some(given) { @assignments.push(given) }
+}
+
+fn Plan.refund(edit self, line: Line, short_ml: LineVolume) {
+  if short_ml == 0 { return }
+
+  @refunds.push(Due {
+    line_id: line.id,
+    customer_id: line.customer_id,
+    wine_id: line.wine_id,
+    short_ml,
+    cents: refund_cents(short_ml, line.bottle_price_cents),
+  })
+}
+
+data Settlement is Json { assignments: List<Assignment>, refunds: List<Due> }
+
+fn settle(staff: Staff<Text>, edit tx: Tx, id: Int) -> Settlement {
+  plan = make_plan(staff, edit tx, id)
+  _ = tx.insert_all(Reach.everyone(staff).assignments(), plan.assignments)
+  _ = tx.insert_all(Reach.everyone(staff).refunds(), plan.refunds)
+  Settlement { assignments: plan.assignments, refunds: plan.refunds }
 }
 
 data Refund is Row { id: Int, due: format.Flat<Due>, due_at: Moment, paid_at: Moment? }

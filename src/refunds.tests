@@ -39,6 +39,28 @@ test "a shortage is refunded once, at the price that was paid" {
   })
 }
 
+test "staff can see what settling would do, and the stock that it would leave" {
+  with_server(() => {
+    (ann, wine) = (add_customer("ann"), new_wine())
+    (lot, path) = (buy(wine, 36), "/wines/{wine}/settlement-plan")
+    _ = resize(ann, paid_line(ann, wine, 12, :cases), 12, :bottle, :magnum)
+    _ = paid_line(ann, wine, 5, :loose)
+    expect conflict(admin().get(path)) == "awaiting_delivery"
+    expect ann.get(path).status() == 403
+    expect admin().get("/wines/9/settlement-plan").status() == 404
+
+    _ = deliver(lot, :bottle, sealed_cases: 3)
+    plan = admin().get(path)
+    expect plan.int_at("assignments.0.loose") == 5 and plan.int_at("refunds.0.cents") == 12 * 5001
+    expect plan.json_at("stock_left.bottle") == `{"cases":2,"loose":7}`
+    for list in ["/assignments", "/refunds"] { expect ann.get(list).int_at("items.size") == 0 }
+
+    settled = settlement(wine)
+    for part in ["assignments", "refunds"] { expect settled.json_at(part) == plan.json_at(part) }
+    expect admin().get("/wines/{wine}/stock").body == plan.json_at("stock_left")
+  })
+}
+
 test "a broken half is refunded at half a bottle's price, rounded up" {
   with_server(() => {
     (ann, wine) = (add_customer("ann"), new_wine())

@@ -17,6 +17,8 @@ pub data Demand { bottles: Size, wish: Wish }
 // back in stock.
 pub data Share { cases: Size = 0, loose: Size = 0, opened: Size = 0 }
 
+pub fn Share.bottles(self, per_case: PerCase) -> Int { @cases * per_case + @loose }
+
 spec fn bottles_in(share: Share, per_case: Int) -> Int { share.cases * per_case + share.loose }
 
 spec fn cases_left(stock: Stock, shares: [Share]) -> Int {
