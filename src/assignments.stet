@@ -28,6 +28,7 @@ pub data Assignment is Json, Row {
   cases: Int,
   loose: Int,
   opened_cases: Int,
+  substitute: Bool = false,  // in place of a size that the line is short of
 }
 
 // Returns none if the share is empty.

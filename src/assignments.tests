@@ -1,8 +1,10 @@
 import tasks
+import server/db { Schema }
 import server/scenarios { TestClient }
+import ./database
 import ./scenes {
-  add_customer, admin, agree_to_loose, buy, conflict, deliver, new_wine, order, paid_line,
-  refusal_of, release, resize, set_priority, with_server,
+  accept, add_customer, admin, agree_to_loose, buy, conflict, deliver, new_wine, order, paid_line,
+  refusal_of, release, resize, set_priority, with_old_database, with_server,
 }
 import ./sharing { Wish }
 import ./sizes { CaseSizes }
@@ -253,5 +255,73 @@ test "the database refuses a case of any size but the wine's own" {
       values (1, 2, 1, 'bottle', 24, 1, 0, 0)
       """
     expect refusal_of(double_case).contains("case_size_is_real")
+  })
+}
+
+fn give_magnums(count: Int, substitute: Bool = true) -> Text {
+  refusal_of("""
+    insert into assignment (
+      line_id, customer_id, wine_id, size, per_case, cases, loose, opened_cases, substitute)
+    values (1, 2, 1, 'magnum', 6, 0, {count}, 0, {substitute})
+    """)
+}
+
+test "the database only takes a substitute that was accepted, and that closes its line exactly" {
+  with_server(() => {
+    (ann, wine) = (add_customer("ann"), new_wine())
+    lot = buy(wine, 24)
+    line = paid_line(ann, wine, 4, :loose)
+    _ = (deliver(lot, :magnum, loose_bottles: 6), accept(ann, line, [:half]))
+    expect give_magnums(2).contains("substitute_is_accepted")
+
+    _ = accept(ann, line, [:half, :magnum])
+    expect give_magnums(2, substitute: false).contains("only_what_was_ordered")
+    for count in [1, 3] {
+      expect give_magnums(count).contains("substitute_closes_line")
+    }
+
+    expect give_magnums(2) == ""
+    expect give_magnums(2).contains("substitute_closes_line")
+    expect refusal_of("update line set accepted_sizes = array['half']")
+      .contains("substitute_is_accepted")
+
+    shown = ann.get("/lines/{line}")
+    expect shown.json_at("assigned") == `{"half":0,"bottle":0,"magnum":2}`
+    expect shown.int_at("substituted_ml") == 3000 and shown.int_at("owed_ml") == 0
+    expect ann.get("/assignments").json_at("items.0.substitute") == "true"
+    expect conflict(accept(ann, line, [:magnum])) == "settled"
+
+    // The size that was ordered comes too late.
+    _ = deliver(lot, :bottle, loose_bottles: 4)
+    expect run_assignment(wine) == 0
+    a_bottle: Sql = """
+      insert into assignment (line_id, customer_id, wine_id, size, per_case, cases, loose, opened_cases)
+      values (1, 2, 1, 'bottle', 12, 0, 1, 0)
+      """
+    expect refusal_of(a_bottle).contains("substitute_closes_line")
+  })
+}
+
+test "a line from before substitutes accepts no other size, and is still owed the rest" {
+  before = database.Migrations.steps[..52]  // up to "add_accepted_sizes"
+  old_rows: Sql = """
+    insert into account (name, role) values ('ann', 'customer');
+    insert into estate (name) values ('Lune');
+    insert into wine values (1, 1, 'Lune', 2026, 5001, 24, 12, 6);
+    insert into purchase values (1, 1, 'lot', 18000, 18000, now());
+    with placed as (insert into customer_order (customer_id) values (2))
+    insert into line (order_id, customer_id, wine_id, packing, volume_ml, bottles, bottle_price_cents)
+    values (1, 2, 1, 'cases', 18000, 24, 5001);
+    update customer_order set paid_at = now();
+    with came as (insert into delivery values (1, 1, 1, 'note', 'bottle', 1, 0, 0, 0, 0, 9000, 0))
+    insert into draw values (1, 1, 1, 9000);
+    insert into assignment (line_id, customer_id, wine_id, size, per_case, cases, loose, opened_cases)
+    values (1, 2, 1, 'bottle', 12, 1, 0, 0)
+    """
+  with_old_database(before, old_rows, () => {
+    shown = admin().get("/lines/1")
+    expect shown.json_at("accepted_sizes") == "[]" and shown.int_at("substituted_ml") == 0
+    expect shown.int_at("owed_ml") == 9000
+    expect admin().get("/assignments").json_at("items.0.substitute") == "false"
   })
 }

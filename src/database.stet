@@ -477,6 +477,45 @@ pub Migrations is db.Schema {
           check (accepted_sizes <@ array['half', 'bottle', 'magnum'])
         """,
     ),
+    // An older build would take a line that has a substitute to be still owed its own size.
+    db.step(
+      "add_substitute",
+      "alter table assignment add column substitute boolean not null default false",
+    ).block_rollback(),
+    // This replaces the rule of the same name. The two after it cover what it leaves out.
+    db_rules.always(
+      "only_what_was_ordered_2",
+      "line",
+      """
+        not exists (
+          select 1 from assignment where line_id = line.id and not substitute group by size
+          having sum(assignment.bottles) > case size
+            when 'half' then line.halves when 'bottle' then line.bottles else line.magnums end)
+        """,
+    ),
+    db_rules.always(
+      "substitute_is_accepted",
+      "line",
+      """
+        not exists (
+          select 1 from assignment
+          where line_id = line.id and substitute and size <> all (line.accepted_sizes))
+        """,
+    ),
+    // Any later assignment or refund would break this too.
+    db_rules.always(
+      "substitute_closes_line",
+      "line",
+      """
+        not exists (select 1 from assignment where line_id = line.id and substitute)
+          or volume_ml = (
+              select sum(assignment.bottles * case assignment.size
+                when 'half' then 375 when 'bottle' then 750 else 1500 end)
+              from assignment where assignment.line_id = line.id)
+            + (select coalesce(sum(short_ml), 0) from refund where refund.line_id = line.id)
+        """,
+    ),
+    db_rules.drop("only_what_was_ordered"),
   ]
 
   plain = tables.plain([

@@ -27,8 +27,9 @@ pub data Line is Row {
   volume_ml: Int,
   ordered: Bottles,
   assigned: json.AsText<Bottles>,
-  owed: json.AsText<Bottles>,  // none before the order is paid, or once the line has a refund
+  owed: json.AsText<Bottles>,  // none before the order is paid, or once the line is settled
   owed_ml: Int,
+  substituted_ml: Int,
   refunded_ml: Int,
   bottle_price_cents: Price,  // the wine's price when it was ordered
   total_cents: Int,
@@ -53,9 +54,10 @@ pub fn Line.wish(self) -> Wish {
 pub fn within(reach: Reach) -> sql.Rows<Line> {
   """
     select line.*, customer_order.paid_at,
-      to_jsonb(assigned) as assigned,
+      to_jsonb(assigned) - 'substituted_ml' as assigned,
       to_jsonb(owed) as owed,
       (375 * owed.half + 750 * owed.bottle + 1500 * owed.magnum)::bigint as owed_ml,
+      assigned.substituted_ml::bigint,
       coalesce(refund.short_ml, 0) as refunded_ml
     from {reach.lines()}
     join {reach.orders()} on customer_order.id = line.order_id
@@ -63,11 +65,14 @@ pub fn within(reach: Reach) -> sql.Rows<Line> {
     cross join lateral (
       select coalesce(sum(assignment.bottles) filter (where size = 'half'), 0) as half,
         coalesce(sum(assignment.bottles) filter (where size = 'bottle'), 0) as bottle,
-        coalesce(sum(assignment.bottles) filter (where size = 'magnum'), 0) as magnum
+        coalesce(sum(assignment.bottles) filter (where size = 'magnum'), 0) as magnum,
+        coalesce(sum(assignment.bottles * case size when 'half' then 375 when 'bottle' then 750
+          else 1500 end) filter (where substitute), 0) as substituted_ml
       from {reach.assignments()} where assignment.line_id = line.id
     ) assigned
     cross join lateral (
-      select customer_order.paid_at is not null and refund.id is null as is_open
+      select customer_order.paid_at is not null and refund.id is null
+        and assigned.substituted_ml = 0 as is_open
     ) state
     cross join lateral (
       select case when state.is_open then line.halves - assigned.half else 0 end as half,
@@ -164,7 +169,8 @@ data Acceptance is Json { sizes: AcceptedSizes }
 // Only the customer can accept other sizes in place of a refund.
 fn set_accepted_sizes(customer: Customer, edit tx: Tx, id: Int, acceptance: Acceptance) -> Line {
   reach = customer.reach()
-  if find(edit tx, reach, id).refunded_ml > 0 {
+  line = find(edit tx, reach, id)
+  if line.refunded_ml > 0 or line.substituted_ml > 0 {
     fail error.conflict("This line has been settled.", code: "settled")
   }
 
