@@ -20,8 +20,10 @@ broken cases. It records payments and refunds, but moves no money, and sends not
    for cases is still short of them, only unopened cases are given out, and only as far as the first
    line that's waiting for loose bottles. Staff can choose not to hold wine back like that, which
    may open a case that a later delivery would have spared.
-6. **Settle.** Once every lot has arrived, been cut or been dropped, staff settle the wine. What's
-   still owed becomes a refund at the line's original price, rounded up to a cent.
+6. **Settle.** Once every lot has arrived, been cut or been dropped, staff settle the wine. First
+   the sizes that were ordered are assigned. What's left then goes, in rank order, to lines that are
+   still short and accept that size as a substitute. Any volume that's still missing becomes a refund
+   at the line's original price, rounded up to a cent. A substitute or a refund closes its line.
 
 ## Running it
 
@@ -67,14 +69,14 @@ the last page's `next`. A refusal has an `error`, and a 409 has a `code` too. Se
 |-|-|
 | `GET /estates`, `/wines`, `/wines/:id` | What's on offer, with prices and deadlines |
 | `POST /orders` | Customers only. `lines` of `wine_id`, `bottles` and `packing` (`cases` or `loose`) |
-| `GET /orders`, `/orders/:id`, `/lines/:id` | A line shows what's ordered, assigned, owed and refunded |
+| `GET /orders`, `/orders/:id`, `/lines/:id` | A line shows what's ordered, assigned, owed, substituted and refunded. `assigned` counts substitutes, by their real size |
 | `DELETE /orders/:id` | Cancels an unpaid order |
 | `DELETE /lines/:id` | Drops a line of an unpaid order, at any date. The others keep their prices, and dropping the last cancels the order |
 | `POST /lines/:id/size-changes` | Turns `count` bottles `from` one size `to` another: `half`, `bottle` or `magnum` |
 | `PUT /lines/:id/loose-agreement` | Customers only. `agrees` |
 | `PUT /lines/:id/accepted-sizes` | Customers only. `sizes` that they'd take in place of a refund, in order of preference, or `[]`. It's 409 `settled` once the line has a refund or a substitute |
 | `GET /owed/lines?wine_id=`, `/owed/wines` | **The wine still owed** |
-| `GET /assignments?wine_id=` | The cases and bottles that were assigned |
+| `GET /assignments?wine_id=` | The cases and bottles that were assigned, and whether each is a `substitute` |
 | `GET /refunds?status=due` | **The refunds due,** or those that are `paid` |
 
 | For staff only | |
@@ -100,7 +102,7 @@ the last page's `next`. A refusal has an `error`, and a 409 has a `code` too. Se
 | `GET /wines/:id/stock` | What has arrived, is whole and isn't assigned |
 | `GET /wines/:id/assignment-plan` | Who'd get what, and who'd go short. Use it to ask them about loose bottles |
 | `GET /wines/:id/settlement-plan` | The `assignments` and `refunds` that settling now would make, and the `stock_left`. It saves nothing. Use it to ask about other sizes |
-| `POST /wines/:id/assignments`, `/wines/:id/settlement` | Assigns the stock. Settling also refunds the rest. Both are final |
+| `POST /wines/:id/assignments`, `/wines/:id/settlement` | Assigns the stock. Settling also gives substitutes, and refunds the rest. Both are final |
 | `?hold_back=false`, on an assignment or its plan | Shares the stock as if no more wine were awaited. Nothing is refunded, and whoever is short is still owed. The only other value is `true`, the default |
 | `POST /refunds/:id/payment` | Marks a refund as paid, once |
 

@@ -86,6 +86,8 @@ test "only a line's own customer accepts other sizes, at any date, paid or not" 
       == `["magnum","bottle","half"]`
     expect accept(ann, line, []).status() == 200
     expect ann.get("/lines/{line}").json_at("accepted_sizes") == "[]"
+    expect conflict(admin().get("/wines/{wine}/settlement-plan")) == "awaiting_delivery"
+    expect ann.get("/wines/{wine}/settlement-plan").status() == 403
   })
 }
 

@@ -1,4 +1,5 @@
-// Once all of a wine has arrived, staff settle it, and whatever is still owed becomes a refund.
+// Once all of a wine has arrived, staff settle it, and whatever is still owed becomes a
+// substitute or a refund.
 import error
 import format
 import json { Json }
@@ -53,22 +54,53 @@ fn make_plan(staff: Staff<Text>, edit tx: Tx, id: Int) -> Plan {
   }
 
   ranked = lines.in_rank_order(edit tx, staff, id)
-  wanted = ranked.map(line => Wanted { owed: line.owed.value, wish: line.wish() })
+  wanted = ranked.map(line => Wanted {
+    owed: line.owed.value,
+    wish: line.wish(),
+    accepted: line.accepted_sizes,
+  })
+
   var plan = Plan { assignments: [], refunds: [], stock_left: stock.of_wine(edit tx, staff, id) }
   outcomes = settling.settle(edit plan.stock_left, wanted, wine.per_case)
   for size in BottleSize.all {
     for at, line in ranked {
-      plan.give(line, size, wine.per_case.at(size), outcomes[at].as_ordered.at(size))
+      plan.give(
+        line,
+        size,
+        wine.per_case.at(size),
+        outcomes[at].as_ordered.at(size),
+        substitute: false,
+      )
     }
   }
 
-  for at, line in ranked { plan.refund(line, outcomes[at].refund_ml) }
+  for at, line in ranked {
+    for size in line.accepted_sizes {
+      plan.give(
+        line,
+        size,
+        wine.per_case.at(size),
+        outcomes[at].substitutes.at(size),
+        substitute: true,
+      )
+    }
+
+    plan.refund(line, outcomes[at].refund_ml)
+  }
 
   plan
 }
 
-fn Plan.give(edit self, line: Line, size: BottleSize, per_case: PerCase, share: Share) {
-  if Assignment.of(line, size, per_case, share) is some(given) { @assignments.push(given) }
+fn Plan.give(
+  edit self,
+  line: Line,
+  size: BottleSize,
+  per_case: PerCase,
+  share: Share,
+  substitute: Bool,
+) {
+  given = Assignment.of(line, size, per_case, share) else return
+  @assignments.push(Assignment { ..given, substitute })
 }
 
 fn Plan.refund(edit self, line: Line, short_ml: LineVolume) {

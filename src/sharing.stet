@@ -291,7 +291,7 @@ spec fn is_ranked(
   }
 }
 
-fn Stock.take_share(edit self, demand: Demand, per_case: PerCase) -> Share {
+pub fn Stock.take_share(edit self, demand: Demand, per_case: PerCase) -> Share {
   claim suits(result, demand, per_case)
   claim @cases == old @cases - result.cases - result.opened
   claim @loose == old @loose + result.opened * per_case - result.loose

@@ -52,7 +52,7 @@ pub fn check_not_needed(edit tx: Tx, staff: Staff<Text>, wine_id: Int, size: Bot
 
 pub data BySize is Json { half: Stock, bottle: Stock, magnum: Stock }
 
-pub fn BySize.at(self, size: BottleSize) -> Stock {
+pub fn BySize.at(self, size: BottleSize) -> edit Stock {
   match size {
     :half => @half
     :bottle => @bottle
