@@ -3,8 +3,8 @@
 import json { Json }
 import server/scenarios { Reply, TestClient }
 import ./scenes {
-  add_customer, admin, agree_to_loose, buy, deliver, find_broken, new_wine, order, paid_line,
-  resize, set_priority, with_server,
+  accept, add_customer, admin, agree_to_loose, buy, deliver, find_broken, new_wine, order,
+  paid_line, resize, set_priority, with_server,
 }
 import ./sizes { BottleSize, CaseSizes }
 
@@ -18,12 +18,16 @@ type Few = Int where 0 <= it <= 2
 // there are.
 type Pick = Int where 0 <= it <= 5
 
+// A size that's drawn twice is only sent once.
+type Choices = List<BottleSize> where it.size <= 4
+
 // An order is for one to three cases, or for 4, 8 or 12 loose bottles.
 data Wanted {
   customer: Few,
   extra: Few,
   is_cased: Bool,
   agrees: Bool,
+  accepts: Choices,
   first_part: BottleSize,
   pays_later: Few,  // if it's 2
 }
@@ -48,6 +52,7 @@ type Event =
   | cancel(line: Pick, by_dropping_it: Bool)
   | change_size(line: Pick, to: BottleSize, extra: Few)
   | agree(Pick, Bool)
+  | accept(Pick, Choices)
   | rank(customer: Few, priority: Few)
   | confirm_instruction(Pick)
   | take_back(Pick)
@@ -100,10 +105,12 @@ data Line {
   is_cased: Bool,
   ordered: [Int; 3],
   agrees: Bool = false,
+  accepted: List<BottleSize> = [],
   paid_turn: Int? = none,
   owed: [Int; 3] = [0; 3],
   cases: [Int; 3] = [0; 3],
   loose: [Int; 3] = [0; 3],
+  substitutes: [Int; 3] = [0; 3],  // in bottles, which `cases` and `loose` count too
   refunded_ml: Int = 0,
 }
 
@@ -239,6 +246,28 @@ fn Cellar.give_bottle(edit self, at: Int, size: Int) -> Bool {
   true
 }
 
+// Gives a line a case or a bottle at a time, of each size that it accepts. Returns the volume that
+// it's still short of.
+fn Cellar.substitute(edit self, at: Int) -> Int {
+  var short_ml = volume(@lines[at].owed)
+  for choice in copy @lines[at].accepted {
+    size = Int(choice)
+    while @lines[at].is_cased and @cases[size] > 0 and short_ml >= @per_case[size] * ml[size] {
+      @give_case(at, size)
+      @lines[at].substitutes[size] += @per_case[size]
+      short_ml -= @per_case[size] * ml[size]
+    }
+
+    while @lines[at].takes_loose() and short_ml >= ml[size] and @give_bottle(at, size) {
+      @lines[at].substitutes[size] += 1
+      short_ml -= ml[size]
+    }
+  }
+
+  @lines[at].owed = [0; 3]
+  short_ml
+}
+
 fn Cellar.open_case(edit self, size: Int) -> Bool {
   if @cases[size] == 0 { return false }
   @cases[size] -= 1
@@ -309,6 +338,7 @@ fn Cellar.sell(edit self, wanted: Wanted, price: Int) {
   @lines.push(Line { id, order_id, customer, price, is_cased, ordered: [0, bottles, 0] })
   if wanted.pays_later < 2 { @pay(at) }
   if wanted.agrees { @agree(at, true) }
+  @accept(at, wanted.accepts)
   if wanted.first_part != :bottle { @change_size(at, wanted.first_part, 0) }
 }
 
@@ -359,6 +389,14 @@ fn Cellar.agree(edit self, at: Int, agrees: Bool) {
     ("already_assigned", not agrees and line.loose != [0, 0, 0]),
   ]) {
     @lines[at].agrees = agrees
+  }
+}
+
+fn Cellar.accept(edit self, at: Int, choices: Choices) {
+  (line, sizes) = (@lines[at], Set.of(choices).keys())
+  is_settled = line.refunded_ml > 0 or line.substitutes != [0, 0, 0]
+  if goes_through(accept(@customers[line.customer], line.id, sizes), [("settled", is_settled)]) {
+    @lines[at].accepted = sizes
   }
 }
 
@@ -463,15 +501,37 @@ fn Cellar.settle(edit self) {
   expect admin().get("/wines/{@wine}/stock").body == plan.json_at("stock_left")
 
   for size in 0..3 { @assign_size(size) }
-  short = @ranked().filter(at => @lines[at].owed != [0, 0, 0])
-  expect reply.int_at("refunds.size") == short.size
-  for place, at in short {
+
+  var substitutes = List<(Int, Text)>(), refunds = 0
+  for at in @ranked().filter(at => @lines[at].owed != [0, 0, 0]) {
+    short_ml = @substitute(at)
     edit line = @lines[at]
-    half_cents = volume(line.owed) / 375 * line.price
-    expect reply.int_at("refunds.{place}.line_id") == line.id
-    expect reply.int_at("refunds.{place}.cents") == (half_cents + 1) / 2
-    line.refunded_ml = volume(line.owed)
-    line.owed = [0; 3]
+    for size in line.accepted {
+      if line.substitutes[Int(size)] > 0 { substitutes.push((line.id, size.name)) }
+    }
+
+    if short_ml == 0 { continue }
+    half_cents = short_ml / 375 * line.price
+    expect reply.int_at("refunds.{refunds}.line_id") == line.id
+    expect reply.int_at("refunds.{refunds}.cents") == (half_cents + 1) / 2
+    line.refunded_ml = short_ml
+    refunds += 1
+  }
+
+  expect reply.int_at("refunds.size") == refunds
+  expect_substitutes_last(reply, substitutes)
+}
+
+// Each substitute is named by its line and its size.
+fn expect_substitutes_last(settled: Reply, substitutes: [(Int, Text)]) {
+  first = settled.int_at("assignments.size") - substitutes.size
+  for at in 0..first + substitutes.size {
+    expect settled.json_at("assignments.{at}.substitute") == "{at >= first}"
+  }
+
+  for at, (line_id, size) in substitutes {
+    expect settled.int_at("assignments.{first + at}.line_id") == line_id
+    expect settled.text_at("assignments.{first + at}.size") == size
   }
 }
 
@@ -502,6 +562,7 @@ fn Cellar.undergo(edit self, event: Event) {
       @change_size(line % @lines.size, to, extra)
     }
     :agree(line, agrees) => if not @lines.is_empty() { @agree(line % @lines.size, agrees) }
+    :accept(line, choices) => if not @lines.is_empty() { @accept(line % @lines.size, choices) }
     :rank(customer, priority) => @rank(customer, priority + 1)
     :confirm_instruction(pick) => if not @instructions.is_empty() {
       @confirm_instruction(pick % @instructions.size)
@@ -540,6 +601,8 @@ fn Cellar.expect_server_agrees(self) {
   for line in @lines {
     shown = admin().get("/lines/{line.id}")
     expect shown.int_at("refunded_ml") == line.refunded_ml
+    expect shown.int_at("substituted_ml") == volume(line.substitutes)
+    expect shown.json_at("accepted_sizes") == json.encode(line.accepted)
     for at, size in BottleSize.all {
       given = assignments.at("items")
         .items()
@@ -633,5 +696,37 @@ test "the server agrees with a model of the cellar" (
     cellar.finish()
     cellar.expect_server_agrees()
     expect admin().get("/owed/lines").int_at("items.size") == 0
+  })
+}
+
+type Orders = List<Wanted> where 4 <= it.size <= 6
+type Stocks = [(Few, Few); 3]
+
+// A whole campaign seldom ends with several lines short of one size, and other sizes to spare.
+test "the server agrees with the model when the wrong sizes come" (
+  cases: Few,
+  priorities: [Few; 3],
+  orders: Orders,
+  stocks: Stocks,
+) {
+  set_time_limit(2m)
+  with_server(() => {
+    var cellar = open_cellar(case_sizes[cases], priorities)
+    cellar.add_lot(20, is_confirmed: true)
+    for at, wanted in orders {
+      accepts = wanted.accepts.first_items(3) + [BottleSize.all[at % 3]]
+      cellar.sell(Wanted { ..wanted, accepts }, 5001)
+    }
+
+    for at, (sealed, loose) in stocks {
+      size = BottleSize.all[at]
+      cellar.receive(Arrival { is_standard: false, size, sealed, broken: 0, loose, smashed: 0 }, [
+        2,
+      ])
+    }
+
+    cellar.finish()
+    for at in 0..cellar.lines.size { cellar.accept(at, []) }
+    cellar.expect_server_agrees()
   })
 }
