@@ -3,8 +3,8 @@
 import server/scenarios { anonymous }
 import server/two_worlds
 import ./scenes {
-  add_customer, admin, agree_to_loose, buy, conflict, deliver, new_wine, order, paid_line, resize,
-  with_server,
+  accept, add_customer, admin, agree_to_loose, buy, conflict, deliver, new_wine, order, paid_line,
+  resize, with_server,
 }
 
 with scenarios
@@ -16,18 +16,19 @@ test "another customer can't tell that I've ordered, been assigned wine or been 
   two_worlds.run(with_server, except: ["POST /orders"], worlds => {
     (ann, bo) = (add_customer("ann"), add_customer("bo"))
     (in_barrel, bottled) = (new_wine(), new_wine("Soleil"))
-    (_, lot) = (buy(in_barrel, 120), buy(bottled, 24))
+    (_, lot) = (buy(in_barrel, 120), buy(bottled, 25))
     _ = (paid_line(bo, in_barrel, 12, :cases), paid_line(bo, bottled, 12, :cases))
     unpaid = worlds.secretly(owner: ann, outsiders: [bo, anonymous()], () => {
       line = paid_line(ann, in_barrel, 24, :cases)
       _ = (resize(ann, line, 12, :bottle, :magnum), agree_to_loose(ann, line))
-      _ = paid_line(ann, bottled, 12, :loose)
+      _ = accept(ann, paid_line(ann, bottled, 12, :loose), [:half])
       order(ann, in_barrel, 1, :loose)
     })
 
     expect bo.delete("/orders/{unpaid.int_at("id")}").status() == 404
     expect bo.delete("/lines/{unpaid.int_at("lines.0.id")}").status() == 404
     _ = deliver(lot, :bottle, sealed_cases: 1, broken_cases: 1, broken_bottles: 2)
+    _ = deliver(lot, :half, loose_bottles: 2)
     expect admin().post("/wines/{bottled}/settlement", "").status() == 200
     worlds.also_get(["/orders?limit=1", "/owed/lines?limit=2", "/assignments?limit=1"])
   })

@@ -5,7 +5,7 @@ import server/db
 import server/scenarios { Reply, TestClient }
 import server/test_db
 import ./scenes {
-  add_customer, admin, agree_to_loose, buy, conflict, deliver, find_broken, new_wine, order,
+  accept, add_customer, admin, agree_to_loose, buy, conflict, deliver, find_broken, new_wine, order,
   order_a_case_of_each, paid_line, release, resize, with_server,
 }
 
@@ -47,6 +47,30 @@ test "an agreement is withdrawn before loose bottles are assigned, or not at all
     expect shown.int_at("assigned.bottle") == if is_withdrawn { 0 } else { 11 }
     expect (shown.json_at("agreed_to_loose_at") == "null") == is_withdrawn
     is_withdrawn
+  })
+}
+
+test "accepted sizes change before the wine is settled, or not at all" {
+  is_withdrawal = each(true, false)
+  with_each_lead((ann, wine, lead) => {
+    lot = buy(wine, 12)
+    line = paid_line(ann, wine, 12, :cases)
+    _ = deliver(lot, :magnum, sealed_cases: 1)
+    if is_withdrawal { _ = accept(ann, line, [:magnum]) }
+    (change, settled) = overlap(
+      lead,
+      () => accept(ann, line, if is_withdrawal { [] } else { [:magnum] }),
+      () => admin().post("/wines/{wine}/settlement", ""),
+    )
+
+    (is_changed, shown) = (change.status() == 200, ann.get("/lines/{line}"))
+    accepts = is_changed != is_withdrawal
+    expect is_changed or conflict(change) == "settled"
+    expect settled.int_at("assignments.size") == if accepts { 1 } else { 0 }
+    expect shown.json_at("accepted_sizes") == if accepts { `["magnum"]` } else { "[]" }
+    expect shown.int_at("substituted_ml") == if accepts { 9000 } else { 0 }
+    expect shown.int_at("refunded_ml") == if accepts { 0 } else { 9000 }
+    is_changed
   })
 }
 

@@ -1,8 +1,8 @@
 import tasks
 import server/scenarios { Reply }
 import ./scenes {
-  add_customer, admin, buy, conflict, deliver, new_wine, order, paid_line, refusal_of, release,
-  resize, with_server,
+  accept, add_customer, admin, buy, conflict, deliver, new_wine, order, paid_line, refusal_of,
+  release, resize, with_server,
 }
 
 with scenarios
@@ -112,15 +112,17 @@ test "the database only takes a refund for a paid order, and never lets it be ma
   })
 }
 
-test "a crash while settling neither loses a refund nor makes a second" {
+test "a crash while settling neither loses a refund or a substitute, nor makes a second" {
   with_server(() => {
     (ann, wine) = (add_customer("ann"), new_wine())
-    lot = buy(wine, 24)
-    _ = paid_line(ann, wine, 24, :cases)
+    lot = buy(wine, 36)
+    _ = accept(ann, paid_line(ann, wine, 36, :cases), [:magnum])
     _ = deliver(lot, :bottle, sealed_cases: 1, broken_cases: 1, broken_bottles: 3)
+    _ = deliver(lot, :magnum, sealed_cases: 1)
     _ = simulate(() => settlement(wine))
     expect settlement(wine).status() == 200
-    expect ann.get("/assignments").int_at("items.size") == 1
+    given = ann.get("/assignments")
+    expect given.int_at("items.size") == 2 and given.json_at("items.1.substitute") == "true"
     refunds = ann.get("/refunds")
     expect refunds.int_at("items.size") == 1 and refunds.int_at("items.0.cents") == 12 * 5001
   })

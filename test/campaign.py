@@ -31,9 +31,9 @@ def call(method, path, body=None, token=ADMIN, copy=0):
         return reply.code, json.loads(reply.read())
 
 
-def ok(method, path, body=None, token=ADMIN):
+def ok(method, path, body=None, token=ADMIN, copy=0):
     started = time.monotonic()
-    status, reply = call(method, path, body, token)
+    status, reply = call(method, path, body, token, copy)
     assert status < 300, (method, path, status, reply)
     if (took := time.monotonic() - started) > 0.5:
         print(f"{method} {path} took {took:.1f} s")
@@ -190,6 +190,49 @@ def breakages_in_a_wine_that_is_held_up(customers):
     assert ok("GET", f"/wines/{wine}/stock")["bottle"] == {"cases": 0, "loose": 11}
 
 
+def largest_substitutes(customer):
+    wine = add_wine("All in halves", price=10_000_000)
+    lots = [buy(wine, 1_000_000, f"lot {n}") for n in range(100)]
+    order = ok("POST", "/orders", lines_of(wine, 100, 1_000_000, "loose"), customer)
+    ok("POST", f"/orders/{order['id']}/payment")
+    for line in order["lines"]:
+        sizes = {"sizes": ["bottle", "magnum", "half"]}
+        ok("PUT", f"/lines/{line['id']}/accepted-sizes", sizes, customer)
+    for n in range(10):
+        note = {"reference": f"note {n}", "size": "half", "sealed_cases": 833_333, "rest_from": lots}
+        ok("POST", f"/purchases/{lots[0]}/deliveries", {**note, "loose_bottles": 8})
+    settled = ok("POST", f"/wines/{wine}/settlement")
+    assert [each["loose"] for each in settled["assignments"]] == [2_000_000] * 100
+    assert settled["refunds"] == []
+
+
+def wrong_sizes_of_a_popular_wine(customer):
+    wine = add_wine("Wrong sizes")
+    lot = buy(wine, 24 * LINES)
+    lines = []
+    for _ in range(LINES // 100):
+        order = ok("POST", "/orders", lines_of(wine, 100, 24), customer)
+        lines += ok("POST", f"/orders/{order['id']}/payment")["lines"]
+    for line in lines:
+        ok("PUT", f"/lines/{line['id']}/accepted-sizes", {"sizes": ["magnum", "half"]}, customer)
+    for size in ["half", "magnum"]:
+        note = {"reference": "note", "size": size, "sealed_cases": LINES * 3 // 4}
+        ok("POST", f"/purchases/{lot}/deliveries", note)
+    ok("PUT", f"/purchases/{lot}/release", {"released_ml": 9000 * LINES * 3 // 2})
+    plan = ok("GET", f"/wines/{wine}/settlement-plan")
+    given = [(each["size"], each["cases"], each["substitute"]) for each in plan["assignments"]]
+    served = LINES * 3 // 8
+    assert given == [("magnum", 2, True)] * served + [("half", 2, True)] * served
+    assert [refund["cents"] for refund in plan["refunds"]] == [24 * 5001] * (LINES // 4)
+
+    # Staff settle on both copies at once, and only one of them gives anything.
+    with ThreadPoolExecutor(2) as pool:
+        replies = list(pool.map(lambda n: ok("POST", f"/wines/{wine}/settlement", copy=n), [0, 1]))
+    for part in ["assignments", "refunds"]:
+        assert sorted((reply[part] for reply in replies), key=len) == [[], plan[part]]
+    assert ok("GET", f"/wines/{wine}/stock") == plan["stock_left"]
+
+
 def main():
     servers = []
     try:
@@ -206,6 +249,8 @@ def main():
         largest_order_dropped(customers[0])
         largest_breakage()
         breakages_in_a_wine_that_is_held_up(customers)
+        largest_substitutes(customers[0])
+        wrong_sizes_of_a_popular_wine(customers[0])
     finally:
         for server in servers:
             server.terminate()
