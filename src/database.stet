@@ -482,39 +482,42 @@ pub Migrations is db.Schema {
       "add_substitute",
       "alter table assignment add column substitute boolean not null default false",
     ).block_rollback(),
-    // This replaces the rule of the same name. The two after it cover what it leaves out.
+    // These two replace the rules of the same names, which didn't know of substitutes. Each further
+    // rule about a line's assignments would slow every assignment by about a quarter.
     db_rules.always(
       "only_what_was_ordered_2",
       "line",
       """
         not exists (
-          select 1 from assignment where line_id = line.id and not substitute group by size
-          having sum(assignment.bottles) > case size
-            when 'half' then line.halves when 'bottle' then line.bottles else line.magnums end)
+          select 1 from assignment where line_id = line.id group by size, substitute
+          having case when substitute then size <> all (line.accepted_sizes)
+            else sum(assignment.bottles) > case size
+              when 'half' then line.halves when 'bottle' then line.bottles else line.magnums end
+            end)
         """,
     ),
+    // Once a line has a refund or a substitute, the refund is for just what it didn't get, and none
+    // counts as 0. So it can't be given anything later.
     db_rules.always(
-      "substitute_is_accepted",
+      "refund_is_exact_2",
       "line",
       """
         not exists (
-          select 1 from assignment
-          where line_id = line.id and substitute and size <> all (line.accepted_sizes))
+          select 1 from (
+            select short_ml as volume_ml, true as closes,
+              cents <> (short_ml * line.bottle_price_cents + 749) / 750 as is_mispriced
+            from refund where refund.line_id = line.id
+            union all
+            select assignment.bottles * case assignment.size
+                when 'half' then 375 when 'bottle' then 750 else 1500 end,
+              substitute, false
+            from assignment where assignment.line_id = line.id
+          ) part
+          having bool_or(part.is_mispriced)
+            or (bool_or(part.closes) and sum(part.volume_ml) <> line.volume_ml))
         """,
     ),
-    // Any later assignment or refund would break this too.
-    db_rules.always(
-      "substitute_closes_line",
-      "line",
-      """
-        not exists (select 1 from assignment where line_id = line.id and substitute)
-          or volume_ml = (
-              select sum(assignment.bottles * case assignment.size
-                when 'half' then 375 when 'bottle' then 750 else 1500 end)
-              from assignment where assignment.line_id = line.id)
-            + (select coalesce(sum(short_ml), 0) from refund where refund.line_id = line.id)
-        """,
-    ),
+    db_rules.drop("refund_is_exact"),
     db_rules.drop("only_what_was_ordered"),
   ]
 
