@@ -17,8 +17,12 @@
 // - More arrives than confirmed lots hold: "delivery_is_drawn" and "lot_holds_draws".
 // - A shortage passes over someone who ranks ahead: `rationing.ration` when wine is bottled, and
 //   `sharing.share_out` when it's assigned. rounds.stet follows that through several assignments.
-// - A line gets a size that it neither ordered nor accepted: "only_what_was_ordered_2".
-// - A line with a substitute gets more or less than its volume: "refund_is_exact_2".
+// - A line gets a size that it neither ordered nor accepted: `settling.settle` and
+//   "only_what_was_ordered_2".
+// - A line with a substitute gets more or less than its volume: `settling.settle` and
+//   "refund_is_exact_2".
+// - A substitute takes wine that could have filled an order in its own size, or passes over
+//   someone who ranks ahead: `settling.settle`.
 // - A refund is wrong or repeated: "refund_is_exact_2", "refund_keeps_its_line",
 //   "refund_is_kept", and a line's one row in the refund table.
 // - Wine or money goes out for what wasn't paid for: "assignment_is_paid_for", "refund_is_paid_for"

@@ -1,14 +1,12 @@
 // Decides what a settlement gives each of a wine's paid lines, and what it refunds.
-import ./sharing { Demand, Share, Stock, Wish }
+import ./sharing {
+  Demand, Share, Stock, Wish, bottles_in, cases_left, could_use, loose_left, suits,
+}
 import ./sizes { AcceptedSizes, BottleSize, Bottles, CaseSizes, PerCase }
 import ./stock { BySize }
 
 // What a line is still owed, and what its customer will take.
 pub data Wanted { owed: Bottles, wish: Wish, accepted: AcceptedSizes }
-
-fn Wanted.demand(self, size: BottleSize) -> Demand {
-  Demand { bottles: @owed.at(size), wish: @wish }
-}
 
 pub data Shares { half: Share = Share {}, bottle: Share = Share {}, magnum: Share = Share {} }
 
@@ -22,22 +20,187 @@ pub fn Shares.at(self, size: BottleSize) -> edit Share {
 
 pub data Outcome { as_ordered: Shares, substitutes: Shares, refund_ml: Size }
 
+// The sizes as the spec gives them, apart from the table that the code uses.
+spec fn ml_in(shares: Shares, per_case: CaseSizes) -> Int {
+  375 * bottles_in(shares.half, per_case.half)
+    + 750 * bottles_in(shares.bottle, per_case.bottle)
+    + 1500 * bottles_in(shares.magnum, per_case.magnum)
+}
+
+spec fn owed_ml(owed: Bottles) -> Int { 375 * owed.half + 750 * owed.bottle + 1500 * owed.magnum }
+
+spec fn Wanted.demand(self, size: BottleSize) -> Demand {
+  Demand { bottles: @owed.at(size), wish: @wish }
+}
+
+// A substitute is of an accepted size, and is only loose if its customer takes loose bottles.
+spec fn is_accepted(share: Share, line: Wanted, size: BottleSize) -> Bool {
+  (line.accepted.has(size) or share == Share {}) and (line.wish != :cases_only or share.loose == 0)
+}
+
+// Whether `left` is what remains of the stock once these shares are taken.
+spec fn is_left(left: Stock, stock: Stock, shares: [Share], per_case: Int) -> Bool {
+  left.cases == cases_left(stock, shares) and left.loose == loose_left(stock, shares, per_case)
+}
+
+// The wine that a share takes out of the stock.
+spec data Wine { cases: Int, loose: Int }
+
+spec fn wine_in(share: Share) -> Wine {
+  Wine { cases: share.cases + share.opened, loose: share.loose }
+}
+
+spec fn wine_left(stock: Stock) -> Wine { Wine { cases: stock.cases, loose: stock.loose } }
+
+// Whether this wine could have come out of that stock.
+spec fn is_within(wine: Wine, stock: Stock) -> Bool {
+  wine.cases <= stock.cases and (stock.cases > 0 or wine.loose <= stock.loose)
+}
+
+// Whether this wine could have filled more of what the line ordered in its size.
+spec fn could_fill(
+  wine: Wine,
+  size: BottleSize,
+  line: Wanted,
+  given: Share,
+  per_case: Int,
+) -> Bool {
+  could_use(line.demand(size), given, wine.cases, wine.loose, per_case)
+}
+
+// Whether the line could have taken any of this wine in place of some of its refund.
+spec fn could_replace(
+  wine: Wine,
+  size: BottleSize,
+  line: Wanted,
+  refund_ml: Int,
+  per_case: Int,
+) -> Bool {
+  line.accepted.has(size)
+    and if line.wish == :cases_only {
+      wine.cases > 0 and per_case * size.ml <= refund_ml
+    } else {
+      (wine.cases > 0 or wine.loose > 0) and size.ml <= refund_ml
+    }
+}
+
 // Returns an outcome for each line, and takes the wine out of the stock. The lines are in rank
 // order.
 pub fn settle(edit stocks: BySize, lines: [Wanted], per_case: CaseSizes) -> List<Outcome> {
+  claim result.size == lines.size
+
+  // Nobody gets a size or a packing that they haven't ordered or accepted.
+  claim every i in 0..lines.size {
+    every size: BottleSize {
+      suits(result[i].as_ordered.at(size), lines[i].demand(size), per_case.at(size))
+        and is_accepted(result[i].substitutes.at(size), lines[i], size)
+    }
+  }
+
+  // What's given and what's refunded come to exactly what was owed.
+  claim every i in 0..lines.size {
+    ml_in(result[i].as_ordered, per_case)
+        + ml_in(result[i].substitutes, per_case)
+        + result[i].refund_ml
+      == owed_ml(lines[i].owed)
+  }
+
+  // The stock loses just what's given out, and it can't fall below zero.
+  claim every size: BottleSize {
+    shares =
+      result.map(each => each.as_ordered.at(size)) + result.map(each => each.substitutes.at(size))
+    is_left(stocks.at(size), (old stocks).at(size), shares, per_case.at(size))
+  }
+
+  // No substitute takes wine that could have filled an order in its own size, whatever their ranks.
+  claim every i in 0..lines.size {
+    every other in 0..lines.size {
+      every size: BottleSize {
+        wine = wine_in(result[other].substitutes.at(size))
+        not could_fill(wine, size, lines[i], result[i].as_ordered.at(size), per_case.at(size))
+      }
+    }
+  }
+
+  // A substitute that a line could have taken never goes to one that's ranked behind it.
+  claim every i in 0..lines.size {
+    every later in i + 1..lines.size {
+      every size: BottleSize {
+        wine = wine_in(result[later].substitutes.at(size))
+        not could_replace(wine, size, lines[i], result[i].refund_ml, per_case.at(size))
+      }
+    }
+  }
+
+  // Nobody is refunded while wine that they could have had stays in stock.
+  claim every i in 0..lines.size {
+    every size: BottleSize {
+      wine = wine_left(stocks.at(size))
+      not could_fill(wine, size, lines[i], result[i].as_ordered.at(size), per_case.at(size))
+        and not could_replace(wine, size, lines[i], result[i].refund_ml, per_case.at(size))
+    }
+  }
+
   // Whoever ordered a size comes before anyone who only accepts it, whatever their ranks.
   halves = take_ordered(edit stocks.half, lines, :half, per_case.half)
   bottles = take_ordered(edit stocks.bottle, lines, :bottle, per_case.bottle)
   magnums = take_ordered(edit stocks.magnum, lines, :magnum, per_case.magnum)
 
+  spec offered = stocks
   var outcomes = List<Outcome>()
   for at, line in lines {
+    invariant outcomes.size == at
+    invariant every i in 0..at {
+      outcomes[i].as_ordered == Shares { half: halves[i], bottle: bottles[i], magnum: magnums[i] }
+    }
+
+    invariant every size: BottleSize {
+      is_left(
+        stocks.at(size),
+        offered.at(size),
+        outcomes.map(each => each.substitutes.at(size)),
+        per_case.at(size),
+      )
+    }
+
+    // Cases only leave the stock, and loose bottles only come from cases. So wine that a line can't
+    // use now is of no use to it later.
+    invariant every size: BottleSize {
+      is_within(wine_left(stocks.at(size)), offered.at(size)) and every i in 0..at {
+        is_within(wine_in(outcomes[i].substitutes.at(size)), offered.at(size))
+      }
+    }
+
+    invariant every i in 0..at {
+      every size: BottleSize {
+        not could_replace(
+          wine_left(stocks.at(size)),
+          size,
+          lines[i],
+          outcomes[i].refund_ml,
+          per_case.at(size),
+        )
+      }
+    }
+
+    invariant every i in 0..at {
+      every later in i + 1..at {
+        every size: BottleSize {
+          wine = wine_in(outcomes[later].substitutes.at(size))
+          not could_replace(wine, size, lines[i], outcomes[i].refund_ml, per_case.at(size))
+        }
+      }
+    }
+
     as_ordered = Shares { half: halves[at], bottle: bottles[at], magnum: magnums[at] }
     short_ml = shortage_ml(line.owed, as_ordered, per_case)
     (substitutes, refund_ml) = take_substitutes(edit stocks, line, short_ml, per_case)
     outcomes.push(Outcome { as_ordered, substitutes, refund_ml })
   }
 
+  prove outcomes.map(each => each.as_ordered.at(:half)) == halves
+  prove outcomes.map(each => each.as_ordered.at(:bottle)) == bottles
+  prove outcomes.map(each => each.as_ordered.at(:magnum)) == magnums
   outcomes
 }
 
@@ -48,15 +211,28 @@ fn take_ordered(
   size: BottleSize,
   per_case: PerCase,
 ) -> List<Share> {
-  shares =
-    sharing.share_out(stock, lines.map(line => line.demand(size)), per_case, awaits_more: false)
+  claim result.size == lines.size and is_left(stock, old stock, result, per_case)
+  claim every i in 0..lines.size {
+    suits(result[i], lines[i].demand(size), per_case)
+      and not could_fill(wine_left(stock), size, lines[i], result[i], per_case)
+  }
+
+  demands = lines.map(line => Demand { bottles: line.owed.at(size), wish: line.wish })
+  shares = sharing.share_out(stock, demands, per_case, awaits_more: false)
   stock.cases -= shares.sum(share => share.cases + share.opened)
   stock.loose += shares.sum(share => share.opened * per_case - share.loose)
   shares
 }
 
 fn shortage_ml(owed: Bottles, given: Shares, per_case: CaseSizes) -> Size {
+  claim result == owed_ml(owed) - ml_in(given, per_case)
+
   BottleSize.all.sum(size => (owed.at(size) - given.at(size).bottles(per_case.at(size))) * size.ml)
+}
+
+spec fn is_taken(share: Share, before: Stock, after: Stock, per_case: Int) -> Bool {
+  after.cases == before.cases - share.cases - share.opened
+    and after.loose == before.loose + share.opened * per_case - share.loose
 }
 
 // Takes as much as fits of each accepted size in turn. Also returns the volume that's still
@@ -67,8 +243,29 @@ fn take_substitutes(
   short_ml: Size,
   per_case: CaseSizes,
 ) -> (Shares, Size) {
+  claim ml_in(result.0, per_case) + result.1 == short_ml
+  claim every size: BottleSize { is_accepted(result.0.at(size), line, size) }
+  claim every size: BottleSize {
+    is_taken(result.0.at(size), (old stocks).at(size), stocks.at(size), per_case.at(size))
+  }
+
+  claim every size: BottleSize {
+    not could_replace(wine_left(stocks.at(size)), size, line, result.1, per_case.at(size))
+  }
+
   var taken = Shares {}, missing_ml = short_ml
-  for size in line.accepted {
+  for at, size in line.accepted {
+    invariant ml_in(taken, per_case) + missing_ml == short_ml
+    invariant every each: BottleSize {
+      is_taken(taken.at(each), (old stocks).at(each), stocks.at(each), per_case.at(each))
+        and is_accepted(taken.at(each), line, each)
+        and if line.accepted[..at].has(each) {
+          not could_replace(wine_left(stocks.at(each)), each, line, missing_ml, per_case.at(each))
+        } else {
+          taken.at(each) == Share {}
+        }
+    }
+
     demand = Demand { bottles: missing_ml / size.ml, wish: line.wish }
     share = stocks.at(size).take_share(demand, per_case.at(size))
     taken.at(size) = share

@@ -19,24 +19,24 @@ pub data Share { cases: Size = 0, loose: Size = 0, opened: Size = 0 }
 
 pub fn Share.bottles(self, per_case: PerCase) -> Int { @cases * per_case + @loose }
 
-spec fn bottles_in(share: Share, per_case: Int) -> Int { share.cases * per_case + share.loose }
+pub spec fn bottles_in(share: Share, per_case: Int) -> Int { share.cases * per_case + share.loose }
 
-spec fn cases_left(stock: Stock, shares: [Share]) -> Int {
+pub spec fn cases_left(stock: Stock, shares: [Share]) -> Int {
   stock.cases - shares.sum(share => share.cases + share.opened)
 }
 
-spec fn loose_left(stock: Stock, shares: [Share], per_case: Int) -> Int {
+pub spec fn loose_left(stock: Stock, shares: [Share], per_case: Int) -> Int {
   stock.loose + shares.sum(share => share.opened * per_case - share.loose)
 }
 
 // Nobody gets more than they're owed, or loose bottles that they haven't agreed to.
-spec fn suits(share: Share, demand: Demand, per_case: Int) -> Bool {
+pub spec fn suits(share: Share, demand: Demand, per_case: Int) -> Bool {
   bottles_in(share, per_case) <= demand.bottles
     and if demand.wish == :cases_only { share.loose == 0 and share.opened == 0 }
 }
 
 // Whether the demand could use any more, if this much were on offer.
-spec fn could_use(demand: Demand, share: Share, cases: Int, loose: Int, per_case: Int) -> Bool {
+pub spec fn could_use(demand: Demand, share: Share, cases: Int, loose: Int, per_case: Int) -> Bool {
   missing = demand.bottles - bottles_in(share, per_case)
   if demand.wish == :cases_only {
     missing >= per_case and cases > 0
