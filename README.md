@@ -130,6 +130,14 @@ ranking the lines and saving the results aren't proved.
   have filled what it's still owed of their size in the end. That holds however the stock, the
   ranking and the agreements change in between, and each counts as it stood when they were assigned.
   It also holds whether or not wine is held back each time.
+- A settlement gives a line no size that it hasn't ordered or accepted, no loose bottle for an order
+  for cases without agreement, and no wine that isn't in stock. What it gives and refunds comes to
+  exactly the volume that the line was owed, and the stock loses just what's given.
+- No substitute takes wine that could have filled a line in the size that it ordered. Nobody is
+  refunded for a volume that an accepted size could have replaced, while that wine goes as a
+  substitute to someone ranked behind, or stays in stock. That sizes are taken in the order listed,
+  and that substitutes come in unopened cases first, is only tested. So is turning the result into
+  assignments and refunds.
 - A refund is the original price of the missing volume, rounded up by less than a cent, and never
   more than the line cost.
 
@@ -140,18 +148,23 @@ ranking the lines and saving the results aren't proved.
   but can't be deleted, unconfirmed or moved to another wine.
 - Loose bottles were agreed to, and an assigned case is of the wine's own size, which never changes.
 - A delivery's whole bottles and volumes follow from what staff counted, and all of it comes from
-  confirmed lots that held that much. No more is assigned than was ordered.
+  confirmed lots that held that much.
+- No more of a size is assigned than was ordered, apart from substitutes, and each of those is of a
+  size that its line accepts. Once a line has a substitute, its wine and any refund come to exactly
+  its volume, so it can't be given more later.
 - No more cases or loose bottles are assigned, or found broken, than the stock holds. So no bottle
   that's recorded as broken is assigned, and no broken case is assigned as an unopened one.
 - Assignments and refunds are only for paid orders, and are never deleted. An assignment never
   changes. A line has at most one refund, for exactly what it didn't get, and it's marked paid once.
 
-The database doesn't check the ranking, or who recorded an agreement.
+The database doesn't check the ranking, or who recorded an agreement or accepted a size.
 
 **Only tested:**
 - A whole campaign, against a model that moves one bottle at a time. It has several lots, prices and
-  case sizes, bottling instructions, and payments, priorities, agreements and breakages between
-  deliveries. Its orders have one line each, and it has no deadlines, which have tests of their own.
+  case sizes, bottling instructions, and payments, priorities, agreements, accepted sizes and
+  breakages between deliveries. Its orders have one line each, and it has no deadlines, which have
+  tests of their own.
+- That settling does just what its plan showed, if nothing has changed in between.
 - That a breakage that's found later has the same effects as it would have had on arrival.
 - That dropping an order's uncovered lines frees their wine, and lets the rest be paid for at its
   original prices.
@@ -162,5 +175,5 @@ The database doesn't check the ranking, or who recorded an agreement.
   totals that NOTES.md lists and the wine that they take in a shortage. Staff hand out tokens, so
   they're trusted not to use a customer's.
 - Reports, retries, crashes and races. The races include a withdrawn agreement or a breakage against
-  an assignment, a payment against a short release or a dropped line, and a size change against the
-  first delivery.
+  an assignment, a payment against a short release or a dropped line, a size change against the
+  first delivery, and a change of accepted sizes against a settlement.
