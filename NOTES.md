@@ -35,9 +35,9 @@ None.
 - A refund is due at settlement, and not as soon as a release is cut or a bottle breaks.
 - Only a settlement gives substitutes. Instructions never plan on one, and an unpaid order keeps no
   wine back from one.
-- A line's shortage is one volume, added up over its sizes. It takes as much as fits of each accepted
-  size in the order listed, even where another order would fill more. So a line for cases that has
-  agreed to loose bottles takes those of its first choice before a case of its second.
+- A line's shortage is one volume, added up over its sizes. It takes as much as fits of each
+  accepted size in the order listed, even where another order would fill more. So a line for cases
+  that has agreed to loose bottles takes those of its first choice before a case of its second.
 - A line may accept a size that it has, and more of that size than it ordered is then a substitute.
 - A settlement lists its substitutes last, in rank order, and each line's in the order of its list.
 - A settlement plan reserves nothing. Settling goes by the lists and agreements as they then stand.

@@ -199,8 +199,8 @@ def largest_substitutes(customer):
         sizes = {"sizes": ["bottle", "magnum", "half"]}
         ok("PUT", f"/lines/{line['id']}/accepted-sizes", sizes, customer)
     for n in range(10):
-        note = {"reference": f"note {n}", "size": "half", "sealed_cases": 833_333, "rest_from": lots}
-        ok("POST", f"/purchases/{lots[0]}/deliveries", {**note, "loose_bottles": 8})
+        note = {"reference": f"{n}", "size": "half", "sealed_cases": 833_333, "loose_bottles": 8}
+        ok("POST", f"/purchases/{lots[0]}/deliveries", {**note, "rest_from": lots})
     settled = ok("POST", f"/wines/{wine}/settlement")
     assert [each["loose"] for each in settled["assignments"]] == [2_000_000] * 100
     assert settled["refunds"] == []
