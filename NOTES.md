@@ -2,7 +2,9 @@
 
 ## Open questions
 
-None.
+- Should an agreement to loose bottles and a list of accepted sizes pass with an order? The ticket
+  has it pass "as it stands", but rules 3 and 9 need the owner's own word. So passing clears both,
+  and staff have to ask the new owner before they assign or settle.
 
 ## Rules that must always hold
 
@@ -24,6 +26,10 @@ None.
 10. Someone else's substitute never takes wine that could have filled my paid order in the size that
     I ordered.
 11. A substitute that I could have taken never goes to someone ranked behind me.
+12. Passing an order on never changes its wines, its volume or its price, or how much of a wine is
+    sold.
+13. Once an order has passed to me, all of its wine and any refund come to me, and its old owner
+    can't see or change it.
 
 ## Other rules
 
@@ -64,5 +70,11 @@ None.
 - A refund or a substitute closes its line. It's owed nothing, nothing more is bottled for it, wine
   that turns up afterward doesn't go to it, and its accepted sizes can't change.
 - A substitute is final, like any assignment. It leaves the stock, and stays sold in the cover.
+- An order that has passed to me counts as one that I placed and paid for, in the sizes that it had.
+  It ranks by my priority, and then by its original time of payment.
+- Passing an order back doesn't restore its agreements or accepted sizes. Naming its present owner
+  clears nothing.
+- Once an order has left me, a retry of any write that I made before then gets 409 `already_done`,
+  and isn't done again. Its first reply might have shown that order.
 - An order has up to 100 lines, a line or a lot up to 1,000,000 bottles, and a case up to 48. A
   bottle costs up to 100,000 euros. Each count in a delivery or a breakage is up to 1,000,000.
