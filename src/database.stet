@@ -519,6 +519,62 @@ pub Migrations is db.Schema {
     ),
     db_rules.drop("refund_is_exact"),
     db_rules.drop("only_what_was_ordered"),
+    // An assignment or a refund doesn't follow its line, so its own key stops the order passing.
+    db.step(
+      "lines_follow_their_order",
+      """
+        alter table line
+          drop constraint line_customer_id_order_id_fkey,
+          add constraint line_customer_id_order_id_fkey
+            foreign key (customer_id, order_id) references customer_order (customer_id, id)
+            on update cascade on delete cascade
+        """,
+    ),
+    db_rules.on_update(
+      "order_passes_paid_to_a_customer",
+      "customer_order",
+      """
+        new.customer_id = old.customer_id or (old.paid_at is not null
+          and exists (select 1 from account where id = new.customer_id and role = 'customer'))
+        """,
+    ),
+    db_rules.on_update(
+      "consent_is_not_passed_on",
+      "line",
+      """
+        new.customer_id = old.customer_id
+          or (new.agreed_to_loose_at is null and cardinality(new.accepted_sizes) = 0)
+        """,
+    ),
+    // These two replace the rules of the same names. A paid order's customer may now change, and
+    // that isn't a payment.
+    db_rules.on_update(
+      "paid_order_is_fixed_2",
+      "customer_order",
+      """
+        old.paid_at is null
+          or (new.id = old.id and new.placed_at = old.placed_at and new.paid_at = old.paid_at)
+        """,
+    ),
+    db_rules.on_update(
+      "payment_is_covered_3",
+      "customer_order",
+      """
+        old.paid_at is not null or new.paid_at is null or not exists (
+          select 1 from wine
+          where wine.id in (select wine_id from line where order_id = new.id)
+            and (select sum(line.volume_ml)
+                 from line join customer_order on customer_order.id = line.order_id
+                 where line.wine_id = wine.id and customer_order.paid_at is not null)
+              - (select coalesce(sum(short_ml), 0) from refund where wine_id = wine.id)
+            > (select coalesce(sum(released_ml), 0) from purchase
+               where wine_id = wine.id and confirmed_at is not null)
+              - (select coalesce(sum(broken_ml), 0) from delivery where wine_id = wine.id)
+              - (select coalesce(sum(broken_ml), 0) from breakage where wine_id = wine.id))
+        """,
+    ),
+    db_rules.drop("paid_order_is_fixed"),
+    db_rules.drop("payment_is_covered_2"),
   ]
 
   plain = tables.plain([

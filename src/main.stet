@@ -5,7 +5,7 @@
 // - A size change alters a line's volume or price: `sizes.convert`, "sizes_add_up" and
 //   "sale_is_fixed".
 // - A sale isn't covered by confirmed purchases: `cover.check_can_sell` and "sale_is_covered_2",
-//   and at its payment, `cover.check_payments` and "payment_is_covered_2".
+//   and at its payment, `cover.check_payments` and "payment_is_covered_3".
 // - A lot that sales rely on goes away: "confirmed_lot_is_fixed" and "confirmed_lot_is_kept".
 // - An order for cases gets loose bottles that weren't agreed to: `sharing.share_out` and
 //   "loose_is_agreed".
@@ -28,6 +28,12 @@
 // - Wine or money goes out for what wasn't paid for: "assignment_is_paid_for", "refund_is_paid_for"
 //   and "paid_order_gains_no_line".
 // - What was paid for is forgotten: "paid_order_is_kept" and "paid_line_is_kept".
+// - Passing an order on changes what was sold, or when: "sale_is_fixed" and
+//   "paid_order_is_fixed_2".
+// - An order passes unpaid, or to staff: "order_passes_paid_to_a_customer".
+// - An order's lines, wine or refunds have another owner than it does: each one's foreign key has
+//   the customer in it.
+// - A new owner is held to what the old one agreed to or accepted: "consent_is_not_passed_on".
 // - An order is left with no lines: "order_has_a_line".
 // - A token that was replaced still works: an account's one row, and "admin_has_one_token".
 // - A customer reaches another's rows: `access.Reach`, which access.tests and privacy.tests try on
