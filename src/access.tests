@@ -53,6 +53,7 @@ fn set_up(name: Str) -> access_test.Customer {
       "/breakages/*",
       "/instructions/*",
       "/orders/:id/payment",
+      "/orders/:id/customer",
       "/refunds/:id/payment",
     ],
   }

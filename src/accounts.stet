@@ -25,6 +25,11 @@ fn list_accounts(staff: Staff<Text>, paging: Paging) -> Page<Account> {
   db.page<Account>(access.accounts_for_staff(staff), "id", paging.page())
 }
 
+// Fails with 404 if there's no such account.
+pub fn role_of(edit tx: Tx, staff: Staff<Text>, id: Int) -> Role {
+  error.found(tx.find<Account>(access.accounts_for_staff(staff), id)).role
+}
+
 data NewAccount is Json { name: Name, role: Role }
 data Added is Json, Row { id: Int }
 

@@ -8,10 +8,11 @@ import server/http { Created, MaybeStaff, Staff }
 import server/row
 import server/verbs { Verbs }
 import ./access { Customer, Reach }
+import ./accounts
 import ./cover
 import ./fields { Paging, Price, Quantity }
 import ./lines { Line }
-import ./sizes { Packing, standard_ml }
+import ./sizes { Bottles, Packing, standard_ml }
 import ./wines
 
 pub fn add_routes(edit router: http.Router<Text>) {
@@ -19,6 +20,7 @@ pub fn add_routes(edit router: http.Router<Text>) {
   router.query("GET /orders/:id", show_order)
   router.change("POST /orders", place_order)
   router.change("POST /orders/:id/payment", record_payment)
+  router.change("PUT /orders/:id/customer", pass_order)
   router.change("DELETE /orders/:id", cancel_order)
   router.change("DELETE /lines/:id", drop_line)
 }
@@ -130,6 +132,42 @@ fn pay(edit tx: Tx, staff: Staff<Text>, order: Order) {
   for wine_id in Set.of(order.lines.map(line => line.wine_id)) {
     cover.check_payments(edit tx, staff, wine_id)
   }
+}
+
+data NewOwner is Json { customer_id: Int }
+
+// This isn't a sale, so neither the deadline nor the cover matters.
+fn pass_order(staff: Staff<Text>, edit tx: Tx, id: Int, new: NewOwner) -> Order {
+  reach = Reach.everyone(staff)
+  order = find(edit tx, reach, id)
+  if accounts.role_of(edit tx, staff, new.customer_id) != :customer {
+    fail error.conflict("An order can only pass to a customer.", code: "not_a_customer")
+  }
+
+  if order.summary.value.paid_at is none {
+    fail error.conflict("An order can only pass once it's paid.", code: "unpaid")
+  }
+
+  if order.summary.value.customer_id == new.customer_id { return order }
+  if order.lines.any(line => line.assigned.value != Bottles {} or line.refunded_ml > 0) {
+    fail error.conflict("This order has an assignment or a refund.", code: "already_assigned")
+  }
+
+  hand_over(edit tx, reach, order, new.customer_id)
+  find(edit tx, reach, id)
+}
+
+fn hand_over(edit tx: Tx, reach: Reach, order: Order, customer_id: Int) {
+  id = order.summary.value.id
+
+  // Only the new owner can agree to loose bottles, or accept other sizes.
+  tx.must_change("""
+    update {reach.lines()} set agreed_to_loose_at = null, accepted_sizes = array[]::text[]
+    where order_id = {id}
+    """)
+
+  // The lines follow, by their foreign key.
+  tx.must_change("update {reach.orders()} set customer_id = {customer_id} where id = {id}")
 }
 
 fn cancel_order(user: MaybeStaff<Text>, edit tx: Tx, id: Int) {

@@ -1,9 +1,10 @@
 // Staff pass a paid order to another customer.
 import sql
-import server/scenarios
+import server/scenarios { Reply, TestClient, move_clock }
 import ./scenes {
-  accept, add_customer, admin, agree_to_loose, buy, deliver, new_wine, order, paid_line, refusal_of,
-  release, with_server,
+  accept, add_customer, admin, agree_to_loose, buy, conflict, deliver, new_wine, order,
+  order_a_case_of_each, paid_line, pass_order, refusal_of, release, resize, set_priority,
+  with_server,
 }
 
 with scenarios
@@ -11,8 +12,161 @@ with scenarios
 // Each test adds its customers in this order, after the admin.
 const ann_id = 2
 const bo_id = 3
+const cy_id = 4
 
-fn settle(wine: Int) -> scenarios.Reply { admin().post("/wines/{wine}/settlement", "") }
+fn settle(wine: Int) -> Reply { admin().post("/wines/{wine}/settlement", "") }
+
+fn listed(customer: TestClient, path: Str) -> Int { customer.get(path).int_at("items.size") }
+
+test "an order passes with its ids, sizes, prices and times, and only its new owner reaches it" {
+  with_server(() => {
+    (ann, bo, wine) = (add_customer("ann"), add_customer("bo"), new_wine(price: 5000))
+    _ = buy(wine, 24)
+    line = paid_line(ann, wine, 12, :cases)
+    _ = resize(ann, line, 12, :bottle, :magnum)
+    _ = admin().put("/wines/{wine}/price", `{"bottle_price_cents":7000}`)
+    was = ann.get("/orders/1")
+    move_clock(1h)
+
+    passed = pass_order(1, bo_id)
+    expect passed.status() == 200
+    expect passed.int_at("customer_id") == bo_id and passed.int_at("lines.0.customer_id") == bo_id
+    expect passed.int_at("lines.0.ordered.magnum") == 6 and passed.int_at("total_cents") == 60_000
+    expect passed.body == was.body.replace(`"customer_id":2`, `"customer_id":3`)
+
+    for path in ["/orders/1", "/lines/{line}"] {
+      expect ann.get(path).status() == 404 and ann.delete(path).status() == 404
+      expect bo.get(path).int_at("customer_id") == bo_id
+    }
+
+    for path in ["/orders", "/owed/lines", "/owed/wines"] {
+      expect listed(ann, path) == 0 and listed(bo, path) == 1
+    }
+
+    expect admin().get("/wines/{wine}/cover").int_at("sold_ml") == 9000
+    expect resize(bo, line, 6, :magnum, :half).int_at("ordered.half") == 24
+    expect resize(ann, line, 6, :magnum, :half).status() == 404
+    expect agree_to_loose(ann, line).status() == 404 and accept(ann, line, [:half]).status() == 404
+  })
+}
+
+test "a passed order ranks by its new owner's priority, and then by when it was paid" {
+  bo_ranks_last = each(false, true)
+  with_server(() => {
+    (ann, bo, cy) = (add_customer("ann"), add_customer("bo"), add_customer("cy"))
+    if bo_ranks_last { _ = (set_priority("ann", 1), set_priority("bo", 200)) }
+    wine = new_wine(price: 5000)
+    lot = buy(wine, 24)
+    _ = (paid_line(ann, wine, 12, :cases), paid_line(cy, wine, 12, :cases))
+    expect release(lot, 12).int_at("released_ml") == 9000
+    expect pass_order(1, bo_id).status() == 200
+    _ = (deliver(lot, :bottle, sealed_cases: 1), settle(wine))
+
+    (served, refunded) = if bo_ranks_last { (cy, bo) } else { (bo, cy) }
+    expect served.get("/assignments").int_at("items.0.cases") == 1
+    expect refunded.get("/refunds").int_at("items.0.cents") == 60_000
+    expect listed(served, "/refunds") == 0 and listed(refunded, "/assignments") == 0
+    expect listed(ann, "/assignments") == 0 and listed(ann, "/refunds") == 0
+  })
+}
+
+test "a whole order passes on, even after its deadlines, until any of its lines is assigned" {
+  with_server(() => {
+    (ann, bo, cy) = (add_customer("ann"), add_customer("bo"), add_customer("cy"))
+    wines = ["Lune", "Soleil"].map(name => new_wine(name, price: 5000))
+    lots = wines.map(wine => buy(wine, 24))
+    _ = (order_a_case_of_each(ann, wines), admin().post("/orders/1/payment", ""))
+    _ = paid_line(ann, wines[0], 12, :cases)
+    for estate in [1, 2] {
+      _ = admin().put("/estates/{estate}/deadlines/2026", `{"last_day":"2027-03-01"}`)
+    }
+
+    move_clock(24h)
+    _ = deliver(lots[0], :bottle, sealed_cases: 2)
+    expect pass_order(1, bo_id).status() == 200 and pass_order(1, cy_id).status() == 200
+    expect cy.get("/orders/1").int_at("lines.size") == 2 and listed(bo, "/orders") == 0
+    expect listed(ann, "/orders") == 1 and ann.get("/orders/2").status() == 200
+
+    _ = admin().post("/wines/{wines[0]}/assignments", "")
+    for customer in [cy, ann] {
+      expect customer.get("/assignments").int_at("items.0.cases") == 1
+    }
+
+    expect conflict(pass_order(1, ann_id)) == "already_assigned"
+    for line in [1, 2] {
+      expect cy.get("/lines/{line}").int_at("customer_id") == cy_id
+    }
+
+    named = pass_order(1, cy_id)
+    expect named.status() == 200 and named.body == cy.get("/orders/1").body
+  })
+}
+
+test "a refunded order doesn't pass" {
+  with_server(() => {
+    (ann, _, wine) = (add_customer("ann"), add_customer("bo"), new_wine(price: 5000))
+    lot = buy(wine, 12)
+    _ = (paid_line(ann, wine, 12, :cases), release(lot, 0), settle(wine))
+    expect conflict(pass_order(1, bo_id)) == "already_assigned"
+    expect conflict(pass_order(1, 1)) == "not_a_customer"
+    expect ann.get("/refunds").int_at("items.0.cents") == 60_000
+  })
+}
+
+test "only staff pass an order, once it's paid, and only to a customer" {
+  with_server(() => {
+    (ann, bo, wine) = (add_customer("ann"), add_customer("bo"), new_wine(price: 5000))
+    _ = (buy(wine, 12), order(ann, wine, 12, :cases))
+    expect conflict(pass_order(1, bo_id)) == "unpaid"
+    expect conflict(pass_order(1, ann_id)) == "unpaid"
+    expect pass_order(1, 9999).status() == 404 and conflict(pass_order(1, 1)) == "not_a_customer"
+
+    paid = admin().post("/orders/1/payment", "")
+    for customer in [ann, bo] {
+      expect customer.put("/orders/1/customer", `{"customer_id":3}`).status() == 403
+    }
+
+    expect pass_order(1, 9999).status() == 404
+    expect pass_order(9999, bo_id).status() == 404 and pass_order(9999, 1).status() == 404
+    clerk = admin().post("/accounts", `{"name":"clerk","role":"staff"}`).int_at("id")
+    for staff in [1, clerk] { expect conflict(pass_order(1, staff)) == "not_a_customer" }
+    expect admin().put("/orders/1/customer", `{}`).status() == 400
+    expect ann.get("/orders/1").body == paid.body
+  })
+}
+
+test "a new owner gets loose bottles or another size only on their own word" {
+  bo_agrees = each(false, true)
+  with_server(() => {
+    (ann, bo, wine) = (add_customer("ann"), add_customer("bo"), new_wine(price: 5000))
+    lot = buy(wine, 24)
+    line = paid_line(ann, wine, 24, :cases)
+    _ = (agree_to_loose(ann, line), accept(ann, line, [:magnum]), pass_order(1, bo_id))
+    if bo_agrees { _ = (agree_to_loose(bo, line), accept(bo, line, [:magnum])) }
+    _ = (deliver(lot, :bottle, loose_bottles: 12), deliver(lot, :magnum, sealed_cases: 1))
+
+    _ = settle(wine)
+    shown = bo.get("/lines/{line}")
+    expect shown.int_at("assigned.bottle") == if bo_agrees { 12 } else { 0 }
+    expect shown.int_at("assigned.magnum") == if bo_agrees { 6 } else { 0 }
+    expect shown.int_at("refunded_ml") == if bo_agrees { 0 } else { 18_000 }
+  })
+}
+
+test "only a change of owner clears consents, on each line of that order, and for good" {
+  with_server(() => {
+    (ann, _, wine) = (add_customer("ann"), add_customer("bo"), new_wine())
+    _ = (buy(wine, 36), order_a_case_of_each(ann, [wine, wine]))
+    paid = admin().post("/orders/1/payment", "")
+    _ = paid_line(ann, wine, 12, :cases)
+    for line in 1..=3 { _ = (agree_to_loose(ann, line), accept(ann, line, [:half])) }
+    (agreed, other) = (ann.get("/orders/1"), ann.get("/orders/2"))
+
+    expect pass_order(1, ann_id).body == agreed.body and ann.get("/orders/1").body == agreed.body
+    expect pass_order(1, bo_id).status() == 200 and pass_order(1, ann_id).body == paid.body
+    expect ann.get("/orders/2").body == other.body
+  })
+}
 
 test "the database only lets a paid order pass, whole, to a customer, and without its consents" {
   with_server(() => {

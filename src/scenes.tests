@@ -125,6 +125,10 @@ pub fn accept(client: TestClient, line: Int, sizes: [BottleSize]) -> Reply {
   client.put("/lines/{line}/accepted-sizes", json.object().put("sizes", sizes).finish())
 }
 
+pub fn pass_order(order_id: Int, customer_id: Int) -> Reply {
+  admin().put("/orders/{order_id}/customer", json.object().put("customer_id", customer_id).finish())
+}
+
 // Sends a write straight to the database, as a faulty route might. Returns why it was refused,
 // which names the constraint or the rule, or "" if it was saved.
 pub fn refusal_of(statement: Sql) -> Text {
