@@ -38,6 +38,7 @@
 // - A token that was replaced still works: an account's one row, and "admin_has_one_token".
 // - A customer reaches another's rows: `access.Reach`, which access.tests and privacy.tests try on
 //   every route.
+// - A retry shows an order to its old owner: `orders.hand_over` withholds their stored replies.
 
 import cores
 import keys

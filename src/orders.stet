@@ -168,6 +168,9 @@ fn hand_over(edit tx: Tx, reach: Reach, order: Order, customer_id: Int) {
 
   // The lines follow, by their foreign key.
   tx.must_change("update {reach.orders()} set customer_id = {customer_id} where id = {id}")
+
+  // Or the old owner could still see the order, by retrying an earlier write.
+  tx.withhold_stored_responses("{order.summary.value.customer_id}")
 }
 
 fn cancel_order(user: MaybeStaff<Text>, edit tx: Tx, id: Int) {

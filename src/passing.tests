@@ -18,6 +18,10 @@ fn settle(wine: Int) -> Reply { admin().post("/wines/{wine}/settlement", "") }
 
 fn listed(customer: TestClient, path: Str) -> Int { customer.get(path).int_at("items.size") }
 
+fn with_key(client: TestClient, key: Str) -> TestClient {
+  client.with_header("idempotency-key", key)
+}
+
 test "an order passes with its ids, sizes, prices and times, and only its new owner reaches it" {
   with_server(() => {
     (ann, bo, wine) = (add_customer("ann"), add_customer("bo"), new_wine(price: 5000))
@@ -165,6 +169,29 @@ test "only a change of owner clears consents, on each line of that order, and fo
     expect pass_order(1, ann_id).body == agreed.body and ann.get("/orders/1").body == agreed.body
     expect pass_order(1, bo_id).status() == 200 and pass_order(1, ann_id).body == paid.body
     expect ann.get("/orders/2").body == other.body
+  })
+}
+
+test "the old owner can't see a passed order by retrying a write, and it isn't done again" {
+  with_server(() => {
+    (ann, bo, wine) = (add_customer("ann"), add_customer("bo"), new_wine())
+    _ = buy(wine, 36)
+    (placing, agreeing) = (with_key(ann, "order"), with_key(ann, "agreement"))
+    _ = (order(placing, wine, 12, :cases), admin().post("/orders/1/payment", ""))
+    agreed = agree_to_loose(agreeing, 1)
+    bos = order(with_key(bo, "order"), wine, 12, :cases)
+    expect pass_order(1, ann_id).status() == 200 and agree_to_loose(agreeing, 1).body == agreed.body
+
+    passed = pass_order(1, bo_id)
+    expect conflict(order(placing, wine, 12, :cases)) == "already_done"
+    expect conflict(agree_to_loose(agreeing, 1)) == "already_done"
+    expect bo.get("/orders/1").body == passed.body and listed(ann, "/orders") == 0
+
+    // Her later writes, and everyone else's, still get their first reply.
+    later = order(with_key(ann, "later"), wine, 12, :cases)
+    expect later.status() == 201
+    expect order(with_key(ann, "later"), wine, 12, :cases).body == later.body
+    expect order(with_key(bo, "order"), wine, 12, :cases).body == bos.body
   })
 }
 
