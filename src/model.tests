@@ -4,7 +4,7 @@ import json { Json }
 import server/scenarios { Reply, TestClient }
 import ./scenes {
   accept, add_customer, admin, agree_to_loose, buy, deliver, find_broken, new_wine, order,
-  paid_line, resize, set_priority, with_server,
+  paid_line, pass_order, resize, set_priority, with_server,
 }
 import ./sizes { BottleSize, CaseSizes }
 
@@ -53,6 +53,7 @@ type Event =
   | change_size(line: Pick, to: BottleSize, extra: Few)
   | agree(Pick, Bool)
   | accept(Pick, Choices)
+  | pass_on(line: Pick, to: Few)
   | rank(customer: Few, priority: Few)
   | confirm_instruction(Pick)
   | take_back(Pick)
@@ -82,6 +83,7 @@ const ml = [375, 750, 1500]
 const case_sizes = [[24, 12, 6], [2, 6, 3], [8, 4, 1]]
 const prices = [5001, 1, 19_999]
 const names = ["ann", "bo", "cy"]
+const account_ids = [2, 3, 4]
 
 data Lot { id: Int, bought_ml: Int, released_ml: Int, is_confirmed: Bool, shipped_ml: Int = 0 }
 
@@ -400,6 +402,19 @@ fn Cellar.accept(edit self, at: Int, choices: Choices) {
   }
 }
 
+// The order keeps its turn, but what its old owner agreed to or accepted doesn't bind the new one.
+fn Cellar.pass_on(edit self, at: Int, to: Few) {
+  line = @lines[at]
+  is_served = line.cases != [0, 0, 0] or line.loose != [0, 0, 0] or line.refunded_ml > 0
+  if goes_through(pass_order(line.order_id, account_ids[to]), [
+    ("unpaid", line.paid_turn is none),
+    ("already_assigned", to != line.customer and is_served),
+  ]) and to != line.customer {
+    expect @customers[line.customer].get("/lines/{line.id}").status() == 404
+    @lines[at] = Line { ..line, customer: to, agrees: false, accepted: [] }
+  }
+}
+
 fn Cellar.rank(edit self, customer: Few, priority: Int) {
   set_priority(names[customer], priority)
   @priorities[customer] = priority
@@ -513,6 +528,7 @@ fn Cellar.settle(edit self) {
     if short_ml == 0 { continue }
     half_cents = short_ml / 375 * line.price
     expect reply.int_at("refunds.{refunds}.line_id") == line.id
+    expect reply.int_at("refunds.{refunds}.customer_id") == account_ids[line.customer]
     expect reply.int_at("refunds.{refunds}.cents") == (half_cents + 1) / 2
     line.refunded_ml = short_ml
     refunds += 1
@@ -563,6 +579,7 @@ fn Cellar.undergo(edit self, event: Event) {
     }
     :agree(line, agrees) => if not @lines.is_empty() { @agree(line % @lines.size, agrees) }
     :accept(line, choices) => if not @lines.is_empty() { @accept(line % @lines.size, choices) }
+    :pass_on(line, to) => if not @lines.is_empty() { @pass_on(line % @lines.size, to) }
     :rank(customer, priority) => @rank(customer, priority + 1)
     :confirm_instruction(pick) => if not @instructions.is_empty() {
       @confirm_instruction(pick % @instructions.size)
@@ -600,6 +617,8 @@ fn Cellar.expect_server_agrees(self) {
   assignments = json.parse(admin().get("/assignments?wine_id={@wine}&limit=100").body)
   for line in @lines {
     shown = admin().get("/lines/{line.id}")
+    expect shown.int_at("customer_id") == account_ids[line.customer]
+    expect (shown.json_at("agreed_to_loose_at") != "null") == line.agrees
     expect shown.int_at("refunded_ml") == line.refunded_ml
     expect shown.int_at("substituted_ml") == volume(line.substitutes)
     expect shown.json_at("accepted_sizes") == json.encode(line.accepted)
@@ -607,6 +626,7 @@ fn Cellar.expect_server_agrees(self) {
       given = assignments.at("items")
         .items()
         .filter(each => each.at("line_id").int() == line.id and each.at("size").text() == size.name)
+      expect given.all(each => each.at("customer_id").int() == account_ids[line.customer])
       expect given.sum(each => each.at("cases").int()) == line.cases[at]
       expect given.sum(each => each.at("loose").int()) == line.loose[at]
       expect shown.int_at("assigned.{size.name}") == line.cases[at] * @per_case[at] + line.loose[at]
@@ -708,6 +728,7 @@ test "the server agrees with the model when the wrong sizes come" (
   priorities: [Few; 3],
   orders: Orders,
   stocks: Stocks,
+  passed: (Pick, Few)?,
 ) {
   set_time_limit(2m)
   with_server(() => {
@@ -725,6 +746,7 @@ test "the server agrees with the model when the wrong sizes come" (
       ])
     }
 
+    if passed is some((line, to)) { cellar.undergo(:pass_on(line, to)) }
     cellar.finish()
     for at in 0..cellar.lines.size { cellar.accept(at, []) }
     cellar.expect_server_agrees()
