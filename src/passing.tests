@@ -1,5 +1,6 @@
 // Staff pass a paid order to another customer.
 import sql
+import tasks
 import server/scenarios { Reply, TestClient, move_clock }
 import ./scenes {
   accept, add_customer, admin, agree_to_loose, buy, conflict, deliver, new_wine, order,
@@ -192,6 +193,37 @@ test "the old owner can't see a passed order by retrying a write, and it isn't d
     expect later.status() == 201
     expect order(with_key(ann, "later"), wine, 12, :cases).body == later.body
     expect order(with_key(bo, "order"), wine, 12, :cases).body == bos.body
+  })
+}
+
+test "an order that's passed to two customers at once ends up whole with one of them" {
+  with_server(() => {
+    (ann, wine) = (add_customer("ann"), new_wine())
+    heirs = ["bo", "cy"].map(name => add_customer(name))
+    _ = (buy(wine, 24), order_a_case_of_each(ann, [wine, wine]))
+    _ = admin().post("/orders/1/payment", "")
+    owners = simulate(only: [], () => {
+      tasks.map_index(2, i => pass_order(1, bo_id + i).int_at("customer_id"))
+    })
+
+    expect owners == [bo_id, cy_id] and listed(ann, "/owed/lines") == 0
+    expect heirs.map(heir => listed(heir, "/owed/lines")).sorted() == [0, 2]
+  })
+}
+
+test "a crash while an order passes leaves it as it was, or wholly passed" {
+  with_server(() => {
+    (ann, _, wine) = (add_customer("ann"), add_customer("bo"), new_wine())
+    _ = buy(wine, 12)
+    line = paid_line(ann, wine, 12, :cases)
+    passed = ann.get("/orders/1").body.replace(`"customer_id":2`, `"customer_id":3`)
+    _ = agree_to_loose(ann, line)
+    was = ann.get("/orders/1").body
+
+    reply = simulate(() => pass_order(1, bo_id))
+    now = admin().get("/orders/1").body
+    expect now == passed or (now == was and reply.end is not :status(200))
+    expect pass_order(1, bo_id).body == passed
   })
 }
 

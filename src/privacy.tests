@@ -4,7 +4,7 @@ import server/scenarios { anonymous }
 import server/two_worlds
 import ./scenes {
   accept, add_customer, admin, agree_to_loose, buy, conflict, deliver, new_wine, order, paid_line,
-  resize, with_server,
+  pass_order, resize, with_server,
 }
 
 with scenarios
@@ -50,5 +50,28 @@ test "placing an order doesn't tell another customer who else has ordered, or ho
 
     expect conflict(order(bo, wine, 85, :loose)) == "not_covered"
     expect bo.delete("/orders/2").status() == 404
+  })
+}
+
+test "an order's old owner can't tell what becomes of it" {
+  set_time_limit(5m)
+  two_worlds.run(with_server, worlds => {
+    (bo, ann, wine) = (add_customer("bo"), add_customer("ann"), new_wine())
+    lot = buy(wine, 24)
+    (line, _) = (paid_line(bo, wine, 12, :cases), paid_line(bo, wine, 12, :cases))
+    expect pass_order(1, customer_id: 3).status() == 200
+    _ = worlds.secretly(owner: ann, outsiders: [bo], () => agree_to_loose(ann, line))
+    tries = [
+      accept(bo, line, [:half]),
+      agree_to_loose(bo, line),
+      resize(bo, line, 12, :bottle, :half),
+      bo.delete("/lines/{line}"),
+      bo.delete("/orders/1"),
+    ]
+    expect tries.all(reply => reply.status() == 404)
+
+    // Ann is assigned these only if she has agreed, and is refunded in both worlds.
+    _ = deliver(lot, :bottle, broken_cases: 2, broken_bottles: 20)
+    expect admin().post("/wines/{wine}/settlement", "").int_at("refunds.size") == 2
   })
 }

@@ -6,7 +6,7 @@ import server/scenarios { Reply, TestClient }
 import server/test_db
 import ./scenes {
   accept, add_customer, admin, agree_to_loose, buy, conflict, deliver, find_broken, new_wine, order,
-  order_a_case_of_each, paid_line, release, resize, with_server,
+  order_a_case_of_each, paid_line, pass_order, release, resize, with_server,
 }
 
 with scenarios
@@ -148,6 +148,57 @@ test "a case is found broken before it's assigned, or not at all" {
     expect admin().get("/wines/{wine}/stock").int_at("bottle.loose")
       == if is_broken { 9 } else { 0 }
     is_broken
+  })
+}
+
+// Returns the id of a new customer.
+fn add_heir() -> Int {
+  admin().post("/accounts", `{"name":"heir","role":"customer"}`).int_at("id")
+}
+
+test "an order passes before its wine is settled, or not at all" {
+  arrives = each(true, false)
+  with_each_lead((ann, wine, lead) => {
+    (lot, heir) = (buy(wine, 12), add_heir())
+    placed = order(ann, wine, 12, :cases)
+    id = placed.int_at("id")
+    _ = admin().post("/orders/{id}/payment", "")
+    _ = if arrives { deliver(lot, :bottle, sealed_cases: 1) } else { release(lot, 0) }
+    (passing, settled) =
+      overlap(lead, () => pass_order(id, heir), () => admin().post("/wines/{wine}/settlement", ""))
+
+    is_passed = passing.status() == 200
+    owner = if is_passed { heir } else { placed.int_at("customer_id") }
+    expect is_passed or conflict(passing) == "already_assigned"
+    expect settled.int_at("{if arrives { "assignments" } else { "refunds" }}.0.customer_id")
+      == owner
+    expect admin().get("/orders/{id}").int_at("customer_id") == owner
+    is_passed
+  })
+}
+
+test "what its old owner does as an order passes never binds the new one" {
+  change = each(0..3)
+  with_each_lead((ann, wine, lead) => {
+    (_, heir) = (buy(wine, 12), add_heir())
+    id = order(ann, wine, 12, :cases).int_at("id")
+    line = admin().post("/orders/{id}/payment", "").int_at("lines.0.id")
+    (changed, passed) = overlap(
+      lead,
+      () => match change {
+        0 => agree_to_loose(ann, line)
+        1 => accept(ann, line, [:half])
+        else => resize(ann, line, 12, :bottle, :magnum)
+      },
+      () => pass_order(id, heir),
+    )
+
+    (is_changed, shown) = (changed.status() == 200, admin().get("/lines/{line}"))
+    expect is_changed or changed.status() == 404
+    expect shown.body == passed.json_at("lines.0") and shown.int_at("customer_id") == heir
+    expect shown.json_at("agreed_to_loose_at") == "null" and shown.json_at("accepted_sizes") == "[]"
+    expect shown.int_at("ordered.magnum") == if is_changed and change == 2 { 6 } else { 0 }
+    is_changed
   })
 }
 

@@ -233,6 +233,37 @@ def wrong_sizes_of_a_popular_wine(customer):
     assert ok("GET", f"/wines/{wine}/stock") == plan["stock_left"]
 
 
+def largest_order_passed_on(customer):
+    wine = add_wine("Heirloom", price=10_000_000)
+    lots = [buy(wine, 1_000_000, f"lot {n}") for n in range(100)]
+    order = ok("POST", "/orders", lines_of(wine, 100, 1_000_000, "loose"), customer)
+    path = f"/orders/{order['id']}"
+    paid = ok("POST", f"{path}/payment")
+    for lot in lots:
+        ok("PUT", f"/purchases/{lot}/release", {"released_ml": 0})
+    heirs = [ok("POST", "/accounts", {"name": "heir", "role": "customer"})["id"] for _ in range(20)]
+    owner = {"customer_id": heirs[0]}
+    passed = {**paid, **owner, "lines": [{**line, **owner} for line in paid["lines"]]}
+    assert ok("PUT", f"{path}/customer", owner) == passed
+    assert call("GET", path, token=customer)[0] == 404
+
+    # Staff go on passing it, on both copies, while its wine is settled.
+    def act(n):
+        if n == 5:
+            return call("POST", f"/wines/{wine}/settlement")
+        return call("PUT", f"{path}/customer", {"customer_id": heirs[n]}, copy=n % 2)
+
+    with ThreadPoolExecutor(3) as pool:
+        replies = list(pool.map(act, range(20)))
+    status, settled = replies.pop(5)
+    assert status == 200, settled
+    for status, reply in replies:
+        assert status == 200 or reply["code"] == "already_assigned", reply
+    last_owner = ok("GET", path)["customer_id"]
+    refunds = [(refund["customer_id"], refund["cents"]) for refund in settled["refunds"]]
+    assert refunds == [(last_owner, 10**13)] * 100
+
+
 def main():
     servers = []
     try:
@@ -251,6 +282,7 @@ def main():
         breakages_in_a_wine_that_is_held_up(customers)
         largest_substitutes(customers[0])
         wrong_sizes_of_a_popular_wine(customers[0])
+        largest_order_passed_on(customers[0])
     finally:
         for server in servers:
             server.terminate()
