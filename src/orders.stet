@@ -138,6 +138,21 @@ data NewOwner is Json { customer_id: Int }
 
 // This isn't a sale, so neither the deadline nor the cover matters.
 fn pass_order(staff: Staff<Text>, edit tx: Tx, id: Int, new: NewOwner) -> Order {
+  claim never uses db.Db.write except [hand_over]
+  claim before hand_over(_, _, passed, owner) {
+    last find(_, _, id) returned found
+      and found == passed
+      and owner == new.customer_id
+      and owner != passed.summary.value.customer_id
+      and accounts.role_of(_, _, owner) returned :customer
+      and passed.summary.value.paid_at is not none
+  }
+
+  // Nothing that I've been given or refunded is passed to someone else.
+  claim before hand_over(_, _, passed, _) {
+    every line in passed.lines { line.assigned.value == Bottles {} and line.refunded_ml <= 0 }
+  }
+
   reach = Reach.everyone(staff)
   order = find(edit tx, reach, id)
   if accounts.role_of(edit tx, staff, new.customer_id) != :customer {
