@@ -25,6 +25,10 @@ broken cases. It records payments and refunds, but moves no money, and sends not
    still short and accept that size as a substitute. Any volume that's still missing becomes a refund
    at the line's original price, rounded up to a cent. A substitute or a refund closes its line.
 
+Staff can **pass a paid order on** to another customer, until any of its lines has an assignment or
+a refund. It keeps its sizes, prices and time of payment, and ranks by its new owner's priority. The
+old owner's agreement to loose bottles and accepted sizes are cleared, so ask the new owner again.
+
 ## Running it
 
 Build it with `stet build`, and start it on Postgres 14 or later. It creates its own tables, and
@@ -93,6 +97,7 @@ the last page's `next`. A refusal has an `error`, and a 409 has a `code` too. Se
 | `PUT /purchases/:id/release` | `released_ml`, the total that the estate will ship |
 | `GET /wines/:id/cover` | What's covered, sold, unsold and short |
 | `POST /orders/:id/payment` | Refused if the wine's paid orders would no longer be covered |
+| `PUT /orders/:id/customer` | `customer_id`. Passes the order on, whatever the date or the cover. It's 409 `not_a_customer`, `unpaid` or `already_assigned`, in that order. Naming a paid order's present owner changes nothing |
 | `GET /instructions/unconfirmed` | **The instructions still unconfirmed,** for wines that are awaited: `to_send` or `awaiting_estate` |
 | `POST /wines/:id/instructions`, `/instructions/:id/confirmation` | Records what's asked of the estate, and its answer |
 | `POST /purchases/:id/deliveries` | `reference`, `size`, `sealed_cases`, `broken_cases`, `loose_bottles` and `broken_bottles`. If it holds more than is left of the lot, `rest_from` lists the lots to draw on next |
@@ -140,10 +145,16 @@ ranking the lines and saving the results aren't proved.
   assignments and refunds.
 - A refund is the original price of the missing volume, rounded up by less than a cent, and never
   more than the line cost.
+- The route that passes an order on writes only if it has read that the order is paid, that none of
+  its lines has been assigned wine or refunded, and that the new owner is another customer. What it
+  then writes, and that it refuses no other order, are only tested.
 
 **Checked by the database at each commit,** whichever route made the change:
 - A line's sizes add up to its volume, and its volume and price never change. A paid order is kept,
   with just the lines that were paid for. No order is left without a line.
+- Only a paid order changes hands, only to a customer, and only while it has no assignment or
+  refund. It keeps its times and all of its lines, and they carry no agreement or accepted size
+  across. An assignment or a refund always belongs to its order's owner.
 - A sale is covered when it's placed, and again when it's paid. A confirmed lot can be cut short,
   but can't be deleted, unconfirmed or moved to another wine.
 - Loose bottles were agreed to, and an assigned case is of the wine's own size, which never changes.
@@ -161,9 +172,9 @@ The database doesn't check the ranking, or who recorded an agreement or accepted
 
 **Only tested:**
 - A whole campaign, against a model that moves one bottle at a time. It has several lots, prices and
-  case sizes, bottling instructions, and payments, priorities, agreements, accepted sizes and
-  breakages between deliveries. Its orders have one line each, and it has no deadlines, which have
-  tests of their own.
+  case sizes, bottling instructions, and payments, priorities, agreements, accepted sizes, changes
+  of owner and breakages between deliveries. Its orders have one line each, and it has no deadlines,
+  which have tests of their own.
 - That settling does just what its plan showed, if nothing has changed in between.
 - That a breakage that's found later has the same effects as it would have had on arrival.
 - That dropping an order's uncovered lines frees their wine, and lets the rest be paid for at its
@@ -174,6 +185,8 @@ The database doesn't check the ranking, or who recorded an agreement or accepted
 - Who may see and do what, and that no reply depends on another customer's orders, apart from the
   totals that NOTES.md lists and the wine that they take in a shortage. Staff hand out tokens, so
   they're trusted not to use a customer's.
+- That an order's old owner can't see or change it, even by retrying an earlier write.
 - Reports, retries, crashes and races. The races include a withdrawn agreement or a breakage against
   an assignment, a payment against a short release or a dropped line, a size change against the
-  first delivery, and a change of accepted sizes against a settlement.
+  first delivery, a change of accepted sizes against a settlement, and passing an order on against a
+  settlement or its old owner's changes.
