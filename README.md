@@ -113,41 +113,43 @@ the last page's `next`. A refusal has an `error`, and a 409 has a `code` too. Se
 
 ## What's proved, checked and tested
 
-**Proved,** of the calculations. No proof sees what a SQL statement does, so loading their inputs,
-ranking the lines and saving the results aren't proved.
-- Converting sizes keeps the exact volume and keeps cases whole. It refuses no change between two
-  sizes that does both, if the line has the bottles.
-- Placing an order saves a line only after a check of its own wine and volume, in the same
-  transaction. Recording a payment succeeds only if each of its wines passes one. A check passes
-  exactly when what's released, less what broke, covers the total sold or paid for. Adding up those
-  totals is only tested.
-- Rationing never plans to bottle more wine than is still to come. It leaves a line short only if
-  the stock and that wine, less what those ahead need, are too little, and it bottles no more for a
-  line than it lacks. Turning that into an instruction's totals is only tested, and so is that
-  assigning then gives each line what was planned.
-- Sharing out stock gives nobody more than they're owed, no wine that isn't in stock, and no loose
-  bottle for an order for cases without agreement. It opens no case needlessly.
-- Sharing leaves nobody short while wine of that size that they could use goes to someone ranked
-  behind. None of it stays in stock either, unless it's held back for wine that's awaited and there
-  are too few cases for some order. Even then, orders get their cases as far as the first that needs
-  loose bottles. Passing on staff's choice about holding back is only tested.
-- Over any number of assignments, none of the bottles that went to those ranked behind a line could
-  have filled what it's still owed of their size in the end. That holds however the stock, the
-  ranking and the agreements change in between, and each counts as it stood when they were assigned.
-  It also holds whether or not wine is held back each time.
-- A settlement gives a line no size that it hasn't ordered or accepted, no loose bottle for an order
+**Proved,** of the calculations. The code around them is only tested: it adds up the totals, ranks
+the lines, turns the answers into instructions, assignments and refunds, and saves those. The rules
+on bottling, assigning and settling protect only paid lines that are still open. Once a line has a
+refund or a substitute, wine that turns up later may go to someone ranked behind it.
+- **Changing sizes** keeps the exact volume, and keeps cases whole. The calculation refuses no change
+  between two sizes that does both, if the line has the bottles.
+- **Selling.** An order's line is saved only after a check of its wine's cover, in the same
+  transaction. A payment is recorded only if each of its wines passes a check too. A check passes
+  exactly when what's released, less what broke, covers the total sold or paid for.
+- **Bottling** is never planned for more wine than is still to come. Lines are planned in rank
+  order, and each is left short only if what remains for it, in stock and to come, is too little. No
+  more is bottled for a line than it lacks. That assigning then keeps to the plan is only tested.
+  - What remains can be undercounted. A customer who ordered cases and agreed to loose bottles is
+    still expected to take the next case, even if loose bottles in stock would fill their order. So
+    someone behind can be left out although there's wine for everyone. REVIEWS.md has examples.
+- **Assigning** gives nobody more than they're owed, no wine that isn't in stock, and no loose bottle
+  for an order for cases without agreement. It opens no more cases than the loose bottles call for.
+- **Rank.** Assigning leaves nobody short while wine of their size that they could use goes to
+  someone ranked behind. That holds over any number of assignments, with or without holding back,
+  going by the ranking and the agreements as they stood each time.
+- **Holding back.** Assigning leaves no wine in stock that someone who's short could use, unless it's
+  held back. That only happens while more is awaited and some order is short of cases. Even then,
+  orders get their cases as far as the first that needs loose bottles.
+- **Settling** gives a line no size that it hasn't ordered or accepted, no loose bottle for an order
   for cases without agreement, and no wine that isn't in stock. What it gives and refunds comes to
-  exactly the volume that the line was owed, and the stock loses just what's given.
-- No substitute takes wine that could have filled a line in the size that it ordered. Nobody is
-  refunded for a volume that an accepted size could have replaced, while that wine goes as a
-  substitute to someone ranked behind, or stays in stock. That sizes are taken in the order listed,
-  and that substitutes come in unopened cases first, is only tested. So is turning the result into
-  assignments and refunds.
-- A refund is the original price of the missing volume, rounded up by less than a cent, and never
-  more than the line cost.
-- The route that passes an order on writes only if it has read that the order is paid, that none of
-  its lines has been assigned wine or refunded, and that the new owner is another customer. What it
-  then writes, and that it refuses no other order, are only tested.
+  exactly the volume that the line was owed, and the stock loses just what's given. Nobody is
+  refunded while wine that they could have had stays in stock.
+  - Settling hands out the ordered sizes by the same calculation as assigning. But that it keeps to
+    rank in doing so, and opens no more cases than it needs, is only tested.
+- **A substitute** never takes wine that could have filled a line in the size that it ordered. Nor
+  does it go to someone ranked behind a customer who could have taken it in place of a refund. That
+  accepted sizes are taken in the order listed, and in unopened cases first, is only tested.
+- **A refund** is the price of the missing volume, rounded up by less than a cent, and never more than
+  the line cost. The database checks that it uses the line's original price.
+- **Passing an order on** writes only after reading that the order is paid, that none of its lines has
+  been assigned wine or refunded, and that the new owner is another customer. What it then writes,
+  and that it refuses no other order, are only tested.
 
 **Checked by the database at each commit,** whichever route made the change:
 - A line's sizes add up to its volume, and its volume and price never change. A paid order is kept,
