@@ -59,3 +59,55 @@ These follow README.md or NOTES.md, but could hurt a customer.
   token, although rule 9 promises her no size that she didn't order or accept.
 - **A case that's found broken once it's assigned can't be recorded.** It gets 409 `not_in_stock`, so
   its customer gets no replacement or refund here.
+
+## 2027-01-09, of 3885c21
+
+A second look at the same code. It found one more bug, also in bottling instructions. Everything
+here was seen on the running server.
+
+**Tried, and found nothing else wrong:**
+- 1,500 random campaigns with eight sets of case sizes, in which the estate followed each
+  instruction, in part deliveries. In the 1,166 with no broken case, each customer's wine was
+  compared with the most that their rank allowed. 16 fell short, in the way of the bug below.
+- A shop of 400 wines, 2,000 customers and 80,000 lines. The slowest report was the unconfirmed
+  instructions, at 4 s. Wines of up to 8,000 lines settled within a second while others sold.
+- Upgrading a database in mid-campaign from b8ffc91, through 3ea0954, and retrying across an upgrade.
+- 3,000 writes with keyed retries while the database's connections kept being cut. Each counted once.
+- A deadline's last day and the day after, two vintages of one wine, a delivery drawn from four lots,
+  an old instruction confirmed late, and misspelled or repeated fields.
+
+### Bug: a short release drops the first customer's halves, although it would fill them exactly
+
+Input, at 5000 cents a bottle, with `per_case` of `{"half": 24, "bottle": 6, "magnum": 3}`:
+1. Confirm a lot of 24. Ann has priority 1, and Bo has 200.
+2. Ann pays for 18 bottles in cases, and changes 12 of them to 24 halves. Bo pays for a case of 6,
+   and changes it to 3 magnums.
+3. Send and confirm the instruction, which is for 24 halves and 3 magnums.
+4. Cut the lot to 9000 ml, and get `/instructions/unconfirmed`.
+
+**Right answer:** 24 halves and no magnums. Ann ranks first, and the whole release fills her case of
+halves. README.md's step 4 leaves out the halves and magnums "of the customers who rank last", and
+by rule 5, wine that could have filled her order doesn't go to someone behind her. That is the
+answer if she orders only the halves, so ordering 6 more bottles halves what she gets.
+
+**What it did:** it asked for no halves and 3 magnums. I sent that, delivered the magnums and a case
+of 6 bottles, and settled. Bo was served in full. Ann got 6 bottles, and was refunded 60000.
+
+**Without Bo's order,** it still withdraws her halves. Two cases of 6 bottles then came. Ann got one
+and was refunded 60000, where 30000 would have done, and the other stayed in stock.
+
+### For the owner to decide
+
+- **A delivery note can be recorded twice, under two of its lots.** With lots of 12 and 36, "BL 1"
+  for two cases was entered on the first, with the second in `rest_from`. Entering it again there got
+  409 `reference_taken`, but on the second lot it got 201. Four cases were assigned for good, though
+  two had come, and nobody showed as owed. The extra entry then couldn't be deleted, and the real
+  second delivery got 409 `more_than_released`. One note may fairly have an entry for each lot.
+- **A rush on some wines can stop others being settled.** While 32 callers ordered and paid for other
+  wines without a pause, 14 of 20 settlements of 200 lines got 503. With 8 callers one did, and with
+  2 none did. Nothing is left half done, but staff have to try again.
+- **A payment is taken for an order that the stock can't fill.** Bo's unpaid order was for a case of
+  bottles. All of the wine had come, and was settled, and a case of magnums was left. His payment
+  got 200, since cover counts only volume, and the next settlement refunded all of it.
+- **A filter that a route doesn't have is ignored.** `/refunds?status=due&wine_id=…` lists every
+  wine's refunds, although `/assignments` and `/owed/lines` take `wine_id`.
