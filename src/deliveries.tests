@@ -126,6 +126,33 @@ fn delivered_ml(wine: Int) -> List<Int> {
   lots.at("items").items().map(lot => lot.at("delivered_ml").int())
 }
 
+test "a note isn't counted again on a lot that it took wine from" {
+  with_server(() => {
+    wine = new_wine()
+    (first, second) = (buy(wine, 12), buy(wine, 72))
+    entry = deliver(first, :bottle, 2, rest_from: [second], reference: "BL 1").int_at("id")
+    expect conflict(deliver(second, :bottle, 2, reference: "BL 1")) == "reference_taken"
+    expect conflict(deliver(second, :bottle, 6, reference: "BL 1")) == "more_than_released"
+    expect admin().get("/wines/{wine}/stock").int_at("bottle.cases") == 2
+    expect deliver(second, :magnum, 1, reference: "BL 1").status() == 201
+
+    expect admin().delete("/deliveries/{entry}").status() == 204
+    expect deliver(second, :bottle, 2, reference: "BL 1").status() == 201
+    expect conflict(deliver(first, :bottle, 2, rest_from: [second], reference: "BL 1"))
+      == "reference_taken"
+  })
+}
+
+test "a note may have an entry on a lot that it named, but took no wine from" {
+  with_server(() => {
+    wine = new_wine()
+    (first, second) = (buy(wine, 12), buy(wine, 36))
+    expect deliver(first, :bottle, 1, rest_from: [second], reference: "BL 1").status() == 201
+    expect deliver(second, :bottle, 1, reference: "BL 1").status() == 201
+    expect admin().get("/wines/{wine}/stock").int_at("bottle.cases") == 2
+  })
+}
+
 test "two deliveries at once can't both use the rest of a lot" {
   with_server(() => {
     wine = new_wine()

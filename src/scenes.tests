@@ -73,9 +73,10 @@ pub fn deliver(
   loose_bottles: Int = 0,
   broken_bottles: Int = 0,
   rest_from: [Int] = [],
+  reference: Text? = none,
 ) -> Reply {
   var body = json.object()
-    .put("reference", "note {Random.below(1 << 40)}")
+    .put("reference", reference else "note {Random.below(1 << 40)}")
     .put("size", size)
     .put("sealed_cases", sealed_cases)
     .put("broken_cases", broken_cases)
