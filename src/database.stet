@@ -575,6 +575,20 @@ pub Migrations is db.Schema {
     ),
     db_rules.drop("paid_order_is_fixed"),
     db_rules.drop("payment_is_covered_2"),
+    // An entry's lots are the one that it's entered on, and those that it draws on. Only new
+    // entries are checked, since older ones may share a lot.
+    db_rules.on_insert(
+      "note_counts_once",
+      "delivery",
+      """
+        not exists (
+          select 1 from delivery other join draw on draw.delivery_id = other.id
+          where other.wine_id = new.wine_id and other.reference = new.reference
+            and other.size = new.size and other.id <> new.id
+            and array[other.purchase_id, draw.purchase_id]
+              && (new.purchase_id || array(select purchase_id from draw where delivery_id = new.id)))
+        """,
+    ),
   ]
 
   plain = tables.plain([

@@ -15,6 +15,7 @@
 //   "stock_is_real_2", which count what broke on arrival and what was found later.
 // - Bottles are miscounted: "delivery_adds_up", "case_size_is_real" and "wine_is_fixed".
 // - More arrives than confirmed lots hold: "delivery_is_drawn" and "lot_holds_draws".
+// - A lot counts the same size from one delivery note twice: "note_counts_once".
 // - A shortage passes over someone who ranks ahead: `rationing.ration` when wine is bottled, and
 //   `sharing.share_out` when it's assigned. rounds.stet follows that through several assignments.
 // - A line gets a size that it neither ordered nor accepted: `settling.settle` and

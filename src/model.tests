@@ -89,6 +89,8 @@ data Lot { id: Int, bought_ml: Int, released_ml: Int, is_confirmed: Bool, shippe
 
 data Delivery {
   id: Int,
+  reference: Text,
+  entered_on: Int,
   halves_from: List<Int>,  // the lot that each half bottle's worth came from
   size: Int,
   sealed: Int,
@@ -433,7 +435,8 @@ fn Cellar.confirm_instruction(edit self, at: Int) {
   @instructions[at].is_confirmed = true
 }
 
-fn Cellar.receive(edit self, arrival: Arrival, lots: [Int]) {
+// `note` is the delivery's reference, which is otherwise a new one.
+fn Cellar.receive(edit self, arrival: Arrival, lots: [Int], note: Text? = none) {
   Arrival { sealed, broken, loose, .. } = arrival
   size = if arrival.is_standard { 1 } else { Int(arrival.size) }
   unsealed = broken * @per_case[size] + loose
@@ -446,16 +449,32 @@ fn Cellar.receive(edit self, arrival: Arrival, lots: [Int]) {
     halves_from.grow_by((@lots[lot].released_ml - @lots[lot].shipped_ml) / 375, lot)
   }
 
-  ids = lots.map(lot => @lots[lot].id)
-  reply = deliver(ids[0], BottleSize.all[size], sealed, broken, loose, smashed, ids[1..])
+  halves_from.truncate(shipped_ml / 375)
+  (ids, entered_on) = (lots.map(lot => @lots[lot].id), lots[0])
+  reply = deliver(ids[0], BottleSize.all[size], sealed, broken, loose, smashed, ids[1..], note)
+  counted_on = @deliveries
+    .filter(each => some(each.reference) == note and each.size == size)
+    .flat_map(each => each.halves_from + [each.entered_on])
   if goes_through(reply, [
     ("unconfirmed", lots.any(lot => not @lots[lot].is_confirmed)),
     ("more_than_released", shipped_ml > 375 * halves_from.size),
+    ("reference_taken", counted_on.any(lot => lot == entered_on or halves_from.has(lot))),
   ]) {
-    halves_from.truncate(shipped_ml / 375)
     for lot in halves_from { @lots[lot].shipped_ml += 375 }
     (id, sound, broken_ml) = (reply.int_at("id"), unsealed - smashed, smashed * ml[size])
-    @deliveries.push(Delivery { id, halves_from, size, sealed, sound, shipped_ml, broken_ml })
+    reference = reply.text_at("reference")
+    @deliveries.push(Delivery {
+      id,
+      reference,
+      entered_on,
+      halves_from,
+      size,
+      sealed,
+      sound,
+      shipped_ml,
+      broken_ml,
+    })
+
     @cases[size] += sealed
     @loose[size] += sound
   }
@@ -749,6 +768,31 @@ test "the server agrees with the model when the wrong sizes come" (
     if passed is some((line, to)) { cellar.undergo(:pass_on(line, to)) }
     cellar.finish()
     for at in 0..cellar.lines.size { cellar.accept(at, []) }
+    cellar.expect_server_agrees()
+  })
+}
+
+// Most entries are of standard bottles, from the same note.
+data Entry { note: Few, size: Few, extra: Few, lots: [Few; 3], then_take_back: Pick }
+type Entries = List<Entry> where 6 <= it.size <= 10
+
+test "the server agrees with the model when a note is entered again" (
+  lot_sizes: [Few; 3],
+  entries: Entries,
+) {
+  set_time_limit(2m)
+  with_server(() => {
+    var cellar = open_cellar([2, 2, 1], [0; 3])
+    for cases in lot_sizes { cellar.add_lot(cases + 1, is_confirmed: true) }
+    for entry in entries {
+      (is_standard, loose) = (entry.size < 2, entry.extra)
+      arrival = Arrival { is_standard, size: :half, sealed: 1, broken: 0, loose, smashed: 0 }
+
+      // The first lot is large, so it's the last resort.
+      cellar.receive(arrival, entry.lots.map(lot => lot + 2) + [0], "BL {entry.note / 2}")
+      if entry.then_take_back < 2 { cellar.undergo(:take_back(entry.then_take_back)) }
+    }
+
     cellar.expect_server_agrees()
   })
 }
