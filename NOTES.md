@@ -30,6 +30,7 @@
     sold.
 13. Once an order has passed to me, all of its wine and any refund come to me, and its old owner
     can't see or change it.
+14. No lot counts the same size from the same delivery note twice.
 
 ## Other rules
 
@@ -65,6 +66,8 @@
 - Recording or deleting a breakage never changes an earlier assignment or refund.
 - A delivery or a breakage is needed if the stock's cases or loose bottles would fall below zero
   without it. Deleting it then gets 409 `already_assigned`, even if only a breakage needs it.
+- Delivery references are compared exactly, so "BL 1" and "bl 1" are two notes. Entries that an older
+  build let share a lot stay, and count, until staff delete one.
 - An estate's replacement for broken bottles is recorded as a new lot.
 - Instructions assume that an estate packs as many full cases as it can.
 - A refund or a substitute closes its line. It's owed nothing, nothing more is bottled for it, wine

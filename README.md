@@ -25,6 +25,10 @@ broken cases. It records payments and refunds, but moves no money, and sends not
    still short and accept that size as a substitute. Any volume that's still missing becomes a refund
    at the line's original price, rounded up to a cent. A substitute or a refund closes its line.
 
+**A delivery note** counts once on each lot, for each size. An entry's lots are the one that it's
+entered on, and any that it takes wine from. One note may have an entry for each lot, so a repeat on
+a separate lot can't be told from that, and is counted. Check a wine's deliveries before assigning.
+
 Staff can **pass a paid order on** to another customer, until any of its lines has an assignment or
 a refund. It keeps its sizes, prices and time of payment, and ranks by its new owner's priority. The
 old owner's agreement to loose bottles and accepted sizes are cleared, so ask the new owner again.
@@ -100,7 +104,7 @@ the last page's `next`. A refusal has an `error`, and a 409 has a `code` too. Se
 | `PUT /orders/:id/customer` | `customer_id`. Passes the order on, whatever the date or the cover. It's 409 `not_a_customer`, `unpaid` or `already_assigned`, in that order. Naming a paid order's present owner changes nothing |
 | `GET /instructions/unconfirmed` | **The instructions still unconfirmed,** for wines that are awaited: `to_send` or `awaiting_estate` |
 | `POST /wines/:id/instructions`, `/instructions/:id/confirmation` | Records what's asked of the estate, and its answer |
-| `POST /purchases/:id/deliveries` | `reference`, `size`, `sealed_cases`, `broken_cases`, `loose_bottles` and `broken_bottles`. If it holds more than is left of the lot, `rest_from` lists the lots to draw on next |
+| `POST /purchases/:id/deliveries` | `reference`, `size`, `sealed_cases`, `broken_cases`, `loose_bottles` and `broken_bottles`. If it holds more than is left of the lot, `rest_from` lists the lots to draw on next. It's 409 `reference_taken` if it shares a lot with an entry of the same reference and size |
 | `GET /wines/:id/deliveries`, `DELETE /deliveries/:id` | A wrong entry can be deleted unless assignments or breakages need its wine |
 | `POST /wines/:id/breakages` | What's found broken in the unassigned stock: `size`, `broken_cases` and `broken_bottles`. The cases' bottles become loose, and the broken ones then leave the loose stock. It counts as breakage on arrival does |
 | `GET /wines/:id/breakages`, `DELETE /breakages/:id` | A wrong entry can be deleted unless assignments or other breakages need its wine |
@@ -161,7 +165,8 @@ refund or a substitute, wine that turns up later may go to someone ranked behind
   but can't be deleted, unconfirmed or moved to another wine.
 - Loose bottles were agreed to, and an assigned case is of the wine's own size, which never changes.
 - A delivery's whole bottles and volumes follow from what staff counted, and all of it comes from
-  confirmed lots that held that much.
+  confirmed lots that held that much. A new entry shares no lot with another of the same reference
+  and size.
 - No more of a size is assigned than was ordered, apart from substitutes, and each of those is of a
   size that its line accepts. Once a line has a substitute, its wine and any refund come to exactly
   its volume, so it can't be given more later.

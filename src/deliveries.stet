@@ -79,7 +79,12 @@ fn receive(_: Staff<Text>, edit tx: Tx, id: Int, new: NewDelivery) -> Created<De
     )
   }
 
-  delivery = tx.execute_one<Delivery>("""
+  draws = split_among(lots, shipped_ml)
+  if is_recorded(edit tx, wine_id, new, [id] + draws.map(draw => draw.purchase_id)) {
+    fail error.conflict("That delivery is already recorded.", code: "reference_taken")
+  }
+
+  delivery = row.required(tx.execute_one<Delivery>("""
     insert into delivery (
       purchase_id, wine_id, reference, size,
       sealed_cases, broken_cases, loose_bottles, broken_bottles,
@@ -88,10 +93,15 @@ fn receive(_: Staff<Text>, edit tx: Tx, id: Int, new: NewDelivery) -> Created<De
       {id}, {wine_id}, {new.reference}, {new.size},
       {new.sealed_cases}, {new.broken_cases}, {new.loose_bottles}, {new.broken_bottles},
       {unsealed - new.broken_bottles}, {shipped_ml}, {new.broken_bottles * new.size.ml})
-    on conflict (purchase_id, reference, size) do nothing returning *
-    """)
-    else fail error.conflict("That delivery is already recorded.", code: "reference_taken")
-  draw_on(edit tx, lots, delivery)
+    returning *
+    """))
+  for draw in draws {
+    tx.execute("""
+      insert into draw (delivery_id, purchase_id, wine_id, volume_ml)
+      values ({delivery.id}, {draw.purchase_id}, {wine_id}, {draw.volume_ml})
+      """)
+  }
+
   Created(delivery)
 }
 
@@ -111,19 +121,32 @@ fn find_lots(edit tx: Tx, ids: [Int]) -> List<Purchase> {
   lots
 }
 
+// The part of a delivery that comes from one lot.
+data Draw { purchase_id: Int, volume_ml: Int }
+
 // Each lot is used up before the next is drawn on.
-fn draw_on(edit tx: Tx, lots: [Purchase], delivery: Delivery) {
-  var left_ml = delivery.shipped_ml
+fn split_among(lots: [Purchase], shipped_ml: Int) -> List<Draw> {
+  var draws = List<Draw>(), left_ml = shipped_ml
   for lot in lots {
     volume_ml = min(left_ml, lot.to_come_ml())
     if volume_ml == 0 { continue }
 
-    tx.execute("""
-      insert into draw (delivery_id, purchase_id, wine_id, volume_ml)
-      values ({delivery.id}, {lot.id}, {lot.wine_id}, {volume_ml})
-      """)
+    draws.push(Draw { purchase_id: lot.id.value, volume_ml })
     left_ml -= volume_ml
   }
+
+  draws
+}
+
+// Whether an entry of the same reference and size was entered on any of these lots, or drew on one.
+fn is_recorded(edit tx: Tx, wine_id: Int, new: NewDelivery, lot_ids: List<Int>) -> Bool {
+  tx.one<Int>("""
+    select delivery.id from delivery join draw on draw.delivery_id = delivery.id
+    where delivery.wine_id = {wine_id} and reference = {new.reference} and size = {new.size}
+      and array[delivery.purchase_id, draw.purchase_id] && {lot_ids}::bigint[]
+    limit 1
+    """)
+    is not none
 }
 
 // For a delivery that was entered wrongly.

@@ -153,6 +153,63 @@ test "a note may have an entry on a lot that it named, but took no wine from" {
   })
 }
 
+test "a note stays on the lot that it was entered on, even if that had no wine left for it" {
+  with_server(() => {
+    wine = new_wine()
+    (empty, second, third) = (buy(wine, 12), buy(wine, 12), buy(wine, 12))
+    _ = release(empty, 0)
+    expect deliver(empty, :bottle, 1, rest_from: [second], reference: "BL 1").status() == 201
+    expect conflict(deliver(empty, :bottle, 1, rest_from: [third], reference: "BL 1"))
+      == "reference_taken"
+
+    _ = (release(empty, 12), release(third, 0))
+    expect conflict(deliver(third, :bottle, 1, rest_from: [empty], reference: "BL 1"))
+      == "reference_taken"
+    repeat: Sql = """
+      with entry as (
+        insert into delivery values (9, 3, 1, 'BL 1', 'bottle', 1, 0, 0, 0, 0, 9000, 0))
+      insert into draw values (9, 1, 1, 9000)
+      """
+    expect refusal_of(repeat).contains("note_counts_once")
+  })
+}
+
+test "a note that's entered twice at once counts once" {
+  is_on_one_lot = each(true, false)
+  with_server(() => {
+    wine = new_wine()
+    lots = [buy(wine, 12), buy(wine, 72)]
+    statuses = simulate(only: [], () => {
+      tasks.map_index(2, i => {
+        lot = if is_on_one_lot { lots[1] } else { lots[i] }
+        deliver(lot, :bottle, 2, rest_from: [lots[1]], reference: "BL 1").status()
+      })
+    })
+
+    expect statuses.sorted() == [201, 409] and delivered_ml(wine).sum() == 18_000
+  })
+}
+
+test "a note that an older build counted twice keeps both entries" {
+  before = database.Migrations.steps[..65]  // up to "note_counts_once"
+  old_rows: Sql = """
+    insert into estate (name) values ('Lune');
+    insert into wine values (1, 1, 'Lune', 2026, 5001, 24, 12, 6);
+    insert into purchase values (1, 1, 'a', 9000, 9000, now()), (2, 1, 'b', 36000, 36000, now());
+    with entries as (
+      insert into delivery values
+        (8, 1, 1, 'BL 1', 'bottle', 2, 0, 0, 0, 0, 18000, 0),
+        (9, 2, 1, 'BL 1', 'bottle', 2, 0, 0, 0, 0, 18000, 0))
+    insert into draw values (8, 1, 1, 9000), (8, 2, 1, 9000), (9, 2, 1, 18000)
+    """
+  with_old_database(before, old_rows, () => {
+    expect admin().get("/wines/1/stock").int_at("bottle.cases") == 4
+    expect deliver(2, :bottle, 1, reference: "BL 2").status() == 201
+    expect admin().delete("/deliveries/9").status() == 204
+    expect conflict(deliver(2, :bottle, 2, reference: "BL 1")) == "reference_taken"
+  })
+}
+
 test "two deliveries at once can't both use the rest of a lot" {
   with_server(() => {
     wine = new_wine()
