@@ -1,8 +1,9 @@
-import server/scenarios { Reply, move_clock }
+import server/scenarios { Reply, TestClient, move_clock }
 import ./scenes {
   add_customer, admin, agree_to_loose, buy, conflict, deliver, new_wine, paid_line, release, resize,
   set_priority, with_server,
 }
+import ./sizes { BottleSize, CaseSizes }
 
 with scenarios
 
@@ -93,5 +94,113 @@ test "an instruction after the deadline stays unconfirmed until the estate answe
     expect unconfirmed().text_at("items.0.status") == "awaiting_estate"
     _ = admin().post("/instructions/1/confirmation", "")
     expect unconfirmed().int_at("items.size") == 0
+  })
+}
+
+// ## Assigning first
+
+fn expect_listed(status: Str, halves: Int, magnums: Int) {
+  listed = unconfirmed()
+  expect listed.text_at("items.0.status") == status
+  expect listed.json_at("items.0.needed") == json.encode(Bottling { halves, magnums })
+}
+
+fn send_and_confirm(wine: Int) -> Reply {
+  sent = admin().post("/wines/{wine}/instructions", "")
+  admin().post("/instructions/{sent.int_at("id")}/confirmation", "")
+}
+
+data TwoCases { wine: Int, lot: Int, ann: TestClient, anns: Int, bo: TestClient, bos: Int }
+
+// Ann and then Bo pay for a case of this size, and the estate confirms any instruction.
+fn sell_two_cases(lot_size: Int, size: BottleSize) -> TwoCases {
+  (ann, bo, wine) = (add_customer("ann"), add_customer("bo"), new_wine())
+  lot = buy(wine, lot_size)
+  (anns, bos) = (paid_line(ann, wine, 12, :cases), paid_line(bo, wine, 12, :cases))
+  if size != :bottle {
+    _ = (resize(ann, anns, 12, :bottle, size), resize(bo, bos, 12, :bottle, size))
+    expect send_and_confirm(wine).status() == 200
+  }
+
+  TwoCases { wine, lot, ann, anns, bo, bos }
+}
+
+test "my agreement to loose bottles doesn't withdraw another customer's magnums" {
+  with_server(() => {
+    TwoCases { wine, lot, ann, anns, bo, bos } = sell_two_cases(24, :magnum)
+    _ = deliver(lot, :magnum, broken_cases: 1)
+    expect unconfirmed().int_at("items.size") == 0
+
+    _ = agree_to_loose(ann, anns)
+    expect_listed("assign_first", halves: 0, magnums: 12)
+    expect conflict(admin().post("/wines/{wine}/instructions", "")) == "assign_first"
+    expect admin().post("/wines/{wine}/assignments", "").int_at("assignments.size") == 0
+    expect_listed("assign_first", halves: 0, magnums: 12)
+
+    given = admin().post("/wines/{wine}/assignments?hold_back=false", "")
+    expect given.int_at("assignments.size") == 1 and given.int_at("assignments.0.line_id") == anns
+    expect given.int_at("assignments.0.loose") == 6
+    expect unconfirmed().int_at("items.size") == 0
+
+    _ = deliver(lot, :magnum, sealed_cases: 1)
+    expect admin().post("/wines/{wine}/settlement", "").int_at("refunds.size") == 0
+    expect bo.get("/lines/{bos}").int_at("assigned.magnum") == 6
+  })
+}
+
+test "my agreement to loose bottles doesn't turn a third customer's wine into magnums" {
+  with_server(() => {
+    TwoCases { wine, lot, ann, anns, .. } = sell_two_cases(36, :magnum)
+    _ = paid_line(add_customer("cy"), wine, 12, :cases)
+    _ = deliver(lot, :magnum, broken_cases: 1)
+    expect_listed("to_send", halves: 0, magnums: 18)
+
+    _ = agree_to_loose(ann, anns)
+    expect_listed("assign_first", halves: 0, magnums: 12)
+    _ = admin().post("/wines/{wine}/assignments?hold_back=false", "")
+    expect unconfirmed().int_at("items.size") == 0
+
+    _ = (deliver(lot, :magnum, sealed_cases: 1), deliver(lot, :bottle, sealed_cases: 1))
+    settled = admin().post("/wines/{wine}/settlement", "")
+    expect settled.int_at("assignments.size") == 2 and settled.int_at("refunds.size") == 0
+  })
+}
+
+test "there's no need to assign first if the customer ranked behind is the one who agrees" {
+  with_server(() => {
+    sold = sell_two_cases(24, :magnum)
+    _ = (deliver(sold.lot, :magnum, broken_cases: 1), agree_to_loose(sold.bo, sold.bos))
+    expect unconfirmed().int_at("items.size") == 0
+  })
+}
+
+test "there's no need to assign first if both customers can still have a case" {
+  with_server(() => {
+    sold = sell_two_cases(36, :magnum)
+    _ = (deliver(sold.lot, :magnum, broken_cases: 1), agree_to_loose(sold.ann, sold.anns))
+    expect_listed("to_send", halves: 0, magnums: 18)
+  })
+}
+
+test "staff are told to assign first even if the wine needs no instruction" {
+  with_server(() => {
+    TwoCases { wine, lot, ann, anns, .. } = sell_two_cases(24, :bottle)
+    _ = (deliver(lot, :bottle, broken_cases: 1), agree_to_loose(ann, anns))
+    expect_listed("assign_first", halves: 0, magnums: 0)
+    expect conflict(admin().post("/wines/{wine}/instructions", "")) == "assign_first"
+  })
+}
+
+test "if staff wait for the sealed case instead, it goes to the first in rank" {
+  with_server(() => {
+    TwoCases { wine, lot, ann, anns, bo, .. } = sell_two_cases(24, :magnum)
+    _ = (deliver(lot, :magnum, broken_cases: 1), agree_to_loose(ann, anns))
+    _ = deliver(lot, :magnum, sealed_cases: 1)
+    expect unconfirmed().int_at("items.size") == 0
+    expect conflict(admin().post("/wines/{wine}/instructions", "")) == "nothing_to_send"
+
+    _ = admin().post("/wines/{wine}/settlement", "")
+    expect ann.get("/assignments").int_at("items.0.cases") == 1
+    expect bo.get("/refunds").int_at("items.0.short_ml") == 9000
   })
 }
