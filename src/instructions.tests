@@ -204,3 +204,58 @@ test "if staff wait for the sealed case instead, it goes to the first in rank" {
     expect bo.get("/refunds").int_at("items.0.short_ml") == 9000
   })
 }
+
+type Few = Int where 0 <= it <= 2
+
+// An order for one to three cases, whose customer agrees to loose bottles if theirs come broken.
+data Sale { extra: Few, size: BottleSize, agrees: Bool }
+type Sales = List<Sale> where 1 <= it.size <= 3
+
+// A case of each size comes broken. Staff do as the list says, and the estate then ships what it's
+// asked for. Returns the volume that each line is refunded, in rank order.
+fn play_campaign(name: Str, sales: [Sale], cases_to_come: Int, assigns_at_once: Bool) -> List<Int> {
+  (customer, wine) = (add_customer(name), new_wine(name))
+  lot = buy(wine, 240)
+  ids = sales.map(sale => paid_line(customer, wine, 12 * (sale.extra + 1), :cases))
+  for at, sale in sales {
+    _ = resize(customer, ids[at], 12 * (sale.extra + 1), :bottle, sale.size)
+    _ = agree_to_loose(customer, ids[at], sale.agrees)
+  }
+
+  for size in BottleSize.all { _ = deliver(lot, size, broken_cases: 1) }
+  _ = release(lot, 12 * (3 + cases_to_come))
+  if assigns_at_once or unconfirmed().contains("assign_first") {
+    _ = admin().post("/wines/{wine}/assignments?hold_back=false", "")
+  }
+
+  sent = admin().post("/wines/{wine}/instructions", "")
+  asked = if sent.status() == 201 {
+    json.decode<Bottling>(sent.json_at("bottling"))
+  } else {
+    Bottling {}
+  }
+
+  (halves, magnums) = (max(asked.halves / 24 - 1, 0), max(asked.magnums / 6 - 1, 0))
+  _ = (deliver(lot, :half, halves), deliver(lot, :magnum, magnums))
+  _ = deliver(lot, :bottle, cases_to_come - halves - magnums)
+  expect admin().post("/wines/{wine}/settlement", "").status() == 200
+  ids.map(id => customer.get("/lines/{id}").int_at("refunded_ml"))
+}
+
+test "staff who follow the list serve customers at least as well as by assigning at once" (
+  first: Sale,
+  others: Sales,
+  last: Sale,
+) {
+  set_time_limit(2m)
+
+  // Someone who takes loose bottles always ranks ahead of someone who wants a case of their size.
+  sales =
+    [Sale { ..first, agrees: true }] + others + [Sale { ..last, size: first.size, agrees: false }]
+  with_server(() => {
+    for to_come in 1..sales.sum(sale => sale.extra + 1) {
+      expect play_campaign("Lune {to_come}", sales, to_come, assigns_at_once: false)
+        <= play_campaign("Soleil {to_come}", sales, to_come, assigns_at_once: true)
+    }
+  })
+}

@@ -203,9 +203,37 @@ fn Cellar.bottling(self) -> Bottling {
   Bottling { halves: totals[0], magnums: totals[2] }
 }
 
+// The volume that each paid line would end with, in rank order, if the estate did as it's asked.
+fn Cellar.final_volumes(self) -> List<Int> {
+  var trial = copy self
+  for size, filled in @to_fill() {
+    trial.cases[size] += filled / @per_case[size]
+    trial.loose[size] += filled % @per_case[size]
+  }
+
+  served = trial.once_assigned()
+  @ranked().map(at => volume(served.lines[at].ordered) - volume(served.lines[at].owed))
+}
+
+fn Cellar.once_assigned(self) -> Cellar {
+  var trial = copy self
+  for size in 0..3 { trial.assign_size(size, holds_back: false) }
+  trial
+}
+
+fn Cellar.should_assign_first(self) -> Bool {
+  (waiting, assigned) = (@final_volumes(), @once_assigned().final_volumes())
+  for at in 0..waiting.size {
+    if assigned[at] != waiting[at] { return assigned[at] > waiting[at] }
+  }
+
+  false
+}
+
 // Returns none if the wine needn't be listed as unconfirmed.
 fn Cellar.instruction_status(self) -> Str? {
   if not @awaits_more() { return none }
+  if @should_assign_first() { return "assign_first" }
 
   // Until it's told otherwise, an estate fills only standard bottles.
   last = @instructions.last()
@@ -424,7 +452,11 @@ fn Cellar.rank(edit self, customer: Few, priority: Int) {
 
 fn Cellar.instruct(edit self) {
   reply = admin().post("/wines/{@wine}/instructions", "")
-  if goes_through(reply, [("nothing_to_send", @instruction_status() != "to_send")]) {
+  status = @instruction_status()
+  if goes_through(reply, [
+    ("assign_first", status == "assign_first"),
+    ("nothing_to_send", status != "to_send"),
+  ]) {
     expect reply.json_at("bottling") == json.encode(@bottling())
     @instructions.push(Instruction { id: reply.int_at("id"), bottling: @bottling() })
   }
@@ -659,7 +691,8 @@ fn Cellar.expect_same_instructions(self) {
   unconfirmed = admin().get("/instructions/unconfirmed")
   if @instruction_status() is some(status) {
     expect unconfirmed.int_at("items.size") == 1 and unconfirmed.text_at("items.0.status") == status
-    expect unconfirmed.json_at("items.0.needed") == json.encode(@bottling())
+    needed = if status == "assign_first" { @once_assigned().bottling() } else { @bottling() }
+    expect unconfirmed.json_at("items.0.needed") == json.encode(needed)
   } else {
     expect unconfirmed.int_at("items.size") == 0
   }
@@ -769,6 +802,44 @@ test "the server agrees with the model when the wrong sizes come" (
     cellar.finish()
     for at in 0..cellar.lines.size { cellar.accept(at, []) }
     cellar.expect_server_agrees()
+  })
+}
+
+// A whole campaign seldom has broken cases in stock, several lines waiting and just too little to
+// come. This adds a case at a time to what's to come, and has each customer change their mind
+// about loose bottles at each step.
+test "the server agrees with the model when cases come broken and the rest is scarce" (
+  cases: Few,
+  priorities: [Few; 3],
+  orders: Orders,
+  stocks: Stocks,
+) {
+  set_time_limit(2m)
+  with_server(() => {
+    var cellar = open_cellar(case_sizes[cases], priorities)
+    cellar.add_lot(20, is_confirmed: true)
+    for at, wanted in orders {
+      cellar.sell(Wanted { ..wanted, is_cased: wanted.is_cased or at % 3 != 1 }, 5001)
+    }
+
+    for at, (extra, smashed) in stocks {
+      (size, broken) = (BottleSize.all[at], 1 + extra / 2)
+      cellar.receive(Arrival { is_standard: false, size, sealed: 0, broken, loose: 0, smashed }, [
+        0, 2,
+      ])
+    }
+
+    cellar.release(0, cellar.lots[0].shipped_ml)
+    cellar.release(1, 0)
+    for to_come_ml in 0..=cellar.sold_ml() by cellar.per_case[1] * 750 {
+      cellar.release(2, min(cellar.lots[2].shipped_ml + to_come_ml, cellar.lots[2].bought_ml))
+      for at in 0..cellar.lines.size {
+        cellar.agree(at, not cellar.lines[at].agrees)
+        cellar.expect_same_instructions()
+      }
+
+      cellar.instruct()
+    }
   })
 }
 
