@@ -63,6 +63,8 @@
   size come first. The agreement can be withdrawn until loose bottles have been assigned.
 - With `hold_back=false`, a customer who has agreed to loose bottles may get them in place of a case
   that's still to come.
+- `assign_first` goes by volume alone. So the assignment that it advises may give a customer loose
+  bottles in place of a case, and may leave less for those ranked behind the first line that gains.
 - Recording or deleting a breakage never changes an earlier assignment or refund.
 - A delivery or a breakage is needed if the stock's cases or loose bottles would fall below zero
   without it. Deleting it then gets 409 `already_assigned`, even if only a breakage needs it.

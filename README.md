@@ -13,7 +13,8 @@ broken cases. It records payments and refunds, but moves no money, and sends not
 4. **Instruct.** The service works out the halves and magnums to ask of the estate. After a short
    release, it leaves out those of the customers who rank last. Once wine has arrived, it asks for
    what the stock lacks, from the wine that's still to come. An instruction's numbers are totals,
-   which count what the estate has already shipped, whole or broken.
+   which count what the estate has already shipped, whole or broken. Staff may be told to assign
+   first (see below).
 5. **Assign.** Arriving wine goes to paid lines in rank order: the lowest priority number first, and
    then whoever paid first. An order for cases gets loose bottles only if its customer has agreed.
    Cases are opened for those who take loose bottles. But while more wine is awaited and an order
@@ -24,6 +25,13 @@ broken cases. It records payments and refunds, but moves no money, and sends not
    the sizes that were ordered are assigned. What's left then goes, in rank order, to lines that are
    still short and accept that size as a substitute. Any volume that's still missing becomes a refund
    at the line's original price, rounded up to a cent. A substitute or a refund closes its line.
+
+**Assigning first.** A customer who has agreed to loose bottles still gets a sealed case if one is in
+stock at their turn. So an awaited wine is listed as `assign_first` whenever assigning now with
+`hold_back=false` would serve its paid lines better: of the volumes that they'd end with, the first
+in rank order that differs is greater. `needed` is then what's needed after that assignment, and no
+instruction can be sent until the status clears. The service doesn't assign by itself. If staff wait
+until a sealed case is in stock, the customer who agreed gets it, and someone behind may go short.
 
 **A delivery note** counts once on each lot, for each size. An entry's lots are the one that it's
 entered on, and any that it takes wine from. One note may have an entry for each lot, so a repeat on
@@ -102,8 +110,8 @@ the last page's `next`. A refusal has an `error`, and a 409 has a `code` too. Se
 | `GET /wines/:id/cover` | What's covered, sold, unsold and short |
 | `POST /orders/:id/payment` | Refused if the wine's paid orders would no longer be covered |
 | `PUT /orders/:id/customer` | `customer_id`. Passes the order on, whatever the date or the cover. It's 409 `not_a_customer`, `unpaid` or `already_assigned`, in that order. Naming a paid order's present owner changes nothing |
-| `GET /instructions/unconfirmed` | **The instructions still unconfirmed,** for wines that are awaited: `to_send` or `awaiting_estate` |
-| `POST /wines/:id/instructions`, `/instructions/:id/confirmation` | Records what's asked of the estate, and its answer |
+| `GET /instructions/unconfirmed` | **The instructions still unconfirmed,** for wines that are awaited: `assign_first`, or else `to_send` or `awaiting_estate` |
+| `POST /wines/:id/instructions`, `/instructions/:id/confirmation` | Records what's asked of the estate, and its answer. Sending is 409 `assign_first` while the wine has that status |
 | `POST /purchases/:id/deliveries` | `reference`, `size`, `sealed_cases`, `broken_cases`, `loose_bottles` and `broken_bottles`. If it holds more than is left of the lot, `rest_from` lists the lots to draw on next. It's 409 `reference_taken` if it shares a lot with an entry of the same reference and size |
 | `GET /wines/:id/deliveries`, `DELETE /deliveries/:id` | A wrong entry can be deleted unless assignments or breakages need its wine |
 | `POST /wines/:id/breakages` | What's found broken in the unassigned stock: `size`, `broken_cases` and `broken_bottles`. The cases' bottles become loose, and the broken ones then leave the loose stock. It counts as breakage on arrival does |
@@ -129,9 +137,10 @@ refund or a substitute, wine that turns up later may go to someone ranked behind
 - **Bottling** is never planned for more wine than is still to come. Lines are planned in rank
   order, and each is left short only if what remains for it, in stock and to come, is too little. No
   more is bottled for a line than it lacks. That assigning then keeps to the plan is only tested.
-  - What remains can be undercounted. A customer who ordered cases and agreed to loose bottles is
-    still expected to take the next case, even if loose bottles in stock would fill their order. So
-    someone behind can be left out although there's wine for everyone. REVIEWS.md has examples.
+  - What remains is counted as if nothing were assigned before the last delivery. A customer who
+    ordered cases and agreed to loose bottles then takes the next case, even if loose bottles in
+    stock would fill their order. That staff are told to assign first, where that serves the lines
+    better, is only tested.
 - **Assigning** gives nobody more than they're owed, no wine that isn't in stock, and no loose bottle
   for an order for cases without agreement. It opens no more cases than the loose bottles call for.
 - **Rank.** Assigning leaves nobody short while wine of their size that they could use goes to
@@ -188,6 +197,8 @@ The database doesn't check the ranking, or who recorded an agreement or accepted
   original prices.
 - That assigning after each delivery gives everyone what waiting for the last would have, if the
   orders and their ranking stay the same, wine is held back and no breakage is found later.
+- That following the list of unconfirmed instructions serves customers at least as well as assigning
+  at once with `hold_back=false`, going by the first in rank order for whom they differ.
 - That `hold_back=false` shares the stock as if no more wine were awaited, and refunds nothing.
 - Who may see and do what, and that no reply depends on another customer's orders, apart from the
   totals that NOTES.md lists and the wine that they take in a shortage. Staff hand out tokens, so

@@ -13,8 +13,9 @@ import ./deliveries
 import ./fields { Paging }
 import ./lines
 import ./rationing { Request }
-import ./sizes { BottleSize }
-import ./stock
+import ./settling { Wanted }
+import ./sizes { BottleSize, CaseSizes }
+import ./stock { BySize }
 import ./wines { Wine }
 
 pub fn add_routes(edit router: http.Router<Text>) {
@@ -35,25 +36,74 @@ data Instruction is Row {
 
 Instruction is Json { writes_null = true }
 
-// What the wine's paid lines need beyond its stock, as far as the wine that's still to come allows.
-fn needed(edit tx: Tx, staff: Staff<Text>, wine: Wine, last: Bottling) -> Bottling {
-  id = wine.id.value
+// What a wine's paid lines are owed, in rank order, and the wine that there is for them.
+data Outlook { lines: List<Wanted>, stocks: BySize, per_case: CaseSizes, to_come_ml: Size }
+
+// The bottles that the estate has to fill, and the volume that each line would then go without.
+data Plan { to_fill: Bottling, short_ml: List<Int> }
+
+// Fills what the lines need beyond the stock, as far as the wine that's still to come allows.
+fn Outlook.plan(self) -> Plan {
   var requests = List<Request>()
-  for line in lines.in_rank_order(edit tx, staff, id) {
+  for line in @lines {
     // The largest go first, since smaller bottles can use what those leave.
     for size in [BottleSize.magnum, :bottle, :half] {
-      requests.push(Request { size, count: line.owed.value.at(size), wish: line.wish() })
+      requests.push(Request { size, count: line.owed.at(size), wish: line.wish })
     }
   }
 
+  granted = rationing.ration(requests, @stocks, @per_case, @to_come_ml)
+  var short_ml = List.filled(@lines.size, 0)
+  for at, grant in granted {
+    short_ml[at / 3] += (requests[at].count - grant.count) * grant.size.ml
+  }
+
+  Plan {
+    to_fill: Bottling {
+      halves: rationing.to_fill(granted, :half),
+      magnums: rationing.to_fill(granted, :magnum),
+    },
+    short_ml,
+  }
+}
+
+// How things would stand after an assignment with `hold_back=false`.
+fn Outlook.once_assigned(self) -> Outlook {
+  var after = copy self
+  for size in BottleSize.all {
+    per_case = @per_case.at(size)
+    for at, share in settling.take_ordered(edit after.stocks.at(size), @lines, size, per_case) {
+      after.lines[at].owed.set(size, @lines[at].owed.at(size) - share.bottles(per_case))
+    }
+  }
+
+  after
+}
+
+// Also returns whether the stock should be assigned first. Someone who has agreed to loose bottles
+// still takes the next case if their turn waits for it, and another line may need that case.
+fn needed(edit tx: Tx, staff: Staff<Text>, wine: Wine, last: Bottling) -> (Bottling, Bool) {
+  id = wine.id.value
   shipped = deliveries.shipped(edit tx, id)
   shipped_ml = BottleSize.all.sum(size => shipped.at(size) * size.ml)
-  to_come_ml = cover.released_ml(edit tx, id) - shipped_ml
-  granted = rationing.ration(requests, stock.of_wine(edit tx, staff, id), wine.per_case, to_come_ml)
-  Bottling {
-    halves: total(shipped.half, rationing.to_fill(granted, :half), last.halves),
-    magnums: total(shipped.magnum, rationing.to_fill(granted, :magnum), last.magnums),
+  outlook = Outlook {
+    lines: lines.in_rank_order(edit tx, staff, id).map(line => line.wanted()),
+    stocks: stock.of_wine(edit tx, staff, id),
+    per_case: wine.per_case,
+    to_come_ml: cover.released_ml(edit tx, id) - shipped_ml,
   }
+
+  // Lists compare by their first difference, so the first line in rank order that's affected
+  // decides.
+  (waiting, assigned) = (outlook.plan(), outlook.once_assigned().plan())
+  should_assign = assigned.short_ml < waiting.short_ml
+  to_fill = if should_assign { assigned.to_fill } else { waiting.to_fill }
+  need = Bottling {
+    halves: total(shipped.half, to_fill.halves, last.halves),
+    magnums: total(shipped.magnum, to_fill.magnums, last.magnums),
+  }
+
+  (need, should_assign)
 }
 
 // The total of one size to ask for. Bottles that came unasked aren't a reason to write again.
@@ -61,7 +111,7 @@ fn total(shipped: Size, to_fill: Int, last_asked: Int) -> Int {
   if to_fill == 0 { min(last_asked, shipped) } else { shipped + to_fill }
 }
 
-type Status = to_send | awaiting_estate | confirmed
+type Status = assign_first | to_send | awaiting_estate | confirmed
 
 data Progress { wine: Wine, status: Status, needed: Bottling, last_sent: Instruction? }
 Progress is Json { writes_null = true }
@@ -70,12 +120,14 @@ fn progress(edit tx: Tx, staff: Staff<Text>, take wine: Wine) -> Progress {
   last_sent = tx.one<Instruction>(
     "select * from instruction where wine_id = {wine.id} order by id desc limit 1"
   )
-  need = needed(edit tx, staff, wine, last_sent?.bottling else Bottling {})
-  Progress { wine, status: status(need, last_sent), needed: need, last_sent }
+  (need, should_assign) = needed(edit tx, staff, wine, last_sent?.bottling else Bottling {})
+  Progress { wine, status: status(need, should_assign, last_sent), needed: need, last_sent }
 }
 
-// Standard bottles need no instruction.
-fn status(need: Bottling, last_sent: Instruction?) -> Status {
+fn status(need: Bottling, should_assign: Bool, last_sent: Instruction?) -> Status {
+  if should_assign { return :assign_first }
+
+  // Standard bottles need no instruction.
   last = last_sent else return if need == Bottling {} { :confirmed } else { :to_send }
   if last.bottling != need { return :to_send }
   if last.confirmed_at is none { :awaiting_estate } else { :confirmed }
@@ -84,6 +136,10 @@ fn status(need: Bottling, last_sent: Instruction?) -> Status {
 // Records what's needed now, for staff to pass on to the estate.
 fn send(staff: Staff<Text>, edit tx: Tx, id: Int) -> Created<Instruction> {
   current = progress(edit tx, staff, wines.find(edit tx, id))
+  if current.status == :assign_first and current.wine.awaits_delivery {
+    fail error.conflict("Assign the stock first, with hold_back=false.", code: "assign_first")
+  }
+
   if current.status != :to_send or not current.wine.awaits_delivery {
     fail error.conflict("There's nothing new to tell the estate.", code: "nothing_to_send")
   }

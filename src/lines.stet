@@ -7,6 +7,7 @@ import server/http { MaybeStaff, Staff }
 import server/verbs { Verbs }
 import ./access { Customer, Reach }
 import ./fields { Price }
+import ./settling { Wanted }
 import ./sharing { Wish }
 import ./sizes { AcceptedSizes, Bottles, Packing, SizeChange }
 import ./wines
@@ -49,6 +50,10 @@ pub fn Line.wish(self) -> Wish {
     :cases => if @takes_loose() { :cases_first } else { :cases_only }
     :loose => :loose
   }
+}
+
+pub fn Line.wanted(self) -> Wanted {
+  Wanted { owed: @owed.value, wish: @wish(), accepted: @accepted_sizes }
 }
 
 pub fn within(reach: Reach) -> sql.Rows<Line> {

@@ -11,7 +11,7 @@ import ./access { Reach }
 import ./assignments { Assignment }
 import ./fields { Paging, Price, Quantity }
 import ./lines { Line }
-import ./settling { Wanted }
+import ./settling
 import ./sharing { Share }
 import ./sizes { BottleSize, PerCase, standard_ml }
 import ./stock { BySize }
@@ -54,12 +54,7 @@ fn make_plan(staff: Staff<Text>, edit tx: Tx, id: Int) -> Plan {
   }
 
   ranked = lines.in_rank_order(edit tx, staff, id)
-  wanted = ranked.map(line => Wanted {
-    owed: line.owed.value,
-    wish: line.wish(),
-    accepted: line.accepted_sizes,
-  })
-
+  wanted = ranked.map(line => line.wanted())
   var plan = Plan { assignments: [], refunds: [], stock_left: stock.of_wine(edit tx, staff, id) }
   outcomes = settling.settle(edit plan.stock_left, wanted, wine.per_case)
   for size in BottleSize.all {

@@ -205,7 +205,7 @@ pub fn settle(edit stocks: BySize, lines: [Wanted], per_case: CaseSizes) -> List
 }
 
 // This is an ordinary assignment of one size, with nothing held back.
-fn take_ordered(
+pub fn take_ordered(
   edit stock: Stock,
   lines: [Wanted],
   size: BottleSize,
