@@ -9,6 +9,17 @@ with scenarios
 
 fn unconfirmed() -> Reply { admin().get("/instructions/unconfirmed?limit=1") }
 
+fn expect_listed(status: Str, halves: Int, magnums: Int) {
+  listed = unconfirmed()
+  expect listed.text_at("items.0.status") == status
+  expect listed.json_at("items.0.needed") == json.encode(Bottling { halves, magnums })
+}
+
+fn send_and_confirm(wine: Int) -> Reply {
+  sent = admin().post("/wines/{wine}/instructions", "")
+  admin().post("/instructions/{sent.int_at("id")}/confirmation", "")
+}
+
 test "an instruction is unconfirmed until the estate confirms what's needed now" {
   with_server(() => {
     (ann, _, wine) = (add_customer("ann"), new_wine("Soleil"), new_wine())
@@ -49,6 +60,43 @@ test "after a short release, nobody's magnums use the wine of those ranked ahead
     expect unconfirmed().json_at("items.0.needed") == `{"halves":24,"magnums":2}`
     set_priority("bo", 1)
     expect unconfirmed().json_at("items.0.needed") == `{"halves":0,"magnums":6}`
+  })
+}
+
+test "a short release that would fill my halves exactly isn't bottled for someone behind me" {
+  with_server(() => {
+    (ann, bo) = (add_customer("ann"), add_customer("bo"))
+    wine = new_wine("Lune", CaseSizes { half: 24, bottle: 6, magnum: 3 }, price: 5000)
+    lot = buy(wine, 24)
+    set_priority("ann", 1)
+    set_priority("bo", 200)
+    _ = resize(ann, paid_line(ann, wine, 18, :cases), 12, :bottle, :half)
+    _ = resize(bo, paid_line(bo, wine, 6, :cases), 6, :bottle, :magnum)
+    expect send_and_confirm(wine).json_at("bottling") == `{"halves":24,"magnums":3}`
+
+    for (bottles, halves) in [(18, 24), (6, 0), (12, 24)] {
+      _ = release(lot, bottles)
+      expect_listed("to_send", halves, magnums: 0)
+    }
+
+    _ = (deliver(lot, :half, sealed_cases: 1), admin().post("/wines/{wine}/settlement", ""))
+    expect ann.get("/assignments").int_at("items.0.cases") == 1
+    for customer in [ann, bo] {
+      expect customer.get("/refunds").int_at("items.0.cents") == 30_000
+    }
+  })
+}
+
+test "a line is planned its greatest volume, and only then the most magnums" {
+  with_server(() => {
+    (ann, wine) = (add_customer("ann"), new_wine("Lune", CaseSizes { magnum: 4 }))
+    lot = buy(wine, 48)
+    line = paid_line(ann, wine, 48, :cases)
+    _ = (resize(ann, line, 12, :bottle, :half), resize(ann, line, 24, :bottle, :magnum))
+    _ = release(lot, 24)
+    expect_listed("to_send", halves: 0, magnums: 12)
+    _ = release(lot, 20)
+    expect_listed("to_send", halves: 0, magnums: 4)
   })
 }
 
@@ -98,17 +146,6 @@ test "an instruction after the deadline stays unconfirmed until the estate answe
 }
 
 // ## Assigning first
-
-fn expect_listed(status: Str, halves: Int, magnums: Int) {
-  listed = unconfirmed()
-  expect listed.text_at("items.0.status") == status
-  expect listed.json_at("items.0.needed") == json.encode(Bottling { halves, magnums })
-}
-
-fn send_and_confirm(wine: Int) -> Reply {
-  sent = admin().post("/wines/{wine}/instructions", "")
-  admin().post("/instructions/{sent.int_at("id")}/confirmation", "")
-}
 
 data TwoCases { wine: Int, lot: Int, ann: TestClient, anns: Int, bo: TestClient, bos: Int }
 
