@@ -44,26 +44,14 @@ data Plan { to_fill: Bottling, short_ml: List<Int> }
 
 // Fills what the lines need beyond the stock, as far as the wine that's still to come allows.
 fn Outlook.plan(self) -> Plan {
-  var requests = List<Request>()
-  for line in @lines {
-    // The largest go first, since smaller bottles can use what those leave.
-    for size in [BottleSize.magnum, :bottle, :half] {
-      requests.push(Request { size, count: line.owed.at(size), wish: line.wish })
-    }
-  }
-
+  requests = @lines.map(line => Request { owed: line.owed, wish: line.wish })
   granted = rationing.ration(requests, @stocks, @per_case, @to_come_ml)
-  var short_ml = List.filled(@lines.size, 0)
-  for at, grant in granted {
-    short_ml[at / 3] += (requests[at].count - grant.count) * grant.size.ml
-  }
-
   Plan {
     to_fill: Bottling {
       halves: rationing.to_fill(granted, :half),
       magnums: rationing.to_fill(granted, :magnum),
     },
-    short_ml,
+    short_ml: List.filled_by(granted.size, at => requests[at].owed.ml() - granted[at].count.ml()),
   }
 }
 
@@ -85,12 +73,11 @@ fn Outlook.once_assigned(self) -> Outlook {
 fn needed(edit tx: Tx, staff: Staff<Text>, wine: Wine, last: Bottling) -> (Bottling, Bool) {
   id = wine.id.value
   shipped = deliveries.shipped(edit tx, id)
-  shipped_ml = BottleSize.all.sum(size => shipped.at(size) * size.ml)
   outlook = Outlook {
     lines: lines.in_rank_order(edit tx, staff, id).map(line => line.wanted()),
     stocks: stock.of_wine(edit tx, staff, id),
     per_case: wine.per_case,
-    to_come_ml: cover.released_ml(edit tx, id) - shipped_ml,
+    to_come_ml: cover.released_ml(edit tx, id) - shipped.ml(),
   }
 
   // Lists compare by their first difference, so the first line in rank order that's affected

@@ -172,19 +172,40 @@ fn Cellar.shortage(self, at: Int, size: Int, filled: Int) -> Int {
   trial.lines[at].owed[size]
 }
 
-// In rank order, and largest size first, a line has bottles filled until it would get as much as if
-// all the wine that's left were bottled for it.
+// Each number of bottles that's worth filling for a line, with what it would then be short of.
+fn Cellar.options(self, at: Int, size: Int, filled: Int, left_ml: Int) -> List<(Int, Int)> {
+  if @lines[at].owed[size] == 0 { return [(0, 0)] }
+
+  least = @shortage(at, size, filled + left_ml / ml[size])
+  var options: List<(Int, Int)> = [(0, @shortage(at, size, filled))], more = 0
+  while options[options.size - 1].1 > least {
+    more += 1
+    short = @shortage(at, size, filled + more)
+    if short < options[options.size - 1].1 { options.push((more, short)) }
+  }
+
+  options
+}
+
+// In rank order, a line tries every way to bottle the wine that's left. It takes the one that
+// leaves it short of the least volume, then of the fewest magnums, and then of the fewest bottles.
 fn Cellar.to_fill(self) -> [Int; 3] {
   var left_ml = @released_ml() - @deliveries.sum(each => each.shipped_ml), filled = [0, 0, 0]
   for at in @ranked() {
-    for size in reverse 0..3 {
-      if @lines[at].owed[size] == 0 { continue }
-      least = @shortage(at, size, filled[size] + left_ml / ml[size])
-      while @shortage(at, size, filled[size]) > least {
-        filled[size] += 1
-        left_ml -= ml[size]
+    options = [0, 1, 2].map(size => @options(at, size, filled[size], left_ml))
+    var ways = List<(Int, Int, Int, [Int; 3])>()
+    for half in options[0] {
+      for bottle in options[1] {
+        for magnum in options[2] {
+          (more, short) = ([half.0, bottle.0, magnum.0], [half.1, bottle.1, magnum.1])
+          if volume(more) <= left_ml { ways.push((volume(short), short[2], short[1], more)) }
+        }
       }
     }
+
+    best = ways.min_by(way => (way.0, way.1, way.2)) else panic("filling nothing always fits")
+    for size in 0..3 { filled[size] += best.3[size] }
+    left_ml -= volume(best.3)
   }
 
   filled
@@ -839,6 +860,43 @@ test "the server agrees with the model when cases come broken and the rest is sc
       }
 
       cellar.instruct()
+    }
+  })
+}
+
+// An order for three cases, of which up to two are changed to halves, and then one to magnums.
+data Mixed { customer: Few, to_halves: Few, to_magnums: Bool, agrees: Few }  // agrees if it's 2
+type MixedOrders = List<Mixed> where 2 <= it.size <= 3
+
+// A whole campaign seldom has a line of several sizes, in cases that hold different volumes.
+test "the server agrees with the model on each short release of mixed sizes" (
+  priorities: [Few; 3],
+  orders: MixedOrders,
+) {
+  set_time_limit(2m)
+  per_case = each([24, 6, 3], [6, 6, 1], [4, 8, 2])
+  with_server(() => {
+    var cellar = open_cellar(per_case, priorities)
+    for at, Mixed { customer, to_halves, to_magnums, agrees } in orders {
+      wanted = Wanted {
+        customer,
+        extra: 2,
+        is_cased: true,
+        agrees: agrees == 2,
+        accepts: [],
+        first_part: :bottle,
+        pays_later: 0,
+      }
+
+      cellar.sell(wanted, 5001)
+      if to_halves > 0 { cellar.change_size(at, :half, to_halves - 1) }
+      if to_magnums { cellar.change_size(at, :magnum, 0) }
+    }
+
+    cellar.release(1, 0)
+    for released_ml in 0..=cellar.sold_ml() by 750 {
+      cellar.release(0, released_ml)
+      cellar.expect_same_instructions()
     }
   })
 }

@@ -1,32 +1,34 @@
 // Decides how the wine that's still to come is bottled, when there may not be enough for everyone.
 // Once it's in magnums it can't fill an order for halves, so priorities have to apply here too.
 // Estates are taken to pack as many full cases as they can.
+import ./mixing { Offer, Offers, ml_of }
 import ./sharing { Stock, Wish }
-import ./sizes { BottleSize, CaseSizes, PerCase }
+import ./sizes { BottleSize, Bottles, CaseSizes, PerCase }
 import ./stock { BySize }
 
-// The bottles of one size that a line is still owed.
-pub data Request { size: BottleSize, count: Size, wish: Wish }
+// The bottles that a line is still owed.
+pub data Request { owed: Bottles, wish: Wish }
 
-// The bottles that a request can count on. `cased` of them would come in unopened cases, and
-// `to_fill` are what the estate has to add for that.
-pub data Grant { size: BottleSize, count: Size, cased: Size, to_fill: Size }
+// The bottles that a request can count on, of those that it was offered. `cased` of them would come
+// in unopened cases, and `to_fill` are what the estate has to add for that.
+pub data Grant { offers: Offers, count: Bottles, cased: Bottles, to_fill: Bottles }
 
 // What the grants so far leave of one size, in bottles. `cased` is below zero if those who've
 // agreed to loose bottles would take the next cases to arrive.
 data Spare { bottles: Int, cased: Int }
 
-spec fn filled_ml(grants: [Grant]) -> Int { grants.sum(each => each.to_fill * each.size.ml) }
+spec fn filled_ml(grants: [Grant]) -> Int {
+  grants.sum(each => ml_of(each.to_fill.half, each.to_fill.bottle, each.to_fill.magnum))
+}
 
 spec fn bottles_left(stock: Stock, per_case: Int, ahead: [Grant], size: BottleSize) -> Int {
   stock.cases * per_case
     + stock.loose
-    + ahead.sum(each => if each.size == size { each.to_fill - each.count } else { 0 })
+    + ahead.sum(each => each.to_fill.at(size) - each.count.at(size))
 }
 
 spec fn cased_left(stock: Stock, per_case: Int, ahead: [Grant], size: BottleSize) -> Int {
-  stock.cases * per_case
-    + ahead.sum(each => if each.size == size { each.to_fill - each.cased } else { 0 })
+  stock.cases * per_case + ahead.sum(each => each.to_fill.at(size) - each.cased.at(size))
 }
 
 // How many bottles a wish can use, of the stock and what's filled, once those ahead have theirs.
@@ -44,15 +46,17 @@ pub fn ration(
 ) -> List<Grant> {
   claim result.size == requests.size
   claim filled_ml(result) <= to_come_ml
+
+  // Each request is offered all that those ahead of it leave, and gets the best mix of that.
   claim every i in 0..requests.size {
-    Request { size, wish, .. } = requests[i]
-    is_fair(
-      requests[i],
-      result[i],
-      usable(stocks.at(size), per_case.at(size), result[..i], size, wish),
-      per_case.at(size),
-      to_come_ml - filled_ml(result[..i]),
-    )
+    every size: BottleSize {
+      at_hand = usable(stocks.at(size), per_case.at(size), result[..i], size, requests[i].wish)
+      is_fair(requests[i], result[i], size, at_hand, per_case.at(size))
+    }
+  }
+
+  claim every i in 0..requests.size {
+    result[i].offers.is_best(result[i].count, to_come_ml - filled_ml(result[..i]))
   }
 
   var granted = List<Grant>(), left_ml = to_come_ml
@@ -68,17 +72,13 @@ pub fn ration(
         and spares[Int(size)].cased == cased_left(stocks.at(size), per_case.at(size), granted, size)
     }
 
-    edit spare = spares[Int(request.size)]
-    at_hand = if request.wish == :cases_only {
-      min(spare.bottles, spare.cased)
-    } else {
-      spare.bottles
-    }
-
-    grant = cut_to_fit(request, at_hand, per_case.at(request.size), left_ml)
-    spare.bottles += grant.to_fill - grant.count
-    spare.cased += grant.to_fill - grant.cased
-    left_ml -= grant.to_fill * grant.size.ml
+    grant = cut_to_fit(request, spares, per_case, left_ml)
+    spares = [
+      spares[0].after(grant, :half),
+      spares[1].after(grant, :bottle),
+      spares[2].after(grant, :magnum),
+    ]
+    left_ml -= grant.to_fill.ml()
     granted.push(grant)
   }
 
@@ -89,35 +89,70 @@ fn spare_of(stock: Stock, per_case: PerCase) -> Spare {
   Spare { bottles: stock.cases * per_case + stock.loose, cased: stock.cases * per_case }
 }
 
-// A request is only left short of a bottle, or of a case if it takes nothing else, when too little
-// wine is left to fill that. No more is filled for it than what's at hand lacks.
-spec fn is_fair(request: Request, grant: Grant, at_hand: Int, per_case: Int, left_ml: Int) -> Bool {
-  step = if request.wish == :cases_only { per_case } else { 1 }
-  one_more = grant.count + step
-  grant.size == request.size
-    and grant.count <= request.count
-    and grant.count % step == 0
-    and (one_more > request.count or (one_more - at_hand) * request.size.ml > left_ml)
-    and grant.to_fill == (if grant.count == 0 { 0 } else { max(grant.count - at_hand, 0) })
-    and grant.cased == (if request.wish == :loose { 0 } else { grant.count / per_case * per_case })
+fn Spare.after(self, grant: Grant, size: BottleSize) -> Spare {
+  Spare {
+    bottles: @bottles + grant.to_fill.at(size) - grant.count.at(size),
+    cased: @cased + grant.to_fill.at(size) - grant.cased.at(size),
+  }
 }
 
-fn cut_to_fit(request: Request, at_hand: Int, per_case: PerCase, left_ml: Size) -> Grant {
-  claim is_fair(request, result, at_hand, per_case, left_ml)
-  claim result.to_fill * result.size.ml <= left_ml
+fn Spare.offer(self, owed: Size, wish: Wish, per_case: PerCase) -> Offer {
+  if wish == :cases_only {
+    return Offer { owed, step: per_case, at_hand: min(@bottles, @cased) }
+  }
 
-  fits = (at_hand + left_ml / request.size.ml).clamp(0, request.count)
-  in_cases = fits - fits % per_case
-  count = if request.wish == :cases_only { in_cases } else { fits }
+  Offer { owed, step: 1, at_hand: @bottles }
+}
+
+// A request is offered single bottles, or whole cases if it takes nothing else. No more is filled
+// for it than what's at hand lacks.
+spec fn is_fair(
+  request: Request,
+  grant: Grant,
+  size: BottleSize,
+  at_hand: Int,
+  per_case: Int,
+) -> Bool {
+  (offer, count) = (grant.offers.at(size), grant.count.at(size))
+  offer.owed == request.owed.at(size)
+    and offer.step == (if request.wish == :cases_only { per_case } else { 1 })
+    and offer.at_hand == at_hand
+    and grant.to_fill.at(size) == offer.lack(count)
+    and grant.cased.at(size)
+      == (if request.wish == :loose { 0 } else { count / per_case * per_case })
+}
+
+fn cut_to_fit(request: Request, spares: [Spare; 3], per_case: CaseSizes, left_ml: Size) -> Grant {
+  claim result.offers.is_best(result.count, left_ml)
+  claim every size: BottleSize {
+    Spare { bottles, cased } = spares[Int(size)]
+    at_hand = if request.wish == :cases_only { min(bottles, cased) } else { bottles }
+    is_fair(request, result, size, at_hand, per_case.at(size))
+  }
+
+  Request { owed, wish } = request
+  offers = Offers {
+    half: spares[0].offer(owed.half, wish, per_case.half),
+    bottle: spares[1].offer(owed.bottle, wish, per_case.bottle),
+    magnum: spares[2].offer(owed.magnum, wish, per_case.magnum),
+  }
+
+  count = offers.best_mix(left_ml)
+  in_cases = Bottles {
+    half: count.half - count.half % per_case.half,
+    bottle: count.bottle - count.bottle % per_case.bottle,
+    magnum: count.magnum - count.magnum % per_case.magnum,
+  }
+
   Grant {
-    size: request.size,
+    offers,
     count,
-    cased: if request.wish == :loose { 0 } else { in_cases },
-    to_fill: if count == 0 { 0 } else { max(count - at_hand, 0) },
+    cased: if wish == :loose { Bottles {} } else { in_cases },
+    to_fill: offers.to_fill(count),
   }
 }
 
 // How many bottles of one size the estate has to fill for these grants.
 pub fn to_fill(granted: [Grant], size: BottleSize) -> Int {
-  granted.sum(grant => if grant.size == size { grant.to_fill } else { 0 })
+  granted.sum(grant => grant.to_fill.at(size))
 }

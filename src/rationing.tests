@@ -5,12 +5,13 @@ const none_in_stock = Stock { cases: 0, loose: 0 }
 // Returns the bottles to fill for each request, with only standard bottles in stock.
 fn filled(requests: [Request], bottles_to_come: Size, bottle: Stock = none_in_stock) -> List<Int> {
   stocks = BySize { half: none_in_stock, bottle, magnum: none_in_stock }
-  ration(requests, stocks, CaseSizes {}, bottles_to_come * 750).map(each => Int(each.to_fill))
+  ration(requests, stocks, CaseSizes {}, bottles_to_come * 750)
+    .map(each => BottleSize.all.sum(size => each.to_fill.at(size)))
 }
 
-fn bottles(count: Size, wish: Wish) -> Request { Request { size: :bottle, count, wish } }
+fn bottles(count: Size, wish: Wish) -> Request { Request { owed: Bottles { bottle: count }, wish } }
 
-const magnums = Request { size: :magnum, count: 6, wish: :loose }
+const magnums = Request { owed: Bottles { magnum: 6 }, wish: :loose }
 
 test "a case that doesn't fit leaves its wine to the next request" {
   two_cases = bottles(24, :cases_only)
@@ -39,19 +40,24 @@ test "a case that goes to someone who would have taken loose bottles isn't count
 
 type Few = Int where 0 <= it <= 3
 type Several = Int where 0 <= it <= 12
-type Queue = List<(BottleSize, Several, Wish)> where 2 <= it.size <= 8
+type Queue = List<([Several; 3], Wish)> where 2 <= it.size <= 8
 
 // Rationing only helps if assigning, which happens much later, then keeps to it.
 test "once the estate has shipped what's asked, sharing gives each request just its grant" (
   queue: Queue,
   in_stock: [(Few, Several); 3],
   halves_to_come: (Several, Several),
+  is_plentiful: Bool,
 ) {
   per_case = CaseSizes { half: 4, bottle: 3, magnum: 2 }
   held = in_stock.map(((cases, loose)) => Stock { cases, loose })
   stocks = BySize { half: held[0], bottle: held[1], magnum: held[2] }
-  requests = queue.map(((size, count, wish)) => Request { size, count, wish })
-  to_come_ml = 375 * (4 * halves_to_come.0 + halves_to_come.1)
+  requests = queue.map(((owed, wish)) => Request {
+    owed: Bottles { half: owed[0], bottle: owed[1], magnum: owed[2] },
+    wish,
+  })
+
+  to_come_ml = 375 * ((if is_plentiful { 16 } else { 4 }) * halves_to_come.0 + halves_to_come.1)
   granted = ration(requests, stocks, per_case, to_come_ml)
 
   for size in BottleSize.all {
@@ -61,13 +67,11 @@ test "once the estate has shipped what's asked, sharing gives each request just 
     (stock, per) = (stocks.at(size), per_case.at(size))
     shares = sharing.share_out(
       Stock { cases: stock.cases + shipped / per, loose: stock.loose + shipped % per },
-      requests
-        .filter(each => each.size == size)
-        .map(each => Demand { bottles: each.count, wish: each.wish }),
+      requests.map(each => Demand { bottles: each.owed.at(size), wish: each.wish }),
       per,
       awaits_more: false,
     )
     expect shares.map(share => share.cases * per + share.loose)
-      == granted.filter(each => each.size == size).map(each => Int(each.count))
+      == granted.map(each => Int(each.count.at(size)))
   }
 }

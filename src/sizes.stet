@@ -60,6 +60,10 @@ pub fn Bottles.at(self, size: BottleSize) -> Size {
   }
 }
 
+pub fn Bottles.ml(self) -> Int {
+  @half * BottleSize.half.ml + @bottle * BottleSize.bottle.ml + @magnum * BottleSize.magnum.ml
+}
+
 pub fn Bottles.set(edit self, size: BottleSize, count: Size) {
   match size {
     :half => @half = count

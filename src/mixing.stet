@@ -1,0 +1,83 @@
+// Chooses how many bottles of each size one line gets, if there may be too little wine for them
+// all.
+import ./sizes { BottleSize, Bottles, PerCase }
+
+// What a line could have of one size. It takes `step` bottles at a time. `at_hand` of them need no
+// filling, and that's below zero if the first to be filled would go to those ahead.
+pub data Offer { owed: Size, step: PerCase, at_hand: Int }
+
+pub data Offers { half: Offer, bottle: Offer, magnum: Offer }
+
+pub spec fn Offers.at(self, size: BottleSize) -> Offer {
+  match size {
+    :half => @half
+    :bottle => @bottle
+    :magnum => @magnum
+  }
+}
+
+// How many bottles have to be filled for the line to get this many.
+pub spec fn Offer.lack(self, count: Int) -> Int {
+  if count == 0 { 0 } else { max(count - @at_hand, 0) }
+}
+
+spec fn Offer.allows(self, count: Int) -> Bool { 0 <= count <= @owed and count % @step == 0 }
+
+// The sizes as the spec gives them, apart from the table that the code uses.
+pub spec fn ml_of(half: Int, bottle: Int, magnum: Int) -> Int {
+  375 * half + 750 * bottle + 1500 * magnum
+}
+
+spec fn Offers.can_give(self, mix: Bottles, left_ml: Int) -> Bool {
+  @half.allows(mix.half)
+    and @bottle.allows(mix.bottle)
+    and @magnum.allows(mix.magnum)
+    and ml_of(@half.lack(mix.half), @bottle.lack(mix.bottle), @magnum.lack(mix.magnum)) <= left_ml
+}
+
+// More wine is better, then more magnums, and then more standard bottles.
+spec fn beats(mix: Bottles, other: Bottles) -> Bool {
+  gain = ml_of(mix.half - other.half, mix.bottle - other.bottle, mix.magnum - other.magnum)
+  if gain != 0 { return gain > 0 }
+  if mix.magnum != other.magnum { mix.magnum > other.magnum } else { mix.bottle > other.bottle }
+}
+
+pub spec fn Offers.is_best(self, mix: Bottles, left_ml: Int) -> Bool {
+  @can_give(mix, left_ml) and every other: Bottles {
+    if @can_give(other, left_ml) { not beats(other, mix) }
+  }
+}
+
+pub fn Offers.best_mix(self, left_ml: Size) -> Bottles {
+  claim @is_best(result, left_ml)
+
+  // The largest go first, since smaller bottles can use what those leave.
+  magnum = @magnum.most(left_ml / BottleSize.magnum.ml)
+  rest_ml = left_ml - @magnum.to_fill(magnum) * BottleSize.magnum.ml
+  bottle = @bottle.most(rest_ml / BottleSize.bottle.ml)
+  last_ml = rest_ml - @bottle.to_fill(bottle) * BottleSize.bottle.ml
+  Bottles { half: @half.most(last_ml / BottleSize.half.ml), bottle, magnum }
+}
+
+// The most that the line can get, if this many more bottles can be filled.
+fn Offer.most(self, fillable: Size) -> Size {
+  claim @allows(result) and @lack(result) <= fillable
+  claim every count: Size {
+    if @allows(count) and @lack(count) <= fillable { count <= result }
+  }
+
+  fits = (@at_hand + fillable).clamp(0, @owed)
+  fits - fits % @step
+}
+
+pub fn Offers.to_fill(self, mix: Bottles) -> Bottles {
+  Bottles {
+    half: @half.to_fill(mix.half),
+    bottle: @bottle.to_fill(mix.bottle),
+    magnum: @magnum.to_fill(mix.magnum),
+  }
+}
+
+fn Offer.to_fill(self, count: Size) -> Size {
+  if count == 0 { 0 } else { max(count - @at_hand, 0) }
+}
