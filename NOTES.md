@@ -31,6 +31,8 @@
 13. Once an order has passed to me, all of its wine and any refund come to me, and its old owner
     can't see or change it.
 14. No lot counts the same size from the same delivery note twice.
+15. An instruction never plans wine for someone ranked behind me if it could have given me more of my
+    order, whatever mix of sizes I chose.
 
 ## Other rules
 
@@ -71,6 +73,8 @@
 - Delivery references are compared exactly, so "BL 1" and "bl 1" are two notes. Entries that an older
   build let share a lot stay, and count, until staff delete one.
 - An estate's replacement for broken bottles is recorded as a new lot.
+- Each line is planned by itself, even if its order has another for the same wine. Its choice between
+  equal volumes takes no account of those behind it, even if another would need less bottling.
 - Instructions assume that an estate packs as many full cases as it can.
 - A refund or a substitute closes its line. It's owed nothing, nothing more is bottled for it, wine
   that turns up afterward doesn't go to it, and its accepted sizes can't change.

@@ -11,10 +11,11 @@ broken cases. It records payments and refunds, but moves no money, and sends not
    out exact and cases stay whole. Orders and changes end with the estate's deadline (midnight in
    Paris), or with the wine's first delivery if that's sooner.
 4. **Instruct.** The service works out the halves and magnums to ask of the estate. After a short
-   release, it leaves out those of the customers who rank last. Once wine has arrived, it asks for
-   what the stock lacks, from the wine that's still to come. An instruction's numbers are totals,
-   which count what the estate has already shipped, whole or broken. Staff may be told to assign
-   first (see below).
+   release, each line in rank order is planned the greatest volume that there's wine for, over all of
+   its sizes. Between equal volumes, it gets the most magnums, and then the most bottles. Once wine
+   has arrived, the service asks for what the stock lacks, from the wine that's still to come. An
+   instruction's numbers are totals, which count what the estate has already shipped, whole or
+   broken. Staff may be told to assign first (see below).
 5. **Assign.** Arriving wine goes to paid lines in rank order: the lowest priority number first, and
    then whoever paid first. An order for cases gets loose bottles only if its customer has agreed.
    Cases are opened for those who take loose bottles. But while more wine is awaited and an order
@@ -135,8 +136,9 @@ refund or a substitute, wine that turns up later may go to someone ranked behind
   transaction. A payment is recorded only if each of its wines passes a check too. A check passes
   exactly when what's released, less what broke, covers the total sold or paid for.
 - **Bottling** is never planned for more wine than is still to come. Lines are planned in rank
-  order, and each is left short only if what remains for it, in stock and to come, is too little. No
-  more is bottled for a line than it lacks. That assigning then keeps to the plan is only tested.
+  order, and no other mix of a line's sizes would give it more of what those ahead leave, in stock
+  and to come. Of equal volumes, it's planned the most magnums, and then the most bottles. No more is
+  bottled for a line than it lacks. That assigning then keeps to the plan is only tested.
   - What remains is counted as if nothing were assigned before the last delivery. A customer who
     ordered cases and agreed to loose bottles then takes the next case, even if loose bottles in
     stock would fill their order. That staff are told to assign first, where that serves the lines

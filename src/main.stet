@@ -18,6 +18,7 @@
 // - A lot counts the same size from one delivery note twice: "note_counts_once".
 // - A shortage passes over someone who ranks ahead: `rationing.ration` when wine is bottled, and
 //   `sharing.share_out` when it's assigned. rounds.stet follows that through several assignments.
+// - A line is planned less than another mix of its sizes would give it: `mixing.Offers.best_mix`.
 // - An instruction leaves a line short that assigning first would serve: `instructions.needed`.
 // - A line gets a size that it neither ordered nor accepted: `settling.settle` and
 //   "only_what_was_ordered_2".

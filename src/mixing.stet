@@ -1,5 +1,7 @@
 // Chooses how many bottles of each size one line gets, if there may be too little wine for them
 // all.
+part swaps
+
 import ./sizes { BottleSize, Bottles, PerCase }
 
 // What a line could have of one size. It takes `step` bottles at a time. `at_hand` of them need no
@@ -51,12 +53,97 @@ pub spec fn Offers.is_best(self, mix: Bottles, left_ml: Int) -> Bool {
 pub fn Offers.best_mix(self, left_ml: Size) -> Bottles {
   claim @is_best(result, left_ml)
 
-  // The largest go first, since smaller bottles can use what those leave.
-  magnum = @magnum.most(left_ml / BottleSize.magnum.ml)
+  // Usually the sizes don't compete for the wine.
+  most = Bottles {
+    half: @half.most(left_ml / BottleSize.half.ml),
+    bottle: @bottle.most(left_ml / BottleSize.bottle.ml),
+    magnum: @magnum.most(left_ml / BottleSize.magnum.ml),
+  }
+
+  if @to_fill(most).ml() <= left_ml { return most }
+
+  // A line may hold a million bottles, so only the greatest counts are tried. With fewer magnums
+  // than these, some cases of a smaller size could be swapped for magnums at no loss.
+  var best = Bottles {}
+  magnums = @magnum.greatest_counts(most.magnum, @bottle.step + @half.step)
+  for at, magnum in magnums {
+    invariant @can_give(best, left_ml)
+    invariant every other: Bottles {
+      if @can_give(other, left_ml) and magnums[..at].has(other.magnum) { not beats(other, best) }
+    }
+
+    mix = @best_with(magnum, left_ml)
+    if merit(mix) > merit(best) { best = mix }
+  }
+
+  prove every other: Bottles {
+    if @can_give(other, left_ml) { not beats(other, best) }
+  } by {
+    fewer_magnums_lose(self, left_ml, most.magnum, best, other)
+  }
+
+  best
+}
+
+// The best mix that has this many magnums.
+fn Offers.best_with(self, magnum: Size, left_ml: Size) -> Bottles {
+  proved require @can_give(Bottles { magnum }, left_ml)
+  claim @can_give(result, left_ml)
+  claim every other: Bottles {
+    if @can_give(other, left_ml) and other.magnum == magnum { not beats(other, result) }
+  }
+
   rest_ml = left_ml - @magnum.to_fill(magnum) * BottleSize.magnum.ml
-  bottle = @bottle.most(rest_ml / BottleSize.bottle.ml)
-  last_ml = rest_ml - @bottle.to_fill(bottle) * BottleSize.bottle.ml
-  Bottles { half: @half.most(last_ml / BottleSize.half.ml), bottle, magnum }
+  most = @bottle.most(rest_ml / BottleSize.bottle.ml)
+  bottles = @bottle.greatest_counts(most, @half.step)
+  var best = Bottles { magnum }
+  for at, bottle in bottles {
+    invariant @can_give(best, left_ml)
+    invariant every other: Bottles {
+      if @can_give(other, left_ml) and other.magnum == magnum and bottles[..at].has(other.bottle) {
+        not beats(other, best)
+      }
+    }
+
+    last_ml = rest_ml - @bottle.to_fill(bottle) * BottleSize.bottle.ml
+    mix = Bottles { half: @half.most(last_ml / BottleSize.half.ml), bottle, magnum }
+    if merit(mix) > merit(best) { best = mix }
+  }
+
+  prove every other: Bottles {
+    if @can_give(other, left_ml) and other.magnum == magnum { not beats(other, best) }
+  } by {
+    fewer_bottles_lose(self, left_ml, magnum, most, best, other)
+  }
+
+  best
+}
+
+fn merit(mix: Bottles) -> (Int, Size, Size) { (mix.ml(), mix.magnum, mix.bottle) }
+
+spec fn is_near(count: Int, most: Int, reach: Int) -> Bool { count == 0 or count + reach > most }
+
+// The counts that are less than this many steps below `most`. It has 0 too, since getting any may
+// mean filling more for those ahead.
+fn Offer.greatest_counts(self, most: Size, steps: Size) -> List<Size> {
+  proved require @allows(most)
+  claim every count in result { @allows(count) and count <= most }
+  claim every count: Size {
+    if @allows(count) and count <= most and is_near(count, most, steps * @step) {
+      result.has(count)
+    }
+  }
+
+  var counts: List<Size> = [0]
+  for count in max(most + 1 - steps * @step, 1)..most + 1 {
+    invariant every each: Size {
+      if @allows(each) and each < count and is_near(each, most, steps * @step) { counts.has(each) }
+    }
+
+    if count % @step == 0 { counts.push(count) }
+  }
+
+  counts
 }
 
 // The most that the line can get, if this many more bottles can be filled.

@@ -31,3 +31,11 @@ test "no mix of sizes is better than the one that's chosen" (
   expect Offers { half: all[0], bottle: all[1], magnum: all[2] }.best_mix(375 * Int(halves_left))
     == Bottles { half: volume - 2 * bottle - 4 * magnum, bottle, magnum }
 }
+
+test "the best mix may leave out many cases of magnums" {
+  // A thousand would fit, but the last bottle's worth is only used by giving up 46 of them.
+  (bottle, magnum) =
+    (Offer { owed: 47_000, step: 47, at_hand: 0 }, Offer { owed: 48_000, step: 24, at_hand: 0 })
+  offers = Offers { half: Offer { owed: 0, step: 1, at_hand: 0 }, bottle, magnum }
+  expect offers.best_mix(750 * (48 * 1000 + 1)) == Bottles { bottle: 47 * 47, magnum: 24 * 954 }
+}
