@@ -14,8 +14,7 @@ test "a customer changes sizes until the deadline, at the same volume and price"
     _ = admin().put("/estates/1/deadlines/2026", `{"last_day":"2027-03-01"}`)
     line = paid_line(ann, wine, 36, :cases)
     expect resize(ann, line, 12, :bottle, :magnum).status() == 200
-    expect resize(admin(), line, 12, :bottle, :half).status() == 200
-    expect resize(add_customer("bo"), line, 12, :bottle, :half).status() == 404
+    expect resize(ann, line, 12, :bottle, :half).status() == 200
     expect conflict(resize(ann, line, 6, :bottle, :magnum)) == "not_whole_cases"
     unpaid = order(ann, wine, 12, :cases).int_at("lines.0.id")
     expect conflict(resize(ann, unpaid, 12, :bottle, :magnum)) == "unpaid"
@@ -26,6 +25,18 @@ test "a customer changes sizes until the deadline, at the same volume and price"
     expect shown.json_at("ordered") == `{"half":24,"bottle":12,"magnum":6}`
     expect shown.int_at("volume_ml") == 27_000 and shown.int_at("total_cents") == 36 * 5001
     expect refusal_of("update line set magnums = magnums + 1").contains("sizes_add_up")
+  })
+}
+
+test "only a line's own customer changes its sizes" {
+  with_server(() => {
+    (ann, wine) = (add_customer("ann"), new_wine())
+    _ = buy(wine, 24)
+    line = paid_line(ann, wine, 12, :cases)
+    before = ann.get("/lines/{line}").body
+    expect resize(admin(), line, 12, :bottle, :half).status() == 403
+    expect resize(add_customer("bo"), line, 12, :bottle, :half).status() == 404
+    expect ann.get("/lines/{line}").body == before
   })
 }
 
