@@ -2,6 +2,7 @@
 import server/access_test
 import server/request_search
 import server/scenarios
+import server/test_db
 import ./scenes {
   accept, add_customer, admin, agree_to_loose, buy, deliver, find_broken, new_wine, order,
   paid_line, resize, with_server,
@@ -32,6 +33,11 @@ fn set_up(name: Str) -> access_test.Customer {
   access_test.Customer {
     people: [customer],
     staff: [admin()],
+
+    // Only a line's own customer chooses its sizes.
+    never_changes: [
+      ([admin()], "select id, halves, bottles, magnums from line where id = {open_line}"),
+    ],
     staff_only: [
       "/accounts/*",
       "POST /estates",
@@ -61,12 +67,17 @@ fn set_up(name: Str) -> access_test.Customer {
 
 test "each route keeps customers apart, and away from what's for staff" {
   set_time_limit(10m)
-  access_test.run(with_server, set_up, [
-    :shared("GET /estates"),
-    :shared("GET /wines"),
-    :shared("GET /wines/:id"),
-    :shared_input("POST /orders", "wine_id"),
-  ])
+  access_test.run(
+    with_server,
+    set_up,
+    [
+      :shared("GET /estates"),
+      :shared("GET /wines"),
+      :shared("GET /wines/:id"),
+      :shared_input("POST /orders", "wine_id"),
+    ],
+    read_rows: test_db.rows,
+  )
 }
 
 test "no request breaks a rule of the database's, or gets a 500" (seed: request_search.Seed) {
