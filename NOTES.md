@@ -33,6 +33,7 @@
 14. No lot counts the same size from the same delivery note twice.
 15. An instruction never plans wine for someone ranked behind me if it could have given me more of my
     order, whatever mix of sizes I chose.
+16. Nobody but me changes my order's bottle sizes.
 
 ## Other rules
 

@@ -7,9 +7,9 @@ broken cases. It records payments and refunds, but moves no money, and sends not
 1. **Buy.** Staff list a wine and vintage, and record the lots that they buy. Only confirmed lots
    cover sales, less any short release and any broken bottles.
 2. **Sell.** Customers order standard bottles, in unopened cases or loose, at that day's price.
-3. **Choose sizes.** A paid line can change between halves, bottles and magnums, if the volume comes
-   out exact and cases stay whole. Orders and changes end with the estate's deadline (midnight in
-   Paris), or with the wine's first delivery if that's sooner.
+3. **Choose sizes.** A paid line's own customer can change it between halves, bottles and magnums, if
+   the volume comes out exact and cases stay whole. Orders and changes end with the estate's deadline
+   (midnight in Paris), or with the wine's first delivery if that's sooner.
 4. **Instruct.** The service works out the halves and magnums to ask of the estate. After a short
    release, each line in rank order is planned the greatest volume that there's wine for, over all of
    its sizes. Between equal volumes, it gets the most magnums, and then the most bottles. Once wine
@@ -89,7 +89,7 @@ the last page's `next`. A refusal has an `error`, and a 409 has a `code` too. Se
 | `GET /orders`, `/orders/:id`, `/lines/:id` | A line shows what's ordered, assigned, owed, substituted and refunded. `assigned` counts substitutes, by their real size |
 | `DELETE /orders/:id` | Cancels an unpaid order |
 | `DELETE /lines/:id` | Drops a line of an unpaid order, at any date. The others keep their prices, and dropping the last cancels the order |
-| `POST /lines/:id/size-changes` | Turns `count` bottles `from` one size `to` another: `half`, `bottle` or `magnum` |
+| `POST /lines/:id/size-changes` | Customers only. Turns `count` bottles `from` one size `to` another: `half`, `bottle` or `magnum` |
 | `PUT /lines/:id/loose-agreement` | Customers only. `agrees` |
 | `PUT /lines/:id/accepted-sizes` | Customers only. `sizes` that they'd take in place of a refund, in order of preference, or `[]`. It's 409 `settled` once the line has a refund or a substitute |
 | `GET /owed/lines?wine_id=`, `/owed/wines` | **The wine still owed** |
@@ -186,7 +186,7 @@ refund or a substitute, wine that turns up later may go to someone ranked behind
 - Assignments and refunds are only for paid orders, and are never deleted. An assignment never
   changes. A line has at most one refund, for exactly what it didn't get, and it's marked paid once.
 
-The database doesn't check the ranking, or who recorded an agreement or accepted a size.
+The database doesn't check the ranking, or who changed a size, accepted one or recorded an agreement.
 
 **Only tested:**
 - A whole campaign, against a model that moves one bottle at a time. It has several lots, prices and
@@ -205,6 +205,7 @@ The database doesn't check the ranking, or who recorded an agreement or accepted
 - Who may see and do what, and that no reply depends on another customer's orders, apart from the
   totals that NOTES.md lists and the wine that they take in a shortage. Staff hand out tokens, so
   they're trusted not to use a customer's.
+- That nobody but a line's own customer changes its sizes.
 - That an order's old owner can't see or change it, even by retrying an earlier write.
 - Reports, retries, crashes and races. The races include a withdrawn agreement or a breakage against
   an assignment, a payment against a short release or a dropped line, a size change against the

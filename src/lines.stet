@@ -106,8 +106,9 @@ fn show_line(user: MaybeStaff<Text>, edit tx: Tx, id: Int) -> Line {
   find(edit tx, Reach.of(user), id)
 }
 
-fn change_size(user: MaybeStaff<Text>, edit tx: Tx, id: Int, change: SizeChange) -> Line {
-  reach = Reach.of(user)
+// Only the customer can change the sizes that they ordered.
+fn change_size(customer: Customer, edit tx: Tx, id: Int, change: SizeChange) -> Line {
+  reach = customer.reach()
   line = find(edit tx, reach, id)
   if line.paid_at is none {
     fail error.conflict("Sizes are chosen once the order is paid.", code: "unpaid")

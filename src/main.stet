@@ -4,6 +4,8 @@
 // What must never happen, and what stops it. The names in quotes are in database.stet.
 // - A size change alters a line's volume or price: `sizes.convert`, "sizes_add_up" and
 //   "sale_is_fixed".
+// - Anyone but its customer changes a line's sizes: `access.Customer`. access.tests tries every
+//   route as staff.
 // - A sale isn't covered by confirmed purchases: `cover.check_can_sell` and "sale_is_covered_2",
 //   and at its payment, `cover.check_payments` and "payment_is_covered_3".
 // - A lot that sales rely on goes away: "confirmed_lot_is_fixed" and "confirmed_lot_is_kept".
