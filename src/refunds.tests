@@ -39,6 +39,28 @@ test "a shortage is refunded once, at the price that was paid" {
   })
 }
 
+test "refunds can be listed for one wine, with or without a status" {
+  with_server(() => {
+    (ann, bo) = (add_customer("ann"), add_customer("bo"))
+    (first, second) = (new_wine(), new_wine("Soleil"))
+    lots = [buy(first, 24), buy(second, 24)]
+    _ = (paid_line(ann, first, 12, :cases), paid_line(ann, second, 12, :cases))
+    bos = paid_line(bo, first, 12, :cases)
+    for lot in lots { _ = release(lot, 0) }
+    _ = (settlement(first), settlement(second))
+    for (wine, count) in [(first, 2), (second, 1), (9999, 0)] {
+      expect admin().get("/refunds?wine_id={wine}").int_at("items.size") == count
+    }
+
+    anns = ann.get("/refunds?wine_id={first}")
+    expect anns.int_at("items.size") == 1 and anns.int_at("items.0.customer_id") == 2
+    _ = admin().post("/refunds/{anns.int_at("items.0.id")}/payment", "")
+    due = admin().get("/refunds?wine_id={first}&status=due")
+    expect due.int_at("items.size") == 1 and due.int_at("items.0.line_id") == bos
+    expect admin().get("/refunds?wine_id=x").status() == 400
+  })
+}
+
 test "staff can see what settling would do, and the stock that it would leave" {
   with_server(() => {
     (ann, wine) = (add_customer("ann"), new_wine())
