@@ -94,7 +94,7 @@ the last page's `next`. A refusal has an `error`, and a 409 has a `code` too. Se
 | `PUT /lines/:id/accepted-sizes` | Customers only. `sizes` that they'd take in place of a refund, in order of preference, or `[]`. It's 409 `settled` once the line has a refund or a substitute |
 | `GET /owed/lines?wine_id=`, `/owed/wines` | **The wine still owed** |
 | `GET /assignments?wine_id=` | The cases and bottles that were assigned, and whether each is a `substitute` |
-| `GET /refunds?status=due` | **The refunds due,** or those that are `paid` |
+| `GET /refunds?status=due&wine_id=` | **The refunds due,** or those that are `paid`. Either filter may be left out |
 
 | For staff only | |
 |-|-|

@@ -123,10 +123,11 @@ data Refund is Row { id: Int, due: format.Flat<Due>, due_at: Moment, paid_at: Mo
 Refund is Json { writes_null = true }
 
 type Status = due | paid
-data Filter is http.Query { status: Status? = none }
+data Filter is http.Query { wine_id: Int? = none, status: Status? = none }
 
 fn list_refunds(user: MaybeStaff<Text>, filter: Filter, paging: Paging) -> Page<Refund> {
   var rows = Reach.of(user).refunds()
+  if filter.wine_id is some(wine_id) { rows = rows.where("wine_id = {wine_id}") }
   if filter.status is some(status) { rows = rows.where("(paid_at is null) = {status == :due}") }
   db.page<Refund>(rows, "id", paging.page())
 }
