@@ -2,9 +2,7 @@
 
 ## Open questions
 
-- Should an agreement to loose bottles and a list of accepted sizes pass with an order? The ticket
-  has it pass "as it stands", but rules 3 and 9 need the owner's own word. So passing clears both,
-  and staff have to ask the new owner before they assign or settle.
+None.
 
 ## Rules that must always hold
 
