@@ -63,10 +63,10 @@ def add_customer(name):
     return ok("POST", f"/accounts/{account['id']}/token")["token"]
 
 
-def add_wine(name, price=5001):
+def add_wine(name, price=5001, **more):
     estate = ok("POST", "/estates", {"name": name})
     wine = {"estate_id": estate["id"], "name": name, "vintage": 2026, "bottle_price_cents": price}
-    return ok("POST", "/wines", wine)["id"]
+    return ok("POST", "/wines", {**wine, **more})["id"]
 
 
 def buy(wine, bottles, reference="first"):
@@ -264,6 +264,76 @@ def largest_order_passed_on(customer):
     assert refunds == [(last_owner, 10**13)] * 100
 
 
+def one_note_entered_on_every_lot():
+    wine = add_wine("Counted once")
+    lots = [buy(wine, 12, f"lot {n}") for n in range(100)] + [buy(wine, 1_000_000, "last")]
+    note = {"reference": "BL 1", "size": "bottle", "sealed_cases": 101}
+
+    # Each entry needs some of the last lot, so they all share it.
+    def enter(n):
+        body = {**note, "rest_from": lots[:n] + lots[n + 1 :]}
+        return call("POST", f"/purchases/{lots[n]}/deliveries", body, copy=n % 2)
+
+    with ThreadPoolExecutor(4) as pool:
+        replies = list(pool.map(enter, range(101)))
+    assert sorted(reply.get("code", "") for _, reply in replies) == [""] + ["reference_taken"] * 100
+    assert ok("GET", f"/wines/{wine}/stock")["bottle"] == {"cases": 101, "loose": 0}
+
+
+def listed(wine):
+    items = all_pages("/instructions/unconfirmed")
+    return [(each["status"], each["needed"]) for each in items if each["wine"]["id"] == wine]
+
+
+def largest_lines_of_mixed_sizes(customer):
+    wine = add_wine("Mixed", per_case={"half": 47, "bottle": 48, "magnum": 43})
+    lots = [buy(wine, 1_000_000, f"lot {n}") for n in range(100)]
+    order = ok("POST", "/orders", lines_of(wine, 100, 999_984), customer)
+    ok("POST", f"/orders/{order['id']}/payment")
+    for line in order["lines"]:
+        for size, count in [("half", 48 * 47 * 100), ("magnum", 48 * 43 * 200)]:
+            change = {"from": "bottle", "to": size, "count": count}
+            ok("POST", f"/lines/{line['id']}/size-changes", change, customer)
+    for lot in lots[:49]:
+        ok("PUT", f"/purchases/{lot}/release", {"released_ml": 0})
+    ok("PUT", f"/purchases/{lots[49]}/release", {"released_ml": 375 * 800_001})
+
+    # Fifty lines are served in full, and the next can use all that's left, to the last half.
+    left = 2 * 50 * 16 + 800_001
+    magnums, halves = next(
+        (magnums, rest - 2 * bottles)
+        for magnums in reversed(range(0, left // 4 + 1, 43))
+        for rest in [left - 4 * magnums]
+        for bottles in reversed(range(0, rest // 2 + 1, 48))
+        if (rest - 2 * bottles) % 47 == 0
+    )
+    needed = {"halves": 50 * 451_200 + halves, "magnums": 50 * 206_400 + magnums}
+    assert listed(wine) == [("to_send", needed)]
+    assert ok("POST", f"/wines/{wine}/instructions")["bottling"] == needed
+
+
+def broken_cases_of_a_popular_wine(customer):
+    wine = add_wine("Assign first")
+    lot = buy(wine, 12 * LINES)
+    lines = []
+    for _ in range(LINES // 100):
+        order = ok("POST", "/orders", lines_of(wine, 100), customer)
+        lines += ok("POST", f"/orders/{order['id']}/payment")["lines"]
+    for line in lines[:50]:
+        ok("PUT", f"/lines/{line['id']}/loose-agreement", {"agrees": True}, customer)
+    note = {"reference": "first", "size": "bottle", "broken_cases": 50}
+    ok("POST", f"/purchases/{lot}/deliveries", note)
+    assert listed(wine) == [("assign_first", {"halves": 0, "magnums": 0})]
+    assert call("POST", f"/wines/{wine}/instructions")[1]["code"] == "assign_first"
+    ok("POST", f"/wines/{wine}/assignments?hold_back=false")
+    assert listed(wine) == []
+
+    note = {"reference": "rest", "size": "bottle", "sealed_cases": LINES - 50}
+    ok("POST", f"/purchases/{lot}/deliveries", note)
+    assert ok("POST", f"/wines/{wine}/settlement")["refunds"] == []
+    assert ok("GET", f"/refunds?wine_id={wine}")["items"] == []
+
+
 def main():
     servers = []
     try:
@@ -283,6 +353,9 @@ def main():
         largest_substitutes(customers[0])
         wrong_sizes_of_a_popular_wine(customers[0])
         largest_order_passed_on(customers[0])
+        one_note_entered_on_every_lot()
+        largest_lines_of_mixed_sizes(customers[0])
+        broken_cases_of_a_popular_wine(customers[0])
     finally:
         for server in servers:
             server.terminate()
