@@ -67,7 +67,6 @@ pub fn Offers.best_mix(self, left_ml: Size) -> Bottles {
   var best = Bottles {}
   magnums = @magnum.greatest_counts(most.magnum, @bottle.step + @half.step)
   for at, magnum in magnums {
-    invariant @can_give(best, left_ml)
     invariant every other: Bottles {
       if @can_give(other, left_ml) and magnums[..at].has(other.magnum) { not beats(other, best) }
     }
@@ -98,7 +97,6 @@ fn Offers.best_with(self, magnum: Size, left_ml: Size) -> Bottles {
   bottles = @bottle.greatest_counts(most, @half.step)
   var best = Bottles { magnum }
   for at, bottle in bottles {
-    invariant @can_give(best, left_ml)
     invariant every other: Bottles {
       if @can_give(other, left_ml) and other.magnum == magnum and bottles[..at].has(other.bottle) {
         not beats(other, best)

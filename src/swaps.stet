@@ -8,6 +8,8 @@ proof fn whole_steps(offer: Offer, count: Int, steps: Int) {
   claim max(count - steps * offer.step, 0) % offer.step == 0
 }
 
+// `gained` bottles hold as much as a whole number of steps of halves. Either giving those up pays
+// for the bottles, or no half is left to fill, and then there's wine for up to `most` bottles.
 proof fn fewer_bottles_lose(
   offers: Offers,
   left_ml: Int,
@@ -32,13 +34,13 @@ proof fn fewer_bottles_lose(
   decreases max(most - mix.bottle, 0)
 
   if offers.can_give(mix, left_ml) and not is_near(mix.bottle, most, gained) {
-    whole_steps(offers.bottle, mix.bottle, offers.half.step)
     whole_steps(offers.half, mix.half, 2 * offers.bottle.step)
     swapped = Bottles { ..mix, half: max(mix.half - 2 * gained, 0), bottle: mix.bottle + gained }
     fewer_bottles_lose(offers, left_ml, magnum, most, best, swapped)
   }
 }
 
+// The same for magnums, which may be paid for by bottles or by halves.
 proof fn fewer_magnums_lose(offers: Offers, left_ml: Int, most: Size, best: Bottles, mix: Bottles) {
   spec for_bottles = offers.bottle.step * offers.magnum.step
   spec for_halves = offers.half.step * offers.magnum.step
@@ -56,7 +58,6 @@ proof fn fewer_magnums_lose(offers: Offers, left_ml: Int, most: Size, best: Bott
 
   if offers.can_give(mix, left_ml) and not is_near(mix.magnum, most, for_bottles + for_halves) {
     whole_steps(offers.magnum, mix.magnum, offers.bottle.step)
-    whole_steps(offers.magnum, mix.magnum, offers.half.step)
     whole_steps(offers.magnum, mix.magnum + for_bottles, offers.half.step)
     whole_steps(offers.bottle, mix.bottle, 2 * offers.magnum.step)
     whole_steps(offers.half, mix.half, 4 * offers.magnum.step)
