@@ -2,7 +2,9 @@
 
 ## Open questions
 
-None.
+- Does rule 15 mean a line, or all of an order's lines for one wine? The ticket plans "each line" in
+  rank order, so that's what is built. If Ann's first line is for a 4500 ml case and her second for a
+  9000 ml one, a release of 9000 ml fills the first, and the rest may be bottled for someone behind.
 
 ## Rules that must always hold
 
@@ -72,8 +74,8 @@ None.
 - Delivery references are compared exactly, so "BL 1" and "bl 1" are two notes. Entries that an older
   build let share a lot stay, and count, until staff delete one.
 - An estate's replacement for broken bottles is recorded as a new lot.
-- Each line is planned by itself, even if its order has another for the same wine. Its choice between
-  equal volumes takes no account of those behind it, even if another would need less bottling.
+- A line's plan takes no account of those behind it. Of two equal volumes it gets the one with more
+  magnums, even if the other would leave them more of the wine to come.
 - Instructions assume that an estate packs as many full cases as it can.
 - A refund or a substitute closes its line. It's owed nothing, nothing more is bottled for it, wine
   that turns up afterward doesn't go to it, and its accepted sizes can't change.

@@ -193,6 +193,8 @@ The database doesn't check the ranking, or who changed a size, accepted one or r
   case sizes, bottling instructions, and payments, priorities, agreements, accepted sizes, changes
   of owner and breakages between deliveries. Its orders have one line each, and it has no deadlines,
   which have tests of their own.
+- Against the same model: short releases of mixed sizes, broken cases when the rest is scarce, and
+  notes that are entered again.
 - That settling does just what its plan showed, if nothing has changed in between.
 - That a breakage that's found later has the same effects as it would have had on arrival.
 - That dropping an order's uncovered lines frees their wine, and lets the rest be paid for at its
@@ -209,5 +211,5 @@ The database doesn't check the ranking, or who changed a size, accepted one or r
 - That an order's old owner can't see or change it, even by retrying an earlier write.
 - Reports, retries, crashes and races. The races include a withdrawn agreement or a breakage against
   an assignment, a payment against a short release or a dropped line, a size change against the
-  first delivery, a change of accepted sizes against a settlement, and passing an order on against a
-  settlement or its old owner's changes.
+  first delivery, a change of accepted sizes against a settlement, passing an order on against a
+  settlement or its old owner's changes, and two entries of one delivery note.
