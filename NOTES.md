@@ -3,8 +3,9 @@
 ## Open questions
 
 - Does rule 15 mean a line, or all of an order's lines for one wine? The ticket plans "each line" in
-  rank order, so that's what is built. If Ann's first line is for a 4500 ml case and her second for a
-  9000 ml one, a release of 9000 ml fills the first, and the rest may be bottled for someone behind.
+  rank order, so that's what is built. If Ann's first line is for a 4500 ml case and her second for
+  a 9000 ml one, a release of 9000 ml fills the first, and the rest may be bottled for someone
+  behind.
 
 ## Rules that must always hold
 
@@ -31,8 +32,8 @@
 13. Once an order has passed to me, all of its wine and any refund come to me, and its old owner
     can't see or change it.
 14. No lot counts the same size from the same delivery note twice.
-15. An instruction never plans wine for someone ranked behind me if it could have given me more of my
-    order, whatever mix of sizes I chose.
+15. An instruction never plans wine for someone ranked behind me if it could have given me more of
+    my order, whatever mix of sizes I chose.
 16. Nobody but me changes my order's bottle sizes.
 
 ## Other rules
@@ -71,8 +72,8 @@
 - Recording or deleting a breakage never changes an earlier assignment or refund.
 - A delivery or a breakage is needed if the stock's cases or loose bottles would fall below zero
   without it. Deleting it then gets 409 `already_assigned`, even if only a breakage needs it.
-- Delivery references are compared exactly, so "BL 1" and "bl 1" are two notes. Entries that an older
-  build let share a lot stay, and count, until staff delete one.
+- Delivery references are compared exactly, so "BL 1" and "bl 1" are two notes. Entries that an
+  older build let share a lot stay, and count, until staff delete one.
 - An estate's replacement for broken bottles is recorded as a new lot.
 - A line's plan takes no account of those behind it. Of two equal volumes it gets the one with more
   magnums, even if the other would leave them more of the wine to come.

@@ -7,14 +7,14 @@ broken cases. It records payments and refunds, but moves no money, and sends not
 1. **Buy.** Staff list a wine and vintage, and record the lots that they buy. Only confirmed lots
    cover sales, less any short release and any broken bottles.
 2. **Sell.** Customers order standard bottles, in unopened cases or loose, at that day's price.
-3. **Choose sizes.** A paid line's own customer can change it between halves, bottles and magnums, if
-   the volume comes out exact and cases stay whole. Orders and changes end with the estate's deadline
-   (midnight in Paris), or with the wine's first delivery if that's sooner.
+3. **Choose sizes.** A paid line's own customer can change it between halves, bottles and magnums,
+   if the volume comes out exact and cases stay whole. Orders and changes end with the estate's
+   deadline (midnight in Paris), or with the wine's first delivery if that's sooner.
 4. **Instruct.** The service works out the halves and magnums to ask of the estate. After a short
-   release, each line in rank order is planned the greatest volume that there's wine for, over all of
-   its sizes. Between equal volumes, it gets the most magnums, and then the most bottles. Once wine
-   has arrived, the service asks for what the stock lacks, from the wine that's still to come. An
-   instruction's numbers are totals, which count what the estate has already shipped, whole or
+   release, each line in rank order is planned the greatest volume that there's wine for, over all
+   of its sizes. Between equal volumes, it gets the most magnums, and then the most bottles. Once
+   wine has arrived, the service asks for what the stock lacks, from the wine that's still to come.
+   An instruction's numbers are totals, which count what the estate has already shipped, whole or
    broken. Staff may be told to assign first (see below).
 5. **Assign.** Arriving wine goes to paid lines in rank order: the lowest priority number first, and
    then whoever paid first. An order for cases gets loose bottles only if its customer has agreed.
@@ -27,8 +27,8 @@ broken cases. It records payments and refunds, but moves no money, and sends not
    still short and accept that size as a substitute. Any volume that's still missing becomes a refund
    at the line's original price, rounded up to a cent. A substitute or a refund closes its line.
 
-**Assigning first.** A customer who has agreed to loose bottles still gets a sealed case if one is in
-stock at their turn. So an awaited wine is listed as `assign_first` whenever assigning now with
+**Assigning first.** A customer who has agreed to loose bottles still gets a sealed case if one is
+in stock at their turn. So an awaited wine is listed as `assign_first` whenever assigning now with
 `hold_back=false` would serve its paid lines better: of the volumes that they'd end with, the first
 in rank order that differs is greater. `needed` is then what's needed after that assignment, and no
 instruction can be sent until the status clears. The service doesn't assign by itself. If staff wait
@@ -137,8 +137,8 @@ refund or a substitute, wine that turns up later may go to someone ranked behind
   exactly when what's released, less what broke, covers the total sold or paid for.
 - **Bottling** is never planned for more wine than is still to come. Lines are planned in rank
   order, and no other mix of a line's sizes would give it more of what those ahead leave, in stock
-  and to come. Of equal volumes, it's planned the most magnums, and then the most bottles. No more is
-  bottled for a line than it lacks. That assigning then keeps to the plan is only tested.
+  and to come. Of equal volumes, it's planned the most magnums, and then the most bottles. No more
+  is bottled for a line than it lacks. That assigning then keeps to the plan is only tested.
   - What remains is counted as if nothing were assigned before the last delivery. A customer who
     ordered cases and agreed to loose bottles then takes the next case, even if loose bottles in
     stock would fill their order. That staff are told to assign first, where that serves the lines
@@ -186,7 +186,8 @@ refund or a substitute, wine that turns up later may go to someone ranked behind
 - Assignments and refunds are only for paid orders, and are never deleted. An assignment never
   changes. A line has at most one refund, for exactly what it didn't get, and it's marked paid once.
 
-The database doesn't check the ranking, or who changed a size, accepted one or recorded an agreement.
+The database doesn't check the ranking, or who changed a size, accepted one or recorded an
+agreement.
 
 **Only tested:**
 - A whole campaign, against a model that moves one bottle at a time. It has several lots, prices and
