@@ -63,6 +63,35 @@ test "a broken case only fills an order for a case once its customer agrees" {
   })
 }
 
+test "a plan lists who'd go short in rank order, and whether they take loose bottles" {
+  with_server(() => {
+    (ann, bo, cy) = (add_customer("ann"), add_customer("bo"), add_customer("cy"))
+    wine = new_wine(price: 5000)
+    lot = buy(wine, 36)
+    (anns, bos) = (paid_line(ann, wine, 12, :cases), paid_line(bo, wine, 12, :cases))
+    cys = paid_line(cy, wine, 5, :loose)
+    _ = (agree_to_loose(bo, bos), release(lot, 12))
+    _ = deliver(lot, :bottle, broken_cases: 1, broken_bottles: 2)
+
+    plan = admin().get("/wines/{wine}/assignment-plan")
+    expect plan.int_at("assignments.size") == 1 and plan.int_at("assignments.0.line_id") == bos
+    expect plan.int_at("assignments.0.cases") == 0 and plan.int_at("assignments.0.loose") == 10
+
+    short = [(anns, 2, 12, false), (bos, 3, 2, true), (cys, 4, 5, true)]
+    expect plan.int_at("unfilled.size") == short.size
+    for at, (line, customer_id, bottles, takes_loose) in short {
+      expect plan.json_at("unfilled.{at}")
+        == json.object()
+          .put("line_id", line)
+          .put("customer_id", customer_id)
+          .put("size", "bottle")
+          .put("bottles", bottles)
+          .put("takes_loose", takes_loose)
+          .finish()
+    }
+  })
+}
+
 test "a case isn't opened while the loose bottles that would spare it are on their way" {
   with_server(() => {
     (ann, bo, wine) = (add_customer("ann"), add_customer("bo"), new_wine())

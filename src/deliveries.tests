@@ -80,6 +80,28 @@ test "the first delivery ends sales and size changes, and the last ends instruct
   })
 }
 
+test "deleting a wine's only delivery reopens it, unless its deadline has passed" {
+  is_past_deadline = each(false, true)
+  with_server(() => {
+    (ann, wine) = (add_customer("ann"), new_wine(price: 5000))
+    lot = buy(wine, 24)
+    if is_past_deadline {
+      _ = admin().put("/estates/1/deadlines/2026", `{"last_day":"2020-01-01"}`)
+    }
+
+    arrived = deliver(lot, :bottle, sealed_cases: 1).int_at("id")
+    expect conflict(order(ann, wine, 12, :cases)) == "bottling_closed"
+
+    expect admin().delete("/deliveries/{arrived}").status() == 204
+    again = order(ann, wine, 12, :cases)
+    expect if is_past_deadline {
+      conflict(again) == "bottling_closed"
+    } else {
+      again.status() == 201
+    }
+  })
+}
+
 test "a case that holds the wine of two lots is received unopened" {
   with_server(() => {
     (ann, wine) = (add_customer("ann"), new_wine("Lune", CaseSizes { bottle: 6, magnum: 6 }))
@@ -140,6 +162,19 @@ test "a note isn't counted again on a lot that it took wine from" {
     expect deliver(second, :bottle, 2, reference: "BL 1").status() == 201
     expect conflict(deliver(first, :bottle, 2, rest_from: [second], reference: "BL 1"))
       == "reference_taken"
+  })
+}
+
+test "references that differ only in their capitals are two notes" {
+  with_server(() => {
+    wine = new_wine(price: 5000)
+    lot = buy(wine, 36)
+    for reference in ["BL 1", "bl 1"] {
+      expect deliver(lot, :bottle, 1, reference: reference).status() == 201
+    }
+
+    expect conflict(deliver(lot, :bottle, 1, reference: "BL 1")) == "reference_taken"
+    expect admin().get("/wines/{wine}/stock").json_at("bottle") == `{"cases":2,"loose":0}`
   })
 }
 

@@ -1,7 +1,7 @@
 import server/scenarios { Reply, TestClient, move_clock }
 import ./scenes {
-  add_customer, admin, agree_to_loose, buy, conflict, deliver, new_wine, paid_line, release, resize,
-  set_priority, with_server,
+  add_customer, admin, agree_to_loose, buy, conflict, deliver, new_wine, order_lines, paid_line,
+  release, resize, set_priority, with_server,
 }
 import ./sizes { BottleSize, CaseSizes }
 
@@ -87,6 +87,32 @@ test "a short release that would fill my halves exactly isn't bottled for someon
   })
 }
 
+test "two lines of one order are planned one after the other" {
+  with_server(() => {
+    (ann, bo) = (add_customer("ann"), add_customer("bo"))
+    wine = new_wine("Lune", CaseSizes { half: 24, bottle: 6, magnum: 3 }, price: 5000)
+    lot = buy(wine, 24)
+    anns = order_lines(ann, [(wine, 6), (wine, 12)], :cases)
+    (first, second) = (anns.int_at("lines.0.id"), anns.int_at("lines.1.id"))
+    _ = admin().post("/orders/{anns.int_at("id")}/payment", "")
+    _ = resize(ann, second, 12, :bottle, :half)
+    bos = paid_line(bo, wine, 6, :cases)
+    _ = resize(bo, bos, 6, :bottle, :magnum)
+
+    // This would fill Ann's second line exactly, but her first has taken half of it.
+    expect release(lot, 12).int_at("released_ml") == 9000
+    expect_listed("to_send", halves: 0, magnums: 3)
+
+    _ = (deliver(lot, :bottle, sealed_cases: 1), deliver(lot, :magnum, sealed_cases: 1))
+    settled = admin().post("/wines/{wine}/settlement", "")
+    expect settled.int_at("assignments.size") == 2 and settled.int_at("refunds.size") == 1
+    expect ann.get("/lines/{first}").int_at("assigned.bottle") == 6
+    expect bo.get("/lines/{bos}").int_at("assigned.magnum") == 3
+    expect settled.int_at("refunds.0.line_id") == second
+    expect settled.int_at("refunds.0.cents") == 60_000
+  })
+}
+
 test "a line is planned its greatest volume, and only then the most magnums" {
   with_server(() => {
     (ann, wine) = (add_customer("ann"), new_wine("Lune", CaseSizes { magnum: 4 }))
@@ -142,6 +168,41 @@ test "an instruction after the deadline stays unconfirmed until the estate answe
     expect unconfirmed().text_at("items.0.status") == "awaiting_estate"
     _ = admin().post("/instructions/1/confirmation", "")
     expect unconfirmed().int_at("items.size") == 0
+  })
+}
+
+test "confirming an instruction again changes nothing" {
+  with_server(() => {
+    (ann, wine) = (add_customer("ann"), new_wine(price: 5000))
+    _ = buy(wine, 12)
+    _ = resize(ann, paid_line(ann, wine, 12, :cases), 12, :bottle, :magnum)
+    confirmed = send_and_confirm(wine)
+    expect confirmed.text_at("confirmed_at").starts_with("2027-03-01")
+
+    move_clock(24h)
+    again = admin().post("/instructions/{confirmed.int_at("id")}/confirmation", "")
+    expect again.status() == 200 and again.body == confirmed.body
+    expect admin().post("/instructions/9999/confirmation", "").status() == 404
+  })
+}
+
+test "each page of the unconfirmed list skips the wines that need nothing" {
+  with_server(() => {
+    ann = add_customer("ann")
+    wines = ["Lune", "Soleil", "Étoile", "Comète"].map(name => new_wine(name, price: 5000))
+    for at, wine in wines {
+      _ = buy(wine, 12)
+      line = paid_line(ann, wine, 12, :cases)
+      if at % 2 == 0 { _ = resize(ann, line, 12, :bottle, :magnum) }
+    }
+
+    var page = unconfirmed()
+    for wine in [wines[0], wines[2]] {
+      expect page.int_at("items.size") == 1 and page.int_at("items.0.wine.id") == wine
+      page = admin().get("/instructions/unconfirmed?limit=1&after={page.text_at("next")}")
+    }
+
+    expect page.int_at("items.size") == 0 and json.parse(page.body).at("next").opt_text() is none
   })
 }
 

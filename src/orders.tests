@@ -1,8 +1,8 @@
 import tasks
 import server/scenarios { move_clock }
 import ./scenes {
-  add_customer, admin, buy, conflict, new_wine, order, order_a_case_of_each, refusal_of, release,
-  with_server,
+  add_customer, admin, buy, conflict, new_wine, order, order_a_case_of_each, order_lines,
+  refusal_of, release, with_server,
 }
 
 with scenarios
@@ -32,6 +32,18 @@ test "an order is taken whole or not at all" {
     expect ann.post("/orders", `{"lines":[]}`).status() == 400
     expect ann.post("/orders", "\{\"lines\":[{line},{line}]}").int_at("lines.size") == 2
     expect ann.get("/orders").int_at("items.0.total_cents") == 60_012
+  })
+}
+
+test "an order has up to 100 lines, and a line or a lot up to a million bottles" {
+  with_server(() => {
+    (ann, wine) = (add_customer("ann"), new_wine(price: 5000))
+    _ = buy(wine, 200)
+    expect order_lines(ann, List.filled(100, (wine, 1)), :loose).status() == 201
+    expect order_lines(ann, List.filled(101, (wine, 1)), :loose).status() == 400
+    expect order(ann, wine, 1_000_001, :loose).status() == 400
+    too_large = `{"reference":"too large","bottles":1000001}`
+    expect admin().post("/wines/{wine}/purchases", too_large).status() == 400
   })
 }
 

@@ -91,14 +91,21 @@ pub fn find_broken(wine: Int, size: BottleSize, cases: Int = 0, bottles: Int = 0
   admin().post("/wines/{wine}/breakages", body.finish())
 }
 
+// Places one order, with a line for each wine and number of bottles.
+pub fn order_lines(customer: TestClient, wanted: [(Int, Int)], packing: Packing) -> Reply {
+  lines = wanted.map(((wine, bottles)) => {
+    json.object().put("wine_id", wine).put("bottles", bottles).put("packing", packing).finish()
+  })
+
+  customer.post("/orders", "\{\"lines\":[{lines.join(",")}]}")
+}
+
 pub fn order(customer: TestClient, wine: Int, bottles: Int, packing: Packing) -> Reply {
-  line = json.object().put("wine_id", wine).put("bottles", bottles).put("packing", packing)
-  customer.post("/orders", "\{\"lines\":[{line.finish()}]}")
+  order_lines(customer, [(wine, bottles)], packing)
 }
 
 pub fn order_a_case_of_each(customer: TestClient, wines: [Int]) -> Reply {
-  lines = wines.map(wine => "\{\"wine_id\":{wine},\"bottles\":12,\"packing\":\"cases\"}")
-  customer.post("/orders", "\{\"lines\":[{lines.join(",")}]}")
+  order_lines(customer, wines.map(wine => (wine, 12)), :cases)
 }
 
 // Places an order and records its payment. Returns the id of its line.

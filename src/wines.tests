@@ -22,6 +22,28 @@ test "staff list each vintage of a wine once, and set its price" {
   })
 }
 
+test "a case holds 1 to 48 bottles, and a bottle costs 1 to 10,000,000 cents" {
+  with_server(() => {
+    _ = new_wine()
+    for (bottles, cents, status) in [
+      (48, 5000, 201),
+      (49, 5000, 400),
+      (0, 5000, 400),
+      (12, 10_000_000, 201),
+      (12, 10_000_001, 400),
+      (12, 0, 400),
+    ] {
+      wine = json.object()
+        .put("estate_id", 1)
+        .put("name", "{bottles} at {cents}")
+        .put("vintage", 2026)
+        .put("bottle_price_cents", cents)
+        .object("per_case", json.object().put("bottle", bottles))
+      expect admin().post("/wines", wine.finish()).status() == status
+    }
+  })
+}
+
 fn is_in_barrel(wine: Int) -> Bool {
   admin().get("/wines/{wine}").json_at("is_in_barrel") == "true"
 }
