@@ -9,7 +9,7 @@ import ./access { Reach }
 import ./fields { Paging, WineFilter }
 import ./lines { Line }
 import ./sharing { Demand, Share }
-import ./sizes { BottleSize, PerCase }
+import ./sizes { BottleSize, CaseSizes }
 import ./stock
 import ./wines { Wine }
 
@@ -32,7 +32,14 @@ pub data Assignment is Json, Row {
 }
 
 // Returns none if the share is empty.
-pub fn Assignment.of(line: Line, size: BottleSize, per_case: PerCase, share: Share) -> Assignment? {
+pub fn Assignment.of(
+  line: Line,
+  size: BottleSize,
+  case_sizes: CaseSizes,
+  share: Share,
+  substitute: Bool,
+) -> Assignment? {
+  per_case = case_sizes.at(size)
   if share.bottles(per_case) == 0 { return none }
 
   Assignment {
@@ -44,11 +51,12 @@ pub fn Assignment.of(line: Line, size: BottleSize, per_case: PerCase, share: Sha
     cases: share.cases,
     loose: share.loose,
     opened_cases: share.opened,
+    substitute,
   }
 }
 
 // Bottles that a line is still owed once a plan has been carried out.
-pub data Unfilled is Json {
+data Unfilled is Json {
   line_id: Int,
   customer_id: Int,
   size: BottleSize,
@@ -56,13 +64,13 @@ pub data Unfilled is Json {
   takes_loose: Bool,
 }
 
-pub data Plan is Json { assignments: List<Assignment> = [], unfilled: List<Unfilled> = [] }
+data AssignmentPlan is Json { assignments: List<Assignment> = [], unfilled: List<Unfilled> = [] }
 
 // Without `hold_back`, the stock is shared as if no more wine were awaited.
-fn make_plan(edit tx: Tx, staff: Staff<Text>, wine: Wine, hold_back: Bool) -> Plan {
+fn plan_assignment(edit tx: Tx, staff: Staff<Text>, wine: Wine, hold_back: Bool) -> AssignmentPlan {
   ranked = lines.in_rank_order(edit tx, staff, wine.id.value)
   stocks = stock.of_wine(edit tx, staff, wine.id.value)
-  var plan = Plan {}
+  var plan = AssignmentPlan {}
   for size in BottleSize.all {
     shares = sharing.share_out(
       stocks.at(size),
@@ -70,16 +78,18 @@ fn make_plan(edit tx: Tx, staff: Staff<Text>, wine: Wine, hold_back: Bool) -> Pl
       wine.per_case.at(size),
       hold_back and wine.awaits_delivery,
     )
-    for at, line in ranked { plan.add(line, size, wine.per_case.at(size), shares[at]) }
+    for at, line in ranked { plan.add(line, size, wine.per_case, shares[at]) }
   }
 
   plan
 }
 
-fn Plan.add(edit self, line: Line, size: BottleSize, per_case: PerCase, share: Share) {
-  if Assignment.of(line, size, per_case, share) is some(given) { @assignments.push(given) }
+fn AssignmentPlan.add(edit self, line: Line, size: BottleSize, per_case: CaseSizes, share: Share) {
+  if Assignment.of(line, size, per_case, share, substitute: false) is some(given) {
+    @assignments.push(given)
+  }
 
-  bottles = line.owed.value.at(size) - share.bottles(per_case)
+  bottles = line.owed.value.at(size) - share.bottles(per_case.at(size))
   if bottles > 0 {
     @unfilled.push(Unfilled {
       line_id: line.id,
@@ -98,12 +108,13 @@ data Choice is http.Query { hold_back: TrueOrFalse = "true" }
 
 // Saves nothing, so that staff can first ask those who'd go short whether they'll take loose
 // bottles.
-fn show_plan(staff: Staff<Text>, edit tx: Tx, id: Int, choice: Choice) -> Plan {
-  make_plan(edit tx, staff, wines.find(edit tx, id), hold_back: choice.hold_back == "true")
+fn show_plan(staff: Staff<Text>, edit tx: Tx, id: Int, choice: Choice) -> AssignmentPlan {
+  plan_assignment(edit tx, staff, wines.find(edit tx, id), hold_back: choice.hold_back == "true")
 }
 
-fn assign_wine(staff: Staff<Text>, edit tx: Tx, id: Int, choice: Choice) -> Plan {
-  plan = make_plan(edit tx, staff, wines.find(edit tx, id), hold_back: choice.hold_back == "true")
+fn assign_wine(staff: Staff<Text>, edit tx: Tx, id: Int, choice: Choice) -> AssignmentPlan {
+  plan =
+    plan_assignment(edit tx, staff, wines.find(edit tx, id), hold_back: choice.hold_back == "true")
   _ = tx.insert_all(Reach.everyone(staff).assignments(), plan.assignments)
   plan
 }

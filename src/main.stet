@@ -66,6 +66,7 @@ import ./orders
 import ./owed
 import ./purchases
 import ./refunds
+import ./settlements
 import ./stock
 import ./wines
 
@@ -87,6 +88,7 @@ fn add_routes(edit router: http.Router<Text>) {
   breakages.add_routes(edit router)
   stock.add_routes(edit router)
   assignments.add_routes(edit router)
+  settlements.add_routes(edit router)
   refunds.add_routes(edit router)
   owed.add_routes(edit router)
   router.health("/healthz", () => true)

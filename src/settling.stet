@@ -43,23 +43,23 @@ spec fn is_left(left: Stock, stock: Stock, shares: [Share], per_case: Int) -> Bo
   left.cases == cases_left(stock, shares) and left.loose == loose_left(stock, shares, per_case)
 }
 
-// The wine that a share takes out of the stock.
-spec data Wine { cases: Int, loose: Int }
+// Some wine of one size, such as what a share takes out of the stock, or what's left there.
+spec data Portion { cases: Int, loose: Int }
 
-spec fn wine_in(share: Share) -> Wine {
-  Wine { cases: share.cases + share.opened, loose: share.loose }
+spec fn wine_in(share: Share) -> Portion {
+  Portion { cases: share.cases + share.opened, loose: share.loose }
 }
 
-spec fn wine_left(stock: Stock) -> Wine { Wine { cases: stock.cases, loose: stock.loose } }
+spec fn wine_left(stock: Stock) -> Portion { Portion { cases: stock.cases, loose: stock.loose } }
 
 // Whether this wine could have come out of that stock.
-spec fn is_within(wine: Wine, stock: Stock) -> Bool {
+spec fn is_within(wine: Portion, stock: Stock) -> Bool {
   wine.cases <= stock.cases and (stock.cases > 0 or wine.loose <= stock.loose)
 }
 
 // Whether this wine could have filled more of what the line ordered in its size.
 spec fn could_fill(
-  wine: Wine,
+  wine: Portion,
   size: BottleSize,
   line: Wanted,
   given: Share,
@@ -70,7 +70,7 @@ spec fn could_fill(
 
 // Whether the line could have taken any of this wine in place of some of its refund.
 spec fn could_replace(
-  wine: Wine,
+  wine: Portion,
   size: BottleSize,
   line: Wanted,
   refund_ml: Int,

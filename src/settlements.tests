@@ -52,6 +52,28 @@ fn case_of_magnums(customer: TestClient, wine: Int) -> Int {
   line
 }
 
+test "staff can see what settling would do, and the stock that it would leave" {
+  with_server(() => {
+    (ann, wine) = (add_customer("ann"), new_wine())
+    (lot, path) = (buy(wine, 36), "/wines/{wine}/settlement-plan")
+    _ = resize(ann, paid_line(ann, wine, 12, :cases), 12, :bottle, :magnum)
+    _ = paid_line(ann, wine, 5, :loose)
+    expect conflict(admin().get(path)) == "awaiting_delivery"
+    expect ann.get(path).status() == 403
+    expect admin().get("/wines/9/settlement-plan").status() == 404
+
+    _ = deliver(lot, :bottle, sealed_cases: 3)
+    plan = admin().get(path)
+    expect plan.int_at("assignments.0.loose") == 5 and plan.int_at("refunds.0.cents") == 12 * 5001
+    expect plan.json_at("stock_left.bottle") == `{"cases":2,"loose":7}`
+    for list in ["/assignments", "/refunds"] { expect ann.get(list).int_at("items.size") == 0 }
+
+    settled = admin().post("/wines/{wine}/settlement", "")
+    for part in ["assignments", "refunds"] { expect settled.json_at(part) == plan.json_at(part) }
+    expect admin().get("/wines/{wine}/stock").body == plan.json_at("stock_left")
+  })
+}
+
 test "a case of bottles stands in for magnums once it's accepted, and only at settlement" {
   with_server(() => {
     (ann, wine) = (add_customer("ann"), new_wine(price: 5000))
@@ -206,5 +228,21 @@ test "shortages in two sizes add up to a bottle that neither would hold" {
 
     settled = settle_as_planned(wine)
     expect given(settled) == [(line, :magnum, 0, 1, true)] and refunded(settled).is_empty()
+  })
+}
+
+test "a crash while settling neither loses a refund or a substitute, nor makes a second" {
+  with_server(() => {
+    (ann, wine) = (add_customer("ann"), new_wine())
+    lot = buy(wine, 36)
+    _ = accept(ann, paid_line(ann, wine, 36, :cases), [:magnum])
+    _ = deliver(lot, :bottle, sealed_cases: 1, broken_cases: 1, broken_bottles: 3)
+    _ = deliver(lot, :magnum, sealed_cases: 1)
+    _ = simulate(() => admin().post("/wines/{wine}/settlement", ""))
+    expect admin().post("/wines/{wine}/settlement", "").status() == 200
+    given = ann.get("/assignments")
+    expect given.int_at("items.size") == 2 and given.json_at("items.1.substitute") == "true"
+    refunds = ann.get("/refunds")
+    expect refunds.int_at("items.size") == 1 and refunds.int_at("items.0.cents") == 12 * 5001
   })
 }
