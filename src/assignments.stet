@@ -1,4 +1,5 @@
-// Assigns the wine in stock to paid lines. An assignment is final.
+// Assigns the wine in stock to paid lines. An assignment is final. assigning.stet decides who gets
+// what.
 import format
 import json { Json }
 import sql { Row }
@@ -6,9 +7,10 @@ import server/db { Page, Tx }
 import server/http { MaybeStaff, Staff }
 import server/verbs { Verbs }
 import ./access { Reach }
+import ./assigning
 import ./fields { Paging, WineFilter }
 import ./lines { Line }
-import ./sharing { Demand, Share }
+import ./sharing { Share }
 import ./sizes { BottleSize, CaseSizes }
 import ./stock
 import ./wines { Wine }
@@ -69,16 +71,11 @@ data AssignmentPlan is Json { assignments: List<Assignment> = [], unfilled: List
 // Without `hold_back`, the stock is shared as if no more wine were awaited.
 fn plan_assignment(edit tx: Tx, staff: Staff<Text>, wine: Wine, hold_back: Bool) -> AssignmentPlan {
   ranked = lines.in_rank_order(edit tx, staff, wine.id.value)
-  stocks = stock.of_wine(edit tx, staff, wine.id.value)
-  var plan = AssignmentPlan {}
+  wanted = ranked.map(line => line.wanted())
+  var stocks = stock.of_wine(edit tx, staff, wine.id.value), plan = AssignmentPlan {}
+  given = assigning.assign(edit stocks, wanted, wine.per_case, hold_back and wine.awaits_delivery)
   for size in BottleSize.all {
-    shares = sharing.share_out(
-      stocks.at(size),
-      ranked.map(line => Demand { bottles: line.owed.value.at(size), wish: line.wish() }),
-      wine.per_case.at(size),
-      hold_back and wine.awaits_delivery,
-    )
-    for at, line in ranked { plan.add(line, size, wine.per_case, shares[at]) }
+    for at, line in ranked { plan.add(line, size, wine.per_case, given[at].at(size)) }
   }
 
   plan

@@ -8,13 +8,13 @@ import server/db { Page, Tx }
 import server/http { Created, Staff }
 import server/row
 import server/verbs { Verbs }
+import ./assigning { Wanted }
 import ./cover
 import ./deliveries
 import ./fields { Paging }
 import ./lines
-import ./rationing { Request }
-import ./settling { Wanted }
-import ./sizes { BottleSize, CaseSizes }
+import ./rationing
+import ./sizes { CaseSizes }
 import ./stock { BySize }
 import ./wines { Wine }
 
@@ -44,25 +44,21 @@ data Plan { to_fill: Bottling, short_ml: List<Int> }
 
 // Fills what the lines need beyond the stock, as far as the wine that's still to come allows.
 fn Outlook.plan(self) -> Plan {
-  requests = @lines.map(line => Request { owed: line.owed, wish: line.wish })
-  granted = rationing.ration(requests, @stocks, @per_case, @to_come_ml)
+  granted = rationing.ration(@lines, @stocks, @per_case, @to_come_ml)
   Plan {
     to_fill: Bottling {
       halves: rationing.to_fill(granted, :half),
       magnums: rationing.to_fill(granted, :magnum),
     },
-    short_ml: List.filled_by(granted.size, at => requests[at].owed.ml() - granted[at].count.ml()),
+    short_ml: List.filled_by(granted.size, at => @lines[at].owed.ml() - granted[at].count.ml()),
   }
 }
 
 // How things would stand after an assignment with `hold_back=false`.
 fn Outlook.once_assigned(self) -> Outlook {
   var after = copy self
-  for size in BottleSize.all {
-    per_case = @per_case.at(size)
-    for at, share in settling.take_ordered(edit after.stocks.at(size), @lines, size, per_case) {
-      after.lines[at].owed.set(size, @lines[at].owed.at(size) - share.bottles(per_case))
-    }
+  for at, given in assigning.assign(edit after.stocks, @lines, @per_case, awaits_more: false) {
+    after.lines[at].owed = @lines[at].owed_after(given, @per_case)
   }
 
   after

@@ -6,8 +6,8 @@ import server/db { Tx }
 import server/http { MaybeStaff, Staff }
 import server/verbs { Verbs }
 import ./access { Customer, Reach }
+import ./assigning { Wanted }
 import ./fields { Price }
-import ./settling { Wanted }
 import ./sharing { Wish }
 import ./sizes { AcceptedSizes, Bottles, Packing, SizeChange }
 import ./wines

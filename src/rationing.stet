@@ -1,15 +1,13 @@
 // Decides how the wine that's still to come is bottled, when there may not be enough for everyone.
 // Once it's in magnums it can't fill an order for halves, so priorities have to apply here too.
 // Estates are taken to pack as many full cases as they can.
+import ./assigning { Wanted }
 import ./mixing { Offer, Offers, ml_of }
 import ./sharing { Stock, Wish }
 import ./sizes { BottleSize, Bottles, CaseSizes, PerCase }
 import ./stock { BySize }
 
-// The bottles that a line is still owed.
-pub data Request { owed: Bottles, wish: Wish }
-
-// The bottles that a request can count on, of those that it was offered. `cased` of them would come
+// The bottles that a line can count on, of those that it was offered. `cased` of them would come
 // in unopened cases, and `to_fill` are what the estate has to add for that.
 pub data Grant { offers: Offers, count: Bottles, cased: Bottles, to_fill: Bottles }
 
@@ -37,25 +35,25 @@ spec fn usable(stock: Stock, per_case: Int, ahead: [Grant], size: BottleSize, wi
   if wish == :cases_only { min(bottles, cased_left(stock, per_case, ahead, size)) } else { bottles }
 }
 
-// Meets each request from the stock, and then from the wine to come, serving the first one first.
+// Meets each line from the stock, and then from the wine to come, serving the first one first.
 pub fn ration(
-  requests: [Request],
+  lines: [Wanted],
   stocks: BySize,
   per_case: CaseSizes,
   to_come_ml: Size,
 ) -> List<Grant> {
-  claim result.size == requests.size
+  claim result.size == lines.size
   claim filled_ml(result) <= to_come_ml
 
-  // Each request is offered all that those ahead of it leave, and gets the best mix of that.
-  claim every i in 0..requests.size {
+  // Each line is offered all that those ahead of it leave, and gets the best mix of that.
+  claim every i in 0..lines.size {
     every size: BottleSize {
-      at_hand = usable(stocks.at(size), per_case.at(size), result[..i], size, requests[i].wish)
-      is_fair(requests[i], result[i], size, at_hand, per_case.at(size))
+      at_hand = usable(stocks.at(size), per_case.at(size), result[..i], size, lines[i].wish)
+      is_fair(lines[i], result[i], size, at_hand, per_case.at(size))
     }
   }
 
-  claim every i in 0..requests.size {
+  claim every i in 0..lines.size {
     result[i].offers.is_best(result[i].count, to_come_ml - filled_ml(result[..i]))
   }
 
@@ -65,14 +63,14 @@ pub fn ration(
     spare_of(stocks.bottle, per_case.bottle),
     spare_of(stocks.magnum, per_case.magnum),
   ]
-  for at, request in requests {
+  for at, line in lines {
     invariant granted.size == at and left_ml == to_come_ml - filled_ml(granted)
     invariant every size: BottleSize {
       spares[Int(size)].bottles == bottles_left(stocks.at(size), per_case.at(size), granted, size)
         and spares[Int(size)].cased == cased_left(stocks.at(size), per_case.at(size), granted, size)
     }
 
-    grant = cut_to_fit(request, spares, per_case, left_ml)
+    grant = cut_to_fit(line, spares, per_case, left_ml)
     spares = [
       spares[0].after(grant, :half),
       spares[1].after(grant, :bottle),
@@ -104,33 +102,26 @@ fn Spare.offer(self, owed: Size, wish: Wish, per_case: PerCase) -> Offer {
   Offer { owed, step: 1, at_hand: @bottles }
 }
 
-// A request is offered single bottles, or whole cases if it takes nothing else. No more is filled
+// A line is offered single bottles, or whole cases if it takes nothing else. No more is filled
 // for it than what's at hand lacks.
-spec fn is_fair(
-  request: Request,
-  grant: Grant,
-  size: BottleSize,
-  at_hand: Int,
-  per_case: Int,
-) -> Bool {
+spec fn is_fair(line: Wanted, grant: Grant, size: BottleSize, at_hand: Int, per_case: Int) -> Bool {
   (offer, count) = (grant.offers.at(size), grant.count.at(size))
-  offer.owed == request.owed.at(size)
-    and offer.step == (if request.wish == :cases_only { per_case } else { 1 })
+  offer.owed == line.owed.at(size)
+    and offer.step == (if line.wish == :cases_only { per_case } else { 1 })
     and offer.at_hand == at_hand
     and grant.to_fill.at(size) == offer.lack(count)
-    and grant.cased.at(size)
-      == (if request.wish == :loose { 0 } else { count / per_case * per_case })
+    and grant.cased.at(size) == (if line.wish == :loose { 0 } else { count / per_case * per_case })
 }
 
-fn cut_to_fit(request: Request, spares: [Spare; 3], per_case: CaseSizes, left_ml: Size) -> Grant {
+fn cut_to_fit(line: Wanted, spares: [Spare; 3], per_case: CaseSizes, left_ml: Size) -> Grant {
   claim result.offers.is_best(result.count, left_ml)
   claim every size: BottleSize {
     Spare { bottles, cased } = spares[Int(size)]
-    at_hand = if request.wish == :cases_only { min(bottles, cased) } else { bottles }
-    is_fair(request, result, size, at_hand, per_case.at(size))
+    at_hand = if line.wish == :cases_only { min(bottles, cased) } else { bottles }
+    is_fair(line, result, size, at_hand, per_case.at(size))
   }
 
-  Request { owed, wish } = request
+  Wanted { owed, wish, .. } = line
   offers = Offers {
     half: spares[0].offer(owed.half, wish, per_case.half),
     bottle: spares[1].offer(owed.bottle, wish, per_case.bottle),

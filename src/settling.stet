@@ -1,22 +1,8 @@
 // Decides what a settlement gives each of a wine's paid lines, and what it refunds.
-import ./sharing {
-  Demand, Share, Stock, Wish, bottles_in, cases_left, could_use, loose_left, suits,
-}
-import ./sizes { AcceptedSizes, BottleSize, Bottles, CaseSizes, PerCase }
+import ./assigning { Shares, Wanted, is_left }
+import ./sharing { Demand, Share, Stock, bottles_in, could_use, suits }
+import ./sizes { BottleSize, Bottles, CaseSizes }
 import ./stock { BySize }
-
-// What a line is still owed, and what its customer will take.
-pub data Wanted { owed: Bottles, wish: Wish, accepted: AcceptedSizes }
-
-pub data Shares { half: Share = Share {}, bottle: Share = Share {}, magnum: Share = Share {} }
-
-pub fn Shares.at(self, size: BottleSize) -> edit Share {
-  match size {
-    :half => @half
-    :bottle => @bottle
-    :magnum => @magnum
-  }
-}
 
 pub data Outcome { as_ordered: Shares, substitutes: Shares, refund_ml: Size }
 
@@ -29,18 +15,9 @@ spec fn ml_in(shares: Shares, per_case: CaseSizes) -> Int {
 
 spec fn owed_ml(owed: Bottles) -> Int { 375 * owed.half + 750 * owed.bottle + 1500 * owed.magnum }
 
-spec fn Wanted.demand(self, size: BottleSize) -> Demand {
-  Demand { bottles: @owed.at(size), wish: @wish }
-}
-
 // A substitute is of an accepted size, and is only loose if its customer takes loose bottles.
 spec fn is_accepted(share: Share, line: Wanted, size: BottleSize) -> Bool {
   (line.accepted.has(size) or share == Share {}) and (line.wish != :cases_only or share.loose == 0)
-}
-
-// Whether `left` is what remains of the stock once these shares are taken.
-spec fn is_left(left: Stock, stock: Stock, shares: [Share], per_case: Int) -> Bool {
-  left.cases == cases_left(stock, shares) and left.loose == loose_left(stock, shares, per_case)
 }
 
 // Some wine of one size, such as what a share takes out of the stock, or what's left there.
@@ -142,17 +119,13 @@ pub fn settle(edit stocks: BySize, lines: [Wanted], per_case: CaseSizes) -> List
   }
 
   // Whoever ordered a size comes before anyone who only accepts it, whatever their ranks.
-  halves = take_ordered(edit stocks.half, lines, :half, per_case.half)
-  bottles = take_ordered(edit stocks.bottle, lines, :bottle, per_case.bottle)
-  magnums = take_ordered(edit stocks.magnum, lines, :magnum, per_case.magnum)
+  as_ordered = assigning.assign(edit stocks, lines, per_case, awaits_more: false)
 
   spec offered = stocks
   var outcomes = List<Outcome>()
   for at, line in lines {
     invariant outcomes.size == at
-    invariant every i in 0..at {
-      outcomes[i].as_ordered == Shares { half: halves[i], bottle: bottles[i], magnum: magnums[i] }
-    }
+    invariant every i in 0..at { outcomes[i].as_ordered == as_ordered[i] }
 
     invariant every size: BottleSize {
       is_left(
@@ -192,42 +165,16 @@ pub fn settle(edit stocks: BySize, lines: [Wanted], per_case: CaseSizes) -> List
       }
     }
 
-    as_ordered = Shares { half: halves[at], bottle: bottles[at], magnum: magnums[at] }
-    short_ml = shortage_ml(line.owed, as_ordered, per_case)
+    short_ml = line.owed_after(as_ordered[at], per_case).ml()
     (substitutes, refund_ml) = take_substitutes(edit stocks, line, short_ml, per_case)
-    outcomes.push(Outcome { as_ordered, substitutes, refund_ml })
+    outcomes.push(Outcome { as_ordered: as_ordered[at], substitutes, refund_ml })
   }
 
-  prove outcomes.map(each => each.as_ordered.at(:half)) == halves
-  prove outcomes.map(each => each.as_ordered.at(:bottle)) == bottles
-  prove outcomes.map(each => each.as_ordered.at(:magnum)) == magnums
+  prove every size: BottleSize {
+    outcomes.map(each => each.as_ordered.at(size)) == as_ordered.map(each => each.at(size))
+  }
+
   outcomes
-}
-
-// This is an ordinary assignment of one size, with nothing held back.
-pub fn take_ordered(
-  edit stock: Stock,
-  lines: [Wanted],
-  size: BottleSize,
-  per_case: PerCase,
-) -> List<Share> {
-  claim result.size == lines.size and is_left(stock, old stock, result, per_case)
-  claim every i in 0..lines.size {
-    suits(result[i], lines[i].demand(size), per_case)
-      and not could_fill(wine_left(stock), size, lines[i], result[i], per_case)
-  }
-
-  demands = lines.map(line => Demand { bottles: line.owed.at(size), wish: line.wish })
-  shares = sharing.share_out(stock, demands, per_case, awaits_more: false)
-  stock.cases -= shares.sum(share => share.cases + share.opened)
-  stock.loose += shares.sum(share => share.opened * per_case - share.loose)
-  shares
-}
-
-fn shortage_ml(owed: Bottles, given: Shares, per_case: CaseSizes) -> Size {
-  claim result == owed_ml(owed) - ml_in(given, per_case)
-
-  BottleSize.all.sum(size => (owed.at(size) - given.at(size).bottles(per_case.at(size))) * size.ml)
 }
 
 spec fn is_taken(share: Share, before: Stock, after: Stock, per_case: Int) -> Bool {
