@@ -14,7 +14,7 @@ import ./deliveries
 import ./fields { Paging }
 import ./lines
 import ./rationing
-import ./sizes { CaseSizes }
+import ./sizes { Bottles, CaseSizes }
 import ./stock { BySize }
 import ./wines { Wine }
 
@@ -40,16 +40,13 @@ Instruction is Json { writes_null = true }
 data Outlook { lines: List<Wanted>, stocks: BySize, per_case: CaseSizes, to_come_ml: Size }
 
 // The bottles that the estate has to fill, and the volume that each line would then go without.
-data Plan { to_fill: Bottling, short_ml: List<Int> }
+data Forecast { filled: Bottles, short_ml: List<Int> }
 
 // Fills what the lines need beyond the stock, as far as the wine that's still to come allows.
-fn Outlook.plan(self) -> Plan {
+fn Outlook.forecast(self) -> Forecast {
   granted = rationing.ration(@lines, @stocks, @per_case, @to_come_ml)
-  Plan {
-    to_fill: Bottling {
-      halves: rationing.to_fill(granted, :half),
-      magnums: rationing.to_fill(granted, :magnum),
-    },
+  Forecast {
+    filled: rationing.total_filled(granted),
     short_ml: List.filled_by(granted.size, at => @lines[at].owed.ml() - granted[at].count.ml()),
   }
 }
@@ -78,20 +75,20 @@ fn needed(edit tx: Tx, staff: Staff<Text>, wine: Wine, last: Bottling) -> (Bottl
 
   // Lists compare by their first difference, so the first line in rank order that's affected
   // decides.
-  (waiting, assigned) = (outlook.plan(), outlook.once_assigned().plan())
+  (waiting, assigned) = (outlook.forecast(), outlook.once_assigned().forecast())
   should_assign = assigned.short_ml < waiting.short_ml
-  to_fill = if should_assign { assigned.to_fill } else { waiting.to_fill }
+  filled = if should_assign { assigned.filled } else { waiting.filled }
   need = Bottling {
-    halves: total(shipped.half, to_fill.halves, last.halves),
-    magnums: total(shipped.magnum, to_fill.magnums, last.magnums),
+    halves: total(shipped.half, filled.half, last.halves),
+    magnums: total(shipped.magnum, filled.magnum, last.magnums),
   }
 
   (need, should_assign)
 }
 
 // The total of one size to ask for. Bottles that came unasked aren't a reason to write again.
-fn total(shipped: Size, to_fill: Int, last_asked: Int) -> Int {
-  if to_fill == 0 { min(last_asked, shipped) } else { shipped + to_fill }
+fn total(shipped: Size, filled: Int, last_asked: Int) -> Int {
+  if filled == 0 { min(last_asked, shipped) } else { shipped + filled }
 }
 
 type Status = assign_first | to_send | awaiting_estate | confirmed

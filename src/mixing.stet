@@ -60,7 +60,7 @@ pub fn Offers.best_mix(self, left_ml: Size) -> Bottles {
     magnum: @magnum.most(left_ml / BottleSize.magnum.ml),
   }
 
-  if @to_fill(most).ml() <= left_ml { return most }
+  if @filled_for(most).ml() <= left_ml { return most }
 
   // A line may hold a million bottles, so only the greatest counts are tried. With fewer magnums
   // than these, some cases of a smaller size could be swapped for magnums at no loss.
@@ -155,7 +155,8 @@ fn Offer.most(self, fillable: Size) -> Size {
   fits - fits % @step
 }
 
-pub fn Offers.to_fill(self, mix: Bottles) -> Bottles {
+// The bottles that the estate has to add for the line to get this mix.
+pub fn Offers.filled_for(self, mix: Bottles) -> Bottles {
   Bottles {
     half: @half.to_fill(mix.half),
     bottle: @bottle.to_fill(mix.bottle),
@@ -163,6 +164,7 @@ pub fn Offers.to_fill(self, mix: Bottles) -> Bottles {
   }
 }
 
+// The claims check this against `lack`, so keep the two apart.
 fn Offer.to_fill(self, count: Size) -> Size {
   if count == 0 { 0 } else { max(count - @at_hand, 0) }
 }

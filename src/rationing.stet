@@ -7,26 +7,29 @@ import ./sharing { Stock, Wish }
 import ./sizes { BottleSize, Bottles, CaseSizes, PerCase }
 import ./stock { BySize }
 
-// The bottles that a line can count on, of those that it was offered. `cased` of them would come
-// in unopened cases, and `to_fill` are what the estate has to add for that.
-pub data Grant { offers: Offers, count: Bottles, cased: Bottles, to_fill: Bottles }
+// The bottles that a line can count on. `cased` of them would come in unopened cases, and `filled`
+// are the bottles that the estate has to add for that.
+pub data Grant {
+  count: Bottles,
+  cased: Bottles,
+  filled: Bottles,
+  offers: ProofOnly<Offers>,  // what `count` was chosen from, which only the claims read
+}
 
-// What the grants so far leave of one size, in bottles. `cased` is below zero if those who've
-// agreed to loose bottles would take the next cases to arrive.
-data Spare { bottles: Int, cased: Int }
+// ## The terms of the claims
 
 spec fn filled_ml(grants: [Grant]) -> Int {
-  grants.sum(each => ml_of(each.to_fill.half, each.to_fill.bottle, each.to_fill.magnum))
+  grants.sum(each => ml_of(each.filled.half, each.filled.bottle, each.filled.magnum))
 }
 
 spec fn bottles_left(stock: Stock, per_case: Int, ahead: [Grant], size: BottleSize) -> Int {
   stock.cases * per_case
     + stock.loose
-    + ahead.sum(each => each.to_fill.at(size) - each.count.at(size))
+    + ahead.sum(each => each.filled.at(size) - each.count.at(size))
 }
 
 spec fn cased_left(stock: Stock, per_case: Int, ahead: [Grant], size: BottleSize) -> Int {
-  stock.cases * per_case + ahead.sum(each => each.to_fill.at(size) - each.cased.at(size))
+  stock.cases * per_case + ahead.sum(each => each.filled.at(size) - each.cased.at(size))
 }
 
 // How many bottles a wish can use, of the stock and what's filled, once those ahead have theirs.
@@ -35,7 +38,33 @@ spec fn usable(stock: Stock, per_case: Int, ahead: [Grant], size: BottleSize, wi
   if wish == :cases_only { min(bottles, cased_left(stock, per_case, ahead, size)) } else { bottles }
 }
 
-// Meets each line from the stock, and then from the wine to come, serving the first one first.
+// A line is offered single bottles, or whole cases if it takes nothing else.
+spec fn is_offer_to(
+  line: Wanted,
+  offer: Offer,
+  size: BottleSize,
+  at_hand: Int,
+  per_case: Int,
+) -> Bool {
+  offer.owed == line.owed.at(size)
+    and offer.step == (if line.wish == :cases_only { per_case } else { 1 })
+    and offer.at_hand == at_hand
+}
+
+// No more is filled for a grant than what's at hand lacks, and an order for cases takes as many
+// whole ones as its count makes.
+spec fn follows_from_count(grant: Grant, wish: Wish, per_case: CaseSizes) -> Bool {
+  every size: BottleSize {
+    (count, in_a_case) = (grant.count.at(size), per_case.at(size))
+    grant.filled.at(size) == grant.offers.at(size).lack(count)
+      and grant.cased.at(size) == (if wish == :loose { 0 } else { count / in_a_case * in_a_case })
+  }
+}
+
+// ## The calculation
+
+// Returns a grant for each line, from the stock and then from the wine to come. The lines are in
+// rank order.
 pub fn ration(
   lines: [Wanted],
   stocks: BySize,
@@ -45,53 +74,72 @@ pub fn ration(
   claim result.size == lines.size
   claim filled_ml(result) <= to_come_ml
 
-  // Each line is offered all that those ahead of it leave, and gets the best mix of that.
+  // Each line is offered all that those ahead of it leave.
   claim every i in 0..lines.size {
     every size: BottleSize {
       at_hand = usable(stocks.at(size), per_case.at(size), result[..i], size, lines[i].wish)
-      is_fair(lines[i], result[i], size, at_hand, per_case.at(size))
+      is_offer_to(lines[i], result[i].offers.at(size), size, at_hand, per_case.at(size))
     }
   }
 
+  // It gets the best mix of that, which is what makes the rationing fair.
   claim every i in 0..lines.size {
     result[i].offers.is_best(result[i].count, to_come_ml - filled_ml(result[..i]))
   }
 
-  var granted = List<Grant>(), left_ml = to_come_ml
-  var spares = [
-    spare_of(stocks.half, per_case.half),
-    spare_of(stocks.bottle, per_case.bottle),
-    spare_of(stocks.magnum, per_case.magnum),
-  ]
+  claim every i in 0..lines.size { follows_from_count(result[i], lines[i].wish, per_case) }
+
+  var granted = List<Grant>(), left_ml = to_come_ml, spares = Spares.of(stocks, per_case)
   for at, line in lines {
     invariant granted.size == at and left_ml == to_come_ml - filled_ml(granted)
     invariant every size: BottleSize {
-      spares[Int(size)].bottles == bottles_left(stocks.at(size), per_case.at(size), granted, size)
-        and spares[Int(size)].cased == cased_left(stocks.at(size), per_case.at(size), granted, size)
+      spares.at(size).bottles == bottles_left(stocks.at(size), per_case.at(size), granted, size)
+        and spares.at(size).cased == cased_left(stocks.at(size), per_case.at(size), granted, size)
     }
 
-    grant = cut_to_fit(line, spares, per_case, left_ml)
-    spares = [
-      spares[0].after(grant, :half),
-      spares[1].after(grant, :bottle),
-      spares[2].after(grant, :magnum),
-    ]
-    left_ml -= grant.to_fill.ml()
+    grant = grant_best_mix(spares.offers(line, per_case), line.wish, per_case, left_ml)
+    spares = spares.after(grant)
+    left_ml -= grant.filled.ml()
     granted.push(grant)
   }
 
   granted
 }
 
-fn spare_of(stock: Stock, per_case: PerCase) -> Spare {
-  Spare { bottles: stock.cases * per_case + stock.loose, cased: stock.cases * per_case }
+fn grant_best_mix(offers: Offers, wish: Wish, per_case: CaseSizes, left_ml: Size) -> Grant {
+  claim result.offers == offers and offers.is_best(result.count, left_ml)
+  claim follows_from_count(result, wish, per_case)
+
+  count = offers.best_mix(left_ml)
+  in_cases = Bottles {
+    half: count.half - count.half % per_case.half,
+    bottle: count.bottle - count.bottle % per_case.bottle,
+    magnum: count.magnum - count.magnum % per_case.magnum,
+  }
+
+  Grant {
+    count,
+    cased: if wish == :loose { Bottles {} } else { in_cases },
+    filled: offers.filled_for(count),
+    offers: proof_only(offers),
+  }
 }
 
-fn Spare.after(self, grant: Grant, size: BottleSize) -> Spare {
-  Spare {
-    bottles: @bottles + grant.to_fill.at(size) - grant.count.at(size),
-    cased: @cased + grant.to_fill.at(size) - grant.cased.at(size),
+// The bottles that the estate has to add for all of these grants.
+pub fn total_filled(granted: [Grant]) -> Bottles {
+  Bottles {
+    half: granted.sum(grant => grant.filled.half),
+    bottle: granted.sum(grant => grant.filled.bottle),
+    magnum: granted.sum(grant => grant.filled.magnum),
   }
+}
+
+// What the grants so far leave of one size, in bottles. `cased` is below zero if those who've
+// agreed to loose bottles would take the next cases to arrive.
+data Spare { bottles: Int, cased: Int }
+
+fn Spare.of(stock: Stock, per_case: PerCase) -> Spare {
+  Spare { bottles: stock.cases * per_case + stock.loose, cased: stock.cases * per_case }
 }
 
 fn Spare.offer(self, owed: Size, wish: Wish, per_case: PerCase) -> Offer {
@@ -102,48 +150,43 @@ fn Spare.offer(self, owed: Size, wish: Wish, per_case: PerCase) -> Offer {
   Offer { owed, step: 1, at_hand: @bottles }
 }
 
-// A line is offered single bottles, or whole cases if it takes nothing else. No more is filled
-// for it than what's at hand lacks.
-spec fn is_fair(line: Wanted, grant: Grant, size: BottleSize, at_hand: Int, per_case: Int) -> Bool {
-  (offer, count) = (grant.offers.at(size), grant.count.at(size))
-  offer.owed == line.owed.at(size)
-    and offer.step == (if line.wish == :cases_only { per_case } else { 1 })
-    and offer.at_hand == at_hand
-    and grant.to_fill.at(size) == offer.lack(count)
-    and grant.cased.at(size) == (if line.wish == :loose { 0 } else { count / per_case * per_case })
-}
-
-fn cut_to_fit(line: Wanted, spares: [Spare; 3], per_case: CaseSizes, left_ml: Size) -> Grant {
-  claim result.offers.is_best(result.count, left_ml)
-  claim every size: BottleSize {
-    Spare { bottles, cased } = spares[Int(size)]
-    at_hand = if line.wish == :cases_only { min(bottles, cased) } else { bottles }
-    is_fair(line, result, size, at_hand, per_case.at(size))
-  }
-
-  Wanted { owed, wish, .. } = line
-  offers = Offers {
-    half: spares[0].offer(owed.half, wish, per_case.half),
-    bottle: spares[1].offer(owed.bottle, wish, per_case.bottle),
-    magnum: spares[2].offer(owed.magnum, wish, per_case.magnum),
-  }
-
-  count = offers.best_mix(left_ml)
-  in_cases = Bottles {
-    half: count.half - count.half % per_case.half,
-    bottle: count.bottle - count.bottle % per_case.bottle,
-    magnum: count.magnum - count.magnum % per_case.magnum,
-  }
-
-  Grant {
-    offers,
-    count,
-    cased: if wish == :loose { Bottles {} } else { in_cases },
-    to_fill: offers.to_fill(count),
+fn Spare.after(self, grant: Grant, size: BottleSize) -> Spare {
+  Spare {
+    bottles: @bottles + grant.filled.at(size) - grant.count.at(size),
+    cased: @cased + grant.filled.at(size) - grant.cased.at(size),
   }
 }
 
-// How many bottles of one size the estate has to fill for these grants.
-pub fn to_fill(granted: [Grant], size: BottleSize) -> Int {
-  granted.sum(grant => grant.to_fill.at(size))
+data Spares { half: Spare, bottle: Spare, magnum: Spare }
+
+spec fn Spares.at(self, size: BottleSize) -> Spare {
+  match size {
+    :half => @half
+    :bottle => @bottle
+    :magnum => @magnum
+  }
+}
+
+fn Spares.of(stocks: BySize, per_case: CaseSizes) -> Spares {
+  Spares {
+    half: Spare.of(stocks.half, per_case.half),
+    bottle: Spare.of(stocks.bottle, per_case.bottle),
+    magnum: Spare.of(stocks.magnum, per_case.magnum),
+  }
+}
+
+fn Spares.offers(self, line: Wanted, per_case: CaseSizes) -> Offers {
+  Offers {
+    half: @half.offer(line.owed.half, line.wish, per_case.half),
+    bottle: @bottle.offer(line.owed.bottle, line.wish, per_case.bottle),
+    magnum: @magnum.offer(line.owed.magnum, line.wish, per_case.magnum),
+  }
+}
+
+fn Spares.after(self, grant: Grant) -> Spares {
+  Spares {
+    half: @half.after(grant, :half),
+    bottle: @bottle.after(grant, :bottle),
+    magnum: @magnum.after(grant, :magnum),
+  }
 }

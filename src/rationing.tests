@@ -6,7 +6,7 @@ const none_in_stock = Stock { cases: 0, loose: 0 }
 fn filled(lines: [Wanted], bottles_to_come: Size, bottle: Stock = none_in_stock) -> List<Int> {
   stocks = BySize { half: none_in_stock, bottle, magnum: none_in_stock }
   ration(lines, stocks, CaseSizes {}, bottles_to_come * 750)
-    .map(each => BottleSize.all.sum(size => each.to_fill.at(size)))
+    .map(each => BottleSize.all.sum(size => each.filled.at(size)))
 }
 
 fn bottles(count: Size, wish: Wish) -> Wanted { Wanted { owed: Bottles { bottle: count }, wish } }
@@ -59,11 +59,12 @@ test "once the estate has shipped what's asked, sharing gives each line just its
 
   to_come_ml = 375 * ((if is_plentiful { 16 } else { 4 }) * halves_to_come.0 + halves_to_come.1)
   granted = ration(lines, stocks, per_case, to_come_ml)
+  total = total_filled(granted)
 
   for size in BottleSize.all {
     // All the rest of the wine goes in standard bottles.
-    rest_ml = to_come_ml - 375 * to_fill(granted, :half) - 1500 * to_fill(granted, :magnum)
-    shipped = if size == :bottle { rest_ml / 750 } else { to_fill(granted, size) }
+    rest_ml = to_come_ml - 375 * total.half - 1500 * total.magnum
+    shipped = if size == :bottle { rest_ml / 750 } else { Int(total.at(size)) }
     (stock, per) = (stocks.at(size), per_case.at(size))
     shares = sharing.share_out(
       Stock { cases: stock.cases + shipped / per, loose: stock.loose + shipped % per },
