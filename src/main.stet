@@ -21,7 +21,8 @@
 // - A shortage passes over someone who ranks ahead: `rationing.ration` when wine is bottled, and
 //   `sharing.share_out` when it's assigned. rounds.stet follows that through several assignments.
 // - A line is planned less than another mix of its sizes would give it: `mixing.Offers.best_mix`.
-// - An instruction leaves a line short that assigning first would serve: `instructions.needed`.
+// - An instruction leaves a line short that assigning first would serve:
+//   `advising.Outlook.advice`.
 // - A line gets a size that it neither ordered nor accepted: `settling.settle` and
 //   "only_what_was_ordered_2".
 // - A line with a substitute gets more or less than its volume: `settling.settle` and
