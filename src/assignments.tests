@@ -244,10 +244,10 @@ test "the database refuses wine that isn't there, or isn't owed" {
       insert into assignment (line_id, customer_id, wine_id, size, per_case, cases, loose, opened_cases)
       values (1, 2, 1, 'bottle', 12, 0, 1, 0)
       """
-    expect refusal_of(one_more).contains("stock_is_real")
-    expect refusal_of("delete from delivery").contains("stock_is_real")
+    expect refusal_of(one_more).contains("stock_is_real_2")
+    expect refusal_of("delete from delivery").contains("stock_is_real_2")
     _ = deliver(lot, :bottle, loose_bottles: 1)
-    expect refusal_of(one_too_many).contains("only_what_was_ordered")
+    expect refusal_of(one_too_many).contains("only_what_was_ordered_2")
     expect refusal_of(one_more) == ""
   })
 }
@@ -301,16 +301,16 @@ test "the database only takes a substitute that was accepted, and that closes it
     lot = buy(wine, 24)
     line = paid_line(ann, wine, 4, :loose)
     _ = (deliver(lot, :magnum, loose_bottles: 6), accept(ann, line, [:half]))
-    expect give_magnums(2).contains("only_what_was_ordered")
+    expect give_magnums(2).contains("only_what_was_ordered_2")
 
     _ = accept(ann, line, [:half, :magnum])
-    expect give_magnums(2, substitute: false).contains("only_what_was_ordered")
-    for count in [1, 3] { expect give_magnums(count).contains("refund_is_exact") }
+    expect give_magnums(2, substitute: false).contains("only_what_was_ordered_2")
+    for count in [1, 3] { expect give_magnums(count).contains("refund_is_exact_2") }
 
     expect give_magnums(2) == ""
-    expect give_magnums(2).contains("refund_is_exact")
+    expect give_magnums(2).contains("refund_is_exact_2")
     expect refusal_of("update line set accepted_sizes = array['half']")
-      .contains("only_what_was_ordered")
+      .contains("only_what_was_ordered_2")
 
     shown = ann.get("/lines/{line}")
     expect shown.json_at("assigned") == `{"half":0,"bottle":0,"magnum":2}`
@@ -325,7 +325,7 @@ test "the database only takes a substitute that was accepted, and that closes it
       insert into assignment (line_id, customer_id, wine_id, size, per_case, cases, loose, opened_cases)
       values (1, 2, 1, 'bottle', 12, 0, 1, 0)
       """
-    expect refusal_of(a_bottle).contains("refund_is_exact")
+    expect refusal_of(a_bottle).contains("refund_is_exact_2")
   })
 }
 

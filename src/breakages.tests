@@ -49,7 +49,7 @@ test "a breakage stops a payment until it's taken back" {
     found = find_broken(wine, :bottle, cases: 1, bottles: 3)
     expect conflict(admin().post(payment, "")) == "not_covered"
     pay: Sql = "update customer_order set paid_at = now() where id = 2"
-    expect refusal_of(pay).contains("payment_is_covered")
+    expect refusal_of(pay).contains("payment_is_covered_3")
 
     expect take_back(found).status() == 204 and take_back(found).status() == 404
     expect stock_of(wine) == `{"cases":1,"loose":0}`
@@ -135,16 +135,16 @@ test "the database refuses to assign or sell what was found broken" {
       "update breakage set broken_cases = 2",
       "delete from delivery",
     ]
-    for statement in wrong { expect refusal_of(statement).contains("stock_is_real") }
+    for statement in wrong { expect refusal_of(statement).contains("stock_is_real_2") }
     expect assign(wine).int_at("assignments.0.loose") == 9
-    expect refusal_of("delete from breakage").contains("stock_is_real")
+    expect refusal_of("delete from breakage").contains("stock_is_real_2")
 
     one_more: Sql = """
       insert into line (
         order_id, customer_id, wine_id, packing, volume_ml, bottles, bottle_price_cents)
       values (2, 2, 1, 'loose', 750, 1, 5001)
       """
-    expect refusal_of(one_more).contains("sale_is_covered")
+    expect refusal_of(one_more).contains("sale_is_covered_2")
   })
 }
 

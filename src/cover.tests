@@ -38,7 +38,7 @@ test "a payment needs the cover of every wine in its order, less what broke" {
       "/orders/{ann.post("/orders", "\{\"lines\":[{lines.join(",")}]}").int_at("id")}/payment"
     _ = deliver(lot, :bottle, loose_bottles: 6, broken_bottles: 1)
     expect conflict(admin().post(payment, "")) == "not_covered"
-    expect refusal_of("update customer_order set paid_at = now()").contains("payment_is_covered")
+    expect refusal_of("update customer_order set paid_at = now()").contains("payment_is_covered_3")
 
     _ = buy(second, 1)
     expect admin().post(payment, "").status() == 200
@@ -55,7 +55,7 @@ test "the database refuses a payment that a short release has uncovered" {
     pay_second: Sql = "update customer_order set paid_at = now() where id = 2"
 
     _ = release(lot, 23)
-    expect refusal_of(pay_second).contains("payment_is_covered")
+    expect refusal_of(pay_second).contains("payment_is_covered_3")
     _ = release(lot, 24)
     expect refusal_of(pay_second) == ""
   })

@@ -1,14 +1,18 @@
-// The tables, and the rules that the database keeps for every route.
+// The tables, and the rules that the database keeps for every route. Each rule that's written out
+// here is in force. One whose name ends in a number took over from an earlier version, and those
+// are in dropped_rules.stet.
 import server/db
 import server/db_rules
 import server/idempotency_sql
 import server/tables
+import ./dropped_rules
 
 pub type Migrations {}
 
 // At startup the server runs any of these that it hasn't run before. To change a table, add a step
 // at the end, and never edit one that has run. For a rule that spans rows, such as a total, add a
-// step from server/db_rules.
+// step from server/db_rules. To change a rule, add it under a new name, drop the old one, and move
+// the old one's text to dropped_rules.stet.
 pub Migrations is db.Schema {
   steps = [
     // Another app has another id, so neither starts on the other's database. Only change it if you
@@ -97,7 +101,7 @@ pub Migrations is db.Schema {
         """,
     ),
     db.step("add_payment", "alter table customer_order add column paid_at timestamptz"),
-    db_rules.on_update("paid_order_is_fixed", "customer_order", "old.paid_at is null"),
+    dropped_rules.paid_order_is_fixed,
     db_rules.on_delete("paid_order_is_kept", "customer_order", "old.paid_at is null"),
     db.step(
       "add_sizes",
@@ -149,14 +153,7 @@ pub Migrations is db.Schema {
         create index delivery_by_wine on delivery (wine_id, id)
         """,
     ),
-    db_rules.always(
-      "lot_holds_deliveries",
-      "purchase",
-      """
-        released_ml
-          >= (select coalesce(sum(shipped_ml), 0) from delivery where purchase_id = purchase.id)
-        """,
-    ),
+    dropped_rules.lot_holds_deliveries,
     db.step(
       "create_assignment",
       """
@@ -187,30 +184,8 @@ pub Migrations is db.Schema {
           or not exists (select 1 from assignment where line_id = line.id and loose > 0)
         """,
     ),
-    db_rules.always(
-      "only_what_was_ordered",
-      "line",
-      """
-        not exists (
-          select 1 from assignment where line_id = line.id group by size
-          having sum(assignment.bottles) > case size
-            when 'half' then line.halves when 'bottle' then line.bottles else line.magnums end)
-        """,
-    ),
-    db_rules.always(
-      "stock_is_real",
-      "wine",
-      """
-        not exists (
-          select 1 from assignment where wine_id = wine.id group by size
-          having sum(cases + opened_cases) > (
-              select coalesce(sum(sealed_cases), 0) from delivery
-              where delivery.wine_id = wine.id and delivery.size = assignment.size)
-            or sum(loose - opened_cases * per_case) > (
-              select coalesce(sum(sound_loose_bottles), 0) from delivery
-              where delivery.wine_id = wine.id and delivery.size = assignment.size))
-        """,
-    ),
+    dropped_rules.only_what_was_ordered,
+    dropped_rules.stock_is_real,
     db.step(
       "create_refund",
       """
@@ -228,48 +203,10 @@ pub Migrations is db.Schema {
         create index refund_by_wine on refund (wine_id)
         """,
     ),
-    db_rules.always(
-      "refund_is_exact",
-      "line",
-      """
-        not exists (
-          select 1 from refund where refund.line_id = line.id and (
-            refund.cents <> (refund.short_ml * line.bottle_price_cents + 749) / 750
-            or refund.short_ml <> line.volume_ml - (
-              select coalesce(sum(assignment.bottles * case assignment.size
-                when 'half' then 375 when 'bottle' then 750 else 1500 end), 0)
-              from assignment where assignment.line_id = line.id)))
-        """,
-    ),
+    dropped_rules.refund_is_exact,
     db_rules.on_update("paid_refund_is_fixed", "refund", "old.paid_at is null"),
-    db_rules.on_insert(
-      "sale_is_covered",
-      "line",
-      """
-        (select sum(volume_ml) from line where wine_id = new.wine_id)
-          - (select coalesce(sum(short_ml), 0) from refund where wine_id = new.wine_id)
-        <= (select sum(released_ml) from purchase
-            where wine_id = new.wine_id and confirmed_at is not null)
-          - (select coalesce(sum(broken_ml), 0) from delivery where wine_id = new.wine_id)
-        """,
-    ),
-    // A short release can take an order's cover away, so its payment is checked as a sale is.
-    db_rules.on_update(
-      "payment_is_covered",
-      "customer_order",
-      """
-        new.paid_at is null or not exists (
-          select 1 from wine
-          where wine.id in (select wine_id from line where order_id = new.id)
-            and (select sum(line.volume_ml)
-                 from line join customer_order on customer_order.id = line.order_id
-                 where line.wine_id = wine.id and customer_order.paid_at is not null)
-              - (select coalesce(sum(short_ml), 0) from refund where wine_id = wine.id)
-            > (select coalesce(sum(released_ml), 0) from purchase
-               where wine_id = wine.id and confirmed_at is not null)
-              - (select coalesce(sum(broken_ml), 0) from delivery where wine_id = wine.id))
-        """,
-    ),
+    dropped_rules.sale_is_covered,
+    dropped_rules.payment_is_covered,
     db_rules.on_update(
       "confirmed_lot_is_fixed",
       "purchase",
@@ -411,7 +348,6 @@ pub Migrations is db.Schema {
         create index breakage_by_wine on breakage (wine_id, id)
         """,
     ).block_rollback(),
-    // These three replace the rules of the same names, which didn't count breakages.
     db_rules.always(
       "stock_is_real_2",
       "wine",
@@ -445,23 +381,7 @@ pub Migrations is db.Schema {
           - (select coalesce(sum(broken_ml), 0) from breakage where wine_id = new.wine_id)
         """,
     ),
-    db_rules.on_update(
-      "payment_is_covered_2",
-      "customer_order",
-      """
-        new.paid_at is null or not exists (
-          select 1 from wine
-          where wine.id in (select wine_id from line where order_id = new.id)
-            and (select sum(line.volume_ml)
-                 from line join customer_order on customer_order.id = line.order_id
-                 where line.wine_id = wine.id and customer_order.paid_at is not null)
-              - (select coalesce(sum(short_ml), 0) from refund where wine_id = wine.id)
-            > (select coalesce(sum(released_ml), 0) from purchase
-               where wine_id = wine.id and confirmed_at is not null)
-              - (select coalesce(sum(broken_ml), 0) from delivery where wine_id = wine.id)
-              - (select coalesce(sum(broken_ml), 0) from breakage where wine_id = wine.id))
-        """,
-    ),
+    dropped_rules.payment_is_covered_2,
     db_rules.drop("stock_is_real"),
     db_rules.drop("sale_is_covered"),
     db_rules.drop("payment_is_covered"),
@@ -482,8 +402,7 @@ pub Migrations is db.Schema {
       "add_substitute",
       "alter table assignment add column substitute boolean not null default false",
     ).block_rollback(),
-    // These two replace the rules of the same names, which didn't know of substitutes. Each further
-    // rule about a line's assignments would slow every assignment by about a quarter.
+    // Each further rule about a line's assignments would slow every assignment by about a quarter.
     db_rules.always(
       "only_what_was_ordered_2",
       "line",
@@ -546,8 +465,7 @@ pub Migrations is db.Schema {
           or (new.agreed_to_loose_at is null and cardinality(new.accepted_sizes) = 0)
         """,
     ),
-    // These two replace the rules of the same names. A paid order's customer may now change, and
-    // that isn't a payment.
+    // Only a paid order's customer may change.
     db_rules.on_update(
       "paid_order_is_fixed_2",
       "customer_order",
@@ -556,6 +474,8 @@ pub Migrations is db.Schema {
           or (new.id = old.id and new.placed_at = old.placed_at and new.paid_at = old.paid_at)
         """,
     ),
+    // A short release can take an order's cover away, so its payment is checked as a sale is. A
+    // change of customer isn't a payment.
     db_rules.on_update(
       "payment_is_covered_3",
       "customer_order",

@@ -80,7 +80,7 @@ test "canceling frees an order's wine, until staff have recorded its payment" {
     expect admin().post("{bos}/payment", "").text_at("paid_at") == paid_at
     expect conflict(bo.delete(bos)) == "already_paid"
     expect refusal_of("delete from customer_order").contains("paid_order_is_kept")
-    expect refusal_of("update customer_order set paid_at = null").contains("paid_order_is_fixed")
+    expect refusal_of("update customer_order set paid_at = null").contains("paid_order_is_fixed_2")
   })
 }
 
@@ -130,7 +130,7 @@ test "the database refuses an uncovered sale, and a change to what was sold" {
       from line where id = 1
       """
     expect refusal_of(repeat_line) == ""
-    expect refusal_of(repeat_line).contains("sale_is_covered")
+    expect refusal_of(repeat_line).contains("sale_is_covered_2")
     expect refusal_of("update line set volume_ml = 1500, bottles = 2").contains("sale_is_fixed")
     expect refusal_of("update line set bottle_price_cents = 1").contains("sale_is_fixed")
     expect refusal_of("update line set packing = 'cases'").contains("sale_is_fixed")

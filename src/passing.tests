@@ -240,10 +240,10 @@ test "the database only lets a paid order pass, whole, to a customer, and withou
       .contains("order_passes_paid_to_a_customer")
     expect refusal_of("update line set customer_id = 3").contains("line_customer_id_order_id_fkey")
     expect refusal_of("update customer_order set customer_id = 3, paid_at = paid_at + '1 s'")
-      .contains("paid_order_is_fixed")
+      .contains("paid_order_is_fixed_2")
     expect refusal_of(
       "update customer_order set customer_id = 3, placed_at = placed_at - '1 s'::interval"
-    ).contains("paid_order_is_fixed")
+    ).contains("paid_order_is_fixed_2")
 
     _ = agree_to_loose(ann, line)
     expect refusal_of(to_bo).contains("consent_is_not_passed_on")

@@ -72,8 +72,9 @@ test "a broken half is refunded at half a bottle's price, rounded up" {
     shown = ann.get("/lines/{line}")
     expect shown.int_at("assigned.half") == 1 and shown.int_at("owed_ml") == 0
     expect shown.int_at("refunded_ml") == 375
-    expect refusal_of("update refund set cents = 2500").contains("refund_is_exact")
-    expect refusal_of("update refund set short_ml = 750, cents = 5001").contains("refund_is_exact")
+    expect refusal_of("update refund set cents = 2500").contains("refund_is_exact_2")
+    expect refusal_of("update refund set short_ml = 750, cents = 5001")
+      .contains("refund_is_exact_2")
   })
 }
 
