@@ -128,7 +128,12 @@ pub fn accounts_for_staff(staff: Staff<Text>) -> sql.Writable<Accounts, sql.Ever
 
 // ## The merchant's own tables
 // No customer owns these rows, so statements name the tables directly (see `plain` in
-// database.stet), and a route's caller says who may use it. The lines here give them typed ids.
+// database.stet), and a route's caller says who may use it.
+//
+// Four of them have typed ids, though routes take plain numbers. A change's reply is stored for
+// retries, and the server library only compiles one with text in it, such as a name or a reference,
+// if it has its row's `Id`. That's how it knows to refuse a retry once the row has been deleted
+// (`stet doc IDEMPOTENCY.deleted`). Other code needs only the number, which is the id's `value`.
 
 pub type Estates {}
 Estates is tables.Shared { name = "estate" }

@@ -2,49 +2,62 @@
 // the database. database.stet has the tables, and access.stet says who may reach which rows.
 //
 // What must never happen, and what stops it. The names in quotes are in database.stet.
-// - A size change alters a line's volume or price: `sizes.convert`, "sizes_add_up" and
-//   "sale_is_fixed".
-// - Anyone but its customer changes a line's sizes: `access.Customer`. access.tests tries every
-//   route as staff.
+//
+// ## Buying and selling
 // - A sale isn't covered by confirmed purchases: `cover.check_can_sell` and "sale_is_covered_2",
 //   and at its payment, `cover.check_payments` and "payment_is_covered_3".
 // - A lot that sales rely on goes away: "confirmed_lot_is_fixed" and "confirmed_lot_is_kept".
-// - An order for cases gets loose bottles that weren't agreed to: `sharing.share_out` and
-//   "loose_is_agreed".
-// - A bottle is assigned twice, or isn't there: `sharing.share_out`, "stock_is_real_2",
-//   "assignment_is_fixed" and "assignment_is_kept".
-// - A broken bottle is assigned, or a broken case as an unopened one: `stock.balance` and
-//   "stock_is_real_2", which count what broke on arrival and what was found later.
+// - An order is left with no lines: "order_has_a_line".
+// - What was paid for is forgotten: "paid_order_is_kept" and "paid_line_is_kept".
+// - Wine or money goes out for what wasn't paid for: "assignment_is_paid_for", "refund_is_paid_for"
+//   and "paid_order_gains_no_line".
+//
+// ## Sizes and bottling
+// - A size change alters a line's volume or price: `sizes.convert`, "sizes_add_up" and
+//   "sale_is_fixed".
+// - Wine is bottled for someone behind while a line ahead goes short: `rationing.ration`.
+// - A line is planned less than another mix of its sizes would give it: `mixing.Offers.best_mix`.
+// - An instruction leaves a line short that assigning first would serve: `advising.Outlook.advice`.
+//
+// ## Deliveries and stock
 // - Bottles are miscounted: "delivery_adds_up", "case_size_is_real" and "wine_is_fixed".
 // - More arrives than confirmed lots hold: "delivery_is_drawn" and "lot_holds_draws".
 // - A lot counts the same size from one delivery note twice: "note_counts_once".
-// - A shortage passes over someone who ranks ahead: `rationing.ration` when wine is bottled, and
-//   `sharing.share_out` when it's assigned. rounds.stet follows that through several assignments.
-// - A line is planned less than another mix of its sizes would give it: `mixing.Offers.best_mix`.
-// - An instruction leaves a line short that assigning first would serve:
-//   `advising.Outlook.advice`.
+// - A broken bottle is assigned, or a broken case as an unopened one: `stock.balance` and
+//   "stock_is_real_2", which count what broke on arrival and what was found later.
+//
+// ## Assigning
+// - A bottle is assigned twice, or isn't there: `sharing.share_out`, "stock_is_real_2",
+//   "assignment_is_fixed" and "assignment_is_kept".
+// - An order for cases gets loose bottles that weren't agreed to: `sharing.share_out` and
+//   "loose_is_agreed".
+// - A shortage passes over someone who ranks ahead: `sharing.share_out`. rounds.stet follows that
+//   through several assignments.
+//
+// ## Substitutes and refunds
 // - A line gets a size that it neither ordered nor accepted: `settling.settle` and
 //   "only_what_was_ordered_2".
 // - A line with a substitute gets more or less than its volume: `settling.settle` and
 //   "refund_is_exact_2".
 // - A substitute takes wine that could have filled an order in its own size, or passes over
 //   someone who ranks ahead: `settling.settle`.
-// - A refund is wrong or repeated: "refund_is_exact_2", "refund_keeps_its_line",
-//   "refund_is_kept", and a line's one row in the refund table.
-// - Wine or money goes out for what wasn't paid for: "assignment_is_paid_for", "refund_is_paid_for"
-//   and "paid_order_gains_no_line".
-// - What was paid for is forgotten: "paid_order_is_kept" and "paid_line_is_kept".
-// - Passing an order on changes what was sold, or when: "sale_is_fixed" and
-//   "paid_order_is_fixed_2".
+// - A refund is wrong or repeated: "refund_is_exact_2", "refund_keeps_its_line", "refund_is_kept",
+//   "paid_refund_is_fixed", and a line's one row in the refund table.
+//
+// ## Passing an order on
+// - It changes what was sold, or when: "sale_is_fixed" and "paid_order_is_fixed_2".
 // - An order passes unpaid, or to staff: "order_passes_paid_to_a_customer".
 // - An order's lines, wine or refunds have another owner than it does: each one's foreign key has
 //   the customer in it.
 // - A new owner is held to what the old one agreed to or accepted: "consent_is_not_passed_on".
-// - An order is left with no lines: "order_has_a_line".
-// - A token that was replaced still works: an account's one row, and "admin_has_one_token".
+// - A retry shows an order to its old owner: `orders.hand_over` withholds their stored replies.
+//
+// ## Access
 // - A customer reaches another's rows: `access.Reach`, which access.tests and privacy.tests try on
 //   every route.
-// - A retry shows an order to its old owner: `orders.hand_over` withholds their stored replies.
+// - Anyone but its customer changes a line's sizes: `access.Customer`. access.tests tries every
+//   route as staff.
+// - A token that was replaced still works: an account's one row, and "admin_has_one_token".
 
 import cores
 import keys
