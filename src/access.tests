@@ -4,8 +4,8 @@ import server/request_search
 import server/scenarios
 import server/test_db
 import ./scenes {
-  accept, add_customer, admin, agree_to_loose, buy, deliver, find_broken, new_wine, order,
-  paid_line, resize, with_server,
+  accept, add_customer, add_unconfirmed_lot, admin, agree_to_loose, buy, deliver, find_broken,
+  instruct, new_wine, order, paid_line, resize, settle, with_server,
 }
 
 with scenarios
@@ -15,11 +15,11 @@ with scenarios
 fn set_up(name: Str) -> access_test.Customer {
   (customer, in_barrel, bottled) = (add_customer(name), new_wine(name), new_wine("Petit {name}"))
   _ = buy(in_barrel, 120)
-  _ = admin().post("/wines/{in_barrel}/purchases", `{"reference":"hoped for","bottles":12}`)
+  _ = add_unconfirmed_lot(in_barrel, 12)
   open_line = paid_line(customer, in_barrel, 48, :cases)
   _ = resize(customer, open_line, 24, :bottle, :magnum)
   _ = (agree_to_loose(customer, open_line), accept(customer, open_line, [:half, :bottle]))
-  _ = admin().post("/wines/{in_barrel}/instructions", "")
+  _ = instruct(in_barrel)
   _ = resize(customer, open_line, 6, :magnum, :bottle)
   _ = order(customer, in_barrel, 2, :loose)
 
@@ -28,7 +28,7 @@ fn set_up(name: Str) -> access_test.Customer {
   _ = deliver(lot, :bottle, broken_cases: 1, broken_bottles: 2)
   _ = (deliver(lot, :magnum, loose_bottles: 2), deliver(lot, :half, loose_bottles: 2))
   _ = (find_broken(bottled, :bottle, bottles: 1), find_broken(bottled, :magnum, bottles: 1))
-  _ = admin().post("/wines/{bottled}/settlement", "")
+  _ = settle(bottled)
 
   access_test.Customer {
     people: [customer],

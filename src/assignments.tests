@@ -3,17 +3,14 @@ import server/db { Schema }
 import server/scenarios { TestClient }
 import ./database
 import ./scenes {
-  accept, add_customer, admin, agree_to_loose, buy, conflict, deliver, new_wine, order, paid_line,
-  refusal_of, release, resize, set_priority, with_old_database, with_server,
+  accept, add_customer, admin, agree_to_loose, assign, assignment_plan, buy, conflict, deliver,
+  new_wine, order, paid_line, pay_order, refusal_of, release, resize, set_priority, settle,
+  stock_of, with_old_database, with_server,
 }
 import ./sharing { Wish }
 import ./sizes { CaseSizes }
 
 with scenarios
-
-fn run_assignment(wine: Int) -> Int {
-  admin().post("/wines/{wine}/assignments", "").int_at("assignments.size")
-}
 
 fn assigned(line: Int, size: BottleSize = :bottle) -> Int {
   admin().get("/lines/{line}").int_at("assigned.{size.name}")
@@ -25,17 +22,17 @@ test "cases go out by priority, then by who paid first, and never to an unpaid o
     lot = buy(wine, 48)
     (anns, unpaid) = (order(ann, wine, 12, :cases), order(cy, wine, 12, :cases))
     (bos, cys) = (paid_line(bo, wine, 12, :cases), paid_line(cy, wine, 12, :cases))
-    _ = admin().post("/orders/{anns.int_at("id")}/payment", "")
+    _ = pay_order(anns.int_at("id"))
     set_priority("cy", 1)
 
     ranked = [cys, bos, anns.int_at("lines.0.id"), unpaid.int_at("lines.0.id")]
     for expected in [[12, 0, 0, 0], [12, 12, 0, 0], [12, 12, 12, 0], [12, 12, 12, 0]] {
       _ = deliver(lot, :bottle, sealed_cases: 1)
-      _ = run_assignment(wine)
+      _ = assign(wine)
       expect ranked.map(line => assigned(line)) == expected
     }
 
-    expect admin().get("/wines/{wine}/stock").json_at("bottle") == `{"cases":1,"loose":0}`
+    expect stock_of(wine, :bottle) == `{"cases":1,"loose":0}`
     expect admin().get("/assignments?wine_id={wine}").int_at("items.size") == 3
     expect admin().get("/assignments?wine_id=9").int_at("items.size") == 0
     expect bo.get("/assignments").int_at("items.size") == 1
@@ -49,13 +46,13 @@ test "a broken case only fills an order for a case once its customer agrees" {
     line = paid_line(ann, wine, 12, :cases)
     _ = resize(ann, line, 12, :bottle, :magnum)
     _ = deliver(lot, :magnum, broken_cases: 1, broken_bottles: 1)
-    expect run_assignment(wine) == 0
+    expect assign(wine).int_at("assignments.size") == 0
 
     _ = agree_to_loose(ann, line)
-    plan = admin().get("/wines/{wine}/assignment-plan")
+    plan = assignment_plan(wine)
     expect plan.int_at("assignments.0.loose") == 5 and plan.int_at("unfilled.0.bottles") == 1
     expect assigned(line, :magnum) == 0
-    expect admin().post("/wines/{wine}/assignments", "").body == plan.body
+    expect assign(wine).body == plan.body
     expect ann.get("/lines/{line}").json_at("owed") == `{"half":0,"bottle":0,"magnum":1}`
 
     expect conflict(agree_to_loose(ann, line, false)) == "already_assigned"
@@ -73,7 +70,7 @@ test "a plan lists who'd go short in rank order, and whether they take loose bot
     _ = (agree_to_loose(bo, bos), release(lot, 12))
     _ = deliver(lot, :bottle, broken_cases: 1, broken_bottles: 2)
 
-    plan = admin().get("/wines/{wine}/assignment-plan")
+    plan = assignment_plan(wine)
     expect plan.int_at("assignments.size") == 1 and plan.int_at("assignments.0.line_id") == bos
     expect plan.int_at("assignments.0.cases") == 0 and plan.int_at("assignments.0.loose") == 10
 
@@ -98,9 +95,11 @@ test "a case isn't opened while the loose bottles that would spare it are on the
     lot = buy(wine, 18)
     (anns, bos) = (paid_line(ann, wine, 6, :loose), paid_line(bo, wine, 12, :cases))
     _ = deliver(lot, :bottle, sealed_cases: 1)
-    expect run_assignment(wine) == 0
+    expect assign(wine).int_at("assignments.size") == 0
     _ = deliver(lot, :bottle, loose_bottles: 6)
-    expect run_assignment(wine) == 2 and assigned(anns) == 6 and assigned(bos) == 12
+    expect assign(wine).int_at("assignments.size") == 2
+      and assigned(anns) == 6
+      and assigned(bos) == 12
   })
 }
 
@@ -112,20 +111,20 @@ test "staff can stop one loose bottle from holding up everyone's cases" {
     anns = paid_line(ann, wine, 1, :loose)
     bos = List.filled_by(55, _ => paid_line(bo, wine, 12, :cases))
     _ = deliver(first, :bottle, sealed_cases: 50)
-    expect run_assignment(wine) == 0
+    expect assign(wine).int_at("assignments.size") == 0
 
-    plan = admin().get("/wines/{wine}/assignment-plan?hold_back=false")
+    plan = assignment_plan(wine, hold_back: false)
     expect plan.int_at("assignments.size") == 50 and assigned(anns) == 0
-    expect admin().post("/wines/{wine}/assignments?hold_back=false", "").body == plan.body
+    expect assign(wine, hold_back: false).body == plan.body
     expect assigned(anns) == 1
     expect bos.map(line => assigned(line)) == List.filled(49, 12) + List.filled(6, 0)
-    expect admin().get("/wines/{wine}/stock").json_at("bottle") == `{"cases":0,"loose":11}`
+    expect stock_of(wine, :bottle) == `{"cases":0,"loose":11}`
     expect admin().get("/owed/lines").int_at("items.size") == 6
     expect admin().get("/refunds").int_at("items.size") == 0
 
     _ = deliver(second, :bottle, sealed_cases: 10)
-    expect run_assignment(wine) == 6 and bos.all(line => assigned(line) == 12)
-    expect admin().get("/wines/{wine}/stock").json_at("bottle") == `{"cases":4,"loose":11}`
+    expect assign(wine).int_at("assignments.size") == 6 and bos.all(line => assigned(line) == 12)
+    expect stock_of(wine, :bottle) == `{"cases":4,"loose":11}`
   })
 }
 
@@ -135,14 +134,14 @@ test "wine is held back unless hold_back is false, and any third value is refuse
     lot = buy(wine, 18)
     _ = (paid_line(ann, wine, 6, :loose), paid_line(ann, wine, 12, :cases))
     _ = deliver(lot, :bottle, sealed_cases: 1)
-    (plan, assign) = ("/wines/{wine}/assignment-plan", "/wines/{wine}/assignments")
+    (plan, action) = ("/wines/{wine}/assignment-plan", "/wines/{wine}/assignments")
     for value in ["", "0", "1", "no", "off", "False", "maybe", "false&hold_back=true"] {
       expect admin().get("{plan}?hold_back={value}").status() == 400
-      expect admin().post("{assign}?hold_back={value}", "").status() == 400
+      expect admin().post("{action}?hold_back={value}", "").status() == 400
     }
 
     expect admin().get("{plan}?hold_back=true").int_at("assignments.size") == 0
-    expect admin().post("{assign}?hold_back=true", "").int_at("assignments.size") == 0
+    expect admin().post("{action}?hold_back=true", "").int_at("assignments.size") == 0
     expect ann.get("/assignments").int_at("items.size") == 0
   })
 }
@@ -170,8 +169,7 @@ fn share_once(ann: TestClient, queue: Queue, stock: (Few, Few), awaits_more: Boo
   _ = deliver(lot, :bottle, sealed_cases: cases, loose_bottles: loose)
   if not awaits_more { _ = release(lot, 3 * cases + loose) }
 
-  query = if awaits_more { "?hold_back=false" } else { "" }
-  expect admin().post("/wines/{wine}/assignments{query}", "").status() == 200
+  expect assign(wine, hold_back: not awaits_more).status() == 200
   lines.map(line => "{assigned(line)} {ann.get("/lines/{line}").int_at("owed.bottle")}")
     + [admin().get("/wines/{wine}/stock").body]
 }
@@ -202,16 +200,16 @@ test "nobody is passed over when the wine that was held back for them is gone" {
     set_priority("di", 1)
     _ = deliver(lot, :bottle, sealed_cases: 1)
     second = deliver(lot, :bottle, sealed_cases: 1).int_at("id")
-    _ = run_assignment(wine)
+    _ = assign(wine)
 
     match surprise {
-      :late_payment => expect admin().post("/orders/{unpaid}/payment", "").status() == 200
+      :late_payment => expect pay_order(unpaid).status() == 200
       :new_priority => set_priority("cy", 1)
       :wrong_entry => expect admin().delete("/deliveries/{second}").status() == 204
     }
 
     _ = release(lot, if surprise == :wrong_entry { 12 } else { 24 })
-    expect admin().post("/wines/{wine}/settlement", "").status() == 200
+    expect settle(wine).status() == 200
     expect (assigned(anns), assigned(bos)) == (6, 0)
   })
 }
@@ -222,7 +220,10 @@ test "staff who assign at the same time give a case out once" {
     lot = buy(wine, 24)
     line = paid_line(ann, wine, 24, :cases)
     _ = deliver(lot, :bottle, sealed_cases: 1)
-    expect simulate(only: [], () => tasks.map_index(2, _ => run_assignment(wine))).sum() == 1
+    expect simulate(
+      only: [],
+      () => tasks.map_index(2, _ => assign(wine).int_at("assignments.size")),
+    ).sum() == 1
     expect assigned(line) == 12
   })
 }
@@ -233,7 +234,7 @@ test "the database refuses wine that isn't there, or isn't owed" {
     lot = buy(wine, 48)
     _ = (paid_line(ann, wine, 6, :loose), paid_line(ann, wine, 36, :loose))
     arrived = deliver(lot, :bottle, sealed_cases: 2)
-    expect run_assignment(wine) == 2
+    expect assign(wine).int_at("assignments.size") == 2
     expect conflict(admin().delete("/deliveries/{arrived.int_at("id")}")) == "already_assigned"
 
     one_more: Sql = """
@@ -263,7 +264,7 @@ test "the database only takes an assignment for a paid order, and then keeps it 
       values (1, 2, 1, 'bottle', 12, 1, 0, 0)
       """
     expect refusal_of(a_case).contains("assignment_is_paid_for")
-    _ = admin().post("/orders/1/payment", "")
+    _ = pay_order(1)
     expect refusal_of(a_case) == ""
 
     // Any of these would let the same case go to the second line too.
@@ -320,7 +321,7 @@ test "the database only takes a substitute that was accepted, and that closes it
 
     // The size that was ordered comes too late.
     _ = deliver(lot, :bottle, loose_bottles: 4)
-    expect run_assignment(wine) == 0
+    expect assign(wine).int_at("assignments.size") == 0
     a_bottle: Sql = """
       insert into assignment (line_id, customer_id, wine_id, size, per_case, cases, loose, opened_cases)
       values (1, 2, 1, 'bottle', 12, 0, 1, 0)

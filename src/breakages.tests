@@ -1,18 +1,16 @@
-import json
 import tasks
 import server/scenarios { Reply, TestClient }
 import ./scenes {
-  add_customer, admin, agree_to_loose, buy, conflict, deliver, find_broken, new_wine, order,
-  paid_line, refusal_of, resize, with_server,
+  add_customer, admin, agree_to_loose, assign, buy, confirm_instruction, conflict, cover_of,
+  deliver, find_broken, instruct, new_wine, order, paid_line, pay_order, refusal_of, release_ml,
+  resize, settle, stock_of, with_server,
 }
 import ./sharing { Wish }
 import ./sizes { BottleSize, CaseSizes }
 
 with scenarios
 
-fn assign(wine: Int) -> Reply { admin().post("/wines/{wine}/assignments", "") }
-fn stock_of(wine: Int) -> Text { admin().get("/wines/{wine}/stock").json_at("bottle") }
-fn covered_ml(wine: Int) -> Int { admin().get("/wines/{wine}/cover").int_at("covered_ml") }
+fn covered_ml(wine: Int) -> Int { cover_of(wine).int_at("covered_ml") }
 fn take_back(breakage: Reply) -> Reply { admin().delete("/breakages/{breakage.int_at("id")}") }
 
 test "a case that's found broken after another was assigned isn't given out as unopened" {
@@ -22,15 +20,15 @@ test "a case that's found broken after another was assigned isn't given out as u
     (anns, bos) = (paid_line(ann, wine, 12, :cases), order(bo, wine, 12, :cases))
     _ = deliver(lot, :bottle, sealed_cases: 2)
     expect assign(wine).int_at("assignments.0.line_id") == anns
-    expect admin().post("/orders/{bos.int_at("id")}/payment", "").status() == 200
+    expect pay_order(bos.int_at("id")).status() == 200
 
     found = find_broken(wine, :bottle, cases: 1, bottles: 3)
     expect assign(wine).json_at("assignments") == "[]"
     expect found.status() == 201
-    expect stock_of(wine) == `{"cases":0,"loose":9}` and covered_ml(wine) == 15_750
+    expect stock_of(wine, :bottle) == `{"cases":0,"loose":9}` and covered_ml(wine) == 15_750
 
     _ = agree_to_loose(bo, bos.int_at("lines.0.id"))
-    settled = admin().post("/wines/{wine}/settlement", "")
+    settled = settle(wine)
     expect settled.int_at("assignments.0.loose") == 9 and settled.int_at("assignments.0.cases") == 0
     expect settled.int_at("refunds.size") == 1 and settled.int_at("refunds.0.cents") == 15_000
     expect conflict(take_back(found)) == "already_assigned"
@@ -44,16 +42,16 @@ test "a breakage stops a payment until it's taken back" {
     lot = buy(wine, 24)
     (_, bos) = (paid_line(ann, wine, 12, :cases), order(bo, wine, 12, :cases))
     _ = (deliver(lot, :bottle, sealed_cases: 2), assign(wine))
-    payment = "/orders/{bos.int_at("id")}/payment"
+    unpaid = bos.int_at("id")
 
     found = find_broken(wine, :bottle, cases: 1, bottles: 3)
-    expect conflict(admin().post(payment, "")) == "not_covered"
+    expect conflict(pay_order(unpaid)) == "not_covered"
     pay: Sql = "update customer_order set paid_at = now() where id = 2"
     expect refusal_of(pay).contains("payment_is_covered_3")
 
     expect take_back(found).status() == 204 and take_back(found).status() == 404
-    expect stock_of(wine) == `{"cases":1,"loose":0}`
-    expect admin().post(payment, "").status() == 200
+    expect stock_of(wine, :bottle) == `{"cases":1,"loose":0}`
+    expect pay_order(unpaid).status() == 200
     expect assign(wine).int_at("assignments.0.cases") == 1
     expect bo.get("/lines/{bos.int_at("lines.0.id")}").int_at("assigned.bottle") == 12
   })
@@ -75,7 +73,7 @@ test "only what's in the unassigned stock can break" {
 
     one_bottle = `{"size":"bottle","broken_bottles":1}`
     expect admin().post(path, one_bottle).status() == 201
-    expect stock_of(wine) == `{"cases":0,"loose":5}`
+    expect stock_of(wine, :bottle) == `{"cases":0,"loose":5}`
     expect ann.post(path, one_bottle).status() == 403
   })
 }
@@ -85,8 +83,8 @@ test "magnums that are found broken are asked for again" {
     (ann, wine) = (add_customer("ann"), new_wine(price: 5000))
     lot = buy(wine, 12)
     _ = resize(ann, paid_line(ann, wine, 12, :cases), 12, :bottle, :magnum)
-    expect admin().post("/wines/{wine}/instructions", "").int_at("bottling.magnums") == 6
-    expect admin().post("/instructions/1/confirmation", "").status() == 200
+    expect instruct(wine).int_at("bottling.magnums") == 6
+    expect confirm_instruction(1).status() == 200
     arrived = deliver(lot, :magnum, sealed_cases: 1).int_at("id")
     expect find_broken(wine, :magnum, cases: 1, bottles: 6).status() == 201
     expect conflict(admin().delete("/deliveries/{arrived}")) == "already_assigned"
@@ -156,7 +154,7 @@ test "two reports at once can't both break the last case" {
       tasks.map_index(2, _ => find_broken(wine, :bottle, cases: 1, bottles: 1).status())
     })
 
-    expect statuses.sorted() == [201, 409] and stock_of(wine) == `{"cases":0,"loose":11}`
+    expect statuses.sorted() == [201, 409] and stock_of(wine, :bottle) == `{"cases":0,"loose":11}`
   })
 }
 
@@ -204,14 +202,13 @@ fn outcome(story: Story, ann: TestClient, is_found_late: Bool) -> List<Text> {
   }
 
   var seen = ["stock", "cover"].map(page => admin().get("/wines/{wine}/{page}").body)
-  if admin().post("/wines/{wine}/instructions", "").status() == 201 {
+  if instruct(wine).status() == 201 {
     seen.push(admin().get("/instructions/unconfirmed").json_at("items.0.needed"))
   }
 
-  release = json.object().put("released_ml", arrived.int_at("shipped_ml")).finish()
-  expect admin().put("/purchases/{lot}/release", release).status() == 200
-  seen.push("{admin().post("/orders/{unpaid}/payment", "").status()}")
-  expect admin().post("/wines/{wine}/settlement", "").status() == 200
+  expect release_ml(lot, arrived.int_at("shipped_ml")).status() == 200
+  seen.push("{pay_order(unpaid).status()}")
+  expect settle(wine).status() == 200
   for line in lines {
     shown = ann.get("/lines/{line}")
     seen.push("{shown.json_at("assigned")} {shown.int_at("refunded_ml")}")

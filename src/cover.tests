@@ -1,8 +1,8 @@
 import sql
 import server/scenarios
 import ./scenes {
-  add_customer, admin, buy, conflict, deliver, new_wine, order, paid_line, refusal_of, release,
-  with_server,
+  add_customer, add_unconfirmed_lot, buy, conflict, cover_of, deliver, new_wine, order, order_lines,
+  paid_line, pay_order, refusal_of, release, release_ml, with_server,
 }
 
 with scenarios
@@ -12,19 +12,19 @@ test "a short release stops sales and payments until another lot makes it up" {
     (ann, wine) = (add_customer("ann"), new_wine())
     lot = buy(wine, 36)
     _ = paid_line(ann, wine, 12, :cases)
-    payment = "/orders/{order(ann, wine, 12, :cases).int_at("id")}/payment"
+    unpaid = order(ann, wine, 12, :cases).int_at("id")
 
     expect conflict(release(lot, 37)) == "more_than_bought"
-    expect admin().put("/purchases/{lot}/release", `{"released_ml":100}`).status() == 400
+    expect release_ml(lot, 100).status() == 400
     expect release(lot, 18).int_at("released_ml") == 13_500
-    expect admin().get("/wines/{wine}/cover").body
+    expect cover_of(wine).body
       == `{"covered_ml":13500,"sold_ml":18000,"unsold_ml":0,"shortfall_ml":4500}`
     expect conflict(order(ann, wine, 1, :loose)) == "not_covered"
-    expect conflict(admin().post(payment, "")) == "not_covered"
+    expect conflict(pay_order(unpaid)) == "not_covered"
     expect ann.get("/orders").json_at("items.1.paid_at") == "null"
 
     _ = buy(wine, 6)
-    expect admin().post(payment, "").status() == 200
+    expect pay_order(unpaid).status() == 200
     expect conflict(order(ann, wine, 1, :loose)) == "not_covered"
   })
 }
@@ -33,15 +33,13 @@ test "a payment needs the cover of every wine in its order, less what broke" {
   with_server(() => {
     (ann, first, second) = (add_customer("ann"), new_wine(), new_wine("Soleil"))
     (_, lot) = (buy(first, 6), buy(second, 6))
-    lines = [first, second].map(wine => "\{\"wine_id\":{wine},\"bottles\":6,\"packing\":\"loose\"}")
-    payment =
-      "/orders/{ann.post("/orders", "\{\"lines\":[{lines.join(",")}]}").int_at("id")}/payment"
+    unpaid = order_lines(ann, [(first, 6), (second, 6)], :loose).int_at("id")
     _ = deliver(lot, :bottle, loose_bottles: 6, broken_bottles: 1)
-    expect conflict(admin().post(payment, "")) == "not_covered"
+    expect conflict(pay_order(unpaid)) == "not_covered"
     expect refusal_of("update customer_order set paid_at = now()").contains("payment_is_covered_3")
 
     _ = buy(second, 1)
-    expect admin().post(payment, "").status() == 200
+    expect pay_order(unpaid).status() == 200
   })
 }
 
@@ -51,7 +49,7 @@ test "the database refuses a payment that a short release has uncovered" {
     lot = buy(wine, 36)
     _ = paid_line(ann, wine, 12, :cases)
     _ = (order(ann, wine, 12, :cases), order(ann, wine, 12, :cases))
-    _ = admin().post("/wines/{wine}/purchases", `{"reference":"hoped for","bottles":100}`)
+    _ = add_unconfirmed_lot(wine, 100)
     pay_second: Sql = "update customer_order set paid_at = now() where id = 2"
 
     _ = release(lot, 23)

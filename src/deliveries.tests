@@ -2,8 +2,9 @@ import tasks
 import server/scenarios
 import ./database
 import ./scenes {
-  add_customer, admin, buy, conflict, deliver, new_wine, order, paid_line, refusal_of, release,
-  resize, with_old_database, with_server,
+  add_customer, add_unconfirmed_lot, admin, buy, conflict, cover_of, deliver, instruct, new_wine,
+  order, paid_line, refusal_of, release, resize, set_deadline, settle, stock_of, with_old_database,
+  with_server,
 }
 import ./sizes { CaseSizes }
 
@@ -15,11 +16,11 @@ test "a broken case becomes loose bottles, and what broke is no longer covered" 
     lot = buy(wine, 36)
     arrived = deliver(lot, :magnum, sealed_cases: 1, broken_cases: 1, broken_bottles: 2)
     expect arrived.int_at("sound_loose_bottles") == 4 and arrived.int_at("shipped_ml") == 18_000
-    expect admin().get("/wines/{wine}/cover").int_at("covered_ml") == 27_000 - 3000
+    expect cover_of(wine).int_at("covered_ml") == 27_000 - 3000
     expect admin().get("/wines/{wine}/deliveries").json_at("items.0") == arrived.body
 
     expect admin().delete("/deliveries/{arrived.int_at("id")}").status() == 204
-    expect admin().get("/wines/{wine}/cover").int_at("covered_ml") == 27_000
+    expect cover_of(wine).int_at("covered_ml") == 27_000
   })
 }
 
@@ -27,7 +28,7 @@ test "deliveries have to fit a confirmed lot" {
   with_server(() => {
     wine = new_wine()
     lot = buy(wine, 24)
-    hoped_for = admin().post("/wines/{wine}/purchases", `{"reference":"x","bottles":12}`)
+    hoped_for = add_unconfirmed_lot(wine, 12)
     expect conflict(deliver(hoped_for.int_at("id"), :bottle, sealed_cases: 1)) == "unconfirmed"
     expect deliver(lot, :bottle).status() == 400
     expect deliver(lot, :bottle, sealed_cases: 1, broken_bottles: 1).status() == 400
@@ -76,7 +77,7 @@ test "the first delivery ends sales and size changes, and the last ends instruct
 
     _ = deliver(lot, :magnum, sealed_cases: 1)
     expect admin().get("/instructions/unconfirmed").int_at("items.size") == 0
-    expect conflict(admin().post("/wines/{wine}/instructions", "")) == "nothing_to_send"
+    expect conflict(instruct(wine)) == "nothing_to_send"
   })
 }
 
@@ -85,9 +86,7 @@ test "deleting a wine's only delivery reopens it, unless its deadline has passed
   with_server(() => {
     (ann, wine) = (add_customer("ann"), new_wine(price: 5000))
     lot = buy(wine, 24)
-    if is_past_deadline {
-      _ = admin().put("/estates/1/deadlines/2026", `{"last_day":"2020-01-01"}`)
-    }
+    if is_past_deadline { _ = set_deadline(wine, "2020-01-01") }
 
     arrived = deliver(lot, :bottle, sealed_cases: 1).int_at("id")
     expect conflict(order(ann, wine, 12, :cases)) == "bottling_closed"
@@ -108,14 +107,14 @@ test "a case that holds the wine of two lots is received unopened" {
     (first, second) = (buy(wine, 6), buy(wine, 6))
     line = paid_line(ann, wine, 12, :cases)
     _ = resize(ann, line, 12, :bottle, :magnum)
-    expect admin().post("/wines/{wine}/instructions", "").int_at("bottling.magnums") == 6
+    expect instruct(wine).int_at("bottling.magnums") == 6
 
     for lot in [first, second] {
       expect conflict(deliver(lot, :magnum, sealed_cases: 1)) == "more_than_released"
     }
 
     expect deliver(first, :magnum, sealed_cases: 1, rest_from: [second]).status() == 201
-    expect admin().post("/wines/{wine}/settlement", "").int_at("refunds.size") == 0
+    expect settle(wine).int_at("refunds.size") == 0
     expect ann.get("/assignments").int_at("items.0.cases") == 1
   })
 }
@@ -124,8 +123,7 @@ test "a delivery uses up confirmed lots of its wine in the order given, until it
   with_server(() => {
     (wine, other) = (new_wine(), buy(new_wine("Soleil"), 12))
     (a, b, c) = (buy(wine, 6), buy(wine, 6), buy(wine, 4))
-    hoped_for =
-      admin().post("/wines/{wine}/purchases", `{"reference":"x","bottles":12}`).int_at("id")
+    hoped_for = add_unconfirmed_lot(wine, 12).int_at("id")
     expect conflict(deliver(a, :bottle, 1, rest_from: [other])) == "different_wines"
     expect conflict(deliver(a, :bottle, 1, rest_from: [hoped_for])) == "unconfirmed"
     expect conflict(deliver(a, :bottle, 1, rest_from: [a, c, c])) == "more_than_released"
@@ -174,7 +172,7 @@ test "references that differ only in their capitals are two notes" {
     }
 
     expect conflict(deliver(lot, :bottle, 1, reference: "BL 1")) == "reference_taken"
-    expect admin().get("/wines/{wine}/stock").json_at("bottle") == `{"cases":2,"loose":0}`
+    expect stock_of(wine, :bottle) == `{"cases":2,"loose":0}`
   })
 }
 
@@ -297,7 +295,7 @@ test "whatever is sold can be received and assigned, however its wine was split 
       expect lot.at("delivered_ml").int() == lot.at("bought_ml").int()
     }
 
-    settled = admin().post("/wines/{wine}/settlement", "")
+    settled = settle(wine)
     expect settled.int_at("assignments.0.cases") == cases and settled.int_at("refunds.size") == 0
   })
 }

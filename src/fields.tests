@@ -1,6 +1,9 @@
 import json
 import server/scenarios { TestClient }
-import ./scenes { add_customer, admin, buy, deliver, new_wine, paid_line, release, with_server }
+import ./scenes {
+  add_customer, admin, assign, buy, deliver, new_wine, paid_line, pay_refund, release, settle,
+  with_server,
+}
 
 with scenarios
 
@@ -32,10 +35,10 @@ test "a list of lines, assignments or refunds for one wine has just that wine's 
     // Each wine is short, and the last is still owed.
     for at, lot in lots {
       _ = (deliver(lot, :bottle, loose_bottles: 1), release(lot, 1))
-      _ = admin().post("/wines/{wines[at]}/{if at < 2 { "settlement" } else { "assignments" }}", "")
+      _ = if at < 2 { settle(wines[at]) } else { assign(wines[at]) }
     }
 
-    _ = admin().post("/refunds/1/payment", "")
+    _ = pay_refund(1)
     for list in [
       "/owed/lines?", "/assignments?", "/refunds?", "/refunds?status=due", "/refunds?status=paid",
     ] {

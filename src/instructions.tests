@@ -1,7 +1,8 @@
 import server/scenarios { Reply, TestClient, move_clock }
 import ./scenes {
-  add_customer, admin, agree_to_loose, buy, conflict, deliver, new_wine, order_lines, paid_line,
-  release, resize, set_priority, with_server,
+  add_customer, admin, agree_to_loose, assign, buy, confirm_instruction, conflict, deliver,
+  instruct, new_wine, order_lines, paid_line, pay_order, release, resize, set_deadline,
+  set_priority, settle, with_server,
 }
 import ./sizes { BottleSize, CaseSizes }
 
@@ -16,8 +17,8 @@ fn expect_listed(status: Str, halves: Int, magnums: Int) {
 }
 
 fn send_and_confirm(wine: Int) -> Reply {
-  sent = admin().post("/wines/{wine}/instructions", "")
-  admin().post("/instructions/{sent.int_at("id")}/confirmation", "")
+  sent = instruct(wine)
+  confirm_instruction(sent.int_at("id"))
 }
 
 test "an instruction is unconfirmed until the estate confirms what's needed now" {
@@ -37,11 +38,11 @@ test "an instruction is unconfirmed until the estate confirms what's needed now"
 
     // The estate's answer to the first one doesn't cover a later change, even back to bottles.
     _ = resize(ann, line, 6, :magnum, :bottle)
-    expect admin().post("/instructions/{first.int_at("id")}/confirmation", "").status() == 200
+    expect confirm_instruction(first.int_at("id")).status() == 200
     expect unconfirmed().text_at("items.0.status") == "to_send"
     second = admin().post(path, "")
     expect second.json_at("bottling") == `{"halves":0,"magnums":0}`
-    _ = admin().post("/instructions/{second.int_at("id")}/confirmation", "")
+    _ = confirm_instruction(second.int_at("id"))
     expect unconfirmed().int_at("items.size") == 0
   })
 }
@@ -79,7 +80,7 @@ test "a short release that would fill my halves exactly isn't bottled for someon
       expect_listed("to_send", halves, magnums: 0)
     }
 
-    _ = (deliver(lot, :half, sealed_cases: 1), admin().post("/wines/{wine}/settlement", ""))
+    _ = (deliver(lot, :half, sealed_cases: 1), settle(wine))
     expect ann.get("/assignments").int_at("items.0.cases") == 1
     for customer in [ann, bo] {
       expect customer.get("/refunds").int_at("items.0.cents") == 30_000
@@ -94,7 +95,7 @@ test "two lines of one order are planned one after the other" {
     lot = buy(wine, 24)
     anns = order_lines(ann, [(wine, 6), (wine, 12)], :cases)
     (first, second) = (anns.int_at("lines.0.id"), anns.int_at("lines.1.id"))
-    _ = admin().post("/orders/{anns.int_at("id")}/payment", "")
+    _ = pay_order(anns.int_at("id"))
     _ = resize(ann, second, 12, :bottle, :half)
     bos = paid_line(bo, wine, 6, :cases)
     _ = resize(bo, bos, 6, :bottle, :magnum)
@@ -104,7 +105,7 @@ test "two lines of one order are planned one after the other" {
     expect_listed("to_send", halves: 0, magnums: 3)
 
     _ = (deliver(lot, :bottle, sealed_cases: 1), deliver(lot, :magnum, sealed_cases: 1))
-    settled = admin().post("/wines/{wine}/settlement", "")
+    settled = settle(wine)
     expect settled.int_at("assignments.size") == 2 and settled.int_at("refunds.size") == 1
     expect ann.get("/lines/{first}").int_at("assigned.bottle") == 6
     expect bo.get("/lines/{bos}").int_at("assigned.magnum") == 3
@@ -131,14 +132,13 @@ test "the estate is asked again for magnums that broke, once it has the wine to 
     (ann, wine) = (add_customer("ann"), new_wine())
     lot = buy(wine, 12)
     _ = resize(ann, paid_line(ann, wine, 12, :cases), 12, :bottle, :magnum)
-    _ = admin().post("/wines/{wine}/instructions", "")
-    _ = admin().post("/instructions/1/confirmation", "")
+    _ = instruct(wine)
+    _ = confirm_instruction(1)
     _ = (deliver(lot, :magnum, broken_cases: 1, broken_bottles: 6), buy(wine, 12))
 
     // The total counts the six that were shipped.
     expect unconfirmed().int_at("items.size") == 1
-    expect admin().post("/wines/{wine}/instructions", "").json_at("bottling")
-      == `{"halves":0,"magnums":12}`
+    expect instruct(wine).json_at("bottling") == `{"halves":0,"magnums":12}`
   })
 }
 
@@ -159,14 +159,14 @@ test "the replacement for my broken case isn't bottled for someone ranked behind
 test "an instruction after the deadline stays unconfirmed until the estate answers" {
   with_server(() => {
     (ann, wine) = (add_customer("ann"), new_wine())
-    _ = (buy(wine, 12), admin().put("/estates/1/deadlines/2026", `{"last_day":"2027-03-01"}`))
+    _ = (buy(wine, 12), set_deadline(wine, "2027-03-01"))
     _ = resize(ann, paid_line(ann, wine, 12, :cases), 12, :bottle, :magnum)
     move_clock(24h)
-    expect admin().post("/wines/{wine}/instructions", "").status() == 201
+    expect instruct(wine).status() == 201
 
     move_clock(24h * 365)
     expect unconfirmed().text_at("items.0.status") == "awaiting_estate"
-    _ = admin().post("/instructions/1/confirmation", "")
+    _ = confirm_instruction(1)
     expect unconfirmed().int_at("items.size") == 0
   })
 }
@@ -180,9 +180,9 @@ test "confirming an instruction again changes nothing" {
     expect confirmed.text_at("confirmed_at").starts_with("2027-03-01")
 
     move_clock(24h)
-    again = admin().post("/instructions/{confirmed.int_at("id")}/confirmation", "")
+    again = confirm_instruction(confirmed.int_at("id"))
     expect again.status() == 200 and again.body == confirmed.body
-    expect admin().post("/instructions/9999/confirmation", "").status() == 404
+    expect confirm_instruction(9999).status() == 404
   })
 }
 
@@ -231,17 +231,17 @@ test "my agreement to loose bottles doesn't withdraw another customer's magnums"
 
     _ = agree_to_loose(ann, anns)
     expect_listed("assign_first", halves: 0, magnums: 12)
-    expect conflict(admin().post("/wines/{wine}/instructions", "")) == "assign_first"
-    expect admin().post("/wines/{wine}/assignments", "").int_at("assignments.size") == 0
+    expect conflict(instruct(wine)) == "assign_first"
+    expect assign(wine).int_at("assignments.size") == 0
     expect_listed("assign_first", halves: 0, magnums: 12)
 
-    given = admin().post("/wines/{wine}/assignments?hold_back=false", "")
+    given = assign(wine, hold_back: false)
     expect given.int_at("assignments.size") == 1 and given.int_at("assignments.0.line_id") == anns
     expect given.int_at("assignments.0.loose") == 6
     expect unconfirmed().int_at("items.size") == 0
 
     _ = deliver(lot, :magnum, sealed_cases: 1)
-    expect admin().post("/wines/{wine}/settlement", "").int_at("refunds.size") == 0
+    expect settle(wine).int_at("refunds.size") == 0
     expect bo.get("/lines/{bos}").int_at("assigned.magnum") == 6
   })
 }
@@ -255,11 +255,11 @@ test "my agreement to loose bottles doesn't turn a third customer's wine into ma
 
     _ = agree_to_loose(ann, anns)
     expect_listed("assign_first", halves: 0, magnums: 12)
-    _ = admin().post("/wines/{wine}/assignments?hold_back=false", "")
+    _ = assign(wine, hold_back: false)
     expect unconfirmed().int_at("items.size") == 0
 
     _ = (deliver(lot, :magnum, sealed_cases: 1), deliver(lot, :bottle, sealed_cases: 1))
-    settled = admin().post("/wines/{wine}/settlement", "")
+    settled = settle(wine)
     expect settled.int_at("assignments.size") == 2 and settled.int_at("refunds.size") == 0
   })
 }
@@ -285,7 +285,7 @@ test "staff are told to assign first even if the wine needs no instruction" {
     TwoCases { wine, lot, ann, anns, .. } = sell_two_cases(24, :bottle)
     _ = (deliver(lot, :bottle, broken_cases: 1), agree_to_loose(ann, anns))
     expect_listed("assign_first", halves: 0, magnums: 0)
-    expect conflict(admin().post("/wines/{wine}/instructions", "")) == "assign_first"
+    expect conflict(instruct(wine)) == "assign_first"
   })
 }
 
@@ -295,9 +295,9 @@ test "if staff wait for the sealed case instead, it goes to the first in rank" {
     _ = (deliver(lot, :magnum, broken_cases: 1), agree_to_loose(ann, anns))
     _ = deliver(lot, :magnum, sealed_cases: 1)
     expect unconfirmed().int_at("items.size") == 0
-    expect conflict(admin().post("/wines/{wine}/instructions", "")) == "nothing_to_send"
+    expect conflict(instruct(wine)) == "nothing_to_send"
 
-    _ = admin().post("/wines/{wine}/settlement", "")
+    _ = settle(wine)
     expect ann.get("/assignments").int_at("items.0.cases") == 1
     expect bo.get("/refunds").int_at("items.0.short_ml") == 9000
   })
@@ -323,10 +323,10 @@ fn play_campaign(name: Str, sales: [Sale], cases_to_come: Int, assigns_at_once: 
   for size in BottleSize.all { _ = deliver(lot, size, broken_cases: 1) }
   _ = release(lot, 12 * (3 + cases_to_come))
   if assigns_at_once or unconfirmed().contains("assign_first") {
-    _ = admin().post("/wines/{wine}/assignments?hold_back=false", "")
+    _ = assign(wine, hold_back: false)
   }
 
-  sent = admin().post("/wines/{wine}/instructions", "")
+  sent = instruct(wine)
   asked = if sent.status() == 201 {
     json.decode<Bottling>(sent.json_at("bottling"))
   } else {
@@ -336,7 +336,7 @@ fn play_campaign(name: Str, sales: [Sale], cases_to_come: Int, assigns_at_once: 
   (halves, magnums) = (max(asked.halves / 24 - 1, 0), max(asked.magnums / 6 - 1, 0))
   _ = (deliver(lot, :half, halves), deliver(lot, :magnum, magnums))
   _ = deliver(lot, :bottle, cases_to_come - halves - magnums)
-  expect admin().post("/wines/{wine}/settlement", "").status() == 200
+  expect settle(wine).status() == 200
   ids.map(id => customer.get("/lines/{id}").int_at("refunded_ml"))
 }
 

@@ -2,7 +2,7 @@ import tasks
 import server/scenarios { move_clock }
 import ./scenes {
   accept, add_customer, admin, agree_to_loose, buy, conflict, new_wine, order, paid_line,
-  refusal_of, release, resize, with_server,
+  refusal_of, release, resize, set_deadline, settle, settlement_plan, with_server,
 }
 
 with scenarios
@@ -11,7 +11,7 @@ test "a customer changes sizes until the deadline, at the same volume and price"
   with_server(() => {
     (ann, wine) = (add_customer("ann"), new_wine())
     _ = buy(wine, 48)
-    _ = admin().put("/estates/1/deadlines/2026", `{"last_day":"2027-03-01"}`)
+    _ = set_deadline(wine, "2027-03-01")
     line = paid_line(ann, wine, 36, :cases)
     expect resize(ann, line, 12, :bottle, :magnum).status() == 200
     expect resize(ann, line, 12, :bottle, :half).status() == 200
@@ -76,7 +76,7 @@ test "only a line's own customer accepts other sizes, at any date, paid or not" 
   with_server(() => {
     (ann, wine) = (add_customer("ann"), new_wine())
     _ = buy(wine, 12)
-    _ = admin().put("/estates/1/deadlines/2026", `{"last_day":"2027-03-01"}`)
+    _ = set_deadline(wine, "2027-03-01")
     placed = order(ann, wine, 12, :cases)
     expect placed.json_at("lines.0.accepted_sizes") == "[]"
     line = placed.int_at("lines.0.id")
@@ -97,7 +97,7 @@ test "only a line's own customer accepts other sizes, at any date, paid or not" 
       == `["magnum","bottle","half"]`
     expect accept(ann, line, []).status() == 200
     expect ann.get("/lines/{line}").json_at("accepted_sizes") == "[]"
-    expect conflict(admin().get("/wines/{wine}/settlement-plan")) == "awaiting_delivery"
+    expect conflict(settlement_plan(wine)) == "awaiting_delivery"
     expect ann.get("/wines/{wine}/settlement-plan").status() == 403
   })
 }
@@ -108,7 +108,7 @@ test "a refund fixes its line's accepted sizes" {
     lot = buy(wine, 12)
     line = paid_line(ann, wine, 12, :cases)
     expect accept(ann, line, [:half]).status() == 200
-    _ = (release(lot, 0), admin().post("/wines/{wine}/settlement", ""))
+    _ = (release(lot, 0), settle(wine))
     expect conflict(accept(ann, line, [])) == "settled"
     expect ann.get("/lines/{line}").json_at("accepted_sizes") == `["half"]`
   })

@@ -3,8 +3,9 @@
 import json { Json }
 import server/scenarios { Reply, TestClient }
 import ./scenes {
-  accept, add_customer, admin, agree_to_loose, buy, deliver, find_broken, new_wine, order,
-  paid_line, pass_order, resize, set_priority, with_server,
+  accept, add_customer, admin, agree_to_loose, buy, confirm_instruction, cover_of, deliver,
+  find_broken, instruct, new_wine, order, paid_line, pass_order, pay_order, resize, set_priority,
+  settle, settlement_plan, with_server,
 }
 import ./sizes { BottleSize, CaseSizes }
 
@@ -400,7 +401,7 @@ fn Cellar.pay(edit self, at: Int) {
   paid = @lines.filter(each => each.paid_turn is not none)
   is_short = paid.sum(each => each.sold_ml()) + line.sold_ml() > @covered_ml()
   is_new = line.paid_turn is none
-  reply = admin().post("/orders/{line.order_id}/payment", "")
+  reply = pay_order(line.order_id)
   if goes_through(reply, [("not_covered", is_new and is_short)]) and is_new {
     @lines[at] = Line { ..line, paid_turn: paid.size, owed: line.ordered }
   }
@@ -472,7 +473,7 @@ fn Cellar.rank(edit self, customer: Few, priority: Int) {
 }
 
 fn Cellar.instruct(edit self) {
-  reply = admin().post("/wines/{@wine}/instructions", "")
+  reply = instruct(@wine)
   status = @instruction_status()
   if goes_through(reply, [
     ("assign_first", status == "assign_first"),
@@ -484,7 +485,7 @@ fn Cellar.instruct(edit self) {
 }
 
 fn Cellar.confirm_instruction(edit self, at: Int) {
-  _ = goes_through(admin().post("/instructions/{@instructions[at].id}/confirmation", ""))
+  _ = goes_through(confirm_instruction(@instructions[at].id))
   @instructions[at].is_confirmed = true
 }
 
@@ -578,8 +579,8 @@ fn Cellar.assign(edit self, holds_back: Bool) {
 }
 
 fn Cellar.settle(edit self) {
-  plan = admin().get("/wines/{@wine}/settlement-plan")
-  reply = admin().post("/wines/{@wine}/settlement", "")
+  plan = settlement_plan(@wine)
+  reply = settle(@wine)
   refusals = [("awaiting_delivery", @awaits_more())]
   _ = goes_through(plan, refusals)
   if not goes_through(reply, refusals) { return }
@@ -669,7 +670,7 @@ fn Cellar.undergo(edit self, event: Event) {
 // ## Comparing them
 
 fn Cellar.expect_server_agrees(self) {
-  cover = admin().get("/wines/{@wine}/cover")
+  cover = cover_of(@wine)
   expect cover.int_at("covered_ml") == @covered_ml() and cover.int_at("sold_ml") == @sold_ml()
 
   lots = admin().get("/wines/{@wine}/purchases")
@@ -738,7 +739,7 @@ fn add_another_wine(customer: TestClient) {
   _ = (paid_line(customer, wine, 24, :cases), order(customer, wine, 1, :loose))
   _ = deliver(lot, :bottle, sealed_cases: 1, broken_cases: 2, broken_bottles: 3)
   _ = find_broken(wine, :bottle, bottles: 2)
-  expect admin().post("/wines/{wine}/settlement", "").int_at("refunds.size") == 1
+  expect settle(wine).int_at("refunds.size") == 1
 }
 
 fn open_cellar(per_case: [Int; 3], priorities: [Few; 3]) -> Cellar {

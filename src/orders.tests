@@ -1,8 +1,8 @@
 import tasks
 import server/scenarios { move_clock }
 import ./scenes {
-  add_customer, admin, buy, conflict, new_wine, order, order_a_case_of_each, order_lines,
-  refusal_of, release, with_server,
+  add_customer, add_unconfirmed_lot, admin, buy, change_price, conflict, cover_of, new_wine, order,
+  order_a_case_of_each, order_lines, pay_order, refusal_of, release, set_deadline, with_server,
 }
 
 with scenarios
@@ -11,13 +11,13 @@ test "only confirmed lots of the same wine cover a sale" {
   with_server(() => {
     (ann, wine, other) = (add_customer("ann"), new_wine(), new_wine("Soleil"))
     _ = buy(other, 100)
-    _ = admin().post("/wines/{wine}/purchases", `{"reference":"hoped for","bottles":100}`)
+    _ = add_unconfirmed_lot(wine, 100)
     expect conflict(order(ann, wine, 1, :loose)) == "not_covered"
 
     _ = (buy(wine, 6), buy(wine, 7))
     expect order(ann, wine, 12, :cases).int_at("total_cents") == 60_012
     expect conflict(order(ann, wine, 2, :loose)) == "not_covered"
-    expect admin().get("/wines/{wine}/cover").int_at("unsold_ml") == 750
+    expect cover_of(wine).int_at("unsold_ml") == 750
     expect order(ann, wine, 1, :loose).status() == 201
   })
 }
@@ -42,8 +42,7 @@ test "an order has up to 100 lines, and a line or a lot up to a million bottles"
     expect order_lines(ann, List.filled(100, (wine, 1)), :loose).status() == 201
     expect order_lines(ann, List.filled(101, (wine, 1)), :loose).status() == 400
     expect order(ann, wine, 1_000_001, :loose).status() == 400
-    too_large = `{"reference":"too large","bottles":1000001}`
-    expect admin().post("/wines/{wine}/purchases", too_large).status() == 400
+    expect add_unconfirmed_lot(wine, 1_000_001).status() == 400
   })
 }
 
@@ -58,7 +57,7 @@ test "a customer orders whole cases, until the deadline, and nobody else sees it
     expect bo.get(path).status() == 404 and bo.get("/orders").int_at("items.size") == 0
     expect admin().get(path).body == ann.get(path).body
 
-    _ = admin().put("/estates/1/deadlines/2026", `{"last_day":"2027-03-01"}`)
+    _ = set_deadline(wine, "2027-03-01")
     move_clock(24h)
     expect conflict(order(ann, wine, 12, :cases)) == "bottling_closed"
   })
@@ -68,17 +67,17 @@ test "canceling frees an order's wine, until staff have recorded its payment" {
   with_server(() => {
     (ann, bo, wine) = (add_customer("ann"), add_customer("bo"), new_wine())
     _ = buy(wine, 12)
-    anns = "/orders/{order(ann, wine, 12, :cases).int_at("id")}"
-    expect bo.delete(anns).status() == 404
-    expect ann.delete(anns).status() == 204
-    expect admin().post("{anns}/payment", "").status() == 404
+    anns = order(ann, wine, 12, :cases).int_at("id")
+    expect bo.delete("/orders/{anns}").status() == 404
+    expect ann.delete("/orders/{anns}").status() == 204
+    expect pay_order(anns).status() == 404
 
-    bos = "/orders/{order(bo, wine, 12, :cases).int_at("id")}"
-    expect bo.post("{bos}/payment", "").status() == 403
-    paid_at = admin().post("{bos}/payment", "").text_at("paid_at")
+    bos = order(bo, wine, 12, :cases).int_at("id")
+    expect bo.post("/orders/{bos}/payment", "").status() == 403
+    paid_at = pay_order(bos).text_at("paid_at")
     move_clock(1h)
-    expect admin().post("{bos}/payment", "").text_at("paid_at") == paid_at
-    expect conflict(bo.delete(bos)) == "already_paid"
+    expect pay_order(bos).text_at("paid_at") == paid_at
+    expect conflict(bo.delete("/orders/{bos}")) == "already_paid"
     expect refusal_of("delete from customer_order").contains("paid_order_is_kept")
     expect refusal_of("update customer_order set paid_at = null").contains("paid_order_is_fixed_2")
   })
@@ -136,7 +135,7 @@ test "the database refuses an uncovered sale, and a change to what was sold" {
     expect refusal_of("update line set packing = 'cases'").contains("sale_is_fixed")
 
     // A paid order has just the lines that were paid for.
-    _ = (buy(wine, 1), admin().post("/orders/1/payment", ""))
+    _ = (buy(wine, 1), pay_order(1))
     expect refusal_of(repeat_line).contains("paid_order_gains_no_line")
     expect refusal_of("delete from line").contains("paid_line_is_kept")
   })
@@ -151,14 +150,14 @@ test "dropping a short line lets the rest be paid for, even past its deadline" {
     path = "/orders/{placed.int_at("id")}"
     (first, second) = (placed.int_at("lines.0.id"), placed.int_at("lines.1.id"))
     expect release(lots[1], 6).int_at("released_ml") == 4500
-    _ = admin().put("/estates/1/deadlines/2026", `{"last_day":"2027-03-01"}`)
+    _ = set_deadline(wines[0], "2027-03-01")
     move_clock(24h)
-    expect conflict(admin().post("{path}/payment", "")) == "not_covered"
+    expect conflict(pay_order(placed.int_at("id"))) == "not_covered"
 
     expect ann.delete("/lines/{second}").status() == 404
     expect bo.delete("/lines/{second}").status() == 204
     expect bo.get(path).int_at("total_cents") == 60_000
-    expect admin().post("{path}/payment", "").status() == 200
+    expect pay_order(placed.int_at("id")).status() == 200
     expect conflict(bo.delete("/lines/{first}")) == "already_paid"
     expect ann.delete("/lines/{first}").status() == 404
   })
@@ -214,8 +213,8 @@ test "whatever is still covered of an order can be paid for, at the prices it wa
     // Every wine is cut short, changes its price and closes.
     for at, wine in wines {
       _ = release(lots[at], 2 * released[at])
-      _ = admin().put("/wines/{wine}/price", `{"bottle_price_cents":7}`)
-      _ = admin().put("/estates/{at + 1}/deadlines/2026", `{"last_day":"2027-02-01"}`)
+      _ = change_price(wine, 7)
+      _ = set_deadline(wine, "2027-02-01")
     }
 
     var kept = List<Text>(), bottles_kept = [0, 0, 0], total_cents = 0
@@ -232,7 +231,7 @@ test "whatever is still covered of an order can be paid for, at the prices it wa
     }
 
     for at, wine in wines {
-      expect admin().get("/wines/{wine}/cover").int_at("sold_ml") == bottles_kept[at] * 750
+      expect cover_of(wine).int_at("sold_ml") == bottles_kept[at] * 750
     }
 
     if kept.is_empty() {
@@ -241,7 +240,7 @@ test "whatever is still covered of an order can be paid for, at the prices it wa
     }
 
     expect ann.get(path).json_at("lines") == "[{kept.join(",")}]"
-    paid = admin().post("{path}/payment", "")
+    paid = pay_order(placed.int_at("id"))
     expect paid.int_at("total_cents") == total_cents
     for at in 0..kept.size {
       expect conflict(admin().delete("/lines/{paid.int_at("lines.{at}.id")}")) == "already_paid"

@@ -1,6 +1,7 @@
 import server/scenarios
 import ./scenes {
-  add_customer, admin, buy, deliver, new_wine, order, paid_line, release, resize, with_server,
+  add_customer, admin, assign, buy, deliver, new_wine, order, paid_line, release, resize, settle,
+  with_server,
 }
 
 with scenarios
@@ -22,10 +23,10 @@ test "wine is owed from its payment until it's assigned or refunded" {
     expect ann.get("/owed/lines").int_at("items.size") == 1
 
     _ = deliver(lot, :magnum, sealed_cases: 1)
-    _ = admin().post("/wines/{wine}/assignments", "")
+    _ = assign(wine)
     expect ann.get("/owed/lines").json_at("items.0.owed") == `{"half":0,"bottle":12,"magnum":0}`
 
-    _ = (release(lot, 12), admin().post("/wines/{wine}/settlement", ""))
+    _ = (release(lot, 12), settle(wine))
     left = admin().get("/owed/wines")
     expect left.int_at("items.size") == 1 and left.text_at("items.0.name") == "Soleil"
   })

@@ -1,11 +1,11 @@
 // Staff pass a paid order to another customer.
 import sql
 import tasks
-import server/scenarios { Reply, TestClient, move_clock }
+import server/scenarios { TestClient, move_clock }
 import ./scenes {
-  accept, add_customer, admin, agree_to_loose, buy, conflict, deliver, new_wine, order,
-  order_a_case_of_each, paid_line, pass_order, refusal_of, release, resize, set_priority,
-  with_server,
+  accept, add_customer, admin, agree_to_loose, assign, buy, change_price, conflict, cover_of,
+  deliver, new_wine, order, order_a_case_of_each, paid_line, pass_order, pay_order, refusal_of,
+  release, resize, set_deadline, set_priority, settle, with_server,
 }
 
 with scenarios
@@ -14,8 +14,6 @@ with scenarios
 const ann_id = 2
 const bo_id = 3
 const cy_id = 4
-
-fn settle(wine: Int) -> Reply { admin().post("/wines/{wine}/settlement", "") }
 
 fn listed(customer: TestClient, path: Str) -> Int { customer.get(path).int_at("items.size") }
 
@@ -29,7 +27,7 @@ test "an order passes with its ids, sizes, prices and times, and only its new ow
     _ = buy(wine, 24)
     line = paid_line(ann, wine, 12, :cases)
     _ = resize(ann, line, 12, :bottle, :magnum)
-    _ = admin().put("/wines/{wine}/price", `{"bottle_price_cents":7000}`)
+    _ = change_price(wine, 7000)
     was = ann.get("/orders/1")
     move_clock(1h)
 
@@ -48,7 +46,7 @@ test "an order passes with its ids, sizes, prices and times, and only its new ow
       expect listed(ann, path) == 0 and listed(bo, path) == 1
     }
 
-    expect admin().get("/wines/{wine}/cover").int_at("sold_ml") == 9000
+    expect cover_of(wine).int_at("sold_ml") == 9000
     expect resize(bo, line, 6, :magnum, :half).int_at("ordered.half") == 24
     expect resize(ann, line, 6, :magnum, :half).status() == 404
     expect agree_to_loose(ann, line).status() == 404 and accept(ann, line, [:half]).status() == 404
@@ -80,11 +78,9 @@ test "a whole order passes on, even after its deadlines, until any of its lines 
     (ann, bo, cy) = (add_customer("ann"), add_customer("bo"), add_customer("cy"))
     wines = ["Lune", "Soleil"].map(name => new_wine(name, price: 5000))
     lots = wines.map(wine => buy(wine, 24))
-    _ = (order_a_case_of_each(ann, wines), admin().post("/orders/1/payment", ""))
+    _ = (order_a_case_of_each(ann, wines), pay_order(1))
     _ = paid_line(ann, wines[0], 12, :cases)
-    for estate in [1, 2] {
-      _ = admin().put("/estates/{estate}/deadlines/2026", `{"last_day":"2027-03-01"}`)
-    }
+    for wine in wines { _ = set_deadline(wine, "2027-03-01") }
 
     move_clock(24h)
     _ = deliver(lots[0], :bottle, sealed_cases: 2)
@@ -92,7 +88,7 @@ test "a whole order passes on, even after its deadlines, until any of its lines 
     expect cy.get("/orders/1").int_at("lines.size") == 2 and listed(bo, "/orders") == 0
     expect listed(ann, "/orders") == 1 and ann.get("/orders/2").status() == 200
 
-    _ = admin().post("/wines/{wines[0]}/assignments", "")
+    _ = assign(wines[0])
     for customer in [cy, ann] {
       expect customer.get("/assignments").int_at("items.0.cases") == 1
     }
@@ -126,7 +122,7 @@ test "only staff pass an order, once it's paid, and only to a customer" {
     expect conflict(pass_order(1, ann_id)) == "unpaid"
     expect pass_order(1, 9999).status() == 404 and conflict(pass_order(1, 1)) == "not_a_customer"
 
-    paid = admin().post("/orders/1/payment", "")
+    paid = pay_order(1)
     for customer in [ann, bo] {
       expect customer.put("/orders/1/customer", `{"customer_id":3}`).status() == 403
     }
@@ -162,7 +158,7 @@ test "only a change of owner clears consents, on each line of that order, and fo
   with_server(() => {
     (ann, _, wine) = (add_customer("ann"), add_customer("bo"), new_wine())
     _ = (buy(wine, 36), order_a_case_of_each(ann, [wine, wine]))
-    paid = admin().post("/orders/1/payment", "")
+    paid = pay_order(1)
     _ = paid_line(ann, wine, 12, :cases)
     for line in 1..=3 { _ = (agree_to_loose(ann, line), accept(ann, line, [:half])) }
     (agreed, other) = (ann.get("/orders/1"), ann.get("/orders/2"))
@@ -178,7 +174,7 @@ test "the old owner can't see a passed order by retrying a write, and it isn't d
     (ann, bo, wine) = (add_customer("ann"), add_customer("bo"), new_wine())
     _ = buy(wine, 36)
     (placing, agreeing) = (with_key(ann, "order"), with_key(ann, "agreement"))
-    _ = (order(placing, wine, 12, :cases), admin().post("/orders/1/payment", ""))
+    _ = (order(placing, wine, 12, :cases), pay_order(1))
     agreed = agree_to_loose(agreeing, 1)
     bos = order(with_key(bo, "order"), wine, 12, :cases)
     expect pass_order(1, ann_id).status() == 200 and agree_to_loose(agreeing, 1).body == agreed.body
@@ -201,7 +197,7 @@ test "an order that's passed to two customers at once ends up whole with one of 
     (ann, wine) = (add_customer("ann"), new_wine())
     heirs = ["bo", "cy"].map(name => add_customer(name))
     _ = (buy(wine, 24), order_a_case_of_each(ann, [wine, wine]))
-    _ = admin().post("/orders/1/payment", "")
+    _ = pay_order(1)
     owners = simulate(only: [], () => {
       tasks.map_index(2, i => pass_order(1, bo_id + i).int_at("customer_id"))
     })
@@ -235,7 +231,7 @@ test "the database only lets a paid order pass, whole, to a customer, and withou
     to_bo: Sql = "update customer_order set customer_id = 3"
     expect refusal_of(to_bo).contains("order_passes_paid_to_a_customer")
 
-    _ = (admin().post("/orders/1/payment", ""), release(lot, 6))
+    _ = (pay_order(1), release(lot, 6))
     expect refusal_of("update customer_order set customer_id = 1")
       .contains("order_passes_paid_to_a_customer")
     expect refusal_of("update line set customer_id = 3").contains("line_customer_id_order_id_fkey")

@@ -3,8 +3,8 @@
 import server/scenarios { anonymous }
 import server/two_worlds
 import ./scenes {
-  accept, add_customer, admin, agree_to_loose, buy, conflict, deliver, new_wine, order, paid_line,
-  pass_order, resize, with_server,
+  accept, add_customer, agree_to_loose, buy, conflict, deliver, new_wine, order, paid_line,
+  pass_order, resize, settle, with_server,
 }
 
 with scenarios
@@ -29,7 +29,7 @@ test "another customer can't tell that I've ordered, been assigned wine or been 
     expect bo.delete("/lines/{unpaid.int_at("lines.0.id")}").status() == 404
     _ = deliver(lot, :bottle, sealed_cases: 1, broken_cases: 1, broken_bottles: 2)
     _ = deliver(lot, :half, loose_bottles: 2)
-    expect admin().post("/wines/{bottled}/settlement", "").status() == 200
+    expect settle(bottled).status() == 200
     worlds.also_get(["/orders?limit=1", "/owed/lines?limit=2", "/assignments?limit=1"])
   })
 }
@@ -72,6 +72,6 @@ test "an order's old owner can't tell what becomes of it" {
 
     // Ann is assigned these only if she has agreed, and is refunded in both worlds.
     _ = deliver(lot, :bottle, broken_cases: 2, broken_bottles: 20)
-    expect admin().post("/wines/{wine}/settlement", "").int_at("refunds.size") == 2
+    expect settle(wine).int_at("refunds.size") == 2
   })
 }

@@ -5,8 +5,9 @@ import server/db
 import server/scenarios { Reply, TestClient }
 import server/test_db
 import ./scenes {
-  accept, add_customer, admin, agree_to_loose, buy, conflict, deliver, find_broken, new_wine, order,
-  order_a_case_of_each, paid_line, pass_order, release, resize, with_server,
+  accept, add_customer, admin, agree_to_loose, assign, buy, conflict, deliver, find_broken,
+  new_wine, order, order_a_case_of_each, paid_line, pass_order, pay_order, release, resize, settle,
+  with_server,
 }
 
 with scenarios
@@ -31,8 +32,6 @@ fn after<T>(delay: Duration, request: fn() -> T) -> T {
   if delay > 0ms { scenarios.wait(delay) }
   request()
 }
-
-fn assign(wine: Int) -> Reply { admin().post("/wines/{wine}/assignments", "") }
 
 test "an agreement is withdrawn before loose bottles are assigned, or not at all" {
   with_each_lead((ann, wine, lead) => {
@@ -60,7 +59,7 @@ test "accepted sizes change before the wine is settled, or not at all" {
     (change, settled) = overlap(
       lead,
       () => accept(ann, line, if is_withdrawal { [] } else { [:magnum] }),
-      () => admin().post("/wines/{wine}/settlement", ""),
+      () => settle(wine),
     )
 
     (is_changed, shown) = (change.status() == 200, ann.get("/lines/{line}"))
@@ -77,10 +76,11 @@ test "accepted sizes change before the wine is settled, or not at all" {
 test "a payment that staff don't see after a short release is refused" {
   with_each_lead((ann, wine, lead) => {
     lot = buy(wine, 12)
-    path = "/orders/{order(ann, wine, 12, :cases).int_at("id")}"
+    id = order(ann, wine, 12, :cases).int_at("id")
+    path = "/orders/{id}"
     (payment, seen) = overlap(
       lead,
-      () => admin().post("{path}/payment", ""),
+      () => pay_order(id),
       () => {
         expect release(lot, 11).status() == 200
         admin().get(path)
@@ -103,7 +103,7 @@ test "a line is dropped before its order is paid, or not at all" {
     (drop, payment) = overlap(
       lead,
       () => ann.delete("/lines/{placed.int_at("lines.1.id")}"),
-      () => admin().post("{path}/payment", ""),
+      () => pay_order(placed.int_at("id")),
     )
 
     is_dropped = drop.status() == 204
@@ -162,10 +162,9 @@ test "an order passes before its wine is settled, or not at all" {
     (lot, heir) = (buy(wine, 12), add_heir())
     placed = order(ann, wine, 12, :cases)
     id = placed.int_at("id")
-    _ = admin().post("/orders/{id}/payment", "")
+    _ = pay_order(id)
     _ = if arrives { deliver(lot, :bottle, sealed_cases: 1) } else { release(lot, 0) }
-    (passing, settled) =
-      overlap(lead, () => pass_order(id, heir), () => admin().post("/wines/{wine}/settlement", ""))
+    (passing, settled) = overlap(lead, () => pass_order(id, heir), () => settle(wine))
 
     is_passed = passing.status() == 200
     owner = if is_passed { heir } else { placed.int_at("customer_id") }
@@ -182,7 +181,7 @@ test "what its old owner does as an order passes never binds the new one" {
   with_each_lead((ann, wine, lead) => {
     (_, heir) = (buy(wine, 12), add_heir())
     id = order(ann, wine, 12, :cases).int_at("id")
-    line = admin().post("/orders/{id}/payment", "").int_at("lines.0.id")
+    line = pay_order(id).int_at("lines.0.id")
     (changed, passed) = overlap(
       lead,
       () => match change {

@@ -9,6 +9,8 @@ import ./database
 import ./main
 import ./sizes { BottleSize, CaseSizes, Packing }
 
+// ## The server and its database
+
 const admin_token: Str = "the admin's token for tests"
 
 pub fn with_server(scene: fn()) {
@@ -19,6 +21,24 @@ pub fn with_server(scene: fn()) {
 pub fn with_old_database(steps: [db.Step], rows: Sql, scene: fn()) {
   test_db.run(main.main, steps, settings: ["ADMIN_TOKEN={admin_token}"], inserts: [rows], scene)
 }
+
+// Sends a write straight to the database, as a faulty route might. Returns why it was refused,
+// which names the constraint or the rule, or "" if it was saved.
+pub fn refusal_of(statement: Sql) -> Text {
+  with db.Pool = db.new_pool(), db.Db = test_db.of_scene() {
+    _ = db.execute(db.unchecked(statement)) catch e { return e.operator_message() }
+  }
+
+  ""
+}
+
+// Returns the code of a 409, and fails the test on any other reply.
+pub fn conflict(reply: Reply) -> Text {
+  expect reply.status() == 409
+  reply.text_at("code")
+}
+
+// ## Accounts
 
 fn with_token(name: Str, token: Str) -> TestClient {
   as_user(name).with_header("authorization", "Bearer {token}")
@@ -41,6 +61,8 @@ pub fn set_priority(name: Str, priority: Int) {
   }
 }
 
+// ## Wines and lots
+
 // Adds an estate and its 2026 wine. Returns the wine's id.
 pub fn new_wine(name: Str = "Lune", per_case: CaseSizes = CaseSizes {}, price: Int = 5001) -> Int {
   estate = admin().post("/estates", json.object().put("name", name).finish()).int_at("id")
@@ -52,18 +74,92 @@ pub fn new_wine(name: Str = "Lune", per_case: CaseSizes = CaseSizes {}, price: I
   admin().post("/wines", wine.put("bottle_price_cents", price).finish()).int_at("id")
 }
 
-// Adds a confirmed lot, and returns its id.
-pub fn buy(wine: Int, bottles: Int) -> Int {
+pub fn change_price(wine: Int, cents: Int) -> Reply {
+  admin().put("/wines/{wine}/price", json.object().put("bottle_price_cents", cents).finish())
+}
+
+// Sets the deadline of the wine's estate and vintage.
+pub fn set_deadline(wine: Int, last_day: Str) -> Reply {
+  shown = admin().get("/wines/{wine}")
+  path = "/estates/{shown.int_at("estate_id")}/deadlines/{shown.int_at("vintage")}"
+  admin().put(path, json.object().put("last_day", last_day).finish())
+}
+
+pub fn add_unconfirmed_lot(wine: Int, bottles: Int) -> Reply {
   path = "/wines/{wine}/purchases"
   reference = "lot {admin().get(path).int_at("items.size") + 1}"
-  body = json.object().put("reference", reference).put("bottles", bottles).finish()
-  admin().post("/purchases/{admin().post(path, body).int_at("id")}/confirmation", "").int_at("id")
+  admin().post(path, json.object().put("reference", reference).put("bottles", bottles).finish())
+}
+
+// Adds a confirmed lot, and returns its id.
+pub fn buy(wine: Int, bottles: Int) -> Int {
+  lot = add_unconfirmed_lot(wine, bottles).int_at("id")
+  admin().post("/purchases/{lot}/confirmation", "").int_at("id")
 }
 
 // Has the estate cut a lot down to this many standard bottles.
-pub fn release(lot: Int, bottles: Int) -> Reply {
-  admin().put("/purchases/{lot}/release", json.object().put("released_ml", bottles * 750).finish())
+pub fn release(lot: Int, bottles: Int) -> Reply { release_ml(lot, bottles * 750) }
+
+pub fn release_ml(lot: Int, volume_ml: Int) -> Reply {
+  admin().put("/purchases/{lot}/release", json.object().put("released_ml", volume_ml).finish())
 }
+
+pub fn cover_of(wine: Int) -> Reply { admin().get("/wines/{wine}/cover") }
+
+// ## Orders
+
+// Places one order, with a line for each wine and number of bottles.
+pub fn order_lines(customer: TestClient, wanted: [(Int, Int)], packing: Packing) -> Reply {
+  lines = wanted.map(((wine, bottles)) => {
+    json.object().put("wine_id", wine).put("bottles", bottles).put("packing", packing).finish()
+  })
+
+  customer.post("/orders", "\{\"lines\":[{lines.join(",")}]}")
+}
+
+pub fn order(customer: TestClient, wine: Int, bottles: Int, packing: Packing) -> Reply {
+  order_lines(customer, [(wine, bottles)], packing)
+}
+
+pub fn order_a_case_of_each(customer: TestClient, wines: [Int]) -> Reply {
+  order_lines(customer, wines.map(wine => (wine, 12)), :cases)
+}
+
+pub fn pay_order(order_id: Int) -> Reply { admin().post("/orders/{order_id}/payment", "") }
+
+// Places an order and records its payment. Returns the id of its line.
+pub fn paid_line(customer: TestClient, wine: Int, bottles: Int, packing: Packing) -> Int {
+  pay_order(order(customer, wine, bottles, packing).int_at("id")).int_at("lines.0.id")
+}
+
+pub fn resize(
+  client: TestClient,
+  line: Int,
+  count: Int,
+  from: BottleSize,
+  to: BottleSize,
+) -> Reply {
+  body = json.object().put("from", from).put("to", to).put("count", count).finish()
+  client.post("/lines/{line}/size-changes", body)
+}
+
+pub fn agree_to_loose(client: TestClient, line: Int, agrees: Bool = true) -> Reply {
+  client.put("/lines/{line}/loose-agreement", json.object().put("agrees", agrees).finish())
+}
+
+pub fn accept(client: TestClient, line: Int, sizes: [BottleSize]) -> Reply {
+  client.put("/lines/{line}/accepted-sizes", json.object().put("sizes", sizes).finish())
+}
+
+pub fn pass_order(order_id: Int, customer_id: Int) -> Reply {
+  admin().put("/orders/{order_id}/customer", json.object().put("customer_id", customer_id).finish())
+}
+
+// ## Bottling and deliveries
+
+pub fn instruct(wine: Int) -> Reply { admin().post("/wines/{wine}/instructions", "") }
+
+pub fn confirm_instruction(id: Int) -> Reply { admin().post("/instructions/{id}/confirmation", "") }
 
 pub fn deliver(
   lot: Int,
@@ -91,64 +187,28 @@ pub fn find_broken(wine: Int, size: BottleSize, cases: Int = 0, bottles: Int = 0
   admin().post("/wines/{wine}/breakages", body.finish())
 }
 
-// Places one order, with a line for each wine and number of bottles.
-pub fn order_lines(customer: TestClient, wanted: [(Int, Int)], packing: Packing) -> Reply {
-  lines = wanted.map(((wine, bottles)) => {
-    json.object().put("wine_id", wine).put("bottles", bottles).put("packing", packing).finish()
-  })
-
-  customer.post("/orders", "\{\"lines\":[{lines.join(",")}]}")
+// Returns the stock of one size, as JSON.
+pub fn stock_of(wine: Int, size: BottleSize) -> Text {
+  admin().get("/wines/{wine}/stock").json_at(size.name)
 }
 
-pub fn order(customer: TestClient, wine: Int, bottles: Int, packing: Packing) -> Reply {
-  order_lines(customer, [(wine, bottles)], packing)
+// ## Assigning and settling
+
+// Holding back is the server's default, so it isn't spelled out.
+fn hold_back_query(hold_back: Bool) -> Str {
+  if hold_back { "" } else { "?hold_back=false" }
 }
 
-pub fn order_a_case_of_each(customer: TestClient, wines: [Int]) -> Reply {
-  order_lines(customer, wines.map(wine => (wine, 12)), :cases)
+pub fn assignment_plan(wine: Int, hold_back: Bool = true) -> Reply {
+  admin().get("/wines/{wine}/assignment-plan{hold_back_query(hold_back)}")
 }
 
-// Places an order and records its payment. Returns the id of its line.
-pub fn paid_line(customer: TestClient, wine: Int, bottles: Int, packing: Packing) -> Int {
-  id = order(customer, wine, bottles, packing).int_at("id")
-  admin().post("/orders/{id}/payment", "").int_at("lines.0.id")
+pub fn assign(wine: Int, hold_back: Bool = true) -> Reply {
+  admin().post("/wines/{wine}/assignments{hold_back_query(hold_back)}", "")
 }
 
-pub fn resize(
-  client: TestClient,
-  line: Int,
-  count: Int,
-  from: BottleSize,
-  to: BottleSize,
-) -> Reply {
-  body = json.object().put("from", from).put("to", to).put("count", count).finish()
-  client.post("/lines/{line}/size-changes", body)
-}
+pub fn settlement_plan(wine: Int) -> Reply { admin().get("/wines/{wine}/settlement-plan") }
 
-pub fn agree_to_loose(client: TestClient, line: Int, agrees: Bool = true) -> Reply {
-  client.put("/lines/{line}/loose-agreement", json.object().put("agrees", agrees).finish())
-}
+pub fn settle(wine: Int) -> Reply { admin().post("/wines/{wine}/settlement", "") }
 
-pub fn accept(client: TestClient, line: Int, sizes: [BottleSize]) -> Reply {
-  client.put("/lines/{line}/accepted-sizes", json.object().put("sizes", sizes).finish())
-}
-
-pub fn pass_order(order_id: Int, customer_id: Int) -> Reply {
-  admin().put("/orders/{order_id}/customer", json.object().put("customer_id", customer_id).finish())
-}
-
-// Sends a write straight to the database, as a faulty route might. Returns why it was refused,
-// which names the constraint or the rule, or "" if it was saved.
-pub fn refusal_of(statement: Sql) -> Text {
-  with db.Pool = db.new_pool(), db.Db = test_db.of_scene() {
-    _ = db.execute(db.unchecked(statement)) catch e { return e.operator_message() }
-  }
-
-  ""
-}
-
-// Returns the code of a 409, and fails the test on any other reply.
-pub fn conflict(reply: Reply) -> Text {
-  expect reply.status() == 409
-  reply.text_at("code")
-}
+pub fn pay_refund(id: Int) -> Reply { admin().post("/refunds/{id}/payment", "") }

@@ -1,18 +1,17 @@
 import json
 import server/scenarios { Reply, TestClient }
 import ./scenes {
-  accept, add_customer, admin, agree_to_loose, buy, conflict, deliver, new_wine, order, paid_line,
-  release, resize, with_server,
+  accept, add_customer, admin, agree_to_loose, assign, assignment_plan, buy, conflict, cover_of,
+  deliver, new_wine, order, paid_line, pay_order, release, release_ml, resize, settle,
+  settlement_plan, stock_of, with_server,
 }
 
 with scenarios
 
-fn plan_of(wine: Int) -> Reply { admin().get("/wines/{wine}/settlement-plan") }
-
 // Settles the wine, and expects that to do just what its plan showed.
 fn settle_as_planned(wine: Int) -> Reply {
-  plan = plan_of(wine)
-  settled = admin().post("/wines/{wine}/settlement", "")
+  plan = settlement_plan(wine)
+  settled = settle(wine)
   for part in ["assignments", "refunds"] { expect settled.json_at(part) == plan.json_at(part) }
   expect admin().get("/wines/{wine}/stock").body == plan.json_at("stock_left")
   settled
@@ -42,10 +41,6 @@ fn refunded(reply: Reply) -> List<(Int, Int)> {
     .map(each => (each.at("line_id").int(), each.at("cents").int()))
 }
 
-fn stock_of(wine: Int, size: BottleSize) -> Text {
-  admin().get("/wines/{wine}/stock").json_at(size.name)
-}
-
 fn case_of_magnums(customer: TestClient, wine: Int) -> Int {
   line = paid_line(customer, wine, 12, :cases)
   expect resize(customer, line, 12, :bottle, :magnum).status() == 200
@@ -55,20 +50,20 @@ fn case_of_magnums(customer: TestClient, wine: Int) -> Int {
 test "staff can see what settling would do, and the stock that it would leave" {
   with_server(() => {
     (ann, wine) = (add_customer("ann"), new_wine())
-    (lot, path) = (buy(wine, 36), "/wines/{wine}/settlement-plan")
+    lot = buy(wine, 36)
     _ = resize(ann, paid_line(ann, wine, 12, :cases), 12, :bottle, :magnum)
     _ = paid_line(ann, wine, 5, :loose)
-    expect conflict(admin().get(path)) == "awaiting_delivery"
-    expect ann.get(path).status() == 403
-    expect admin().get("/wines/9/settlement-plan").status() == 404
+    expect conflict(settlement_plan(wine)) == "awaiting_delivery"
+    expect ann.get("/wines/{wine}/settlement-plan").status() == 403
+    expect settlement_plan(9).status() == 404
 
     _ = deliver(lot, :bottle, sealed_cases: 3)
-    plan = admin().get(path)
+    plan = settlement_plan(wine)
     expect plan.int_at("assignments.0.loose") == 5 and plan.int_at("refunds.0.cents") == 12 * 5001
     expect plan.json_at("stock_left.bottle") == `{"cases":2,"loose":7}`
     for list in ["/assignments", "/refunds"] { expect ann.get(list).int_at("items.size") == 0 }
 
-    settled = admin().post("/wines/{wine}/settlement", "")
+    settled = settle(wine)
     for part in ["assignments", "refunds"] { expect settled.json_at(part) == plan.json_at(part) }
     expect admin().get("/wines/{wine}/stock").body == plan.json_at("stock_left")
   })
@@ -80,13 +75,13 @@ test "a case of bottles stands in for magnums once it's accepted, and only at se
     lot = buy(wine, 12)
     line = case_of_magnums(ann, wine)
     arrived = deliver(lot, :bottle, sealed_cases: 1)
-    before = plan_of(wine)
+    before = settlement_plan(wine)
     expect given(before).is_empty() and refunded(before) == [(line, 60_000)]
     expect before.json_at("stock_left.bottle") == `{"cases":1,"loose":0}`
 
     _ = accept(ann, line, [:bottle])
-    expect given(admin().get("/wines/{wine}/assignment-plan")).is_empty()
-    expect given(admin().post("/wines/{wine}/assignments", "")).is_empty()
+    expect given(assignment_plan(wine)).is_empty()
+    expect given(assign(wine)).is_empty()
     expect ann.get("/lines/{line}").int_at("substituted_ml") == 0
 
     settled = settle_as_planned(wine)
@@ -165,7 +160,7 @@ test "sizes are taken in the order listed, even if another order would fill more
     lot = buy(wine, 12)
     line = paid_line(ann, wine, 6, :loose)
     _ = accept(ann, line, if halves_first { [:half, :magnum] } else { [:magnum, :half] })
-    _ = admin().put("/purchases/{lot}/release", `{"released_ml":5625}`)
+    _ = release_ml(lot, 5625)
     _ = (deliver(lot, :half, loose_bottles: 3), deliver(lot, :magnum, loose_bottles: 3))
 
     settled = settle_as_planned(wine)
@@ -213,8 +208,8 @@ test "an unpaid order keeps nothing back from a substitute, whose wine stays sol
     _ = (accept(ann, line, [:bottle]), release(lot, 12), deliver(lot, :bottle, sealed_cases: 1))
 
     expect given(settle_as_planned(wine)) == [(line, :bottle, 1, 0, true)]
-    expect admin().get("/wines/{wine}/cover").int_at("sold_ml") == 18_000
-    expect conflict(admin().post("/orders/{unpaid}/payment", "")) == "not_covered"
+    expect cover_of(wine).int_at("sold_ml") == 18_000
+    expect conflict(pay_order(unpaid)) == "not_covered"
   })
 }
 
@@ -238,8 +233,8 @@ test "a crash while settling neither loses a refund or a substitute, nor makes a
     _ = accept(ann, paid_line(ann, wine, 36, :cases), [:magnum])
     _ = deliver(lot, :bottle, sealed_cases: 1, broken_cases: 1, broken_bottles: 3)
     _ = deliver(lot, :magnum, sealed_cases: 1)
-    _ = simulate(() => admin().post("/wines/{wine}/settlement", ""))
-    expect admin().post("/wines/{wine}/settlement", "").status() == 200
+    _ = simulate(() => settle(wine))
+    expect settle(wine).status() == 200
     given = ann.get("/assignments")
     expect given.int_at("items.size") == 2 and given.json_at("items.1.substitute") == "true"
     refunds = ann.get("/refunds")

@@ -1,5 +1,5 @@
 import server/scenarios { move_clock }
-import ./scenes { add_customer, new_wine, admin, conflict, refusal_of, with_server }
+import ./scenes { add_customer, admin, conflict, new_wine, refusal_of, set_deadline, with_server }
 
 with scenarios
 
@@ -54,7 +54,7 @@ test "a deadline ends at midnight in France, for one estate's vintage" {
     older = admin()
       .post("/wines", `{"estate_id":1,"name":"Lune","vintage":2025,"bottle_price_cents":1}`)
       .int_at("id")
-    expect admin().put("/estates/1/deadlines/2026", `{"last_day":"2027-03-01"}`).status() == 204
+    expect set_deadline(wine, "2027-03-01").status() == 204
     expect admin().get("/wines/{wine}").text_at("bottling_deadline") == "2027-03-01"
 
     move_clock(13h + 59m)  // It's 23:59 in Paris.
@@ -62,7 +62,7 @@ test "a deadline ends at midnight in France, for one estate's vintage" {
     move_clock(1m)
     expect not is_in_barrel(wine) and is_in_barrel(other_estates) and is_in_barrel(older)
 
-    expect admin().put("/estates/1/deadlines/2026", `{"last_day":"9999-12-31"}`).status() == 204
+    expect set_deadline(wine, "9999-12-31").status() == 204
     expect is_in_barrel(wine)
     expect admin().put("/estates/9/deadlines/2026", `{"last_day":"2027-03-01"}`).status() == 404
   })
