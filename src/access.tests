@@ -31,12 +31,12 @@ fn set_up(name: Str) -> access_test.Customer {
   _ = settle(bottled)
 
   access_test.Customer {
-    people: [customer],
-    staff: [admin()],
+    people: [customer.client],
+    staff: [admin().client],
 
     // Only a line's own customer chooses its sizes.
     never_changes: [
-      ([admin()], "select id, halves, bottles, magnums from line where id = {open_line}"),
+      ([admin().client], "select id, halves, bottles, magnums from line where id = {open_line}"),
     ],
     staff_only: [
       "/accounts/*",

@@ -1,10 +1,8 @@
 import tasks
-import server/db { Schema }
-import server/scenarios { TestClient }
-import ./database
+import server/scenarios
 import ./scenes {
-  accept, add_customer, admin, agree_to_loose, assign, assignment_plan, buy, conflict, deliver,
-  new_wine, order, paid_line, pay_order, refusal_of, release, resize, set_priority, settle,
+  Person, accept, add_customer, admin, agree_to_loose, assign, assignment_plan, buy, conflict,
+  deliver, new_wine, order, paid_line, pay_order, refusal_of, release, resize, set_priority, settle,
   stock_of, with_old_database, with_server,
 }
 import ./sharing { Wish }
@@ -23,7 +21,7 @@ test "cases go out by priority, then by who paid first, and never to an unpaid o
     (anns, unpaid) = (order(ann, wine, 12, :cases), order(cy, wine, 12, :cases))
     (bos, cys) = (paid_line(bo, wine, 12, :cases), paid_line(cy, wine, 12, :cases))
     _ = pay_order(anns.int_at("id"))
-    set_priority("cy", 1)
+    set_priority(cy.id, 1)
 
     ranked = [cys, bos, anns.int_at("lines.0.id"), unpaid.int_at("lines.0.id")]
     for expected in [[12, 0, 0, 0], [12, 12, 0, 0], [12, 12, 12, 0], [12, 12, 12, 0]] {
@@ -33,9 +31,9 @@ test "cases go out by priority, then by who paid first, and never to an unpaid o
     }
 
     expect stock_of(wine, :bottle) == `{"cases":1,"loose":0}`
-    expect admin().get("/assignments?wine_id={wine}").int_at("items.size") == 3
-    expect admin().get("/assignments?wine_id=9").int_at("items.size") == 0
-    expect bo.get("/assignments").int_at("items.size") == 1
+    expect admin().list_size("/assignments?wine_id={wine}") == 3
+    expect admin().list_size("/assignments?wine_id=9") == 0
+    expect bo.list_size("/assignments") == 1
   })
 }
 
@@ -74,7 +72,7 @@ test "a plan lists who'd go short in rank order, and whether they take loose bot
     expect plan.int_at("assignments.size") == 1 and plan.int_at("assignments.0.line_id") == bos
     expect plan.int_at("assignments.0.cases") == 0 and plan.int_at("assignments.0.loose") == 10
 
-    short = [(anns, 2, 12, false), (bos, 3, 2, true), (cys, 4, 5, true)]
+    short = [(anns, ann.id, 12, false), (bos, bo.id, 2, true), (cys, cy.id, 5, true)]
     expect plan.int_at("unfilled.size") == short.size
     for at, (line, customer_id, bottles, takes_loose) in short {
       expect plan.json_at("unfilled.{at}")
@@ -107,7 +105,7 @@ test "staff can stop one loose bottle from holding up everyone's cases" {
   with_server(() => {
     (ann, bo, wine) = (add_customer("ann"), add_customer("bo"), new_wine(price: 5000))
     (first, second) = (buy(wine, 600), buy(wine, 120))
-    set_priority("ann", 1)
+    set_priority(ann.id, 1)
     anns = paid_line(ann, wine, 1, :loose)
     bos = List.filled_by(55, _ => paid_line(bo, wine, 12, :cases))
     _ = deliver(first, :bottle, sealed_cases: 50)
@@ -119,8 +117,8 @@ test "staff can stop one loose bottle from holding up everyone's cases" {
     expect assigned(anns) == 1
     expect bos.map(line => assigned(line)) == List.filled(49, 12) + List.filled(6, 0)
     expect stock_of(wine, :bottle) == `{"cases":0,"loose":11}`
-    expect admin().get("/owed/lines").int_at("items.size") == 6
-    expect admin().get("/refunds").int_at("items.size") == 0
+    expect admin().list_size("/owed/lines") == 6
+    expect admin().list_size("/refunds") == 0
 
     _ = deliver(second, :bottle, sealed_cases: 10)
     expect assign(wine).int_at("assignments.size") == 6 and bos.all(line => assigned(line) == 12)
@@ -142,7 +140,7 @@ test "wine is held back unless hold_back is false, and any third value is refuse
 
     expect admin().get("{plan}?hold_back=true").int_at("assignments.size") == 0
     expect admin().post("{action}?hold_back=true", "").int_at("assignments.size") == 0
-    expect ann.get("/assignments").int_at("items.size") == 0
+    expect ann.list_size("/assignments") == 0
   })
 }
 
@@ -150,7 +148,7 @@ type Few = Int where 0 <= it <= 3
 type Queue = List<(Few, Wish)> where 2 <= it.size <= 4
 
 // Returns the bottles that each line is assigned and owed, and then the stock.
-fn share_once(ann: TestClient, queue: Queue, stock: (Few, Few), awaits_more: Bool) -> List<Text> {
+fn share_once(ann: Person, queue: Queue, stock: (Few, Few), awaits_more: Bool) -> List<Text> {
   wine = new_wine("Lune {awaits_more}", CaseSizes { bottle: 3 })
   lot = buy(wine, 60)
   var lines = List<Int>()
@@ -182,7 +180,7 @@ test "without holding back, any stock is shared as if no more wine were awaited"
     ann = add_customer("ann")
     expect share_once(ann, queue, stock, awaits_more: true)
       == share_once(ann, queue, stock, awaits_more: false)
-    expect admin().get("/refunds").int_at("items.size") == 0
+    expect admin().list_size("/refunds") == 0
   })
 }
 
@@ -196,15 +194,16 @@ test "nobody is passed over when the wine that was held back for them is gone" {
     lot = buy(wine, 42)
     (anns, bos) = (paid_line(ann, wine, 6, :loose), paid_line(bo, wine, 12, :cases))
     _ = paid_line(cy, wine, 12, :cases)
-    unpaid = order(add_customer("di"), wine, 12, :cases).int_at("id")
-    set_priority("di", 1)
+    di = add_customer("di")
+    unpaid = order(di, wine, 12, :cases).int_at("id")
+    set_priority(di.id, 1)
     _ = deliver(lot, :bottle, sealed_cases: 1)
     second = deliver(lot, :bottle, sealed_cases: 1).int_at("id")
     _ = assign(wine)
 
     match surprise {
       :late_payment => expect pay_order(unpaid).status() == 200
-      :new_priority => set_priority("cy", 1)
+      :new_priority => set_priority(cy.id, 1)
       :wrong_entry => expect admin().delete("/deliveries/{second}").status() == 204
     }
 
@@ -331,7 +330,6 @@ test "the database only takes a substitute that was accepted, and that closes it
 }
 
 test "a line from before substitutes accepts no other size, and is still owed the rest" {
-  before = database.Migrations.steps[..52]  // up to "add_accepted_sizes"
   old_rows: Sql = """
     insert into account (name, role) values ('ann', 'customer');
     insert into estate (name) values ('Lune');
@@ -346,7 +344,7 @@ test "a line from before substitutes accepts no other size, and is still owed th
     insert into assignment (line_id, customer_id, wine_id, size, per_case, cases, loose, opened_cases)
     values (1, 2, 1, 'bottle', 12, 1, 0, 0)
     """
-  with_old_database(before, old_rows, () => {
+  with_old_database(:before_add_accepted_sizes, old_rows, () => {
     shown = admin().get("/lines/1")
     expect shown.json_at("accepted_sizes") == "[]" and shown.int_at("substituted_ml") == 0
     expect shown.int_at("owed_ml") == 9000

@@ -1,7 +1,7 @@
 import tasks
-import server/scenarios { Reply, TestClient }
+import server/scenarios { Reply }
 import ./scenes {
-  add_customer, admin, agree_to_loose, assign, buy, confirm_instruction, conflict, cover_of,
+  Person, add_customer, admin, agree_to_loose, assign, buy, confirm_instruction, conflict, cover_of,
   deliver, find_broken, instruct, new_wine, order, paid_line, pay_order, refusal_of, release_ml,
   resize, settle, stock_of, with_server,
 }
@@ -69,7 +69,7 @@ test "only what's in the unassigned stock can break" {
     expect conflict(find_broken(wine, :bottle, bottles: 7)) == "not_in_stock"
     expect conflict(find_broken(wine, :bottle, cases: 1)) == "not_in_stock"
     expect conflict(find_broken(wine, :magnum, bottles: 1)) == "not_in_stock"
-    expect admin().get(path).int_at("items.size") == 0 and covered_ml(wine) == 9000
+    expect admin().list_size(path) == 0 and covered_ml(wine) == 9000
 
     one_bottle = `{"size":"bottle","broken_bottles":1}`
     expect admin().post(path, one_bottle).status() == 201
@@ -110,12 +110,12 @@ test "a wine's breakages are listed, and one is kept while another needs its bot
     expect box.int_at("broken_cases") == 1 and box.int_at("broken_bottles") == 0
     bottle = find_broken(wine, :half, bottles: 1)
     expect admin().get(path).json_at("items") == "[{box.body},{bottle.body}]"
-    expect admin().get("/wines/{other}/breakages").int_at("items.size") == 0
+    expect admin().list_size("/wines/{other}/breakages") == 0
     expect admin().get("/wines/99/breakages").status() == 404
 
     expect conflict(take_back(box)) == "already_assigned"
     expect take_back(bottle).status() == 204 and take_back(box).status() == 204
-    expect admin().get(path).int_at("items.size") == 0
+    expect admin().list_size(path) == 0
   })
 }
 
@@ -175,7 +175,7 @@ data Story {
 
 // Sells a case's worth for each wish, and leaves one more order unpaid. Returns what staff then see
 // of the stock, the cover, that payment, the instruction and the settlement.
-fn outcome(story: Story, ann: TestClient, is_found_late: Bool) -> List<Text> {
+fn outcome(story: Story, ann: Person, is_found_late: Bool) -> List<Text> {
   Story { size, sealed, broken_cases, .. } = story
   per_case = CaseSizes { half: 8, bottle: 4, magnum: 2 }
   wine = new_wine("Lune {is_found_late}", per_case)

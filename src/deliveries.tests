@@ -1,6 +1,5 @@
 import tasks
 import server/scenarios
-import ./database
 import ./scenes {
   add_customer, add_unconfirmed_lot, admin, buy, conflict, cover_of, deliver, instruct, new_wine,
   order, paid_line, refusal_of, release, resize, set_deadline, settle, stock_of, with_old_database,
@@ -73,10 +72,10 @@ test "the first delivery ends sales and size changes, and the last ends instruct
     _ = deliver(lot, :bottle, sealed_cases: 1)
     expect conflict(order(ann, wine, 12, :cases)) == "bottling_closed"
     expect conflict(resize(ann, line, 6, :magnum, :bottle)) == "bottling_closed"
-    expect admin().get("/instructions/unconfirmed").int_at("items.size") == 1
+    expect admin().list_size("/instructions/unconfirmed") == 1
 
     _ = deliver(lot, :magnum, sealed_cases: 1)
-    expect admin().get("/instructions/unconfirmed").int_at("items.size") == 0
+    expect admin().list_size("/instructions/unconfirmed") == 0
     expect conflict(instruct(wine)) == "nothing_to_send"
   })
 }
@@ -224,7 +223,6 @@ test "a note that's entered twice at once counts once" {
 }
 
 test "a note that an older build counted twice keeps both entries" {
-  before = database.Migrations.steps[..65]  // up to "note_counts_once"
   old_rows: Sql = """
     insert into estate (name) values ('Lune');
     insert into wine values (1, 1, 'Lune', 2026, 5001, 24, 12, 6);
@@ -235,7 +233,7 @@ test "a note that an older build counted twice keeps both entries" {
         (9, 2, 1, 'BL 1', 'bottle', 2, 0, 0, 0, 0, 18000, 0))
     insert into draw values (8, 1, 1, 9000), (8, 2, 1, 9000), (9, 2, 1, 18000)
     """
-  with_old_database(before, old_rows, () => {
+  with_old_database(:before_note_counts_once, old_rows, () => {
     expect admin().get("/wines/1/stock").int_at("bottle.cases") == 4
     expect deliver(2, :bottle, 1, reference: "BL 2").status() == 201
     expect admin().delete("/deliveries/9").status() == 204
@@ -256,14 +254,13 @@ test "two deliveries at once can't both use the rest of a lot" {
 }
 
 test "a delivery from before draws were recorded still counts against its lot" {
-  before = database.Migrations.steps[..39]  // up to "create_draw"
   old_rows: Sql = """
     insert into estate (name) values ('Lune');
     insert into wine values (1, 1, 'Lune', 2026, 5001, 24, 12, 6);
     insert into purchase values (1, 1, 'lot', 18000, 18000, now());
     insert into delivery values (1, 1, 1, 'note', 'bottle', 1, 0, 0, 0, 0, 9000, 0)
     """
-  with_old_database(before, old_rows, () => expect delivered_ml(1) == [9000])
+  with_old_database(:before_create_draw, old_rows, () => expect delivered_ml(1) == [9000])
 }
 
 type LotSize = Int where 1 <= it <= 15

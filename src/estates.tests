@@ -10,6 +10,6 @@ test "staff add each estate once" {
     expect admin().post("/estates", body).text_at("name") == "Château Lune"
     expect conflict(admin().post("/estates", body)) == "name_taken"
     expect admin().post("/estates", `{"name":" "}`).status() == 400
-    expect admin().get("/estates").int_at("items.size") == 1
+    expect admin().list_size("/estates") == 1
   })
 }

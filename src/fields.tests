@@ -1,14 +1,14 @@
 import json
-import server/scenarios { TestClient }
+import server/scenarios
 import ./scenes {
-  add_customer, admin, assign, buy, deliver, new_wine, paid_line, pay_refund, release, settle,
-  with_server,
+  Person, add_customer, admin, assign, buy, deliver, new_wine, paid_line, pay_refund, release,
+  settle, with_server,
 }
 
 with scenarios
 
 // Returns each row's id and wine, reading a page of two at a time.
-fn rows_of(client: TestClient, list: Str) -> List<(Int, Int)> {
+fn rows_of(client: Person, list: Str) -> List<(Int, Int)> {
   var rows = List<(Int, Int)>(), path = "{list}&limit=2"
   loop {
     page = json.parse(client.get(path).body)

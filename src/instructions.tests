@@ -1,6 +1,6 @@
-import server/scenarios { Reply, TestClient, move_clock }
+import server/scenarios { Reply, move_clock }
 import ./scenes {
-  add_customer, admin, agree_to_loose, assign, buy, confirm_instruction, conflict, deliver,
+  Person, add_customer, admin, agree_to_loose, assign, buy, confirm_instruction, conflict, deliver,
   instruct, new_wine, order_lines, paid_line, pay_order, release, resize, set_deadline,
   set_priority, settle, with_server,
 }
@@ -9,6 +9,7 @@ import ./sizes { BottleSize, CaseSizes }
 with scenarios
 
 fn unconfirmed() -> Reply { admin().get("/instructions/unconfirmed?limit=1") }
+fn unconfirmed_count() -> Int { unconfirmed().int_at("items.size") }
 
 fn expect_listed(status: Str, halves: Int, magnums: Int) {
   listed = unconfirmed()
@@ -27,7 +28,7 @@ test "an instruction is unconfirmed until the estate confirms what's needed now"
     _ = buy(wine, 24)
     line = paid_line(ann, wine, 24, :cases)
     path = "/wines/{wine}/instructions"
-    expect unconfirmed().int_at("items.size") == 0
+    expect unconfirmed_count() == 0
     expect conflict(admin().post(path, "")) == "nothing_to_send"
 
     _ = resize(ann, line, 12, :bottle, :magnum)
@@ -43,7 +44,7 @@ test "an instruction is unconfirmed until the estate confirms what's needed now"
     second = admin().post(path, "")
     expect second.json_at("bottling") == `{"halves":0,"magnums":0}`
     _ = confirm_instruction(second.int_at("id"))
-    expect unconfirmed().int_at("items.size") == 0
+    expect unconfirmed_count() == 0
   })
 }
 
@@ -59,7 +60,7 @@ test "after a short release, nobody's magnums use the wine of those ranked ahead
     expect unconfirmed().json_at("items.0.needed") == `{"halves":24,"magnums":0}`
     _ = agree_to_loose(bo, bos)
     expect unconfirmed().json_at("items.0.needed") == `{"halves":24,"magnums":2}`
-    set_priority("bo", 1)
+    set_priority(bo.id, 1)
     expect unconfirmed().json_at("items.0.needed") == `{"halves":0,"magnums":6}`
   })
 }
@@ -69,8 +70,8 @@ test "a short release that would fill my halves exactly isn't bottled for someon
     (ann, bo) = (add_customer("ann"), add_customer("bo"))
     wine = new_wine("Lune", CaseSizes { half: 24, bottle: 6, magnum: 3 }, price: 5000)
     lot = buy(wine, 24)
-    set_priority("ann", 1)
-    set_priority("bo", 200)
+    set_priority(ann.id, 1)
+    set_priority(bo.id, 200)
     _ = resize(ann, paid_line(ann, wine, 18, :cases), 12, :bottle, :half)
     _ = resize(bo, paid_line(bo, wine, 6, :cases), 6, :bottle, :magnum)
     expect send_and_confirm(wine).json_at("bottling") == `{"halves":24,"magnums":3}`
@@ -137,7 +138,7 @@ test "the estate is asked again for magnums that broke, once it has the wine to 
     _ = (deliver(lot, :magnum, broken_cases: 1, broken_bottles: 6), buy(wine, 12))
 
     // The total counts the six that were shipped.
-    expect unconfirmed().int_at("items.size") == 1
+    expect unconfirmed_count() == 1
     expect instruct(wine).json_at("bottling") == `{"halves":0,"magnums":12}`
   })
 }
@@ -149,7 +150,7 @@ test "the replacement for my broken case isn't bottled for someone ranked behind
     _ = paid_line(ann, wine, 12, :cases)
     _ = (resize(bo, paid_line(bo, wine, 12, :cases), 12, :bottle, :half), release(lot, 12))
     _ = (deliver(lot, :bottle, broken_cases: 1, broken_bottles: 12), buy(wine, 12))
-    expect unconfirmed().int_at("items.size") == 0
+    expect unconfirmed_count() == 0
 
     _ = buy(wine, 12)
     expect unconfirmed().json_at("items.0.needed") == `{"halves":24,"magnums":0}`
@@ -167,7 +168,7 @@ test "an instruction after the deadline stays unconfirmed until the estate answe
     move_clock(24h * 365)
     expect unconfirmed().text_at("items.0.status") == "awaiting_estate"
     _ = confirm_instruction(1)
-    expect unconfirmed().int_at("items.size") == 0
+    expect unconfirmed_count() == 0
   })
 }
 
@@ -208,7 +209,7 @@ test "each page of the unconfirmed list skips the wines that need nothing" {
 
 // ## Assigning first
 
-data TwoCases { wine: Int, lot: Int, ann: TestClient, anns: Int, bo: TestClient, bos: Int }
+data TwoCases { wine: Int, lot: Int, ann: Person, anns: Int, bo: Person, bos: Int }
 
 // Ann and then Bo pay for a case of this size, and the estate confirms any instruction.
 fn sell_two_cases(lot_size: Int, size: BottleSize) -> TwoCases {
@@ -227,7 +228,7 @@ test "my agreement to loose bottles doesn't withdraw another customer's magnums"
   with_server(() => {
     TwoCases { wine, lot, ann, anns, bo, bos } = sell_two_cases(24, :magnum)
     _ = deliver(lot, :magnum, broken_cases: 1)
-    expect unconfirmed().int_at("items.size") == 0
+    expect unconfirmed_count() == 0
 
     _ = agree_to_loose(ann, anns)
     expect_listed("assign_first", halves: 0, magnums: 12)
@@ -238,7 +239,7 @@ test "my agreement to loose bottles doesn't withdraw another customer's magnums"
     given = assign(wine, hold_back: false)
     expect given.int_at("assignments.size") == 1 and given.int_at("assignments.0.line_id") == anns
     expect given.int_at("assignments.0.loose") == 6
-    expect unconfirmed().int_at("items.size") == 0
+    expect unconfirmed_count() == 0
 
     _ = deliver(lot, :magnum, sealed_cases: 1)
     expect settle(wine).int_at("refunds.size") == 0
@@ -256,7 +257,7 @@ test "my agreement to loose bottles doesn't turn a third customer's wine into ma
     _ = agree_to_loose(ann, anns)
     expect_listed("assign_first", halves: 0, magnums: 12)
     _ = assign(wine, hold_back: false)
-    expect unconfirmed().int_at("items.size") == 0
+    expect unconfirmed_count() == 0
 
     _ = (deliver(lot, :magnum, sealed_cases: 1), deliver(lot, :bottle, sealed_cases: 1))
     settled = settle(wine)
@@ -268,7 +269,7 @@ test "there's no need to assign first if the customer ranked behind is the one w
   with_server(() => {
     sold = sell_two_cases(24, :magnum)
     _ = (deliver(sold.lot, :magnum, broken_cases: 1), agree_to_loose(sold.bo, sold.bos))
-    expect unconfirmed().int_at("items.size") == 0
+    expect unconfirmed_count() == 0
   })
 }
 
@@ -294,7 +295,7 @@ test "if staff wait for the sealed case instead, it goes to the first in rank" {
     TwoCases { wine, lot, ann, anns, bo, .. } = sell_two_cases(24, :magnum)
     _ = (deliver(lot, :magnum, broken_cases: 1), agree_to_loose(ann, anns))
     _ = deliver(lot, :magnum, sealed_cases: 1)
-    expect unconfirmed().int_at("items.size") == 0
+    expect unconfirmed_count() == 0
     expect conflict(instruct(wine)) == "nothing_to_send"
 
     _ = settle(wine)

@@ -1,9 +1,9 @@
 // Takes one wine from its orders to its refunds, on the server and on a model that moves a bottle
 // or a case at a time. The model follows README.md, and uses none of the server's code.
 import json { Json }
-import server/scenarios { Reply, TestClient }
+import server/scenarios { Reply }
 import ./scenes {
-  accept, add_customer, admin, agree_to_loose, buy, confirm_instruction, cover_of, deliver,
+  Person, accept, add_customer, admin, agree_to_loose, buy, confirm_instruction, cover_of, deliver,
   find_broken, instruct, new_wine, order, paid_line, pass_order, pay_order, resize, set_priority,
   settle, settlement_plan, with_server,
 }
@@ -84,7 +84,6 @@ const ml = [375, 750, 1500]
 const case_sizes = [[24, 12, 6], [2, 6, 3], [8, 4, 1]]
 const prices = [5001, 1, 19_999]
 const names = ["ann", "bo", "cy"]
-const account_ids = [2, 3, 4]
 
 data Lot { id: Int, bought_ml: Int, released_ml: Int, is_confirmed: Bool, shipped_ml: Int = 0 }
 
@@ -125,7 +124,7 @@ data Instruction { id: Int, bottling: Bottling, is_confirmed: Bool = false }
 data Cellar {
   wine: Int,
   per_case: [Int; 3],
-  customers: List<TestClient>,
+  customers: List<Person>,
   priorities: [Int; 3] = [100; 3],
   lots: List<Lot> = [],
   deliveries: List<Delivery> = [],
@@ -458,7 +457,7 @@ fn Cellar.accept(edit self, at: Int, choices: Choices) {
 fn Cellar.pass_on(edit self, at: Int, to: Few) {
   line = @lines[at]
   is_served = line.cases != [0, 0, 0] or line.loose != [0, 0, 0] or line.refunded_ml > 0
-  if goes_through(pass_order(line.order_id, account_ids[to]), [
+  if goes_through(pass_order(line.order_id, @customers[to].id), [
     ("unpaid", line.paid_turn is none),
     ("already_assigned", to != line.customer and is_served),
   ]) and to != line.customer {
@@ -468,7 +467,7 @@ fn Cellar.pass_on(edit self, at: Int, to: Few) {
 }
 
 fn Cellar.rank(edit self, customer: Few, priority: Int) {
-  set_priority(names[customer], priority)
+  set_priority(@customers[customer].id, priority)
   @priorities[customer] = priority
 }
 
@@ -601,7 +600,7 @@ fn Cellar.settle(edit self) {
     if short_ml == 0 { continue }
     half_cents = short_ml / 375 * line.price
     expect reply.int_at("refunds.{refunds}.line_id") == line.id
-    expect reply.int_at("refunds.{refunds}.customer_id") == account_ids[line.customer]
+    expect reply.int_at("refunds.{refunds}.customer_id") == @customers[line.customer].id
     expect reply.int_at("refunds.{refunds}.cents") == (half_cents + 1) / 2
     line.refunded_ml = short_ml
     refunds += 1
@@ -679,7 +678,7 @@ fn Cellar.expect_server_agrees(self) {
   }
 
   @expect_same_instructions()
-  expect admin().get("/orders").int_at("items.size") == @lines.size + 2  // with the other wine's
+  expect admin().list_size("/orders") == @lines.size + 2  // with the other wine's
 
   stock = admin().get("/wines/{@wine}/stock")
   for at, size in BottleSize.all {
@@ -690,7 +689,7 @@ fn Cellar.expect_server_agrees(self) {
   assignments = json.parse(admin().get("/assignments?wine_id={@wine}&limit=100").body)
   for line in @lines {
     shown = admin().get("/lines/{line.id}")
-    expect shown.int_at("customer_id") == account_ids[line.customer]
+    expect shown.int_at("customer_id") == @customers[line.customer].id
     expect (shown.json_at("agreed_to_loose_at") != "null") == line.agrees
     expect shown.int_at("refunded_ml") == line.refunded_ml
     expect shown.int_at("substituted_ml") == volume(line.substitutes)
@@ -699,7 +698,7 @@ fn Cellar.expect_server_agrees(self) {
       given = assignments.at("items")
         .items()
         .filter(each => each.at("line_id").int() == line.id and each.at("size").text() == size.name)
-      expect given.all(each => each.at("customer_id").int() == account_ids[line.customer])
+      expect given.all(each => each.at("customer_id").int() == @customers[line.customer].id)
       expect given.sum(each => each.at("cases").int()) == line.cases[at]
       expect given.sum(each => each.at("loose").int()) == line.loose[at]
       expect shown.int_at("assigned.{size.name}") == line.cases[at] * @per_case[at] + line.loose[at]
@@ -733,7 +732,7 @@ fn Cellar.try_short_releases(edit self) {
 }
 
 // None of this other wine's lots, stock, breakages, sales or refunds may count toward the model's.
-fn add_another_wine(customer: TestClient) {
+fn add_another_wine(customer: Person) {
   wine = new_wine("Soleil")
   lot = buy(wine, 36)
   _ = (paid_line(customer, wine, 24, :cases), order(customer, wine, 1, :loose))
@@ -789,7 +788,7 @@ test "the server agrees with a model of the cellar" (
     cellar.undergo(:pay(0))
     cellar.finish()
     cellar.expect_server_agrees()
-    expect admin().get("/owed/lines").int_at("items.size") == 0
+    expect admin().list_size("/owed/lines") == 0
   })
 }
 

@@ -28,7 +28,7 @@ test "an order is taken whole or not at all" {
     _ = buy(new_wine(), 12)
     line = `{"wine_id":1,"bottles":6,"packing":"loose"}`
     expect conflict(ann.post("/orders", "\{\"lines\":[{line},{line},{line}]}")) == "not_covered"
-    expect ann.get("/orders").int_at("items.size") == 0
+    expect ann.list_size("/orders") == 0
     expect ann.post("/orders", `{"lines":[]}`).status() == 400
     expect ann.post("/orders", "\{\"lines\":[{line},{line}]}").int_at("lines.size") == 2
     expect ann.get("/orders").int_at("items.0.total_cents") == 60_012
@@ -54,7 +54,7 @@ test "a customer orders whole cases, until the deadline, and nobody else sees it
     expect order(admin(), wine, 12, :cases).status() == 403
 
     path = "/orders/{order(ann, wine, 12, :cases).int_at("id")}"
-    expect bo.get(path).status() == 404 and bo.get("/orders").int_at("items.size") == 0
+    expect bo.get(path).status() == 404 and bo.list_size("/orders") == 0
     expect admin().get(path).body == ann.get(path).body
 
     _ = set_deadline(wine, "2027-03-01")
@@ -109,11 +109,11 @@ test "when three customers want the last two cases at once, two get one" {
 
 test "a retry doesn't order twice, even if a reply is lost" {
   with_server(() => {
-    (ann, wine) = (add_customer("ann").with_header("idempotency-key", "k"), new_wine())
+    (ann, wine) = (add_customer("ann").with_idempotency_key("k"), new_wine())
     _ = buy(wine, 24)
     _ = simulate(only: [:lost_reply], () => order(ann, wine, 12, :cases))
     expect order(ann, wine, 12, :cases).status() == 201
-    expect ann.get("/orders").int_at("items.size") == 1
+    expect ann.list_size("/orders") == 1
   })
 }
 
@@ -186,7 +186,7 @@ test "dropping both of an order's lines at once cancels it" {
       tasks.map_index(2, i => ann.delete("/lines/{i + 1}").status())
     })
 
-    expect statuses == [204, 204] and ann.get("/orders").int_at("items.size") == 0
+    expect statuses == [204, 204] and ann.list_size("/orders") == 0
   })
 }
 

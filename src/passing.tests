@@ -1,25 +1,16 @@
 // Staff pass a paid order to another customer.
 import sql
 import tasks
-import server/scenarios { TestClient, move_clock }
+import server/scenarios { move_clock }
 import ./scenes {
-  accept, add_customer, admin, agree_to_loose, assign, buy, change_price, conflict, cover_of,
-  deliver, new_wine, order, order_a_case_of_each, paid_line, pass_order, pay_order, refusal_of,
-  release, resize, set_deadline, set_priority, settle, with_server,
+  Person, accept, add_customer, admin, agree_to_loose, assign, buy, change_price, conflict,
+  cover_of, deliver, new_wine, order, order_a_case_of_each, paid_line, pass_order, pay_order,
+  refusal_of, release, resize, set_deadline, set_priority, settle, with_server,
 }
 
 with scenarios
 
-// Each test adds its customers in this order, after the admin.
-const ann_id = 2
-const bo_id = 3
-const cy_id = 4
-
-fn listed(customer: TestClient, path: Str) -> Int { customer.get(path).int_at("items.size") }
-
-fn with_key(client: TestClient, key: Str) -> TestClient {
-  client.with_header("idempotency-key", key)
-}
+fn owner_field(customer: Person) -> Text { "\"customer_id\":{customer.id}" }
 
 test "an order passes with its ids, sizes, prices and times, and only its new owner reaches it" {
   with_server(() => {
@@ -31,19 +22,19 @@ test "an order passes with its ids, sizes, prices and times, and only its new ow
     was = ann.get("/orders/1")
     move_clock(1h)
 
-    passed = pass_order(1, bo_id)
+    passed = pass_order(1, bo.id)
     expect passed.status() == 200
-    expect passed.int_at("customer_id") == bo_id and passed.int_at("lines.0.customer_id") == bo_id
+    expect passed.int_at("customer_id") == bo.id and passed.int_at("lines.0.customer_id") == bo.id
     expect passed.int_at("lines.0.ordered.magnum") == 6 and passed.int_at("total_cents") == 60_000
-    expect passed.body == was.body.replace(`"customer_id":2`, `"customer_id":3`)
+    expect passed.body == was.body.replace(owner_field(ann), owner_field(bo))
 
     for path in ["/orders/1", "/lines/{line}"] {
       expect ann.get(path).status() == 404 and ann.delete(path).status() == 404
-      expect bo.get(path).int_at("customer_id") == bo_id
+      expect bo.get(path).int_at("customer_id") == bo.id
     }
 
     for path in ["/orders", "/owed/lines", "/owed/wines"] {
-      expect listed(ann, path) == 0 and listed(bo, path) == 1
+      expect ann.list_size(path) == 0 and bo.list_size(path) == 1
     }
 
     expect cover_of(wine).int_at("sold_ml") == 9000
@@ -57,19 +48,19 @@ test "a passed order ranks by its new owner's priority, and then by when it was 
   bo_ranks_last = each(false, true)
   with_server(() => {
     (ann, bo, cy) = (add_customer("ann"), add_customer("bo"), add_customer("cy"))
-    if bo_ranks_last { _ = (set_priority("ann", 1), set_priority("bo", 200)) }
+    if bo_ranks_last { _ = (set_priority(ann.id, 1), set_priority(bo.id, 200)) }
     wine = new_wine(price: 5000)
     lot = buy(wine, 24)
     _ = (paid_line(ann, wine, 12, :cases), paid_line(cy, wine, 12, :cases))
     expect release(lot, 12).int_at("released_ml") == 9000
-    expect pass_order(1, bo_id).status() == 200
+    expect pass_order(1, bo.id).status() == 200
     _ = (deliver(lot, :bottle, sealed_cases: 1), settle(wine))
 
     (served, refunded) = if bo_ranks_last { (cy, bo) } else { (bo, cy) }
     expect served.get("/assignments").int_at("items.0.cases") == 1
     expect refunded.get("/refunds").int_at("items.0.cents") == 60_000
-    expect listed(served, "/refunds") == 0 and listed(refunded, "/assignments") == 0
-    expect listed(ann, "/assignments") == 0 and listed(ann, "/refunds") == 0
+    expect served.list_size("/refunds") == 0 and refunded.list_size("/assignments") == 0
+    expect ann.list_size("/assignments") == 0 and ann.list_size("/refunds") == 0
   })
 }
 
@@ -84,32 +75,32 @@ test "a whole order passes on, even after its deadlines, until any of its lines 
 
     move_clock(24h)
     _ = deliver(lots[0], :bottle, sealed_cases: 2)
-    expect pass_order(1, bo_id).status() == 200 and pass_order(1, cy_id).status() == 200
-    expect cy.get("/orders/1").int_at("lines.size") == 2 and listed(bo, "/orders") == 0
-    expect listed(ann, "/orders") == 1 and ann.get("/orders/2").status() == 200
+    expect pass_order(1, bo.id).status() == 200 and pass_order(1, cy.id).status() == 200
+    expect cy.get("/orders/1").int_at("lines.size") == 2 and bo.list_size("/orders") == 0
+    expect ann.list_size("/orders") == 1 and ann.get("/orders/2").status() == 200
 
     _ = assign(wines[0])
     for customer in [cy, ann] {
       expect customer.get("/assignments").int_at("items.0.cases") == 1
     }
 
-    expect conflict(pass_order(1, ann_id)) == "already_assigned"
+    expect conflict(pass_order(1, ann.id)) == "already_assigned"
     for line in [1, 2] {
-      expect cy.get("/lines/{line}").int_at("customer_id") == cy_id
+      expect cy.get("/lines/{line}").int_at("customer_id") == cy.id
     }
 
-    named = pass_order(1, cy_id)
+    named = pass_order(1, cy.id)
     expect named.status() == 200 and named.body == cy.get("/orders/1").body
   })
 }
 
 test "a refunded order doesn't pass" {
   with_server(() => {
-    (ann, _, wine) = (add_customer("ann"), add_customer("bo"), new_wine(price: 5000))
+    (ann, bo, wine) = (add_customer("ann"), add_customer("bo"), new_wine(price: 5000))
     lot = buy(wine, 12)
     _ = (paid_line(ann, wine, 12, :cases), release(lot, 0), settle(wine))
-    expect conflict(pass_order(1, bo_id)) == "already_assigned"
-    expect conflict(pass_order(1, 1)) == "not_a_customer"
+    expect conflict(pass_order(1, bo.id)) == "already_assigned"
+    expect conflict(pass_order(1, admin().id)) == "not_a_customer"
     expect ann.get("/refunds").int_at("items.0.cents") == 60_000
   })
 }
@@ -118,19 +109,20 @@ test "only staff pass an order, once it's paid, and only to a customer" {
   with_server(() => {
     (ann, bo, wine) = (add_customer("ann"), add_customer("bo"), new_wine(price: 5000))
     _ = (buy(wine, 12), order(ann, wine, 12, :cases))
-    expect conflict(pass_order(1, bo_id)) == "unpaid"
-    expect conflict(pass_order(1, ann_id)) == "unpaid"
-    expect pass_order(1, 9999).status() == 404 and conflict(pass_order(1, 1)) == "not_a_customer"
+    expect conflict(pass_order(1, bo.id)) == "unpaid"
+    expect conflict(pass_order(1, ann.id)) == "unpaid"
+    expect pass_order(1, 9999).status() == 404
+      and conflict(pass_order(1, admin().id)) == "not_a_customer"
 
     paid = pay_order(1)
     for customer in [ann, bo] {
-      expect customer.put("/orders/1/customer", `{"customer_id":3}`).status() == 403
+      expect customer.put("/orders/1/customer", "\{{owner_field(bo)}}").status() == 403
     }
 
     expect pass_order(1, 9999).status() == 404
-    expect pass_order(9999, bo_id).status() == 404 and pass_order(9999, 1).status() == 404
+    expect pass_order(9999, bo.id).status() == 404 and pass_order(9999, admin().id).status() == 404
     clerk = admin().post("/accounts", `{"name":"clerk","role":"staff"}`).int_at("id")
-    for staff in [1, clerk] { expect conflict(pass_order(1, staff)) == "not_a_customer" }
+    for staff in [admin().id, clerk] { expect conflict(pass_order(1, staff)) == "not_a_customer" }
     expect admin().put("/orders/1/customer", `{}`).status() == 400
     expect ann.get("/orders/1").body == paid.body
   })
@@ -142,7 +134,7 @@ test "a new owner gets loose bottles or another size only on their own word" {
     (ann, bo, wine) = (add_customer("ann"), add_customer("bo"), new_wine(price: 5000))
     lot = buy(wine, 24)
     line = paid_line(ann, wine, 24, :cases)
-    _ = (agree_to_loose(ann, line), accept(ann, line, [:magnum]), pass_order(1, bo_id))
+    _ = (agree_to_loose(ann, line), accept(ann, line, [:magnum]), pass_order(1, bo.id))
     if bo_agrees { _ = (agree_to_loose(bo, line), accept(bo, line, [:magnum])) }
     _ = (deliver(lot, :bottle, loose_bottles: 12), deliver(lot, :magnum, sealed_cases: 1))
 
@@ -156,15 +148,15 @@ test "a new owner gets loose bottles or another size only on their own word" {
 
 test "only a change of owner clears consents, on each line of that order, and for good" {
   with_server(() => {
-    (ann, _, wine) = (add_customer("ann"), add_customer("bo"), new_wine())
+    (ann, bo, wine) = (add_customer("ann"), add_customer("bo"), new_wine())
     _ = (buy(wine, 36), order_a_case_of_each(ann, [wine, wine]))
     paid = pay_order(1)
     _ = paid_line(ann, wine, 12, :cases)
     for line in 1..=3 { _ = (agree_to_loose(ann, line), accept(ann, line, [:half])) }
     (agreed, other) = (ann.get("/orders/1"), ann.get("/orders/2"))
 
-    expect pass_order(1, ann_id).body == agreed.body and ann.get("/orders/1").body == agreed.body
-    expect pass_order(1, bo_id).status() == 200 and pass_order(1, ann_id).body == paid.body
+    expect pass_order(1, ann.id).body == agreed.body and ann.get("/orders/1").body == agreed.body
+    expect pass_order(1, bo.id).status() == 200 and pass_order(1, ann.id).body == paid.body
     expect ann.get("/orders/2").body == other.body
   })
 }
@@ -173,22 +165,22 @@ test "the old owner can't see a passed order by retrying a write, and it isn't d
   with_server(() => {
     (ann, bo, wine) = (add_customer("ann"), add_customer("bo"), new_wine())
     _ = buy(wine, 36)
-    (placing, agreeing) = (with_key(ann, "order"), with_key(ann, "agreement"))
+    (placing, agreeing) = (ann.with_idempotency_key("order"), ann.with_idempotency_key("agreement"))
     _ = (order(placing, wine, 12, :cases), pay_order(1))
     agreed = agree_to_loose(agreeing, 1)
-    bos = order(with_key(bo, "order"), wine, 12, :cases)
-    expect pass_order(1, ann_id).status() == 200 and agree_to_loose(agreeing, 1).body == agreed.body
+    bos = order(bo.with_idempotency_key("order"), wine, 12, :cases)
+    expect pass_order(1, ann.id).status() == 200 and agree_to_loose(agreeing, 1).body == agreed.body
 
-    passed = pass_order(1, bo_id)
+    passed = pass_order(1, bo.id)
     expect conflict(order(placing, wine, 12, :cases)) == "already_done"
     expect conflict(agree_to_loose(agreeing, 1)) == "already_done"
-    expect bo.get("/orders/1").body == passed.body and listed(ann, "/orders") == 0
+    expect bo.get("/orders/1").body == passed.body and ann.list_size("/orders") == 0
 
     // Her later writes, and everyone else's, still get their first reply.
-    later = order(with_key(ann, "later"), wine, 12, :cases)
+    later = order(ann.with_idempotency_key("later"), wine, 12, :cases)
     expect later.status() == 201
-    expect order(with_key(ann, "later"), wine, 12, :cases).body == later.body
-    expect order(with_key(bo, "order"), wine, 12, :cases).body == bos.body
+    expect order(ann.with_idempotency_key("later"), wine, 12, :cases).body == later.body
+    expect order(bo.with_idempotency_key("order"), wine, 12, :cases).body == bos.body
   })
 }
 
@@ -199,27 +191,27 @@ test "an order that's passed to two customers at once ends up whole with one of 
     _ = (buy(wine, 24), order_a_case_of_each(ann, [wine, wine]))
     _ = pay_order(1)
     owners = simulate(only: [], () => {
-      tasks.map_index(2, i => pass_order(1, bo_id + i).int_at("customer_id"))
+      tasks.map_index(2, i => pass_order(1, heirs[i].id).int_at("customer_id"))
     })
 
-    expect owners == [bo_id, cy_id] and listed(ann, "/owed/lines") == 0
-    expect heirs.map(heir => listed(heir, "/owed/lines")).sorted() == [0, 2]
+    expect owners == heirs.map(heir => heir.id) and ann.list_size("/owed/lines") == 0
+    expect heirs.map(heir => heir.list_size("/owed/lines")).sorted() == [0, 2]
   })
 }
 
 test "a crash while an order passes leaves it as it was, or wholly passed" {
   with_server(() => {
-    (ann, _, wine) = (add_customer("ann"), add_customer("bo"), new_wine())
+    (ann, bo, wine) = (add_customer("ann"), add_customer("bo"), new_wine())
     _ = buy(wine, 12)
     line = paid_line(ann, wine, 12, :cases)
-    passed = ann.get("/orders/1").body.replace(`"customer_id":2`, `"customer_id":3`)
+    passed = ann.get("/orders/1").body.replace(owner_field(ann), owner_field(bo))
     _ = agree_to_loose(ann, line)
     was = ann.get("/orders/1").body
 
-    reply = simulate(() => pass_order(1, bo_id))
+    reply = simulate(() => pass_order(1, bo.id))
     now = admin().get("/orders/1").body
     expect now == passed or (now == was and reply.end is not :status(200))
-    expect pass_order(1, bo_id).body == passed
+    expect pass_order(1, bo.id).body == passed
   })
 }
 
@@ -228,17 +220,18 @@ test "the database only lets a paid order pass, whole, to a customer, and withou
     (ann, bo, wine) = (add_customer("ann"), add_customer("bo"), new_wine())
     lot = buy(wine, 12)
     line = order(ann, wine, 12, :cases).int_at("lines.0.id")
-    to_bo: Sql = "update customer_order set customer_id = 3"
+    to_bo: Sql = "update customer_order set customer_id = {bo.id}"
     expect refusal_of(to_bo).contains("order_passes_paid_to_a_customer")
 
     _ = (pay_order(1), release(lot, 6))
-    expect refusal_of("update customer_order set customer_id = 1")
+    expect refusal_of("update customer_order set customer_id = {admin().id}")
       .contains("order_passes_paid_to_a_customer")
-    expect refusal_of("update line set customer_id = 3").contains("line_customer_id_order_id_fkey")
-    expect refusal_of("update customer_order set customer_id = 3, paid_at = paid_at + '1 s'")
+    expect refusal_of("update line set customer_id = {bo.id}")
+      .contains("line_customer_id_order_id_fkey")
+    expect refusal_of("update customer_order set customer_id = {bo.id}, paid_at = paid_at + '1 s'")
       .contains("paid_order_is_fixed_2")
     expect refusal_of(
-      "update customer_order set customer_id = 3, placed_at = placed_at - '1 s'::interval"
+      "update customer_order set customer_id = {bo.id}, placed_at = placed_at - '1 s'::interval"
     ).contains("paid_order_is_fixed_2")
 
     _ = agree_to_loose(ann, line)
@@ -247,20 +240,20 @@ test "the database only lets a paid order pass, whole, to a customer, and withou
     expect refusal_of(to_bo).contains("consent_is_not_passed_on")
     _ = accept(ann, line, [])
     expect refusal_of(to_bo) == ""
-    expect bo.get("/lines/{line}").int_at("customer_id") == bo_id
+    expect bo.get("/lines/{line}").int_at("customer_id") == bo.id
   })
 }
 
 test "the database doesn't let an order pass once it has an assignment or a refund" {
   arrives = each(true, false)
   with_server(() => {
-    (ann, _, wine) = (add_customer("ann"), add_customer("bo"), new_wine())
+    (ann, bo, wine) = (add_customer("ann"), add_customer("bo"), new_wine())
     lot = buy(wine, 12)
     line = paid_line(ann, wine, 12, :cases)
     _ = if arrives { deliver(lot, :bottle, sealed_cases: 1) } else { release(lot, 0) }
     _ = settle(wine)
-    expect refusal_of("update customer_order set customer_id = 3")
+    expect refusal_of("update customer_order set customer_id = {bo.id}")
       .contains(if arrives { "assignment_line_id" } else { "refund_line_id" })
-    expect ann.get("/lines/{line}").int_at("customer_id") == ann_id
+    expect ann.get("/lines/{line}").int_at("customer_id") == ann.id
   })
 }

@@ -18,7 +18,7 @@ test "another customer can't tell that I've ordered, been assigned wine or been 
     (in_barrel, bottled) = (new_wine(), new_wine("Soleil"))
     (_, lot) = (buy(in_barrel, 120), buy(bottled, 25))
     _ = (paid_line(bo, in_barrel, 12, :cases), paid_line(bo, bottled, 12, :cases))
-    unpaid = worlds.secretly(owner: ann, outsiders: [bo, anonymous()], () => {
+    unpaid = worlds.secretly(owner: ann.client, outsiders: [bo.client, anonymous()], () => {
       line = paid_line(ann, in_barrel, 24, :cases)
       _ = (resize(ann, line, 12, :bottle, :magnum), agree_to_loose(ann, line))
       _ = accept(ann, paid_line(ann, bottled, 12, :loose), [:half])
@@ -42,8 +42,8 @@ test "placing an order doesn't tell another customer who else has ordered, or ho
     (ann, bo, cy, wine) = (add_customer("ann"), add_customer("bo"), add_customer("cy"), new_wine())
     _ = (buy(wine, 120), order(bo, wine, 12, :cases))
     _ = worlds.secretly_either(
-      owner: ann,
-      outsiders: [bo],
+      owner: ann.client,
+      outsiders: [bo.client],
       () => resize(ann, paid_line(ann, wine, 24, :cases), 12, :bottle, :half),
       () => order(cy, wine, 24, :loose),
     )
@@ -59,8 +59,8 @@ test "an order's old owner can't tell what becomes of it" {
     (bo, ann, wine) = (add_customer("bo"), add_customer("ann"), new_wine())
     lot = buy(wine, 24)
     (line, _) = (paid_line(bo, wine, 12, :cases), paid_line(bo, wine, 12, :cases))
-    expect pass_order(1, customer_id: 3).status() == 200
-    _ = worlds.secretly(owner: ann, outsiders: [bo], () => agree_to_loose(ann, line))
+    expect pass_order(1, ann.id).status() == 200
+    _ = worlds.secretly(owner: ann.client, outsiders: [bo.client], () => agree_to_loose(ann, line))
     tries = [
       accept(bo, line, [:half]),
       agree_to_loose(bo, line),

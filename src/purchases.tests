@@ -21,6 +21,6 @@ test "a wine is bought in several lots, and only an unconfirmed one can be dropp
 
     expect admin().delete("/purchases/{second}").status() == 204
     expect admin().post("/purchases/{second}/confirmation", "").status() == 404
-    expect admin().get(path).int_at("items.size") == 1
+    expect admin().list_size(path) == 1
   })
 }

@@ -2,10 +2,10 @@
 // to be those of one coming wholly before the other.
 import tasks
 import server/db
-import server/scenarios { Reply, TestClient }
+import server/scenarios { Reply }
 import server/test_db
 import ./scenes {
-  accept, add_customer, admin, agree_to_loose, assign, buy, conflict, deliver, find_broken,
+  Person, accept, add_customer, admin, agree_to_loose, assign, buy, conflict, deliver, find_broken,
   new_wine, order, order_a_case_of_each, paid_line, pass_order, pay_order, release, resize, settle,
   with_server,
 }
@@ -14,7 +14,7 @@ with scenarios
 
 // Runs a race on a new wine for each head start, so that one request lands at each step of the
 // other. `race` returns whether its first request won, and each has to win at some point.
-fn with_each_lead(race: fn(TestClient, Int, Duration) -> Bool) {
+fn with_each_lead(race: fn(Person, Int, Duration) -> Bool) {
   with_server(() => {
     ann = add_customer("ann")
     var wins = List<Bool>()

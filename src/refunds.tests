@@ -21,7 +21,7 @@ test "a shortage is refunded once, at the price that was paid" {
     settled = settle(wine)
     expect settled.int_at("assignments.size") == 2 and settled.int_at("refunds.size") == 1
     expect settle(wine).body == `{"assignments":[],"refunds":[]}`
-    expect ann.get("/refunds").int_at("items.size") == 0
+    expect ann.list_size("/refunds") == 0
     expect bo.get("/refunds?status=due").int_at("items.0.cents") == 12 * 5001
 
     // Wine that turns up later doesn't go to a line that has been refunded.
@@ -30,8 +30,8 @@ test "a shortage is refunded once, at the price that was paid" {
 
     expect bo.post("/refunds/1/payment", "").status() == 403
     expect tasks.map_index(2, _ => pay_refund(1).status()).sorted() == [200, 409]
-    expect admin().get("/refunds?status=due").int_at("items.size") == 0
-    expect admin().get("/refunds?status=paid").int_at("items.size") == 1
+    expect admin().list_size("/refunds?status=due") == 0
+    expect admin().list_size("/refunds?status=paid") == 1
     expect refusal_of("update refund set paid_at = null").contains("paid_refund_is_fixed")
   })
 }
@@ -46,11 +46,11 @@ test "refunds can be listed for one wine, with or without a status" {
     for lot in lots { _ = release(lot, 0) }
     _ = (settle(first), settle(second))
     for (wine, count) in [(first, 2), (second, 1), (9999, 0)] {
-      expect admin().get("/refunds?wine_id={wine}").int_at("items.size") == count
+      expect admin().list_size("/refunds?wine_id={wine}") == count
     }
 
     anns = ann.get("/refunds?wine_id={first}")
-    expect anns.int_at("items.size") == 1 and anns.int_at("items.0.customer_id") == 2
+    expect anns.int_at("items.size") == 1 and anns.int_at("items.0.customer_id") == ann.id
     _ = pay_refund(anns.int_at("items.0.id"))
     due = admin().get("/refunds?wine_id={first}&status=due")
     expect due.int_at("items.size") == 1 and due.int_at("items.0.line_id") == bos
@@ -87,7 +87,7 @@ test "if an estate releases nothing, all is refunded, and a later lot can be sol
     _ = buy(wine, 12)
     _ = paid_line(ann, wine, 12, :cases)
     expect conflict(order(ann, wine, 1, :loose)) == "not_covered"
-    expect admin().get("/instructions/unconfirmed").int_at("items.size") == 0
+    expect admin().list_size("/instructions/unconfirmed") == 0
   })
 }
 

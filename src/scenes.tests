@@ -17,8 +17,17 @@ pub fn with_server(scene: fn()) {
   test_db.run(main.main, database.Migrations.steps, settings: ["ADMIN_TOKEN={admin_token}"], scene)
 }
 
-// Starts the server on a database that has had only these migrations, and holds these rows.
-pub fn with_old_database(steps: [db.Step], rows: Sql, scene: fn()) {
+// Each database that an older build left, named for the first step that it lacks. Code can't read a
+// step's name, but steps are only ever added at the end, so each position is fixed.
+pub table OldDatabase       | steps_run: Size {
+  before_create_draw        | 39
+  before_add_accepted_sizes | 52
+  before_note_counts_once   | 65
+}
+
+// Starts the server on an old database that holds these rows.
+pub fn with_old_database(database_was: OldDatabase, rows: Sql, scene: fn()) {
+  steps = database.Migrations.steps[..database_was.steps_run]
   test_db.run(main.main, steps, settings: ["ADMIN_TOKEN={admin_token}"], inserts: [rows], scene)
 }
 
@@ -40,25 +49,36 @@ pub fn conflict(reply: Reply) -> Text {
 
 // ## Accounts
 
-fn with_token(name: Str, token: Str) -> TestClient {
-  as_user(name).with_header("authorization", "Bearer {token}")
+// An account, and a client that's signed in to it.
+pub data Person { id: Int, client: TestClient }
+
+pub fn Person.get(self, path: Str) -> Reply { @client.get(path) }
+pub fn Person.post(self, path: Str, body: Str) -> Reply { @client.post(path, body) }
+pub fn Person.put(self, path: Str, body: Str) -> Reply { @client.put(path, body) }
+pub fn Person.delete(self, path: Str) -> Reply { @client.delete(path) }
+
+// Returns how many items the first page of a list has.
+pub fn Person.list_size(self, path: Str) -> Int { @get(path).int_at("items.size") }
+
+pub fn Person.with_idempotency_key(self, key: Str) -> Person {
+  Person { id: @id, client: @client.with_header("idempotency-key", key) }
 }
 
-pub fn admin() -> TestClient { with_token("admin", admin_token) }
+fn signed_in(id: Int, name: Str, token: Str) -> Person {
+  Person { id, client: as_user(name).with_header("authorization", "Bearer {token}") }
+}
 
-pub fn add_customer(name: Str) -> TestClient {
+pub fn admin() -> Person { signed_in(1, "admin", admin_token) }
+
+pub fn add_customer(name: Str) -> Person {
   body = json.object().put("name", name).put("role", "customer").finish()
   id = admin().post("/accounts", body).int_at("id")
-  with_token(name, admin().post("/accounts/{id}/token", "").text_at("token"))
+  signed_in(id, name, admin().post("/accounts/{id}/token", "").text_at("token"))
 }
 
-pub fn set_priority(name: Str, priority: Int) {
-  accounts = json.parse(admin().get("/accounts").body)
-  for account in accounts.at("items").items() {
-    if account.at("name").text() != name { continue }
-    body = json.object().put("priority", priority).finish()
-    expect admin().put("/accounts/{account.at("id").int()}/priority", body).status() == 204
-  }
+pub fn set_priority(customer_id: Int, priority: Int) {
+  body = json.object().put("priority", priority).finish()
+  expect admin().put("/accounts/{customer_id}/priority", body).status() == 204
 }
 
 // ## Wines and lots
@@ -87,7 +107,7 @@ pub fn set_deadline(wine: Int, last_day: Str) -> Reply {
 
 pub fn add_unconfirmed_lot(wine: Int, bottles: Int) -> Reply {
   path = "/wines/{wine}/purchases"
-  reference = "lot {admin().get(path).int_at("items.size") + 1}"
+  reference = "lot {admin().list_size(path) + 1}"
   admin().post(path, json.object().put("reference", reference).put("bottles", bottles).finish())
 }
 
@@ -109,7 +129,7 @@ pub fn cover_of(wine: Int) -> Reply { admin().get("/wines/{wine}/cover") }
 // ## Orders
 
 // Places one order, with a line for each wine and number of bottles.
-pub fn order_lines(customer: TestClient, wanted: [(Int, Int)], packing: Packing) -> Reply {
+pub fn order_lines(customer: Person, wanted: [(Int, Int)], packing: Packing) -> Reply {
   lines = wanted.map(((wine, bottles)) => {
     json.object().put("wine_id", wine).put("bottles", bottles).put("packing", packing).finish()
   })
@@ -117,38 +137,32 @@ pub fn order_lines(customer: TestClient, wanted: [(Int, Int)], packing: Packing)
   customer.post("/orders", "\{\"lines\":[{lines.join(",")}]}")
 }
 
-pub fn order(customer: TestClient, wine: Int, bottles: Int, packing: Packing) -> Reply {
+pub fn order(customer: Person, wine: Int, bottles: Int, packing: Packing) -> Reply {
   order_lines(customer, [(wine, bottles)], packing)
 }
 
-pub fn order_a_case_of_each(customer: TestClient, wines: [Int]) -> Reply {
+pub fn order_a_case_of_each(customer: Person, wines: [Int]) -> Reply {
   order_lines(customer, wines.map(wine => (wine, 12)), :cases)
 }
 
 pub fn pay_order(order_id: Int) -> Reply { admin().post("/orders/{order_id}/payment", "") }
 
 // Places an order and records its payment. Returns the id of its line.
-pub fn paid_line(customer: TestClient, wine: Int, bottles: Int, packing: Packing) -> Int {
+pub fn paid_line(customer: Person, wine: Int, bottles: Int, packing: Packing) -> Int {
   pay_order(order(customer, wine, bottles, packing).int_at("id")).int_at("lines.0.id")
 }
 
-pub fn resize(
-  client: TestClient,
-  line: Int,
-  count: Int,
-  from: BottleSize,
-  to: BottleSize,
-) -> Reply {
+pub fn resize(caller: Person, line: Int, count: Int, from: BottleSize, to: BottleSize) -> Reply {
   body = json.object().put("from", from).put("to", to).put("count", count).finish()
-  client.post("/lines/{line}/size-changes", body)
+  caller.post("/lines/{line}/size-changes", body)
 }
 
-pub fn agree_to_loose(client: TestClient, line: Int, agrees: Bool = true) -> Reply {
-  client.put("/lines/{line}/loose-agreement", json.object().put("agrees", agrees).finish())
+pub fn agree_to_loose(caller: Person, line: Int, agrees: Bool = true) -> Reply {
+  caller.put("/lines/{line}/loose-agreement", json.object().put("agrees", agrees).finish())
 }
 
-pub fn accept(client: TestClient, line: Int, sizes: [BottleSize]) -> Reply {
-  client.put("/lines/{line}/accepted-sizes", json.object().put("sizes", sizes).finish())
+pub fn accept(caller: Person, line: Int, sizes: [BottleSize]) -> Reply {
+  caller.put("/lines/{line}/accepted-sizes", json.object().put("sizes", sizes).finish())
 }
 
 pub fn pass_order(order_id: Int, customer_id: Int) -> Reply {

@@ -1,8 +1,8 @@
 import json
-import server/scenarios { Reply, TestClient }
+import server/scenarios { Reply }
 import ./scenes {
-  accept, add_customer, admin, agree_to_loose, assign, assignment_plan, buy, conflict, cover_of,
-  deliver, new_wine, order, paid_line, pay_order, release, release_ml, resize, settle,
+  Person, accept, add_customer, admin, agree_to_loose, assign, assignment_plan, buy, conflict,
+  cover_of, deliver, new_wine, order, paid_line, pay_order, release, release_ml, resize, settle,
   settlement_plan, stock_of, with_server,
 }
 
@@ -41,7 +41,7 @@ fn refunded(reply: Reply) -> List<(Int, Int)> {
     .map(each => (each.at("line_id").int(), each.at("cents").int()))
 }
 
-fn case_of_magnums(customer: TestClient, wine: Int) -> Int {
+fn case_of_magnums(customer: Person, wine: Int) -> Int {
   line = paid_line(customer, wine, 12, :cases)
   expect resize(customer, line, 12, :bottle, :magnum).status() == 200
   line
@@ -61,7 +61,7 @@ test "staff can see what settling would do, and the stock that it would leave" {
     plan = settlement_plan(wine)
     expect plan.int_at("assignments.0.loose") == 5 and plan.int_at("refunds.0.cents") == 12 * 5001
     expect plan.json_at("stock_left.bottle") == `{"cases":2,"loose":7}`
-    for list in ["/assignments", "/refunds"] { expect ann.get(list).int_at("items.size") == 0 }
+    for list in ["/assignments", "/refunds"] { expect ann.list_size(list) == 0 }
 
     settled = settle(wine)
     for part in ["assignments", "refunds"] { expect settled.json_at(part) == plan.json_at(part) }
@@ -191,7 +191,7 @@ test "a line may get more of a size that it has, and nothing is then bottled or 
 
     later = buy(wine, 12)
     for list in ["/instructions/unconfirmed", "/owed/lines", "/owed/wines"] {
-      expect admin().get(list).int_at("items.size") == 0
+      expect admin().list_size(list) == 0
     }
 
     _ = deliver(later, :magnum, sealed_cases: 1)
