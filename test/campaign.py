@@ -2,6 +2,7 @@
 """Runs a busy campaign through two copies of the built server that share one database.
 
 Usage: campaign.py [LINES], where LINES is how many lines the popular wine is sold in.
+Each scene has a wine of its own and looks only at that, so they can run in any order.
 """
 import json
 import os
@@ -44,7 +45,7 @@ def all_pages(path):
     page = ok("GET", path)
     items = page["items"]
     while page.get("next"):
-        page = ok("GET", f"{path}?after={page['next']}")
+        page = ok("GET", f"{path}{'&' if '?' in path else '?'}after={page['next']}")
         items += page["items"]
     return items
 
@@ -78,6 +79,50 @@ def lines_of(wine, count, bottles=12, packing="cases"):
     return {"lines": [{"wine_id": wine, "bottles": bottles, "packing": packing}] * count}
 
 
+def pay(order):
+    return ok("POST", f"/orders/{order['id']}/payment")
+
+
+def settle(wine, copy=0):
+    return ok("POST", f"/wines/{wine}/settlement", copy=copy)
+
+
+def cut_to_nothing(lots):
+    for lot in lots:
+        ok("PUT", f"/purchases/{lot}/release", {"released_ml": 0})
+
+
+def place_largest_order(name, customer, bottles=1_000_000, packing="loose", **more):
+    """Lists the dearest wine, buys 100 of the largest lots, and orders 100 of the largest lines."""
+    wine = add_wine(name, price=10_000_000, **more)
+    lots = [buy(wine, 1_000_000, f"lot {n}") for n in range(100)]
+    return wine, lots, ok("POST", "/orders", lines_of(wine, 100, bottles, packing), customer)
+
+
+def sell_popular_wine(wine, customers, bottles=12):
+    """Sells LINES lines, in paid orders of 100 that the customers place in turn. Returns them."""
+    lines = []
+    for n in range(LINES // 100):
+        customer = customers[n % len(customers)]
+        order = ok("POST", "/orders", lines_of(wine, 100, bottles), customer)
+        lines += pay(order)["lines"]
+    return lines
+
+
+def unconfirmed(wine):
+    items = all_pages("/instructions/unconfirmed")
+    return [(each["status"], each["needed"]) for each in items if each["wine"]["id"] == wine]
+
+
+def owed_ml(wine):
+    return [total["owed_ml"] for total in all_pages("/owed/wines") if total["wine_id"] == wine]
+
+
+def check_nothing_is_outstanding(wine):
+    assert all_pages(f"/owed/lines?wine_id={wine}") == []
+    assert owed_ml(wine) == [] and unconfirmed(wine) == []
+
+
 def rush_for_a_scarce_wine(customers):
     wine = add_wine("Scarce")
     buy(wine, 12 * 50)
@@ -89,51 +134,46 @@ def rush_for_a_scarce_wine(customers):
         statuses = sorted(pool.map(try_order, range(120)))
     assert statuses == [201] * 50 + [409] * 70, statuses
     assert ok("GET", f"/wines/{wine}/cover")["sold_ml"] == 50 * 9000
+    check_nothing_is_outstanding(wine)  # since nobody has paid
 
 
 def largest_order(customer):
-    wine = add_wine("Dearest", price=10_000_000)
-    lots = [buy(wine, 1_000_000, f"lot {n}") for n in range(100)]
-    order = ok("POST", "/orders", lines_of(wine, 100, 1_000_000, "loose"), customer)
-    assert ok("POST", f"/orders/{order['id']}/payment")["total_cents"] == 10**15
+    wine, lots, order = place_largest_order("Dearest", customer)
+    assert pay(order)["total_cents"] == 10**15
     change = {"from": "bottle", "to": "half", "count": 1_000_000}
     ok("POST", f"/lines/{order['lines'][0]['id']}/size-changes", change, customer)
-    for lot in lots:
-        ok("PUT", f"/purchases/{lot}/release", {"released_ml": 0})
-    refunds = ok("POST", f"/wines/{wine}/settlement")["refunds"]
+    cut_to_nothing(lots)
+    refunds = settle(wine)["refunds"]
     assert sum(refund["cents"] for refund in refunds) == 10**15
+    check_nothing_is_outstanding(wine)
 
 
 def short_delivery_of_a_popular_wine(customers):
     wine = add_wine("Popular")
     lot = buy(wine, 12 * LINES)
-    for n in range(LINES // 100):
-        customer = customers[n % len(customers)]
-        order = ok("POST", "/orders", lines_of(wine, 100), customer)
-        ok("POST", f"/orders/{order['id']}/payment")
+    lines = sell_popular_wine(wine, customers)
+
+    # A line of the last order ranks too low for a case, whatever its size.
+    last_customer = customers[(LINES // 100 - 1) % len(customers)]
     change = {"from": "bottle", "to": "magnum", "count": 12}
-    ok("POST", f"/lines/{order['lines'][0]['id']}/size-changes", change, customer)
-    [unconfirmed] = all_pages("/instructions/unconfirmed")
-    assert unconfirmed["needed"] == {"halves": 0, "magnums": 6}
-    assert len(all_pages("/owed/lines")) == LINES
-    assert [total["owed_ml"] for total in all_pages("/owed/wines")] == [9000 * LINES]
+    ok("POST", f"/lines/{lines[-100]['id']}/size-changes", change, last_customer)
+    assert unconfirmed(wine) == [("to_send", {"halves": 0, "magnums": 6})]
+    assert len(all_pages(f"/owed/lines?wine_id={wine}")) == LINES
+    assert owed_ml(wine) == [9000 * LINES]
 
     sealed = LINES * 3 // 4
     note = {"reference": "note", "size": "bottle", "sealed_cases": sealed, "broken_cases": 10}
     ok("POST", f"/purchases/{lot}/deliveries", note)
     ok("PUT", f"/purchases/{lot}/release", {"released_ml": 9000 * (sealed + 10)})
     assert len(ok("GET", f"/wines/{wine}/assignment-plan")["assignments"]) == sealed
-    settled = ok("POST", f"/wines/{wine}/settlement")
+    settled = settle(wine)
     assert [(each["cases"], each["loose"]) for each in settled["assignments"]] == [(1, 0)] * sealed
     assert [refund["cents"] for refund in settled["refunds"]] == [12 * 5001] * (LINES - sealed)
-    assert all_pages("/owed/lines") == []
+    check_nothing_is_outstanding(wine)
 
 
 def largest_order_dropped(customer):
-    wine = add_wine("Dropped", price=10_000_000)
-    for n in range(100):
-        buy(wine, 1_000_000, f"lot {n}")
-    order = ok("POST", "/orders", lines_of(wine, 100, 1_000_000, "loose"), customer)
+    wine, _, order = place_largest_order("Dropped", customer)
 
     def drop(line):
         return call("DELETE", f"/lines/{line['id']}", None, customer, line["id"] % 2)[0]
@@ -161,9 +201,8 @@ def largest_breakage():
 def breakages_in_a_wine_that_is_held_up(customers):
     wine = add_wine("Held up")
     lot = buy(wine, 12 * LINES + 1)
-    first = lines_of(wine, 1, 1, "loose")
-    for lines in [first] + [lines_of(wine, 100)] * (LINES // 100):
-        ok("POST", f"/orders/{ok('POST', '/orders', lines, customers[0])['id']}/payment")
+    pay(ok("POST", "/orders", lines_of(wine, 1, 1, "loose"), customers[0]))
+    sell_popular_wine(wine, customers[:1])
     sealed = LINES // 2
     note = {"reference": "note", "size": "bottle", "sealed_cases": sealed + 10}
     ok("POST", f"/purchases/{lot}/deliveries", note)
@@ -191,17 +230,15 @@ def breakages_in_a_wine_that_is_held_up(customers):
 
 
 def largest_substitutes(customer):
-    wine = add_wine("All in halves", price=10_000_000)
-    lots = [buy(wine, 1_000_000, f"lot {n}") for n in range(100)]
-    order = ok("POST", "/orders", lines_of(wine, 100, 1_000_000, "loose"), customer)
-    ok("POST", f"/orders/{order['id']}/payment")
+    wine, lots, order = place_largest_order("All in halves", customer)
+    pay(order)
     for line in order["lines"]:
         sizes = {"sizes": ["bottle", "magnum", "half"]}
         ok("PUT", f"/lines/{line['id']}/accepted-sizes", sizes, customer)
     for n in range(10):
         note = {"reference": f"{n}", "size": "half", "sealed_cases": 833_333, "loose_bottles": 8}
         ok("POST", f"/purchases/{lots[0]}/deliveries", {**note, "rest_from": lots})
-    settled = ok("POST", f"/wines/{wine}/settlement")
+    settled = settle(wine)
     assert [each["loose"] for each in settled["assignments"]] == [2_000_000] * 100
     assert settled["refunds"] == []
 
@@ -209,10 +246,7 @@ def largest_substitutes(customer):
 def wrong_sizes_of_a_popular_wine(customer):
     wine = add_wine("Wrong sizes")
     lot = buy(wine, 24 * LINES)
-    lines = []
-    for _ in range(LINES // 100):
-        order = ok("POST", "/orders", lines_of(wine, 100, 24), customer)
-        lines += ok("POST", f"/orders/{order['id']}/payment")["lines"]
+    lines = sell_popular_wine(wine, [customer], bottles=24)
     for line in lines:
         ok("PUT", f"/lines/{line['id']}/accepted-sizes", {"sizes": ["magnum", "half"]}, customer)
     for size in ["half", "magnum"]:
@@ -227,20 +261,17 @@ def wrong_sizes_of_a_popular_wine(customer):
 
     # Staff settle on both copies at once, and only one of them gives anything.
     with ThreadPoolExecutor(2) as pool:
-        replies = list(pool.map(lambda n: ok("POST", f"/wines/{wine}/settlement", copy=n), [0, 1]))
+        replies = list(pool.map(lambda n: settle(wine, copy=n), [0, 1]))
     for part in ["assignments", "refunds"]:
         assert sorted((reply[part] for reply in replies), key=len) == [[], plan[part]]
     assert ok("GET", f"/wines/{wine}/stock") == plan["stock_left"]
 
 
 def largest_order_passed_on(customer):
-    wine = add_wine("Heirloom", price=10_000_000)
-    lots = [buy(wine, 1_000_000, f"lot {n}") for n in range(100)]
-    order = ok("POST", "/orders", lines_of(wine, 100, 1_000_000, "loose"), customer)
+    wine, lots, order = place_largest_order("Heirloom", customer)
     path = f"/orders/{order['id']}"
-    paid = ok("POST", f"{path}/payment")
-    for lot in lots:
-        ok("PUT", f"/purchases/{lot}/release", {"released_ml": 0})
+    paid = pay(order)
+    cut_to_nothing(lots)
     heirs = [ok("POST", "/accounts", {"name": "heir", "role": "customer"})["id"] for _ in range(20)]
     owner = {"customer_id": heirs[0]}
     passed = {**paid, **owner, "lines": [{**line, **owner} for line in paid["lines"]]}
@@ -280,22 +311,15 @@ def one_note_entered_on_every_lot():
     assert ok("GET", f"/wines/{wine}/stock")["bottle"] == {"cases": 101, "loose": 0}
 
 
-def listed(wine):
-    items = all_pages("/instructions/unconfirmed")
-    return [(each["status"], each["needed"]) for each in items if each["wine"]["id"] == wine]
-
-
 def largest_lines_of_mixed_sizes(customer):
-    wine = add_wine("Mixed", per_case={"half": 47, "bottle": 48, "magnum": 43})
-    lots = [buy(wine, 1_000_000, f"lot {n}") for n in range(100)]
-    order = ok("POST", "/orders", lines_of(wine, 100, 999_984), customer)
-    ok("POST", f"/orders/{order['id']}/payment")
+    per_case = {"half": 47, "bottle": 48, "magnum": 43}
+    wine, lots, order = place_largest_order("Mixed", customer, 999_984, "cases", per_case=per_case)
+    pay(order)
     for line in order["lines"]:
         for size, count in [("half", 48 * 47 * 100), ("magnum", 48 * 43 * 200)]:
             change = {"from": "bottle", "to": size, "count": count}
             ok("POST", f"/lines/{line['id']}/size-changes", change, customer)
-    for lot in lots[:49]:
-        ok("PUT", f"/purchases/{lot}/release", {"released_ml": 0})
+    cut_to_nothing(lots[:49])
     ok("PUT", f"/purchases/{lots[49]}/release", {"released_ml": 375 * 800_001})
 
     # Fifty lines are served in full, and the next can use all that's left, to the last half.
@@ -308,29 +332,26 @@ def largest_lines_of_mixed_sizes(customer):
         if (rest - 2 * bottles) % 47 == 0
     )
     needed = {"halves": 50 * 451_200 + halves, "magnums": 50 * 206_400 + magnums}
-    assert listed(wine) == [("to_send", needed)]
+    assert unconfirmed(wine) == [("to_send", needed)]
     assert ok("POST", f"/wines/{wine}/instructions")["bottling"] == needed
 
 
 def broken_cases_of_a_popular_wine(customer):
     wine = add_wine("Assign first")
     lot = buy(wine, 12 * LINES)
-    lines = []
-    for _ in range(LINES // 100):
-        order = ok("POST", "/orders", lines_of(wine, 100), customer)
-        lines += ok("POST", f"/orders/{order['id']}/payment")["lines"]
+    lines = sell_popular_wine(wine, [customer])
     for line in lines[:50]:
         ok("PUT", f"/lines/{line['id']}/loose-agreement", {"agrees": True}, customer)
     note = {"reference": "first", "size": "bottle", "broken_cases": 50}
     ok("POST", f"/purchases/{lot}/deliveries", note)
-    assert listed(wine) == [("assign_first", {"halves": 0, "magnums": 0})]
+    assert unconfirmed(wine) == [("assign_first", {"halves": 0, "magnums": 0})]
     assert call("POST", f"/wines/{wine}/instructions")[1]["code"] == "assign_first"
     ok("POST", f"/wines/{wine}/assignments?hold_back=false")
-    assert listed(wine) == []
+    assert unconfirmed(wine) == []
 
     note = {"reference": "rest", "size": "bottle", "sealed_cases": LINES - 50}
     ok("POST", f"/purchases/{lot}/deliveries", note)
-    assert ok("POST", f"/wines/{wine}/settlement")["refunds"] == []
+    assert settle(wine)["refunds"] == []
     assert ok("GET", f"/refunds?wine_id={wine}")["items"] == []
 
 
