@@ -1,80 +1,129 @@
 # Wine Sold Before Bottling
 
-An HTTP service on Postgres for a merchant who sells wine while it's still in barrels. It matches
-customers' advance orders to estates' deliveries, through changes of bottle size, short releases and
-broken cases. It records payments and refunds, but moves no money, and sends nothing to estates.
+This is an HTTP service for a merchant who sells wine while it's still in barrels. Customers pay
+years before their wine arrives. In the meantime they may choose other bottle sizes, the estate may
+ship less than it promised, and cases may break. The service keeps track of what each customer is
+owed, decides who gets the wine that does arrive, and works out the refunds for the rest.
 
-1. **Buy.** Staff list a wine and vintage, and record the lots that they buy. Only confirmed lots
-   cover sales, less any short release and any broken bottles.
-2. **Sell.** Customers order standard bottles, in unopened cases or loose, at that day's price.
+It keeps its data in Postgres. It records payments and refunds, but it moves no money, and it sends
+nothing to the estates.
+
+## How a campaign works
+
+A campaign takes one vintage of one wine from its purchase to its refunds.
+
+1. **Buy.** Staff list the wine, and record each *lot*, which is one purchase of it from the estate.
+   A lot's *release* is the volume that the estate will ship. That's the whole lot, unless the
+   estate cuts it short. The wine's *cover* is the volume that the merchant can sell: the releases
+   of its confirmed lots, less any bottles that broke.
+2. **Sell.** A customer places an order of one or more *lines*. Each line is for some standard
+   bottles of one wine, in unopened cases or loose, at that day's price. An order is refused if the
+   cover is too small for it, and so is its payment. Paid lines are always served by *rank*. The
+   customer with the lowest priority number comes first, and among equals, whoever paid first is
+   served in full before the next.
 3. **Choose sizes.** A paid line's own customer can change it between halves, bottles and magnums,
    if the volume comes out exact and cases stay whole. Orders and changes end with the estate's
-   deadline (midnight in Paris), or with the wine's first delivery if that's sooner.
-4. **Instruct.** The service works out the halves and magnums to ask of the estate. After a short
-   release, each line in rank order is planned the greatest volume that there's wine for, over all
-   of its sizes. Between equal volumes, it gets the most magnums, and then the most bottles. Once
-   wine has arrived, the service asks for what the stock lacks, from the wine that's still to come.
-   An instruction's numbers are totals, which count what the estate has already shipped, whole or
-   broken. Staff may be told to assign first (see below).
-5. **Assign.** Arriving wine goes to paid lines in rank order: the lowest priority number first, and
-   then whoever paid first. An order for cases gets loose bottles only if its customer has agreed.
-   Cases are opened for those who take loose bottles. But while more wine is awaited and an order
-   for cases is still short of them, only unopened cases are given out, and only as far as the first
-   line that's waiting for loose bottles. Staff can choose not to hold wine back like that, which
-   may open a case that a later delivery would have spared.
-6. **Settle.** Once every lot has arrived, been cut or been dropped, staff settle the wine. First
+   deadline, at midnight in Paris, or with the wine's first delivery if that's sooner.
+4. **Instruct.** An instruction tells the estate how many halves and magnums to fill in all,
+   counting any that it has already shipped, whole or broken. The service asks for what the stock
+   lacks, from the wine that's still to come. If that's too little, each line in rank order is
+   planned the greatest volume that there's wine for, over all of its sizes. Between equal volumes,
+   it gets the most magnums, and then the most bottles. Staff may be told to assign first, as
+   explained below.
+5. **Receive.** Staff enter each delivery note on a lot, one size at a time. The whole bottles of a
+   broken case become loose stock. Staff can also record what they find broken in the stock later.
+6. **Assign.** Staff give the stock to paid lines in rank order, and that's final. An order for
+   cases gets loose bottles only if its customer has agreed, and even then it gets any unopened case
+   that's in stock at its turn. Cases are opened for those who take loose bottles. But while more
+   wine is awaited and some order is short of cases, wine is *held back*: only unopened cases are
+   given out, and only as far as the first line that's waiting for loose bottles. Staff can choose
+   not to hold back, which may open a case that a later delivery would have spared.
+7. **Settle.** Once every lot has arrived, been cut or been dropped, staff settle the wine. First
    the sizes that were ordered are assigned. What's left then goes, in rank order, to lines that are
-   still short and accept that size as a substitute. Any volume that's still missing becomes a refund
-   at the line's original price, rounded up to a cent. A substitute or a refund closes its line.
+   still short and whose customers accept that size as a *substitute*. Only now does any volume
+   that's still missing become a refund, at the line's original price, rounded up to a cent. A
+   substitute or a refund closes its line, which is then owed nothing.
 
-**Assigning first.** A customer who has agreed to loose bottles still gets a sealed case if one is
-in stock at their turn. So an awaited wine is listed as `assign_first` whenever assigning now with
-`hold_back=false` would serve its paid lines better: of the volumes that they'd end with, the first
-in rank order that differs is greater. `needed` is then what's needed after that assignment, and no
-instruction can be sent until the status clears. The service doesn't assign by itself. If staff wait
-until a sealed case is in stock, the customer who agreed gets it, and someone behind may go short.
+**Assigning first.** A customer who has agreed to loose bottles may take an arriving case that
+someone else needs, though loose bottles in stock would have filled their order. So an awaited wine
+is listed as `assign_first` whenever assigning now, with `hold_back=false`, would serve its lines
+better. Better means more wine for the first line in rank order whose volume would differ. The
+list's `needed` then shows what's needed after that assignment, and no instruction can be sent until
+the status clears.
 
-**A delivery note** counts once on each lot, for each size. An entry's lots are the one that it's
-entered on, and any that it takes wine from. One note may have an entry for each lot, so a repeat on
-a separate lot can't be told from that, and is counted. Check a wine's deliveries before assigning.
+**Passing an order on.** Staff can pass a paid order to another customer, until any of its lines has
+an assignment or a refund. It becomes the new owner's order, with the same sizes, prices and time of
+payment, and ranks by their priority. The old owner's agreement to loose bottles and accepted sizes
+are cleared, so ask the new owner again.
 
-Staff can **pass a paid order on** to another customer, until any of its lines has an assignment or
-a refund. It keeps its sizes, prices and time of payment, and ranks by its new owner's priority. The
-old owner's agreement to loose bottles and accepted sizes are cleared, so ask the new owner again.
+## Running a campaign
 
-## Running it
-
-Build it with `stet build`, and start it on Postgres 14 or later. It creates its own tables, and
-listens on 127.0.0.1:8080 unless `HOST` or `PORT` is set.
-
-    export ADMIN_TOKEN=$(openssl rand -hex 16)
-    DATABASE_URL=postgres://localhost/wine tmp/main
-
-To try it on a development database instead, run `kit/bin/with-database tmp/main`. Then, with the
-same `ADMIN_TOKEN`:
+You need Stet, Postgres 14 or later, and curl 7.82 or later. From the project's top, these commands
+build the service and start it on a development database, which it keeps in data/.
 
 ```sh
-staff() { curl -s "127.0.0.1:8080$2" -X "$1" --json "$3" -H "Authorization: Bearer $ADMIN_TOKEN"; echo; }
-ann() { curl -s "127.0.0.1:8080$2" -X "$1" --json "$3" -H "Authorization: Bearer $ANN"; echo; }
+stet build
+export ADMIN_TOKEN=$(openssl rand -hex 16)
+kit/bin/with-database tmp/main &
+```
 
+Run the rest in the same shell. It uses the ids that a new database gives, so it works once.
+
+```sh
+url=http://127.0.0.1:${PORT:-8080}
+until curl -sf "$url/healthz" > /dev/null; do sleep 1; done
+call() { curl -s "$url$3" -X "$2" --json "${4:-}" -H "Authorization: Bearer $1"; echo; }
+staff() { call "$ADMIN_TOKEN" "$@"; }
+
+# Staff give Ann an account, and buy a lot of twelve bottles.
 staff POST /accounts '{"name": "Ann", "role": "customer"}'
-ANN=$(staff POST /accounts/2/token | cut -d '"' -f 4)
+ann_token=$(staff POST /accounts/2/token | cut -d '"' -f 4)
+ann() { call "$ann_token" "$@"; }
 staff POST /estates '{"name": "Château Lune"}'
 staff PUT /estates/1/deadlines/2026 '{"last_day": "2099-03-31"}'
 staff POST /wines '{"estate_id": 1, "name": "Lune", "vintage": 2026, "bottle_price_cents": 5000}'
 staff POST /wines/1/purchases '{"reference": "first tranche", "bottles": 12}'
 staff POST /purchases/1/confirmation
 
+# Ann pays for a case and changes it to six magnums, which the estate agrees to fill.
 ann POST /orders '{"lines": [{"wine_id": 1, "bottles": 12, "packing": "cases"}]}'
 staff POST /orders/1/payment
 ann POST /lines/1/size-changes '{"from": "bottle", "to": "magnum", "count": 12}'
 staff POST /wines/1/instructions
 staff POST /instructions/1/confirmation
 
-staff POST /purchases/1/deliveries '{"reference": "BL 1", "size": "magnum", "broken_cases": 1, "broken_bottles": 1}'
+# The case arrives with one magnum broken, and Ann agrees to take the rest loose.
+staff POST /purchases/1/deliveries \
+  '{"reference": "BL 1", "size": "magnum", "broken_cases": 1, "broken_bottles": 1}'
 ann PUT /lines/1/loose-agreement '{"agrees": true}'
-staff POST /wines/1/settlement  # Ann gets five loose magnums, and 100.00 back.
+
+# Settling gives her five magnums and a refund of 10000 cents, which staff then mark as paid.
+staff POST /wines/1/settlement
+staff POST /refunds/1/payment
 ```
+
+Stop the service with `kill $!`. To use a database of your own, set `DATABASE_URL`, such as
+`postgres://localhost/wine`, and run `tmp/main` by itself. It creates its own tables, and listens on
+127.0.0.1:8080 unless `HOST` or `PORT` is set.
+
+## Limits
+
+- **Lines are planned one at a time.** Two lines of one wine are planned one after the other, even
+  in one order. A short release may fill the first, and the rest be bottled for someone behind,
+  where filling only the second would have given that customer more.
+- **The service doesn't assign by itself.** If staff leave an `assign_first` until an unopened case
+  is in stock, the customer who agreed to loose bottles gets it, and someone behind may go short.
+- **A delivery note can be counted twice, on separate lots.** A note counts once on each lot, for
+  each size. An entry's lots are the one that it's entered on, and any that it takes wine from. One
+  note may have an entry for each lot, so a repeat on a separate lot can't be told from that. Check
+  a wine's deliveries before assigning.
+- **Only paid lines that are still open have a rank.** Once a line has a refund or a substitute,
+  wine that turns up later may go to someone who ranked behind it.
+- **A settlement can get 503 during a rush of orders,** even if those are for other wines. Nothing
+  is left half done, so it's safe to try again.
+- **Staff are trusted.** They hand out the tokens, so nothing stops them using a customer's.
+
+NOTES.md has the finer rules, and the largest numbers that a request may have.
 
 ## Routes
 
@@ -124,93 +173,78 @@ the last page's `next`. A refusal has an `error`, and a 409 has a `code` too. Se
 | `?hold_back=false`, on an assignment or its plan | Shares the stock as if no more wine were awaited. Nothing is refunded, and whoever is short is still owed. The only other value is `true`, the default |
 | `POST /refunds/:id/payment` | Marks a refund as paid, once |
 
-## What's proved, checked and tested
+## What is proved
 
-**Proved,** of the calculations. The code around them is only tested: it adds up the totals, ranks
-the lines, turns the answers into instructions, assignments and refunds, and saves those. The rules
-on bottling, assigning and settling protect only paid lines that are still open. Once a line has a
-refund or a substitute, wine that turns up later may go to someone ranked behind it.
-- **Changing sizes** keeps the exact volume, and keeps cases whole. The calculation refuses no change
+The proofs are about the calculations, and those on assigning take one size at a time. The code that
+feeds the calculations and saves their answers is only tested.
+
+- **A size change** keeps the exact volume, and keeps cases whole. The calculation allows any change
   between two sizes that does both, if the line has the bottles.
-- **Selling.** An order's line is saved only after a check of its wine's cover, in the same
-  transaction. A payment is recorded only if each of its wines passes a check too. A check passes
-  exactly when what's released, less what broke, covers the total sold or paid for.
-- **Bottling** is never planned for more wine than is still to come. Lines are planned in rank
-  order, and no other mix of a line's sizes would give it more of what those ahead leave, in stock
-  and to come. Of equal volumes, it's planned the most magnums, and then the most bottles. No more
-  is bottled for a line than it lacks. That assigning then keeps to the plan is only tested.
-  - What remains is counted as if nothing were assigned before the last delivery. A customer who
-    ordered cases and agreed to loose bottles then takes the next case, even if loose bottles in
-    stock would fill their order. That staff are told to assign first, where that serves the lines
-    better, is only tested.
-- **Assigning** gives nobody more than they're owed, no wine that isn't in stock, and no loose bottle
-  for an order for cases without agreement. It opens no more cases than the loose bottles call for.
-- **Rank.** Assigning leaves nobody short while wine of their size that they could use goes to
-  someone ranked behind. That holds over any number of assignments, with or without holding back,
-  going by the ranking and the agreements as they stood each time.
-- **Holding back.** Assigning leaves no wine in stock that someone who's short could use, unless it's
-  held back. That only happens while more is awaited and some order is short of cases. Even then,
-  orders get their cases as far as the first that needs loose bottles.
-- **Settling** gives a line no size that it hasn't ordered or accepted, no loose bottle for an order
-  for cases without agreement, and no wine that isn't in stock. What it gives and refunds comes to
-  exactly the volume that the line was owed, and the stock loses just what's given. Nobody is
-  refunded while wine that they could have had stays in stock.
-  - Settling hands out the ordered sizes by the same calculation as assigning. But that it keeps to
-    rank in doing so, and opens no more cases than it needs, is only tested.
-- **A substitute** never takes wine that could have filled a line in the size that it ordered. Nor
-  does it go to someone ranked behind a customer who could have taken it in place of a refund. That
-  accepted sizes are taken in the order listed, and in unopened cases first, is only tested.
-- **A refund** is the price of the missing volume, rounded up by less than a cent, and never more than
-  the line cost. The database checks that it uses the line's original price.
-- **Passing an order on** writes only after reading that the order is paid, that none of its lines has
-  been assigned wine or refunded, and that the new owner is another customer. What it then writes,
-  and that it refuses no other order, are only tested.
+- **A line is saved** only after a check of its wine's cover, in the same transaction, and a payment
+  only if each of its wines passes a check too. A check passes exactly when the cover is at least
+  the total sold, or the total paid for.
+- **Bottling** is never planned for more wine than is still to come, or for more than a line lacks.
+  Each line gets the best mix, as in step 4, of what those ahead leave in stock and to come. This
+  counts the wine as if none were assigned before the last delivery.
+- **Assigning** gives nobody more than they're owed, and opens no more cases than it needs to.
+- **Assigning keeps to rank.** Nobody goes short while wine of their size that they could use goes
+  to someone behind. That holds over any number of assignments, going by the ranks and agreements
+  as they stood each time.
+- **Assigning leaves no wine in stock** that someone who's short could use, unless it's held back as
+  in step 6.
+- **Neither assigning nor settling** gives out wine that isn't in stock, a size that wasn't ordered
+  or accepted, or loose bottles for an order for cases without agreement.
+- **Settling** gives and refunds exactly the volume that each line was owed, and the stock loses
+  just what's given. Nobody is refunded while wine that they could have had stays in stock.
+- **A substitute** never takes wine that could have filled a line in the size that it ordered, and
+  never goes to someone behind a customer who could have taken it in place of a refund.
+- **A refund** is the price of the missing volume, rounded up by less than a cent, and is never more
+  than the line cost.
+- **An order is passed on** only after reading that it's paid, that it has no assignment or refund,
+  and that the new owner is another customer.
 
-**Checked by the database at each commit,** whichever route made the change:
-- A line's sizes add up to its volume, and its volume and price never change. A paid order is kept,
-  with just the lines that were paid for. No order is left without a line.
-- Only a paid order changes hands, only to a customer, and only while it has no assignment or
-  refund. It keeps its times and all of its lines, and they carry no agreement or accepted size
-  across. An assignment or a refund always belongs to its order's owner.
-- A sale is covered when it's placed, and again when it's paid. A confirmed lot can be cut short,
-  but can't be deleted, unconfirmed or moved to another wine.
-- Loose bottles were agreed to, and an assigned case is of the wine's own size, which never changes.
-- A delivery's whole bottles and volumes follow from what staff counted, and all of it comes from
+## What the database checks
+
+These hold at each commit, whichever route made the change. The database doesn't check the ranking,
+or who changed a size, accepted one or recorded an agreement.
+
+- **Orders.** A line's sizes add up to its volume, and its volume and price never change. Every
+  order has a line. A paid order is kept, with just the lines that were paid for.
+- **Cover.** A sale is covered when it's placed, and again when it's paid. A confirmed lot can be
+  cut short, but can't be deleted, unconfirmed or moved to another wine.
+- **Deliveries.** A delivery's totals follow from what staff counted, and all of it comes from
   confirmed lots that held that much. A new entry shares no lot with another of the same reference
   and size.
-- No more of a size is assigned than was ordered, apart from substitutes, and each of those is of a
-  size that its line accepts. Once a line has a substitute, its wine and any refund come to exactly
-  its volume, so it can't be given more later.
-- No more cases or loose bottles are assigned, or found broken, than the stock holds. So no bottle
-  that's recorded as broken is assigned, and no broken case is assigned as an unopened one.
-- Assignments and refunds are only for paid orders, and are never deleted. An assignment never
-  changes. A line has at most one refund, for exactly what it didn't get, and it's marked paid once.
+- **Stock.** No more cases or loose bottles are assigned, or found broken, than the stock holds. An
+  assigned case is of the wine's own size, which never changes.
+- **Assignments.** Loose bottles were agreed to, a substitute's size was accepted, and otherwise no
+  more of a size is assigned than was ordered. An assignment never changes.
+- **Settled lines.** Once a line has a substitute or a refund, its wine and refund come to exactly
+  its volume. It has at most one refund, which is at its original price and is marked paid once.
+- **Owners.** Assignments and refunds are only for paid orders, belong to the order's owner, and are
+  never deleted. Only a paid order that has neither can change hands, and only to a customer. It
+  keeps its times and lines, and carries no agreement or accepted size across.
 
-The database doesn't check the ranking, or who changed a size, accepted one or recorded an
-agreement.
+## What is only tested
 
-**Only tested:**
-- A whole campaign, against a model that moves one bottle at a time. It has several lots, prices and
-  case sizes, bottling instructions, and payments, priorities, agreements, accepted sizes, changes
-  of owner and breakages between deliveries. Its orders have one line each, and it has no deadlines,
-  which have tests of their own.
-- Against the same model: short releases of mixed sizes, broken cases when the rest is scarce, and
-  notes that are entered again.
-- That settling does just what its plan showed, if nothing has changed in between.
-- That a breakage that's found later has the same effects as it would have had on arrival.
-- That dropping an order's uncovered lines frees their wine, and lets the rest be paid for at its
+- **The code around the calculations** adds up the totals, ranks the lines, and makes and saves the
+  instructions, assignments and refunds. Drawn campaigns compare it with a simple model of the seven
+  steps, in src/model/cellar.tests. The model has no deadlines or orders of several lines, which
+  have tests of their own.
+- **Bottling.** Assigning keeps to what was planned. Staff are told to assign first where that's
+  better, and following the list is at least as good as assigning at once without holding back.
+- **Holding back.** Assigning after each delivery gives everyone what waiting for the last would
+  have, if orders and ranks stay the same and no breakage is found later. With `hold_back=false`,
+  the stock is shared as if no more wine were awaited, and nothing is refunded.
+- **Settling** does just what its plan showed, if nothing has changed in between. It keeps to rank
+  for the ordered sizes, opens no more cases than it needs to, and takes accepted sizes in the order
+  listed, unopened cases first.
+- **A breakage** that's found later has the same effects as it would have had on arrival.
+- **Dropping an order's uncovered lines** frees their wine, and lets the rest be paid for at its
   original prices.
-- That assigning after each delivery gives everyone what waiting for the last would have, if the
-  orders and their ranking stay the same, wine is held back and no breakage is found later.
-- That following the list of unconfirmed instructions serves customers at least as well as assigning
-  at once with `hold_back=false`, going by the first in rank order for whom they differ.
-- That `hold_back=false` shares the stock as if no more wine were awaited, and refunds nothing.
-- Who may see and do what, and that no reply depends on another customer's orders, apart from the
-  totals that NOTES.md lists and the wine that they take in a shortage. Staff hand out tokens, so
-  they're trusted not to use a customer's.
-- That nobody but a line's own customer changes its sizes.
-- That an order's old owner can't see or change it, even by retrying an earlier write.
-- Reports, retries, crashes and races. The races include a withdrawn agreement or a breakage against
-  an assignment, a payment against a short release or a dropped line, a size change against the
-  first delivery, a change of accepted sizes against a settlement, passing an order on against a
-  settlement or its old owner's changes, and two entries of one delivery note.
+- **Passing an order on** writes what it should, and refuses no order that may pass. The old owner
+  can't then see or change it, even by retrying an earlier write.
+- **Access.** Each route is open only to those who should have it, and only a line's own customer
+  changes its sizes. No reply depends on another customer's orders, apart from the totals that
+  NOTES.md lists and the wine that they take in a shortage.
+- **Reports, retries, crashes and races** have tests too, and so does the example above.
