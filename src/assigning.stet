@@ -67,16 +67,11 @@ pub fn assign(
   halves = assign_size(edit stocks.half, lines, :half, per_case.half, awaits_more)
   bottles = assign_size(edit stocks.bottle, lines, :bottle, per_case.bottle, awaits_more)
   magnums = assign_size(edit stocks.magnum, lines, :magnum, per_case.magnum, awaits_more)
-  given = List.filled_by(lines.size, at => Shares {
+  List.filled_by(lines.size, at => Shares {
     half: halves[at],
     bottle: bottles[at],
     magnum: magnums[at],
   })
-
-  prove given.map(each => each.at(:half)) == halves
-  prove given.map(each => each.at(:bottle)) == bottles
-  prove given.map(each => each.at(:magnum)) == magnums
-  given
 }
 
 fn assign_size(
